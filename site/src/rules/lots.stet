@@ -1,4 +1,5 @@
 // A lot is a number of socks that were knitted together. It's counted each time it leaves a stage.
+import ./refusals { Refusal }
 import ./sizes { BySize, SockSize }
 import ./stages { Stage }
 import ./workdays { Day }
@@ -13,14 +14,9 @@ pub data Tally { good: BySize, rejected: BySize }
 // The record of a tally. `before` is the part as it was just before it was counted.
 pub data Count { part: Size, before: Part, tally: Tally, day: Day }
 
-pub type Refusal =
-  | no_such_part
-  | already_finished
-  | nothing_counted
-  | too_many(SockSize)
-  | already_dyed
-
 pub type Lot {
+  pub readonly number: Int,
+  pub readonly order: Size,
   pub readonly knitted: BySize,
   pub readonly parts: List<Part>,
   pub readonly counts: List<Count>,
@@ -31,8 +27,10 @@ pub type Lot {
       == @knitted.at(size)
   }
 
-pub fn Lot.new(knitted: BySize, bath: Size, today: Day) -> Lot {
+pub fn Lot.new(number: Int, order: Size, knitted: BySize, bath: Size, today: Day) -> Lot {
   Lot {
+    number,
+    order,
     knitted,
     parts: [Part { socks: knitted, stage: :knitting, since: today, bath }],
     counts: [],
@@ -89,7 +87,7 @@ pub fn Lot.count(edit self, part: Size, tally: Tally, today: Day) {
 
   claim every other in 0..old @parts.size { other == part or @parts[other] == (old @parts)[other] }
 
-  before = copy (@parts.get(part) else fail Refusal.no_such_part)
+  before = copy (@parts.get(part) else fail Refusal.not_found)
   next = before.stage.next() else fail Refusal.already_finished
   left = tally.leaves(before.socks)
 
@@ -107,7 +105,7 @@ pub fn Lot.rebook(edit self, part: Size, bath: Size) {
     if before.stage.is_after_dyeing() { @parts[index] == before }
   }
 
-  if part >= @parts.size { fail Refusal.no_such_part }
+  if part >= @parts.size { fail Refusal.not_found }
   if @parts[part].stage.is_after_dyeing() { fail Refusal.already_dyed }
   @parts[part].bath = bath
 }

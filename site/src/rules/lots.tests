@@ -1,7 +1,7 @@
 fn tally(good: BySize, rejected: BySize = BySize {}) -> Tally { Tally { good, rejected } }
 
 test "good socks move on, and those that weren't counted stay as a new part" {
-  var lot = Lot(BySize(10, 20, 30), 0, 100)
+  var lot = Lot(101, 0, BySize(10, 20, 30), 0, 100)
   lot.count(0, tally(BySize(9, 12, 0), BySize(1, 3, 0)), 102)
 
   expect lot.parts == [
@@ -12,14 +12,14 @@ test "good socks move on, and those that weren't counted stay as a new part" {
 }
 
 test "a count can't be empty, or have more socks of a size than there are" {
-  var lot = Lot(BySize(10, 20, 30), 0, 100)
+  var lot = Lot(101, 0, BySize(10, 20, 30), 0, 100)
   expect lot.count(0, tally(BySize(0, 19, 0), BySize(0, 2, 0)), 100) fails :too_many(:medium)
   expect lot.count(0, tally(BySize {}), 100) fails :nothing_counted
-  expect lot.count(1, tally(BySize(1, 0, 0)), 100) fails :no_such_part
+  expect lot.count(1, tally(BySize(1, 0, 0)), 100) fails :not_found
 }
 
 test "socks are good once they've passed pairing, and then stay as they are" {
-  var lot = Lot(BySize(10, 0, 0), 0, 100)
+  var lot = Lot(101, 0, BySize(10, 0, 0), 0, 100)
   for left in [9, 8, 7, 6, 5] {
     lot.count(0, tally(BySize(left, 0, 0), BySize(1, 0, 0)), 100)
   }

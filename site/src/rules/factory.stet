@@ -1,0 +1,137 @@
+// Everything that the board knows: its orders, its dye baths and its lots.
+import ./lots { Lot, Part, Tally }
+import ./refusals { Refusal }
+import ./shades { Shade }
+import ./sizes { BySize }
+import ./workdays { Day }
+
+// An order is for one style in one colour.
+pub data Order {
+  customer: Text,
+  style: Text,
+  shade: Shade,
+  pairs: BySize,
+  due: Day,
+  is_closed: Bool = false,
+}
+
+// Lots from any order of the same colour can share a bath.
+pub data Bath { shade: Shade, day: Day }
+
+pub type Booking = join(bath: Size) | new_bath(day: Day)
+
+pub data PartId { lot: Int, part: Size }
+
+// Orders and baths are never removed, so each is known by its position.
+pub type Factory {
+  pub readonly orders: List<Order> = [],
+  pub readonly baths: List<Bath> = [],
+  pub readonly lots: List<Lot> = [],
+  next_lot: Int = 101,
+}
+  // Every lot is for an order, and is only ever in a bath of that order's colour.
+  claim every lot in @lots {
+    lot.order < @orders.size and every part in lot.parts {
+      part.bath < @baths.size and @baths[part.bath].shade == @orders[lot.order].shade
+    }
+  }
+
+pub fn Factory.new() -> Factory { Factory {} }
+
+pub fn Factory.lot(self, number: Int) -> read Lot? {
+  @lots.first_where(lot => lot.number == number)
+}
+
+pub fn Factory.lots_for(self, order: Size) -> List<Lot> { @lots.filter(lot => lot.order == order) }
+
+// A bath has run once any socks have been counted out of it.
+pub fn Factory.has_run(self, bath: Size) -> Bool {
+  @lots.any(
+    lot => lot.counts.any(count => count.before.stage == :dyeing and count.before.bath == bath)
+  )
+}
+
+// Whether a part's bath ran before the part got there.
+pub fn Factory.has_missed_bath(self, part: Part) -> Bool {
+  part.stage.is_before_dyeing() and @has_run(part.bath)
+}
+
+pub fn Factory.is_dyed(self, part: Part) -> Bool {
+  part.stage.is_after_dyeing() or (part.stage == :dyeing and @has_run(part.bath))
+}
+
+pub fn Factory.add_order(edit self, order: Order) -> ignorable Size {
+  if order.pairs.total() == 0 { fail Refusal.no_socks }
+  @orders.push(order)
+  @orders.size - 1
+}
+
+pub fn Factory.change_order(edit self, id: Size, order: Order) {
+  before = @orders.get(id) else fail Refusal.not_found
+  is_same_sock = order.style == before.style and order.shade == before.shade
+  if not is_same_sock and @lots.any(lot => lot.order == id) { fail Refusal.already_knitted }
+  if order.pairs.total() == 0 { fail Refusal.no_socks }
+  @orders[id] = order
+}
+
+// Puts a lot on the knitting machines, and returns its number.
+pub fn Factory.start_lot(
+  edit self,
+  order: Size,
+  socks: BySize,
+  booking: Booking,
+  today: Day,
+) -> ignorable Int {
+  if order >= @orders.size { fail Refusal.not_found }
+  if socks.total() == 0 { fail Refusal.no_socks }
+  bath = @book(booking, @orders[order].shade)
+  @lots.push(Lot(@next_lot, order, socks, bath, today))
+  @next_lot += 1
+  @next_lot - 1
+}
+
+pub fn Factory.count(edit self, id: PartId, tally: Tally, today: Day) {
+  claim if fails { identical(self, old self) }
+
+  (index, part) = @locate(id)
+  enters_dyeing = part.stage == :toe_closing and tally.good.total() > 0
+  if enters_dyeing and @has_run(part.bath) { fail Refusal.bath_has_run }
+  @lots[index].count(id.part, tally, today)
+}
+
+pub fn Factory.rebook(edit self, id: PartId, booking: Booking) {
+  claim if fails { identical(self, old self) }
+
+  (index, part) = @locate(id)
+  if @is_dyed(part) { fail Refusal.already_dyed }
+  bath = @book(booking, @orders[@lots[index].order].shade)
+  @lots[index].rebook(id.part, bath)
+}
+
+pub fn Factory.move_bath(edit self, bath: Size, day: Day) {
+  if bath >= @baths.size { fail Refusal.not_found }
+  if @has_run(bath) { fail Refusal.bath_has_run }
+  @baths[bath].day = day
+}
+
+// Returns the position of a part's lot, and the part.
+fn Factory.locate(self, id: PartId) -> (Size, Part) {
+  index = @lots.find_where(lot => lot.number == id.lot) else fail Refusal.not_found
+  (index, @lots[index].parts.get(id.part) else fail Refusal.not_found)
+}
+
+// Returns the bath that a booking is for, and adds it if it's new.
+fn Factory.book(edit self, booking: Booking, shade: Shade) -> Size {
+  match booking {
+    :join(bath) => {
+      if bath >= @baths.size { fail Refusal.not_found }
+      if @baths[bath].shade != shade { fail Refusal.wrong_shade }
+      if @has_run(bath) { fail Refusal.bath_has_run }
+      bath
+    }
+    :new_bath(day) => {
+      @baths.push(Bath { shade, day })
+      @baths.size - 1
+    }
+  }
+}

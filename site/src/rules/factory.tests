@@ -1,0 +1,52 @@
+import ./fixtures { advance, first_part, medium, monday, order_of }
+
+// Lots 101 and 102 are both booked on bath 0.
+fn two_lots() -> Factory {
+  var factory = Factory()
+  factory.add_order(order_of(medium(50)))
+  factory.start_lot(0, medium(100), :new_bath(monday + 3), monday)
+  factory.start_lot(0, medium(12), :join(0), monday)
+  factory
+}
+
+test "socks can't go into a bath that has already run" {
+  var factory = two_lots()
+  advance(edit factory, 102, [0])
+  advance(edit factory, 101, [0, 0])
+  expect not factory.has_run(0)
+
+  advance(edit factory, 101, [0])
+  expect factory.has_missed_bath(factory.lots[1].parts[0])
+  expect advance(edit factory, 102, [0]) fails :bath_has_run
+  expect factory.start_lot(0, medium(12), :join(0), monday) fails :bath_has_run
+  expect factory.move_bath(0, monday + 9) fails :bath_has_run
+
+  factory.rebook(first_part(102), :new_bath(monday + 7))
+  advance(edit factory, 102, [0])
+  expect factory.lots[1].parts[0].bath == 1
+}
+
+test "socks that were in the dyehouse when their bath ran were dyed in it" {
+  var factory = two_lots()
+  advance(edit factory, 102, [0, 0])
+  advance(edit factory, 101, [0, 0, 0])
+  expect factory.rebook(first_part(102), :new_bath(monday + 7)) fails :already_dyed
+  advance(edit factory, 102, [0])
+}
+
+test "only orders of one colour share a bath" {
+  var factory = two_lots()
+  navy = factory.add_order(order_of(medium(5), style: "Trail"))
+  wine = factory.add_order(order_of(medium(5), shade: :wine))
+  expect factory.start_lot(navy, medium(12), :join(0), monday) == 103
+  expect factory.start_lot(wine, medium(12), :join(0), monday) fails :wrong_shade
+}
+
+test "once knitting has begun, an order's numbers can change but its sock can't" {
+  var factory = two_lots()
+  factory.change_order(0, order_of(medium(60)))
+  expect factory.change_order(0, order_of(medium(60), style: "Trail")) fails :already_knitted
+  expect factory.change_order(0, order_of(medium(60), shade: :wine)) fails :already_knitted
+  expect factory.change_order(0, order_of(medium(0))) fails :no_socks
+  expect factory.orders == [order_of(medium(60))]
+}

@@ -1,0 +1,30 @@
+// Small factories for the rules' tests.
+import ./factory { Factory, Order, PartId }
+import ./lots { Tally }
+import ./shades { Shade }
+import ./sizes { BySize, Quantity }
+
+// This is 4 January 2027.
+pub const monday = 20_822
+
+pub fn medium(quantity: Quantity) -> BySize { BySize(0, quantity, 0) }
+
+pub fn order_of(
+  pairs: BySize,
+  style: Str = "Rib",
+  shade: Shade = :navy,
+  due: Int = monday + 11,
+) -> Order {
+  Order { customer: "Loja", style, shade, pairs, due }
+}
+
+pub fn first_part(lot: Int) -> PartId { PartId { lot, part: 0 } }
+
+// Counts a lot's first part through a stage for each entry, rejecting that many medium socks.
+pub fn advance(edit factory: Factory, lot: Int, rejects: [Quantity]) {
+  for rejected in rejects {
+    socks = copy (factory.lot(lot) else panic("no such lot")).parts[0].socks
+    good = BySize { ..socks, medium: socks.medium - rejected }
+    factory.count(first_part(lot), Tally { good, rejected: medium(rejected) }, monday)
+  }
+}

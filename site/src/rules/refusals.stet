@@ -1,0 +1,27 @@
+// The reasons that a change can be refused, and what the planner is told.
+import ./sizes { SockSize }
+
+pub type Refusal =
+  | not_found
+  | no_socks
+  | nothing_counted
+  | too_many(SockSize)
+  | already_finished
+  | already_dyed
+  | already_knitted
+  | bath_has_run
+  | wrong_shade
+
+pub fn Refusal.explanation(self) -> Text {
+  match self {
+    :not_found => "That's no longer on the board."
+    :no_socks => "Enter a number for at least one size."
+    :nothing_counted => "Count at least one sock."
+    :too_many(size) => "That's more socks than there are in size {size.label}."
+    :already_finished => "These socks are already finished."
+    :already_dyed => "These socks have been dyed, so their bath can't change."
+    :already_knitted => "The style and colour can't change once knitting has begun."
+    :bath_has_run => "That dye bath has already run. Book another."
+    :wrong_shade => "That dye bath is for another colour."
+  }
+}
