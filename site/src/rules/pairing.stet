@@ -1,0 +1,48 @@
+// A pair is two socks of the same style, size and dye bath.
+import ./sizes { SockSize }
+
+// Two socks match if their kinds are equal. `bath` is none for socks that have yet to be given one.
+pub data Kind { style: Text, size: SockSize, bath: Size? }
+
+pub data Bundle { kind: Kind, socks: Size }
+
+// Socks that have been sorted into a pile for each kind.
+pub type Piles { pub readonly socks: Map<Kind, Int> }
+  claim every _, count in @socks { count >= 0 }
+
+pub fn Piles.new(bundles: [Bundle]) -> Piles {
+  // A pile has all the socks of its kind, and no others.
+  claim every kind: Kind { (result.socks.get(kind) else 0) == socks_of(bundles, kind) }
+  claim result.pairs() == pairs_by_hand(bundles)
+
+  // Every sock is in one pair, or is reported as odd.
+  claim 2 * result.pairs() + result.odd() == bundles.sum(bundle => bundle.socks)
+
+  var socks = Map<Kind, Int>()
+  for at, bundle in bundles {
+    invariant every kind: Kind { (socks.get(kind) else 0) == socks_of(bundles[..at], kind) }
+    invariant socks.values().sum(count => count / 2) == pairs_by_hand(bundles[..at])
+    invariant 2 * pairs_by_hand(bundles[..at]) + socks.values().sum(count => count % 2)
+      == bundles[..at].sum(sorted => sorted.socks)
+
+    socks.get_or_insert(bundle.kind, 0) += bundle.socks
+  }
+
+  Piles { socks }
+}
+
+pub fn Piles.pairs(self) -> Int { @socks.values().sum(count => count / 2) }
+
+pub fn Piles.odd(self) -> Int { @socks.values().sum(count => count % 2) }
+
+spec fn socks_of(bundles: [Bundle], kind: Kind) -> Int {
+  bundles.sum(bundle => if bundle.kind == kind { bundle.socks } else { 0 })
+}
+
+// The pairs that someone would make by taking one bundle at a time, and adding to it any matching
+// sock that was left over from before.
+pub spec fn pairs_by_hand(bundles: [Bundle]) -> Int {
+  last = bundles.last() else return 0
+  earlier = bundles[..bundles.size - 1]
+  pairs_by_hand(earlier) + (socks_of(earlier, last.kind) % 2 + last.socks) / 2
+}
