@@ -44,6 +44,16 @@ pub fn Factory.lot(self, number: Int) -> read Lot? {
 
 pub fn Factory.lots_for(self, order: Size) -> List<Lot> { @lots.filter(lot => lot.order == order) }
 
+// The baths that an order's socks are booked on or were dyed in, from the earliest.
+pub fn Factory.baths_for(self, order: Size) -> List<Size> {
+  var used = List<Size>()
+  for part in @lots_for(order).flat_map(lot => lot.parts) {
+    if part.socks.total() > 0 and not used.has(part.bath) { used.push(part.bath) }
+  }
+
+  used.sorted_by(bath => @baths[bath].day)
+}
+
 // A bath has run once any socks have been counted out of it.
 pub fn Factory.has_run(self, bath: Size) -> Bool {
   @lots.any(

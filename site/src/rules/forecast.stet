@@ -1,0 +1,120 @@
+// Predicts the pairs that an order will end up with, and the extra socks that it needs.
+import ./factory { Factory, Order }
+import ./losses { Outlook, Survival, whole }
+import ./lots { Lot, Part }
+import ./pairing { Bundle, Kind, Piles }
+import ./sizes { BySize, Quantity, SockSize }
+
+// Extra socks are knitted by the dozen.
+const dozen = 12
+
+// All that an order's forecast is worked out from.
+pub data Forecast { order: Order, lots: List<Lot>, survival: Survival, baths_run: List<Size> }
+
+pub fn Forecast.new(factory: Factory, order: Size, outlook: Outlook) -> Forecast {
+  // Every lot of the order counts, whether it's the first or an extra one, and no other lot does.
+  claim every lot in factory.lots { result.lots.has(lot) == (lot.order == order) }
+
+  Forecast {
+    order: factory.orders[order],
+    lots: factory.lots_for(order),
+    survival: losses.survival(factory, factory.orders[order].style, outlook),
+    baths_run: factory.baths_for(order).filter(bath => factory.has_run(bath)),
+  }
+}
+
+// Socks that missed their bath won't match those that were in it. They're expected to share
+// another.
+fn Forecast.kind_of(self, part: Part, size: SockSize) -> Kind {
+  has_missed_bath = part.stage.is_before_dyeing() and @baths_run.has(part.bath)
+  Kind { style: @order.style, size, bath: if has_missed_bath { none } else { part.bath } }
+}
+
+// The socks that have passed every stage.
+pub fn Forecast.finished(self, size: SockSize) -> Piles {
+  parts = @lots.flat_map(lot => lot.parts).filter(part => part.stage == :finished)
+  Piles(parts.map(part => Bundle { kind: @kind_of(part, size), socks: part.socks.at(size) }))
+}
+
+// Those socks, and the ones that are expected to survive the stages that they have left.
+pub fn Forecast.expected(self, size: SockSize) -> Piles { Piles(@expected_bundles(size)) }
+
+fn Forecast.expected_bundles(self, size: SockSize) -> List<Bundle> {
+  @lots.flat_map(lot => lot.parts).map(part => @survivors_of(part, size))
+}
+
+fn Forecast.survivors_of(self, part: Part, size: SockSize) -> Bundle {
+  Bundle { kind: @kind_of(part, size), socks: @survival.survivors(part.socks.at(size), part.stage) }
+}
+
+// Spare pairs of one size don't make up for missing pairs of another.
+pub fn Forecast.missing_pairs(self, size: SockSize) -> Size {
+  max(0, @order.pairs.at(size) - @expected(size).pairs())
+}
+
+// The lot to knit, which is empty if nothing is missing. It's none if losses are so heavy that no
+// lot would be large enough.
+pub fn Forecast.proposal(self) -> BySize? {
+  BySize(try @socks_to_knit(:small), try @socks_to_knit(:medium), try @socks_to_knit(:large))
+}
+
+fn Forecast.socks_to_knit(self, size: SockSize) -> Quantity? {
+  socks_for(@missing_pairs(size), @survival)
+}
+
+// The fewest dozens of socks from which this many pairs are expected to survive.
+fn socks_for(pairs: Size, survival: Survival) -> Quantity? {
+  claim (result == 0) == (pairs == 0)
+  claim if result is some(socks) {
+    socks % dozen == 0
+      and survival.survivors(socks, :knitting) >= 2 * pairs
+      and (socks == 0 or survival.survivors(socks - dozen, :knitting) < 2 * pairs)
+  } else {
+    survival.survivors(sizes.max_quantity / dozen * dozen, :knitting) < 2 * pairs
+  }
+
+  if pairs == 0 { return 0 }
+  share = survival.from(:knitting)
+  if share == 0 { return none }
+  Quantity.of((2 * pairs * whole).ceil_div(share).ceil_div(dozen) * dozen)
+}
+
+// Whether `after` is `before` with one more lot, all of whose socks are in `part`, being knitted.
+spec fn adds_lot(before: Forecast, after: Forecast, extra: Lot, part: Part) -> Bool {
+  extra.parts == [part]
+    and part.stage == :knitting
+    and after.lots == before.lots + [extra]
+    and Forecast { ..after, lots: before.lots } == before
+}
+
+// Once the proposed lot is underway, in whichever bath, nothing more is proposed.
+pub proof fn a_shortfall_is_knitted_once(
+  before: Forecast,
+  after: Forecast,
+  extra: Lot,
+  part: Part,
+) {
+  require adds_lot(before, after, extra, part) and before.proposal() == part.socks
+  claim after.proposal() == BySize {}
+
+  prove every size: SockSize { after.missing_pairs(size) == 0 } by {
+    extra_lots_count(before, after, extra, part, size)
+  }
+}
+
+// An extra lot of any size adds at least its own surviving pairs to the forecast.
+pub proof fn extra_lots_count(
+  before: Forecast,
+  after: Forecast,
+  extra: Lot,
+  part: Part,
+  size: SockSize,
+) {
+  require adds_lot(before, after, extra, part)
+
+  spec own_pairs = before.survival.survivors(part.socks.at(size), :knitting) / 2
+  claim after.expected(size).pairs() >= before.expected(size).pairs() + own_pairs
+
+  prove after.expected_bundles(size)
+    == before.expected_bundles(size) + [before.survivors_of(part, size)]
+}
