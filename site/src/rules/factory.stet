@@ -1,6 +1,7 @@
 // Everything that the board knows: its orders, its dye baths and its lots.
 import ./lots { Lot, Part, Tally }
 import ./refusals { Refusal }
+import ./schedule { Pace }
 import ./shades { Shade }
 import ./sizes { BySize }
 import ./workdays { Day }
@@ -27,6 +28,7 @@ pub type Factory {
   pub readonly orders: List<Order> = [],
   pub readonly baths: List<Bath> = [],
   pub readonly lots: List<Lot> = [],
+  pub pace: Pace = Pace {},
   next_lot: Int = 101,
 }
   // Every lot is for an order, and is only ever in a bath of that order's colour.
@@ -94,7 +96,7 @@ pub fn Factory.start_lot(
 ) -> ignorable Int {
   if order >= @orders.size { fail Refusal.not_found }
   if socks.total() == 0 { fail Refusal.no_socks }
-  bath = @book(booking, @orders[order].shade)
+  bath = @book(booking, @orders[order].shade, today)
   @lots.push(Lot(@next_lot, order, socks, bath, today))
   @next_lot += 1
   @next_lot - 1
@@ -109,18 +111,19 @@ pub fn Factory.count(edit self, id: PartId, tally: Tally, today: Day) {
   @lots[index].count(id.part, tally, today)
 }
 
-pub fn Factory.rebook(edit self, id: PartId, booking: Booking) {
+pub fn Factory.rebook(edit self, id: PartId, booking: Booking, today: Day) {
   claim if fails { identical(self, old self) }
 
   (index, part) = @locate(id)
   if @is_dyed(part) { fail Refusal.already_dyed }
-  bath = @book(booking, @orders[@lots[index].order].shade)
+  bath = @book(booking, @orders[@lots[index].order].shade, today)
   @lots[index].rebook(id.part, bath)
 }
 
-pub fn Factory.move_bath(edit self, bath: Size, day: Day) {
+pub fn Factory.move_bath(edit self, bath: Size, day: Day, today: Day) {
   if bath >= @baths.size { fail Refusal.not_found }
   if @has_run(bath) { fail Refusal.bath_has_run }
+  check_bath_day(day, today)
   @baths[bath].day = day
 }
 
@@ -131,7 +134,7 @@ fn Factory.locate(self, id: PartId) -> (Size, Part) {
 }
 
 // Returns the bath that a booking is for, and adds it if it's new.
-fn Factory.book(edit self, booking: Booking, shade: Shade) -> Size {
+fn Factory.book(edit self, booking: Booking, shade: Shade, today: Day) -> Size {
   match booking {
     :join(bath) => {
       if bath >= @baths.size { fail Refusal.not_found }
@@ -140,8 +143,14 @@ fn Factory.book(edit self, booking: Booking, shade: Shade) -> Size {
       bath
     }
     :new_bath(day) => {
+      check_bath_day(day, today)
       @baths.push(Bath { shade, day })
       @baths.size - 1
     }
   }
+}
+
+fn check_bath_day(day: Day, today: Day) {
+  if day < today { fail Refusal.day_has_gone }
+  if not workdays.is_working(day) { fail Refusal.weekend }
 }

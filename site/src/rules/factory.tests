@@ -19,9 +19,9 @@ test "socks can't go into a bath that has already run" {
   expect factory.has_missed_bath(factory.lots[1].parts[0])
   expect advance(edit factory, 102, [0]) fails :bath_has_run
   expect factory.start_lot(0, medium(12), :join(0), monday) fails :bath_has_run
-  expect factory.move_bath(0, monday + 9) fails :bath_has_run
+  expect factory.move_bath(0, monday + 9, monday) fails :bath_has_run
 
-  factory.rebook(first_part(102), :new_bath(monday + 7))
+  factory.rebook(first_part(102), :new_bath(monday + 7), monday)
   advance(edit factory, 102, [0])
   expect factory.lots[1].parts[0].bath == 1
 }
@@ -30,7 +30,7 @@ test "socks that were in the dyehouse when their bath ran were dyed in it" {
   var factory = two_lots()
   advance(edit factory, 102, [0, 0])
   advance(edit factory, 101, [0, 0, 0])
-  expect factory.rebook(first_part(102), :new_bath(monday + 7)) fails :already_dyed
+  expect factory.rebook(first_part(102), :new_bath(monday + 7), monday) fails :already_dyed
   advance(edit factory, 102, [0])
 }
 
@@ -49,4 +49,12 @@ test "once knitting has begun, an order's numbers can change but its sock can't"
   expect factory.change_order(0, order_of(medium(60), shade: :wine)) fails :already_knitted
   expect factory.change_order(0, order_of(medium(0))) fails :no_socks
   expect factory.orders == [order_of(medium(60))]
+}
+
+test "a bath can only be put on a working day that hasn't gone" {
+  var factory = two_lots()
+  expect factory.move_bath(0, monday + 5, monday) fails :weekend
+  expect factory.rebook(first_part(102), :new_bath(monday - 3), monday) fails :day_has_gone
+  factory.move_bath(0, monday, monday)
+  expect factory.baths == [Bath { shade: :navy, day: monday }]
 }

@@ -49,7 +49,7 @@ test "a lot that misses its bath no longer pairs with the socks that were in it"
   expect usual(factory).missing_pairs(:medium) == 0
   advance(edit factory, 102, [1, 0, 0])
   expect usual(factory).missing_pairs(:medium) == 1
-  factory.rebook(first_part(103), :new_bath(monday + 9))
+  factory.rebook(first_part(103), :new_bath(monday + 9), monday)
   expect usual(factory).expected(:medium).odd() == 2
 }
 

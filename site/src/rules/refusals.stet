@@ -11,6 +11,8 @@ pub type Refusal =
   | already_knitted
   | bath_has_run
   | wrong_shade
+  | day_has_gone
+  | weekend
 
 pub fn Refusal.explanation(self) -> Text {
   match self {
@@ -23,5 +25,7 @@ pub fn Refusal.explanation(self) -> Text {
     :already_knitted => "The style and colour can't change once knitting has begun."
     :bath_has_run => "That dye bath has already run. Book another."
     :wrong_shade => "That dye bath is for another colour."
+    :day_has_gone => "That day has gone. Choose today or later."
+    :weekend => "The dyehouse is closed at the weekend."
   }
 }

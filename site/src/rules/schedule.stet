@@ -1,0 +1,89 @@
+// When socks will get where they're going. A stage takes whole working days, and the next one
+// starts on the working day after. Lots don't queue for machines.
+import ./lots { Part }
+import ./stages { Stage }
+import ./workdays { Day }
+
+pub type SocksADay = Int where 1 <= it <= 999_999, "Enter a whole number from 1 to 999,999."
+
+// How fast a lot gets through each stage. A dye bath takes a day, however many socks are in it.
+pub data Pace {
+  knitting: SocksADay = 600,
+  toe_closing: SocksADay = 1200,
+  boarding: SocksADay = 2400,
+  pairing: SocksADay = 2400,
+}
+
+pub fn Pace.days(self, stage: Stage, socks: Int) -> Int {
+  match stage {
+    :knitting => socks.ceil_div(@knitting)
+    :toe_closing => socks.ceil_div(@toe_closing)
+    :dyeing => 1
+    :boarding => socks.ceil_div(@boarding)
+    :pairing => socks.ceil_div(@pairing)
+    :finished => 0
+  }
+}
+
+pub data Schedule { pace: Pace, today: Day }
+
+// A part that's overdue at its stage is expected to get through it today.
+fn Schedule.last_day_at_stage(self, part: Part) -> Day {
+  days = @pace.days(part.stage, part.socks.total())
+  max(workdays.plus(part.since, days - 1), workdays.plus(@today, 0))
+}
+
+// The first day on which a part could go into a dye bath.
+pub fn Schedule.ready_day(self, part: Part) -> Day {
+  closing_days = @pace.days(:toe_closing, part.socks.total())
+  match part.stage {
+    :knitting => workdays.plus(@last_day_at_stage(part), closing_days + 1)
+    :toe_closing => workdays.next(@last_day_at_stage(part))
+    else => workdays.plus(@today, 0)
+  }
+}
+
+// The working days that a part would wait for a bath. It's negative if the part would be late.
+pub fn Schedule.days_to_spare(self, part: Part, bath_day: Day) -> Int {
+  // A new lot catches a bath just if there's time to knit it and close its toes before that day.
+  spec socks = part.socks.total()
+  claim if part.stage == :knitting and part.since == @today and socks > 0 {
+    result
+      == workdays.between(@today, bath_day)
+        - @pace.days(:knitting, socks)
+        - @pace.days(:toe_closing, socks)
+  }
+
+  // Nobody is told that socks will catch a bath whose day has gone.
+  claim if workdays.is_working(bath_day) and bath_day < @today { result < 0 }
+
+  workdays.between(@ready_day(part), bath_day)
+}
+
+// The day that a part will pass pairing. If it's late for its bath, it's dyed as soon as it's
+// ready.
+pub fn Schedule.finish_day(self, part: Part, bath_day: Day) -> Day {
+  boarding_days = @pace.days(:boarding, part.socks.total())
+  pairing_days = @pace.days(:pairing, part.socks.total())
+  match part.stage {
+    :boarding => workdays.plus(@last_day_at_stage(part), pairing_days)
+    :pairing => @last_day_at_stage(part)
+    :finished => part.since
+    else => workdays.plus(max(bath_day, @ready_day(part)), boarding_days + pairing_days)
+  }
+}
+
+pub data Span { key stage: Stage, first: Day, days: Int }
+
+// The days that a lot would spend at each stage, if it started today.
+pub fn Schedule.route(self, socks: Int, bath_day: Day) -> List<Span> {
+  var spans = List<Span>(), first = workdays.plus(@today, 0)
+  for stage in stages.working {
+    if stage == :dyeing { first = max(first, bath_day) }
+    days = @pace.days(stage, socks)
+    spans.push(Span { stage, first, days })
+    first = workdays.plus(first, days)
+  }
+
+  spans
+}
