@@ -23,6 +23,9 @@ pub type Booking = join(bath: Size) | new_bath(day: Day)
 
 pub data PartId { lot: Int, part: Size }
 
+// A part that has socks in it, with what's known of its lot.
+pub data Card { key id: PartId, order: Size, part: Part }
+
 // Orders and baths are never removed, so each is known by its position.
 pub type Factory {
   pub readonly orders: List<Order> = [],
@@ -46,10 +49,38 @@ pub fn Factory.lot(self, number: Int) -> read Lot? {
 
 pub fn Factory.lots_for(self, order: Size) -> List<Lot> { @lots.filter(lot => lot.order == order) }
 
+// The cards of the orders that are open.
+pub fn Factory.cards(self) -> List<Card> {
+  var found = List<Card>()
+  for lot in @lots {
+    if @orders[lot.order].is_closed { continue }
+    for index, part in lot.parts {
+      if part.socks.total() == 0 { continue }
+      found.push(Card { id: PartId { lot: lot.number, part: index }, order: lot.order, part })
+    }
+  }
+
+  found
+}
+
+// Every lot after an order's first is an extra one.
+pub fn Factory.is_extra(self, order: Size, number: Int) -> Bool {
+  @lots.any(lot => lot.order == order and lot.number < number)
+}
+
+// The baths that have socks booked on them and have yet to run, from the earliest.
+pub fn Factory.open_baths(self) -> List<Size> {
+  @baths_of(@cards().map(card => card.part)).filter(bath => not @has_run(bath))
+}
+
 // The baths that an order's socks are booked on or were dyed in, from the earliest.
 pub fn Factory.baths_for(self, order: Size) -> List<Size> {
+  @baths_of(@lots_for(order).flat_map(lot => lot.parts))
+}
+
+fn Factory.baths_of(self, parts: [Part]) -> List<Size> {
   var used = List<Size>()
-  for part in @lots_for(order).flat_map(lot => lot.parts) {
+  for part in parts {
     if part.socks.total() > 0 and not used.has(part.bath) { used.push(part.bath) }
   }
 

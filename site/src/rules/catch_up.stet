@@ -1,0 +1,127 @@
+// Whether a lot that starts today can catch its order's dye bath, and what else can be done.
+import ./factory { Factory }
+import ./lots { Part }
+import ./schedule { Schedule }
+import ./sizes { BySize }
+import ./workdays { Day }
+
+pub type Dyeing =
+  | share(bath: Size)  // It catches the bath that the rest of its order is booked on.
+  | hold(bath: Size)   // That bath is put off until the lot is ready.
+  | join(bath: Size)   // It goes into another order's bath of the same colour.
+  | alone              // It gets a new bath.
+
+// One way to get a new lot dyed. `made_late` has the orders whose other lots it would push past
+// their due day, or further past it.
+pub data Way { key dyeing: Dyeing, dyed_on: Day, finished_on: Day, made_late: List<Size> }
+
+pub type Race =
+  | in_time(bath: Size, days_to_spare: Int)
+  | too_late(bath: Size, days: Int)
+  | already_run(bath: Size)
+  | no_bath
+
+pub data CatchUp { race: Race, ways: List<Way>, best: Way }
+
+pub fn CatchUp.new(factory: Factory, order: Size, socks: BySize, today: Day) -> CatchUp {
+  schedule = Schedule { pace: factory.pace, today }
+  part = Part { socks, stage: :knitting, since: today, bath: factory.baths.size }
+  race = race_for(factory, order, schedule, part)
+  ways = choices(factory, order, race, schedule.ready_day(part))
+    .map(dyeing => way_for(factory, dyeing, schedule, part))
+  CatchUp { race, best: best_of(ways, factory.orders[order].due), ways }
+}
+
+// If an order has several baths to come, the race is for the first that can be caught.
+fn race_for(factory: Factory, order: Size, schedule: Schedule, part: Part) -> Race {
+  claim if result is :in_time(bath, days) {
+    not factory.has_run(bath) and 0 <= days == schedule.days_to_spare(part, factory.baths[bath].day)
+  }
+
+  var race = Race.no_bath
+  for bath in factory.baths_for(order) {
+    if factory.has_run(bath) {
+      if race is not :too_late(_, _) { race = :already_run(bath) }
+      continue
+    }
+
+    spare = schedule.days_to_spare(part, factory.baths[bath].day)
+    if spare >= 0 { return :in_time(bath, spare) }
+    race = :too_late(bath, -spare)
+  }
+
+  race
+}
+
+// Those that keep the order in one shade come first, and a bath of its own, which costs most, is
+// last.
+fn choices(factory: Factory, order: Size, race: Race, ready: Day) -> List<Dyeing> {
+  var found = List<Dyeing>()
+  if race is :in_time(bath, _) { found.push(:share(bath)) }
+  if race is :too_late(bath, _) { found.push(:hold(bath)) }
+  for other in factory.open_baths() {
+    suits = factory.baths[other].shade == factory.orders[order].shade
+      and factory.baths[other].day >= ready
+    if suits and not found.has(:share(other)) { found.push(:join(other)) }
+  }
+
+  found.push(:alone)
+  found
+}
+
+fn way_for(factory: Factory, dyeing: Dyeing, schedule: Schedule, part: Part) -> Way {
+  dyed_on = match dyeing {
+    :share(bath) | :join(bath) => factory.baths[bath].day
+    :hold(_) | :alone => schedule.ready_day(part)
+  }
+
+  Way {
+    dyeing,
+    dyed_on,
+    finished_on: schedule.finish_day(part, dyed_on),
+    made_late: if dyeing is :hold(held) {
+      made_late(factory, held, dyed_on, schedule.today)
+    } else {
+      []
+    },
+  }
+}
+
+// The orders that would be late, or later than they are, if a bath were moved to this day.
+pub fn made_late(factory: Factory, bath: Size, day: Day, today: Day) -> List<Size> {
+  schedule = Schedule { pace: factory.pace, today }
+  var orders = List<Size>()
+  for card in factory.cards() {
+    if card.part.bath != bath or orders.has(card.order) { continue }
+    limit =
+      max(factory.orders[card.order].due, schedule.finish_day(card.part, factory.baths[bath].day))
+    if schedule.finish_day(card.part, day) > limit { orders.push(card.order) }
+  }
+
+  orders
+}
+
+// The first of the ways that make no other lot late, and that are on time or else the least late.
+fn best_of(ways: [Way], due: Day) -> Way {
+  ways.min_by(way => (way.made_late.size, max(due, way.finished_on)))
+    else panic("a lot can always be dyed alone")
+}
+
+// Starts the lot, and returns its number. If any of this is refused, none of it is done.
+pub fn Way.start(
+  self,
+  edit factory: Factory,
+  order: Size,
+  socks: BySize,
+  today: Day,
+) -> ignorable Int {
+  var changed = copy factory
+  if @dyeing is :hold(held) { changed.move_bath(held, @dyed_on, today) }
+  number = match @dyeing {
+    :share(bath) | :hold(bath) | :join(bath) => changed.start_lot(order, socks, :join(bath), today)
+    :alone => changed.start_lot(order, socks, :new_bath(@dyed_on), today)
+  }
+
+  factory = changed
+  number
+}

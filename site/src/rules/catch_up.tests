@@ -1,0 +1,71 @@
+import ./fixtures { advance, medium, monday, order_of }
+
+// An extra lot that starts on Monday is ready for a bath on Wednesday, and is then finished on
+// Friday.
+const tuesday = monday + 1
+const wednesday = monday + 2
+const thursday = monday + 3
+const friday = monday + 4
+
+// Lot 101 is waiting in the dyehouse for bath 0.
+fn with_bath_on(day: Day) -> Factory {
+  var factory = Factory()
+  factory.add_order(order_of(medium(60)))
+  factory.start_lot(0, medium(100), :new_bath(day), monday)
+  advance(edit factory, 101, [0, 0])
+  factory
+}
+
+fn extra_lot(factory: Factory) -> CatchUp { CatchUp(factory, 0, medium(24), monday) }
+
+test "a lot that's ready by the day of the shared bath goes into it" {
+  expect extra_lot(with_bath_on(wednesday)).race == :in_time(0, 0)
+
+  plan = extra_lot(with_bath_on(friday))
+  expect plan.race == :in_time(0, 2)
+  expect plan.ways.map(way => way.dyeing) == [:share(0), :alone]
+  expect plan.best
+    == Way { dyeing: :share(0), dyed_on: friday, finished_on: tuesday + 7, made_late: [] }
+}
+
+test "a bath is held for a late lot if that makes nobody late" {
+  var factory = with_bath_on(tuesday)
+  plan = extra_lot(factory)
+  expect plan.race == :too_late(0, 1)
+  expect plan.best
+    == Way { dyeing: :hold(0), dyed_on: wednesday, finished_on: friday, made_late: [] }
+
+  plan.best.start(edit factory, 0, medium(24), monday)
+  expect factory.baths.map(bath => bath.day) == [wednesday]
+  expect factory.lots[1].parts[0].bath == 0
+}
+
+test "a bath isn't held at the cost of another order that shares it" {
+  var factory = with_bath_on(tuesday)
+  factory.add_order(order_of(medium(5), due: thursday))
+  factory.start_lot(1, medium(12), :join(0), monday)
+  advance(edit factory, 102, [0, 0])
+
+  plan = extra_lot(factory)
+  expect plan.ways.map(way => (way.dyeing, way.made_late)) == [(:hold(0), [1]), (:alone, [])]
+  expect plan.best.dyeing == :alone
+}
+
+test "after the shared bath has run, another of its colour is used if it's soon enough" {
+  for (day, best) in [(friday, Dyeing.join(2)), (friday + 7, :alone)] {
+    var factory = with_bath_on(monday)
+    advance(edit factory, 101, [0])
+    factory.start_lot(
+      factory.add_order(order_of(medium(5), shade: :wine)),
+      medium(12),
+      :new_bath(day),
+      monday,
+    )
+    factory.start_lot(factory.add_order(order_of(medium(5))), medium(12), :new_bath(day), monday)
+
+    plan = extra_lot(factory)
+    expect plan.race == :already_run(0)
+    expect plan.ways.map(way => way.dyeing) == [:join(2), :alone]
+    expect plan.best.dyeing == best
+  }
+}
