@@ -32,6 +32,7 @@ pub type Factory {
   pub readonly baths: List<Bath> = [],
   pub readonly lots: List<Lot> = [],
   pub pace: Pace = Pace {},
+  pub is_sample: Bool = false,
   next_lot: Int = 101,
 }
   // Every lot is for an order, and is only ever in a bath of that order's colour.

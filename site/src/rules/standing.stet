@@ -1,0 +1,103 @@
+// How each card and each order stands, all things considered.
+import ./catch_up { CatchUp }
+import ./factory { Factory, Order }
+import ./forecast { Forecast }
+import ./losses { Outlook }
+import ./lots { Part }
+import ./schedule { Schedule }
+import ./sizes { BySize, SockSize }
+import ./workdays { Day }
+
+// Where a part stands with its dye bath.
+pub type Timing = on_time(days_to_spare: Int) | behind(days: Int) | missed | waiting | dyed
+
+pub fn timing(factory: Factory, part: Part, today: Day) -> Timing {
+  if factory.is_dyed(part) { return :dyed }
+  if factory.has_missed_bath(part) { return :missed }
+  if part.stage == :dyeing { return :waiting }
+  spare = Schedule { pace: factory.pace, today }.days_to_spare(part, factory.baths[part.bath].day)
+  if spare < 0 { :behind(-spare) } else { :on_time(spare) }
+}
+
+// An order's figures for one size. `odd` is in socks, and the others are in pairs.
+pub data Line {
+  key size: SockSize,
+  ordered: Int,
+  finished: Int,
+  expected: Int,
+  missing: Int,
+  odd: Int,
+}
+
+pub type Status = not_started | complete | short | bath_trouble | late | covered
+
+pub data Standing {
+  key id: Size,
+  order: Order,
+  lines: List<Line>,
+  status: Status,
+  proposal: BySize?,
+  catch_up: CatchUp?,  // This is for the proposal, if that has any socks in it.
+  finish_day: Day?,    // This is none if none of its socks are on the floor.
+  extra_socks_underway: Int,
+}
+
+pub fn Standing.new(factory: Factory, id: Size, outlook: Outlook, today: Day) -> Standing {
+  order = factory.orders[id]
+  forecast = Forecast(factory, id, outlook)
+  lines = SockSize.all.map(size => line_for(forecast, size))
+  proposal = forecast.proposal()
+  underway = factory.cards().filter(card => card.order == id and card.part.stage != :finished)
+  finish_day = underway.map(card => finish_day_of(factory, card.part, today)).max()
+
+  status: Status = if forecast.lots.is_empty() {
+    :not_started
+  } else if lines.all(line => line.finished >= line.ordered) {
+    :complete
+  } else if lines.any(line => line.missing > 0) {
+    :short
+  } else if underway.any(card => timing(factory, card.part, today) is :behind(_) | :missed) {
+    :bath_trouble
+  } else if finish_day is some(day) and day > order.due {
+    :late
+  } else {
+    :covered
+  }
+
+  Standing {
+    id,
+    order,
+    lines,
+    status,
+    proposal,
+    catch_up: if proposal is some(socks) and socks.total() > 0 {
+      CatchUp(factory, id, socks, today)
+    } else {
+      none
+    },
+    finish_day,
+    extra_socks_underway: underway
+      .filter(card => factory.is_extra(id, card.id.lot))
+      .sum(card => card.part.socks.total()),
+  }
+}
+
+pub fn Standing.missing_pairs(self) -> Int { @lines.sum(line => line.missing) }
+
+fn line_for(forecast: Forecast, size: SockSize) -> Line {
+  expected = forecast.expected(size)
+  Line {
+    size,
+    ordered: forecast.order.pairs.at(size),
+    finished: forecast.finished(size).pairs(),
+    expected: expected.pairs(),
+    missing: forecast.missing_pairs(size),
+    odd: expected.odd(),
+  }
+}
+
+fn finish_day_of(factory: Factory, part: Part, today: Day) -> Day {
+  // A bath may have been run ahead of its day.
+  bath_day = if factory.has_run(part.bath) { today } else { factory.baths[part.bath].day }
+  Schedule { pace: factory.pace, today }.finish_day(part, bath_day)
+}

@@ -1,0 +1,32 @@
+import ./fixtures { advance, medium, monday, order_of }
+import ./sample
+
+fn status_on(factory: Factory, today: Day) -> Status { Standing(factory, 0, :usual, today).status }
+
+test "an order's status follows its lot through the factory" {
+  var factory = Factory()
+  factory.add_order(order_of(medium(10), due: monday + 7))
+  expect status_on(factory, monday) == :not_started
+
+  factory.start_lot(0, medium(24), :new_bath(monday + 3), monday)
+  expect status_on(factory, monday + 1) == :covered
+  expect status_on(factory, monday + 2) == :bath_trouble
+
+  factory.move_bath(0, monday + 4, monday)
+  expect status_on(factory, monday) == :late
+
+  advance(edit factory, 101, [4])
+  expect status_on(factory, monday) == :short
+
+  advance(edit factory, 101, [0, 0, 0, 0])
+  expect status_on(factory, monday + 99) == :complete
+}
+
+test "the sample tells the same story on every day of the week" {
+  today = monday + each(0..7)
+  factory = sample.build(today)
+  standings = [2, 3, 4, 5, 6].map(id => Standing(factory, id, :usual, today))
+  expect standings.map(it => it.status) == [:short, :short, :covered, :covered, :covered]
+  expect standings.filter_map(it => it.catch_up?.race) == [:in_time(2, 1), :too_late(3, 1)]
+  expect standings.map(it => it.extra_socks_underway) == [0, 0, 84, 0, 0]
+}
