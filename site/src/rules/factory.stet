@@ -1,4 +1,5 @@
 // Everything that the board knows: its orders, its dye baths and its lots.
+import json { Json }
 import ./lots { Lot, Part, Tally }
 import ./refusals { Refusal }
 import ./schedule { Pace }
@@ -41,6 +42,8 @@ pub type Factory {
       part.bath < @baths.size and @baths[part.bath].shade == @orders[lot.order].shade
     }
   }
+
+pub Factory is Json
 
 pub fn Factory.new() -> Factory { Factory {} }
 
@@ -116,6 +119,12 @@ pub fn Factory.change_order(edit self, id: Size, order: Order) {
   if not is_same_sock and @lots.any(lot => lot.order == id) { fail Refusal.already_knitted }
   if order.pairs.total() == 0 { fail Refusal.no_socks }
   @orders[id] = order
+}
+
+// A closed order leaves the board, but its counts still inform the forecast.
+pub fn Factory.set_closed(edit self, order: Size, is_closed: Bool) {
+  if order >= @orders.size { fail Refusal.not_found }
+  @orders[order].is_closed = is_closed
 }
 
 // Puts a lot on the knitting machines, and returns its number.

@@ -1,4 +1,5 @@
 // A lot is a number of socks that were knitted together. It's counted each time it leaves a stage.
+import json { Json }
 import ./refusals { Refusal }
 import ./sizes { BySize, SockSize }
 import ./stages { Stage }
@@ -26,6 +27,8 @@ pub type Lot {
     @parts.sum(part => part.socks.at(size)) + @counts.sum(count => count.tally.rejected.at(size))
       == @knitted.at(size)
   }
+
+pub Lot is Json
 
 pub fn Lot.new(number: Int, order: Size, knitted: BySize, bath: Size, today: Day) -> Lot {
   Lot {

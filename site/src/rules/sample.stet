@@ -69,6 +69,8 @@ fn Story.shipped_orders(edit self) {
   @count(-10, BySize(6, 12, 11))
   @count(-9, BySize(2, 4, 5))
   @count(-8, BySize(3, 6, 5))
+
+  for order in 0..@factory.orders.size { @factory.set_closed(order, true) }
 }
 
 fn Story.day(self, days_on: Int) -> Day { workdays.plus(@today, days_on) }

@@ -1,0 +1,20 @@
+.masthead {
+  display: flex;
+  align-items: center;
+  gap: 0.75rem;
+  padding: 0.6rem 1.25rem;
+  background: #17367d url(/tile.svg) 0 0 / 64px;
+  color: #fff;
+}
+.logo { display: flex }
+hgroup { flex: 1; gap: 0 }
+h1 { font-size: 1.4rem; line-height: 1.15 }
+.today { margin: 0; color: #c9d7f5; font-size: 0.8rem }
+
+main { max-width: 110rem; margin: auto; padding: 0.25rem 1.25rem 2rem }
+
+@media (max-width: 40rem) {
+  .masthead, main { padding-inline: 0.75rem }
+  .logo { display: none }
+  h1 { font-size: 1.1rem }
+}

@@ -1,0 +1,14 @@
+.stages {
+  display: grid;
+  grid-template-columns: repeat(6, minmax(12.2rem, 1fr));
+  gap: 0.5rem;
+  position: relative;
+  overflow-x: auto;
+}
+
+.stage { display: flex; flex-direction: column; padding: 0.5rem; border-radius: 12px; background: var(--well) }
+.stage[data-stage="dyeing"] { background: light-dark(#dde5f3, #1b2232) }
+
+.stage > header { display: grid; grid-template-columns: 1fr auto; align-items: baseline; line-height: 1.25; padding: 0.15rem 0.3rem 0.5rem }
+h3 { font-size: 1.1rem }
+[lang="pt"] { font-style: italic }

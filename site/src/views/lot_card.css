@@ -1,0 +1,15 @@
+.lot { display: grid; flex: 1; gap: 0.45rem; min-width: 0 }
+
+header { display: flex; align-items: start; gap: 0.5rem; position: relative; min-width: 0 }
+header div { min-width: 0; line-height: 1.3 }
+h4 { font: 600 0.95rem/1.2 var(--font-sans) }
+.badge { position: absolute; inset: -0.1rem 0 auto auto }
+.customer { display: block; overflow: hidden; text-overflow: ellipsis; white-space: nowrap }
+
+dl { display: grid; grid-template-columns: repeat(3, 1fr); gap: 2px; margin: 0; text-align: center }
+dl div { padding: 0.2rem 0; border-radius: 4px; background: var(--paper) }
+dt { font-size: 0.68rem; color: var(--muted-foreground) }
+dd { margin: 0; font-weight: 600 }
+.zero dd { font-weight: 400; color: var(--muted-foreground) }
+
+.timing.danger, .timing.warning { font-weight: 600 }

@@ -1,0 +1,47 @@
+import ../rules/factory { Card }
+import ../rules/sizes { SockSize }
+import ../rules/standing
+import ../state
+import ./sock { Sock }
+import ./words
+
+pub view LotCard(card: Card) {
+  order = state.factory.orders.get(card.order) else return
+
+  <article class="lot" aria-label={words.lot(card.id)}>
+    <header>
+      <Sock shade={order.shade} is_dyed={state.factory.is_dyed(card.part)}/>
+      <div>
+        <h4>{words.lot(card.id)}</h4>
+        <small class="customer">{order.customer}</small>
+      </div>
+      if state.factory.is_extra(card.order, card.id.lot) {
+        <span class="badge primary">"Extra"</span>
+      }
+    </header>
+    <dl>
+      for size in SockSize.all {
+        <div class.zero={card.part.socks.at(size) == 0}>
+          <dt>{size.label}</dt>
+          <dd>{card.part.socks.at(size).with_commas()}</dd>
+        </div>
+      }
+    </dl>
+    <BathNote card={card}/>
+  </article>
+}
+
+view BathNote(card: Card) {
+  bath = state.factory.baths.get(card.part.bath) else return
+  name = words.bath(card.part.bath)
+
+  match standing.timing(state.factory, card.part, state.today) {
+    :dyed => <small class="timing">"Dyed in {name}"</small>
+    :waiting if bath.day < state.today => <small class="timing warning">
+      "{name} was due {words.day(bath.day)}"
+    </small>
+    :waiting | :on_time(_) => <small class="timing">"{name} on {words.day(bath.day)}"</small>
+    :behind(days) => <small class="timing danger">"{words.days(days)} late for {name}"</small>
+    :missed => <small class="timing danger">"Missed {name}"</small>
+  }
+}
