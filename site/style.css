@@ -15,6 +15,7 @@
 :root:has(:modal) { overflow: hidden }
 
 html, body { background: var(--paper); font-variant-numeric: tabular-nums }
+h1, h2, h3, h4, p { margin: 0 }
 h2, h3 { font-family: var(--font-heading) }
 small:not(.danger, .warning, .success) { color: var(--muted-foreground) }
 
@@ -27,3 +28,8 @@ small:not(.danger, .warning, .success) { color: var(--muted-foreground) }
 }
 .section-heading h2 { font-size: 1.35rem }
 .section-heading p { flex: 1 1 16rem; color: var(--muted-foreground) }
+
+input:user-invalid { border-color: var(--destructive) }
+
+.dialog-heading { display: flex; align-items: center; justify-content: start; gap: 0.75rem; overflow-wrap: anywhere }
+.dialog-heading h2 { font-size: 1.4rem }

@@ -1,5 +1,7 @@
+import widgets/toasts
 import ./state
 import ./views/floor { Floor }
+import ./views/open_dialog { OpenDialog }
 import ./views/sock { Sock }
 import ./views/words
 
@@ -15,5 +17,7 @@ view Page() {
     <main>
       <Floor/>
     </main>
+    <OpenDialog/>
+    <toasts.ToastList/>
   </div>
 }

@@ -1,14 +1,43 @@
 // The factory, which is saved in the browser, and today's date.
 import locale
 import storage
+import widgets/toasts
+import ./dialogs
+import ./rules/changes { Change }
+import ./rules/factory { Factory }
+import ./rules/refusals { Refusal }
 import ./rules/sample
 import ./rules/workdays { Day }
 
 pub var today = current_day()
 
-live store = storage.slot("factory", sample.build(@today), area: :unsent)
+// An open dialog may be about something that another tab has just changed.
+live store =
+  storage.slot("factory", sample.build(@today), area: :unsent, on.outside_change: dialogs.close())
 
 pub live factory = @store.value
+
+// Makes a change and saves it, and tells the planner what happened.
+pub fn make(change: Change, news: Str) {
+  day = @today
+  @store.change(saved => saved = change.applied_to(copy saved, day)) catch refusal {
+    return toasts.show(refusal.explanation(), kind: :error)
+  }
+
+  dialogs.close()
+  toasts.show(news, kind: :success)
+}
+
+pub type Trial = allowed(Factory) | refused(Refusal)
+
+// Finds out what a change would do, without making it.
+pub fn try_out(change: Change) -> Trial {
+  :allowed(change.applied_to(@factory, @today) catch refusal { return :refused(refusal) })
+}
+
+pub fn Trial.problem(self) -> Text? {
+  if self is :refused(refusal) { refusal.explanation() } else { none }
+}
 
 fn current_day() -> Day {
   (locale.local_date(Clock.now()) else panic("the clock is beyond the calendar")).day_number()

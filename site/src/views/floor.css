@@ -12,3 +12,8 @@
 .stage > header { display: grid; grid-template-columns: 1fr auto; align-items: baseline; line-height: 1.25; padding: 0.15rem 0.3rem 0.5rem }
 h3 { font-size: 1.1rem }
 [lang="pt"] { font-style: italic }
+
+/* These restyle the list, the rows and the handles of extra/sortable. */
+.lots { flex: 1; min-height: 10rem }
+.lots > :global(li) { position: relative; padding: 0.55rem; border: 0; border-radius: 9px; background: var(--sheet); box-shadow: var(--lift) }
+.lots > :global(li > button) { position: absolute; inset: 0.1rem 0 auto auto }

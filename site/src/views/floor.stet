@@ -1,4 +1,9 @@
 // The board itself, with a column for each stage.
+import unicode
+import extra/sortable
+import widgets/toasts
+import ../dialogs
+import ../rules/factory { PartId }
 import ../rules/stages { Stage }
 import ../state
 import ./lot_card { LotCard }
@@ -7,24 +12,43 @@ import ./words
 pub view Floor() {
   live cards = state.factory.cards()
   live columns = Stage.all.map(stage => @cards.filter(card => card.part.stage == stage))
+  live board =
+    sortable.board(@columns, card => card.id, card => words.lot(card.id), on.move: drop(value))
 
   <section>
     <header class="section-heading">
       <h2>"Factory floor"</h2>
+      <p>"Drag a lot to its next stage, and count what came through."</p>
     </header>
     <div class="stages">
       for index, stage in Stage.all key stage {
+        socks = @columns[index].sum(card => card.part.socks.total())
         <section class="stage" data-stage={stage}>
           <header>
             <h3>{stage.label}</h3>
-            <small class="total">
-              {words.socks(@columns[index].sum(card => card.part.socks.total()))}
-            </small>
+            <small class="total">{words.socks(socks)}</small>
             <small lang="pt">{stage.portuguese}</small>
           </header>
-          for card in @columns[index] { <LotCard card={card}/> }
+          <sortable.Column board={@board} index={index} label={stage.label} class="lots">
+            view row(card) { <LotCard card={card}/> }
+          </sortable.Column>
         </section>
       }
     </div>
   </section>
+}
+
+// A drop never moves socks by itself. They move when their count is saved.
+fn drop(move: sortable.Move<PartId>) {
+  card = state.factory.cards().first_where(it => it.id == move.id) else return
+  steps = move.to.list - Int(card.part.stage)
+  if steps == 1 {
+    dialogs.open(:count(card))
+  } else if steps == 0 {
+    toasts.show("Lots stay in the order that they were started.")
+  } else if steps < 0 {
+    toasts.show("Lots only move onward.")
+  } else if card.part.stage.next() is some(next) {
+    toasts.show("{words.lot(card.id)} has to go to {unicode.lower(next.label)} first.")
+  }
 }

@@ -11,3 +11,41 @@ test "each column has its own lots and their total" {
   expect tab.texts(css("[data-stage=dyeing] dd")) == ["138", "319", "283"]
   expect tab.texts(css(".lot:has(.badge) h4")) == ["Lot 106"]
 }
+
+fn column(stage: Stage) -> Text { css("[data-stage={stage.name}] ul") }
+
+test "a drop on the next stage asks for a count, and the lot stays put if that's cancelled" {
+  tab = open_tab("/")
+  tab.resize(1440, 1000)
+  tab.drag(css("h4", text: "Lot 105"), column(:pairing))
+  expect tab.is_visible("Count Lot 105 out of boarding")
+  tab.press("escape")
+  expect tab.texts(css("[data-stage=boarding] h4")) == ["Lot 105"]
+
+  tab.drag(css("h4", text: "Lot 105"), column(:pairing))
+  tab.click("Move to pairing")
+  expect tab.texts(css("[data-stage=pairing] h4")) == ["Lot 105", "Lot 108/2"]
+}
+
+test "a lot can't skip a stage or go back" {
+  tab = open_tab("/")
+  tab.resize(1440, 1000)
+  tab.drag(css("h4", text: "Lot 104"), column(:pairing))
+  expect tab.is_visible("Lot 104 has to go to boarding first.")
+  tab.drag(css("h4", text: "Lot 104"), column(:knitting))
+  expect tab.has_text(css(".toasts"), "Lots only move onward.")
+  expect tab.count(css("dialog")) == 0
+  expect tab.texts(css("[data-stage=dyeing] h4")) == ["Lot 104"]
+}
+
+test "Escape in the middle of a drag changes nothing" {
+  tab = open_tab("/")
+  tab.resize(1440, 1000)
+  tab.point_at(css("h4", text: "Lot 104"), 5.0, 5.0)
+  tab.pointer_down()
+  tab.point_at(column(:boarding), 60.0, 200.0)
+  tab.press("escape")
+  tab.pointer_up()
+  expect tab.count(css("dialog")) == 0
+  expect tab.texts(css("[data-stage=dyeing] h4")) == ["Lot 104"]
+}

@@ -1,3 +1,5 @@
+import icons { Icon }
+import ../dialogs
 import ../rules/factory { Card }
 import ../rules/sizes { SockSize }
 import ../rules/standing
@@ -12,12 +14,14 @@ pub view LotCard(card: Card) {
     <header>
       <Sock shade={order.shade} is_dyed={state.factory.is_dyed(card.part)}/>
       <div>
-        <h4>{words.lot(card.id)}</h4>
+        <div class="name">
+          <h4>{words.lot(card.id)}</h4>
+          if state.factory.is_extra(card.order, card.id.lot) {
+            <span class="badge primary">"Extra"</span>
+          }
+        </div>
         <small class="customer">{order.customer}</small>
       </div>
-      if state.factory.is_extra(card.order, card.id.lot) {
-        <span class="badge primary">"Extra"</span>
-      }
     </header>
     <dl>
       for size in SockSize.all {
@@ -28,6 +32,15 @@ pub view LotCard(card: Card) {
       }
     </dl>
     <BathNote card={card}/>
+    if card.part.stage != :finished {
+      <button
+        class="small"
+        aria-label="Count {words.lot(card.id)}"
+        on.click={dialogs.open(:count(card))}
+      >
+        "Count"<Icon name={icons.arrow_right}/>
+      </button>
+    }
   </article>
 }
 

@@ -21,4 +21,6 @@ pub fn lot(id: PartId) -> Text {
 
 pub fn socks(count: Int) -> Text { count.with_noun("sock", "socks") }
 
+pub fn pairs(count: Int) -> Text { count.with_noun("pair", "pairs") }
+
 pub fn days(count: Int) -> Text { count.with_noun("day", "days") }

@@ -1,0 +1,10 @@
+// Which dialog is open. There's never more than one.
+import ./rules/factory { Card }
+
+pub type Open = count(Card)
+
+pub var current: Open? = none
+
+pub fn open(dialog: Open) { @current = dialog }
+
+pub fn close() { @current = none }

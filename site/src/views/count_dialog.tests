@@ -1,0 +1,79 @@
+import test_tabs { css, open_tab }
+
+with test_tabs
+
+test "the good count follows the rejects, and a count outlasts a reload" {
+  tab = open_tab("/")
+  tab.click("Count Lot 105")
+  tab.type("Rejected in 39–42", "7")
+  expect tab.value("Good in 39–42") == "280"
+  tab.click("Move to pairing")
+  expect tab.is_visible("Lot 105: 558 good, 7 rejected.")
+
+  tab.reload()
+  expect tab.texts(css("[data-stage=pairing] [aria-label='Lot 105'] dd")) == ["278", "280", "0"]
+}
+
+test "a good count that was typed is kept, and the rest stay behind on a new card" {
+  tab = open_tab("/")
+  tab.click("Count Lot 105")
+  tab.type("Good in 35–38", "200")
+  tab.type("Rejected in 35–38", "3")
+  expect tab.texts(css(".staying")) == ["75", "0"]
+  tab.click("Move to pairing")
+  expect tab.texts(css("[data-stage=boarding] h4")) == ["Lot 105/2"]
+  expect tab.texts(css("[data-stage=boarding] dd")) == ["75", "0", "0"]
+}
+
+test "a count of too many socks, or of none, can't be saved" {
+  tab = open_tab("/")
+  tab.click("Count Lot 106")
+  tab.type("Good in 39–42", "36")
+  tab.type("Rejected in 39–42", "2")
+  expect tab.texts(css(".staying")) == ["0", "2 too many"]
+  expect tab.is_visible("That's more socks than there are in size 39–42.")
+  expect tab.is_disabled("Move to toe closing")
+
+  for field in ["Good in 35–38", "Good in 39–42", "Rejected in 39–42"] { tab.type(field, "") }
+  expect tab.is_visible("Count at least one sock.") and tab.is_disabled("Move to toe closing")
+}
+
+test "a reject count that isn't a whole number isn't taken for zero" {
+  tab = open_tab("/")
+  tab.click("Count Lot 105")
+  tab.type("Rejected in 35–38", each("-3", "2.5", "1o"))
+  tab.click("Move to pairing")
+  expect tab.is_visible("Count Lot 105 out of boarding")
+  tab.click("Cancel")
+  expect tab.texts(css("[data-stage=boarding] h4")) == ["Lot 105"]
+}
+
+test "the dialog says what a count will do to its order" {
+  tab = open_tab("/")
+  tab.click("Count Lot 108/2")
+  tab.type("Rejected in 43–46", "5")
+  expect tab.has_text(css(".outcome"), "will be covered.")
+
+  // That leaves 119 socks, for an order of 60 pairs.
+  tab.type("Rejected in 43–46", "6")
+  expect tab.has_text(css(".outcome"), "will be 1 pair short.")
+}
+
+test "the dialog warns of the lots that a bath will leave behind" {
+  tab = open_tab("/")
+  tab.click("Count Lot 103")
+  tab.click("Move to dyeing")
+  tab.click("Count Lot 103")
+  expect tab.has_text(css(".bath-warning"), "Lot 107, Lot 107/2 will need another bath.")
+  tab.click("Move to boarding")
+  expect tab.texts(css(".timing.danger")) == ["Missed Bath 3", "Missed Bath 3"]
+}
+
+test "a lot that's open in two tabs is only counted once" {
+  (first, second) = (open_tab("/"), open_tab("/"))
+  first.click("Count Lot 105")
+  second.click("Count Lot 105")
+  first.click("Move to pairing")
+  expect second.count(css("dialog")) == 0
+  expect second.texts(css("[data-stage=pairing] h4")) == ["Lot 105", "Lot 108/2"]
+}
