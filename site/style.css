@@ -8,6 +8,8 @@
   --paper: light-dark(#f7f3ea, #161513);
   --well: light-dark(#eee8da, #1f1d1a);
   --sheet: light-dark(#fff, #292724);
+  --finished: light-dark(#1f4aa8, #8fb2f5);
+  --expected: light-dark(#b4c8ec, #3d527d);
   --undyed: #eadfc6;
   --lift: 0 1px 2px rgb(60 40 0 / 0.12);
 }
@@ -24,7 +26,7 @@ small:not(.danger, .warning, .success) { color: var(--muted-foreground) }
   flex-wrap: wrap;
   align-items: center;
   gap: 0.25rem 0.75rem;
-  margin-bottom: 0.65rem;
+  margin: 1rem 0 0.6rem;
 }
 .section-heading h2 { font-size: 1.35rem }
 .section-heading p { flex: 1 1 16rem; color: var(--muted-foreground) }

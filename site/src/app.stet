@@ -2,6 +2,7 @@ import widgets/toasts
 import ./state
 import ./views/floor { Floor }
 import ./views/open_dialog { OpenDialog }
+import ./views/orders { Orders }
 import ./views/sock { Sock }
 import ./views/words
 
@@ -15,6 +16,7 @@ view Page() {
       </hgroup>
     </header>
     <main>
+      <Orders/>
       <Floor/>
     </main>
     <OpenDialog/>

@@ -5,17 +5,29 @@ import widgets/toasts
 import ./dialogs
 import ./rules/changes { Change }
 import ./rules/factory { Factory }
+import ./rules/losses { Outlook }
 import ./rules/refusals { Refusal }
 import ./rules/sample
+import ./rules/standing
 import ./rules/workdays { Day }
 
 pub var today = current_day()
 
+// This is a var so that the sample's dates don't move along with today's.
+var first_sample = sample.build(current_day())
+
 // An open dialog may be about something that another tab has just changed.
 live store =
-  storage.slot("factory", sample.build(@today), area: :unsent, on.outside_change: dialogs.close())
+  storage.slot("factory", @first_sample, area: :unsent, on.outside_change: dialogs.close())
 
 pub live factory = @store.value
+
+pub var outlook = Outlook.usual
+
+// The open orders, from the one that's due first.
+pub live standings = standing.of_open_orders(@factory, @outlook, @today)
+
+pub fn plan_for(chosen: Outlook) { @outlook = chosen }
 
 // Makes a change and saves it, and tells the planner what happened.
 pub fn make(change: Change, news: Str) {

@@ -82,6 +82,15 @@ pub fn Standing.new(factory: Factory, id: Size, outlook: Outlook, today: Day) ->
   }
 }
 
+pub fn of_open_orders(factory: Factory, outlook: Outlook, today: Day) -> List<Standing> {
+  var standings = List<Standing>()
+  for id, order in factory.orders {
+    if not order.is_closed { standings.push(Standing(factory, id, outlook, today)) }
+  }
+
+  standings.sorted_by(it => it.order.due)
+}
+
 pub fn Standing.missing_pairs(self) -> Int { @lines.sum(line => line.missing) }
 
 fn line_for(forecast: Forecast, size: SockSize) -> Line {

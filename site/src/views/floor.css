@@ -17,3 +17,4 @@ h3 { font-size: 1.1rem }
 .lots { flex: 1; min-height: 10rem }
 .lots > :global(li) { position: relative; padding: 0.55rem; border: 0; border-radius: 9px; background: var(--sheet); box-shadow: var(--lift) }
 .lots > :global(li > button) { position: absolute; inset: 0.1rem 0 auto auto }
+.lots > :global(li.sortable-gap) { border: 2px dashed var(--ring); background: none; box-shadow: none }

@@ -1,5 +1,6 @@
 // How the page names things.
 import zone
+import ../rules/catch_up { Race }
 import ../rules/factory { PartId }
 import ../rules/workdays { Day }
 
@@ -24,3 +25,14 @@ pub fn socks(count: Int) -> Text { count.with_noun("sock", "socks") }
 pub fn pairs(count: Int) -> Text { count.with_noun("pair", "pairs") }
 
 pub fn days(count: Int) -> Text { count.with_noun("day", "days") }
+
+// Says whether socks that were started today would catch their order's bath.
+pub fn race(outcome: Race) -> Text {
+  match outcome {
+    :in_time(id, 0) => "They'd catch {bath(id)} with no time to spare."
+    :in_time(id, spare) => "They'd catch {bath(id)} with {days(spare)} to spare."
+    :too_late(id, late) => "They'd miss {bath(id)} by {days(late)}."
+    :already_run(id) => "{bath(id)} has run, so they'd need another."
+    :no_bath => "The order has no dye bath yet."
+  }
+}

@@ -1,0 +1,91 @@
+import ../rules/standing { Line, Standing, Status }
+import ./sock { Sock }
+import ./words
+
+pub view OrderCard(standing: Standing) {
+  order = standing.order
+
+  <article class="order" aria-label={order.customer} data-tone={tone(standing.status)}>
+    <header>
+      <Sock shade={order.shade} height={42}/>
+      <div>
+        <h3>{order.customer}</h3>
+        <small>"{order.style} · {order.shade.label}"</small>
+      </div>
+    </header>
+    <div class="facts">
+      <span class="badge {tone(standing.status)}">{headline(standing)}</span>
+      <small>"Due {words.day(order.due)}"</small>
+    </div>
+    <div class="gauges">
+      <small class="caption">"Pairs expected / ordered"</small>
+      for line in standing.lines {
+        if line.ordered > 0 { <Gauge line={line}/> }
+      }
+    </div>
+    <p class="advice">{advice(standing)}</p>
+  </article>
+}
+
+// The whole bar is the order. It's dark for finished pairs, pale for expected ones, and red for the
+// rest.
+view Gauge(line: Line) {
+  <small>{line.size.label}</small>
+  <div
+    class="bar"
+    class.short={line.missing > 0}
+    role="img"
+    aria-label="{words.pairs(line.finished)} finished, {line.missing} short"
+  >
+    <div class="expected" style.width="{min(100, 100 * line.expected / line.ordered)}%"></div>
+    <div class="finished" style.width="{min(100, 100 * line.finished / line.ordered)}%"></div>
+  </div>
+  <span class="figures">
+    <strong class.danger={line.missing > 0}>{line.expected.with_commas()}</strong>
+    <small>" / {line.ordered.with_commas()}"</small>
+  </span>
+}
+
+table tone(status: Status) -> Literal {
+  :short                 => "danger"
+  :bath_trouble or :late => "warning"
+  :not_started           => "primary"
+  :covered or :complete  => "success"
+}
+
+fn headline(standing: Standing) -> Text {
+  match standing.status {
+    :not_started => "Not started"
+    :complete => "Ready to ship"
+    :short => "{words.pairs(standing.missing_pairs())} short"
+    :bath_trouble => "Missing a bath"
+    :late => "Running late"
+    :covered => "Covered"
+  }
+}
+
+fn advice(standing: Standing) -> Text {
+  finish = standing.finish_day.map(day => "It should be finished on {words.day(day)}.") else ""
+  extra = standing.extra_socks_underway
+  match standing.status {
+    :not_started | :short => call_for_knitting(standing)
+    :complete => "Every pair is finished."
+    :bath_trouble => "There are enough socks, but some need a later dye bath."
+    :covered if extra > 0 =>
+      "That counts {extra.with_noun("extra sock", "extra socks")} underway. {finish}"
+    :covered | :late => finish
+  }
+}
+
+fn call_for_knitting(standing: Standing) -> Text {
+  (some(socks), some(plan)) = (standing.proposal, standing.catch_up)
+    else return "At these losses, no one lot could make up the order."
+
+  lateness = if plan.best.finished_on > standing.order.due {
+    " They'd be finished after the due date."
+  } else {
+    ""
+  }
+
+  "Knit {words.socks(socks.total())}. {words.race(plan.race)}{lateness}"
+}

@@ -1,0 +1,48 @@
+// The sample's figures were worked out apart from the page, in exact fractions.
+import test_tabs { css, open_tab, wait }
+import ./targets { in_order }
+
+with test_tabs
+
+test "each order shows its expected pairs, and the soonest is first" {
+  tab = open_tab("/")
+  expect tab.texts(css(".order h3"))
+    == ["Elétrico 28", "Maison Lenoir", "Fjell & Fjord", "Loja do Bolhão", "Harbour & Hemp"]
+  expect tab.texts(css(".order .badge"))
+    == ["Covered", "Covered", "16 pairs short", "22 pairs short", "Covered"]
+  expect tab.texts(in_order("Loja", ".figures")) == ["122 / 120", "222 / 240", "116 / 120"]
+  expect tab.texts(in_order("Maison", ".figures")) == ["155 / 150", "154 / 150"]
+  expect tab.texts(in_order("Harbour", ".figures")) == ["107 / 100", "208 / 200", "107 / 100"]
+  expect tab.texts(css(".summary")) == ["2 orders look short, by 38 pairs."]
+}
+
+test "each order says what to knit and whether it would catch the bath" {
+  tab = open_tab("/")
+  expect tab.texts(css(".advice")) == [
+    "It should be finished on Mon 1 Mar.",
+    "That counts 84 extra socks underway. It should be finished on Fri 5 Mar.",
+    "Knit 48 socks. They'd miss Bath 4 by 1 day.",
+    "Knit 60 socks. They'd catch Bath 3 with 1 day to spare.",
+    "It should be finished on Mon 8 Mar.",
+  ]
+
+  wait(24h)
+  expect tab.texts(in_order("Loja", ".advice"))
+    == ["Knit 60 socks. They'd catch Bath 3 with no time to spare."]
+}
+
+test "the bars are drawn from the finished and the expected pairs" {
+  tab = open_tab("/")
+
+  // Elétrico has 62 of its 120 middle pairs, and Fjell expects 134 of its 150 large ones.
+  expect tab.attribute(in_order("Elétrico", ".bar:nth-of-type(2) .finished"), "style")
+    == "width: 51%;"
+  expect tab.attribute(in_order("Fjell", ".bar:nth-of-type(3) .expected"), "style") == "width: 89%;"
+}
+
+test "planning for a bad week calls for more socks" {
+  tab = open_tab("/")
+  tab.click("A bad week")
+  expect tab.texts(in_order("Loja", ".figures")) == ["119 / 120", "217 / 240", "113 / 120"]
+  expect tab.has_text(in_order("Loja", ".advice"), "Knit 96 socks.")
+}
