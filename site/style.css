@@ -35,3 +35,27 @@ input:user-invalid { border-color: var(--destructive) }
 
 .dialog-heading { display: flex; align-items: center; justify-content: start; gap: 0.75rem; overflow-wrap: anywhere }
 .dialog-heading h2 { font-size: 1.4rem }
+
+dialog.roomy { width: min(44rem, 100vw - 1rem); max-width: none }
+
+fieldset { min-width: 0; margin: 0; padding: 0; border: 0 }
+legend { padding: 0; font-weight: 600; font-size: 1rem }
+
+.size-fields { display: grid; grid-template-columns: repeat(3, minmax(0, 1fr)); gap: 0.6rem; align-items: start }
+.size-fields input { width: 100%; min-width: 0 }
+
+.choices { display: grid; gap: 0.4rem }
+.choice {
+  display: flex;
+  flex-wrap: wrap;
+  align-items: center;
+  gap: 0.25rem 0.5rem;
+  width: auto;
+  padding: 0.6rem 0.75rem;
+  border: 1px solid var(--border);
+  border-radius: 9px;
+  cursor: pointer;
+}
+.choice:has(:checked) { border-color: var(--ring); box-shadow: 0 0 0 1px var(--ring) }
+.choice > strong { flex: 1 1 12rem }
+.choice > small, .choice > div { flex-basis: 100%; margin: 0; padding: 0 }

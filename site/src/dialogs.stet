@@ -1,7 +1,8 @@
 // Which dialog is open. There's never more than one.
 import ./rules/factory { Card }
+import ./rules/standing { Standing }
 
-pub type Open = count(Card)
+pub type Open = count(Card) | plan(Standing)
 
 pub var current: Open? = none
 

@@ -23,12 +23,19 @@ pub type Race =
 
 pub data CatchUp { race: Race, ways: List<Way>, best: Way }
 
-pub fn CatchUp.new(factory: Factory, order: Size, socks: BySize, today: Day) -> CatchUp {
+// A new bath is put `days_to_wait` after the lot is ready, which gives others time to catch it.
+pub fn CatchUp.new(
+  factory: Factory,
+  order: Size,
+  socks: BySize,
+  today: Day,
+  days_to_wait: Int = 0,
+) -> CatchUp {
   schedule = Schedule { pace: factory.pace, today }
   part = Part { socks, stage: :knitting, since: today, bath: factory.baths.size }
   race = race_for(factory, order, schedule, part)
   ways = choices(factory, order, race, schedule.ready_day(part))
-    .map(dyeing => way_for(factory, dyeing, schedule, part))
+    .map(dyeing => way_for(factory, dyeing, schedule, part, days_to_wait))
   CatchUp { race, best: best_of(ways, factory.orders[order].due), ways }
 }
 
@@ -69,10 +76,17 @@ fn choices(factory: Factory, order: Size, race: Race, ready: Day) -> List<Dyeing
   found
 }
 
-fn way_for(factory: Factory, dyeing: Dyeing, schedule: Schedule, part: Part) -> Way {
+fn way_for(
+  factory: Factory,
+  dyeing: Dyeing,
+  schedule: Schedule,
+  part: Part,
+  days_to_wait: Int,
+) -> Way {
   dyed_on = match dyeing {
     :share(bath) | :join(bath) => factory.baths[bath].day
-    :hold(_) | :alone => schedule.ready_day(part)
+    :hold(_) => schedule.ready_day(part)
+    :alone => workdays.plus(schedule.ready_day(part), days_to_wait)
   }
 
   Way {

@@ -34,3 +34,6 @@ h3 { font-size: 1.15rem; line-height: 1.2 }
 
 .advice { flex: 1; font-size: 0.82rem; line-height: 1.35 }
 [data-tone="danger"] .advice { font-weight: 600 }
+
+footer { display: flex; gap: 0.4rem }
+footer button { flex: 1 1 auto }

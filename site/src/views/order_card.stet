@@ -1,3 +1,4 @@
+import ../dialogs
 import ../rules/standing { Line, Standing, Status }
 import ./sock { Sock }
 import ./words
@@ -24,6 +25,17 @@ pub view OrderCard(standing: Standing) {
       }
     </div>
     <p class="advice">{advice(standing)}</p>
+    <footer>
+      if standing.missing_pairs() > 0 {
+        <button
+          class="small primary"
+          aria-label="Plan knitting for {order.customer}"
+          on.click={dialogs.open(:plan(standing))}
+        >
+          "Plan knitting"
+        </button>
+      }
+    </footer>
   </article>
 }
 

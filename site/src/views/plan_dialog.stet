@@ -1,0 +1,136 @@
+// Where a planner starts a lot, with the proposed numbers or their own, and chooses its dye bath.
+import widgets/dialog
+import ../dialogs
+import ../rules/catch_up { CatchUp, Dyeing, Way }
+import ../rules/schedule { Schedule }
+import ../rules/sizes { BySize }
+import ../rules/standing { Standing }
+import ../rules/workdays { Day }
+import ../state
+import ./form_parts { Buttons, Heading }
+import ./size_fields { SizeFields, Typed }
+import ./timeline { Scale }
+import ./words
+
+pub view PlanDialog(standing: Standing) {
+  var typed = Typed(standing.proposal else BySize {})
+  var choice: Dyeing? = none
+  var days_to_wait = 0
+
+  live socks = @typed.quantities()
+  live plan = CatchUp(state.factory, standing.id, @socks, state.today, days_to_wait: @days_to_wait)
+  live way = @plan.ways.first_where(it => it.dyeing == @choice) else @plan.best
+  live trial = state.try_out(:start_lot(standing.id, @socks, @way))
+
+  title = if standing.status == :not_started { "Start the first lot" } else { "Start an extra lot" }
+  news = "Knitting {words.socks(@socks.total())} for {standing.order.customer}."
+
+  <dialog.AlertDialog class="roomy" aria-label={title} on.close={dialogs.close()}>
+    <form on.submit={state.make(:start_lot(standing.id, @socks, @way), news)}>
+      <Heading title={title} order={standing.order}/>
+      <SizeFields
+        legend="Socks to knit"
+        typed={edit @typed}
+        hints={standing.lines.map(line => "{words.pairs(line.missing)} needed")}
+      />
+      <small>"The proposal allows for this lot's own losses, and is rounded up to dozens."</small>
+      if @trial is :allowed(after) {
+        <Ways
+          plan={@plan}
+          chosen={@way}
+          socks={@socks.total()}
+          due={standing.order.due}
+          on.choose={@choice = value}
+        />
+        if @way.dyeing == :alone {
+          <label>
+            "Days for other lots to catch this bath: {@days_to_wait}"
+            <input
+              type="range"
+              min="0"
+              max="10"
+              value={edit @days_to_wait}
+              on.input={@choice = :alone}
+            />
+          </label>
+        }
+        missing = Standing(after, standing.id, state.outlook, state.today).missing_pairs()
+        <p
+          class="alert outcome"
+          class.warning={missing > 0}
+          class.success={missing == 0}
+          role="status"
+        >
+          if missing > 0 {
+            "The order would still be {words.pairs(missing)} short."
+          } else {
+            "With this lot, there would be enough pairs in every size."
+          }
+        </p>
+      }
+      <Buttons accept="Start knitting" problem={@trial.problem()}/>
+    </form>
+  </dialog.AlertDialog>
+}
+
+view Ways(plan: CatchUp, chosen: Way, socks: Int, due: Day, on.choose: Dyeing) {
+  schedule = Schedule { pace: state.factory.pace, today: state.today }
+  last_finish = plan.ways.map(way => way.finished_on).max() else chosen.finished_on
+  shared_bath: Day? = match plan.race {
+    :in_time(bath, _) | :too_late(bath, _) => state.factory.baths[bath].day
+    :already_run(_) | :no_bath => none
+  }
+
+  scale = Scale(state.today, last_finish, shared_bath, due)
+
+  <fieldset class="choices">
+    <legend class="race">{words.race(plan.race)}</legend>
+    <timeline.Axis scale={scale}/>
+    for way in plan.ways {
+      <label class="choice">
+        <input
+          type="radio"
+          name="way"
+          aria-label={name_of(way)}
+          checked={way == chosen}
+          on.change={on.choose(way.dyeing)}
+        />
+        <strong>{name_of(way)}</strong>
+        <span
+          class="badge"
+          class.success={way.finished_on <= due}
+          class.danger={way.finished_on > due}
+        >
+          "Done {words.day(way.finished_on)}"
+          if way.finished_on > due { ", late" }
+        </span>
+        <small class.danger={not way.made_late.is_empty()}>{remark_on(way)}</small>
+        <timeline.Track scale={scale} route={schedule.route(socks, way.dyed_on)}/>
+      </label>
+    }
+    <timeline.Key scale={scale}/>
+  </fieldset>
+}
+
+fn name_of(way: Way) -> Text {
+  day = words.day(way.dyed_on)
+  match way.dyeing {
+    :share(bath) => "Catch {words.bath(bath)} on {day}"
+    :hold(bath) => "Hold {words.bath(bath)} until {day}"
+    :join(bath) => "Join {words.bath(bath)} on {day}"
+    :alone => "Book a new bath on {day}"
+  }
+}
+
+fn remark_on(way: Way) -> Text {
+  if not way.made_late.is_empty() {
+    return "This makes lots late for {way.made_late.map(id => state.factory.orders[id].customer).join(", ")}."
+  }
+
+  match way.dyeing {
+    :share(_) => "They'll match the order's other socks in this bath."
+    :hold(_) => "They'll match the order's other socks, but every lot in the bath has to wait."
+    :join(_) => "This bath is booked already. They'll only pair with socks from it."
+    :alone => "This takes a run of the dyehouse. They'll only pair with socks from it."
+  }
+}
