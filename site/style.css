@@ -42,6 +42,7 @@ fieldset { min-width: 0; margin: 0; padding: 0; border: 0 }
 legend { padding: 0; font-weight: 600; font-size: 1rem }
 
 .size-fields { display: grid; grid-template-columns: repeat(3, minmax(0, 1fr)); gap: 0.6rem; align-items: start }
+.size-fields + small { margin-top: -0.75rem }
 .size-fields input { width: 100%; min-width: 0 }
 
 .choices { display: grid; gap: 0.4rem }

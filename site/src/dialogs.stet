@@ -2,7 +2,7 @@
 import ./rules/factory { Card }
 import ./rules/standing { Standing }
 
-pub type Open = count(Card) | plan(Standing)
+pub type Open = count(Card) | plan(Standing) | new_order
 
 pub var current: Open? = none
 

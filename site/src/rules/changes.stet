@@ -1,15 +1,21 @@
 // Everything that a planner can do to the factory. A change is a value, so that a form can try it
 // on a copy, and show what would happen before it's made.
 import ./catch_up { Way }
-import ./factory { Factory, PartId }
+import ./factory { Factory, Order, PartId }
 import ./lots { Tally }
 import ./sizes { BySize }
 import ./workdays { Day }
 
-pub type Change = count(PartId, Tally) | start_lot(order: Size, socks: BySize, way: Way)
+pub type Change =
+  | add_order(Order)
+  | change_order(Size, Order)
+  | count(PartId, Tally)
+  | start_lot(order: Size, socks: BySize, way: Way)
 
 pub fn Change.applied_to(self, take factory: Factory, today: Day) -> Factory {
   match self {
+    :add_order(order) => factory.add_order(order)
+    :change_order(id, order) => factory.change_order(id, order)
     :count(id, tally) => factory.count(id, tally, today)
     :start_lot(order, socks, way) => way.start(edit factory, order, socks, today)
   }

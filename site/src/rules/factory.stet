@@ -1,5 +1,6 @@
 // Everything that the board knows: its orders, its dye baths and its lots.
 import json { Json }
+import unicode
 import ./lots { Lot, Part, Tally }
 import ./refusals { Refusal }
 import ./schedule { Pace }
@@ -52,6 +53,21 @@ pub fn Factory.lot(self, number: Int) -> read Lot? {
 }
 
 pub fn Factory.lots_for(self, order: Size) -> List<Lot> { @lots.filter(lot => lot.order == order) }
+
+pub fn Factory.styles(self) -> List<Text> {
+  var found = List<Text>()
+  for order in @orders {
+    if not found.has(order.style) { found.push(order.style) }
+  }
+
+  found
+}
+
+// A style that's typed with other capitals or spaces is the same style, with the same losses.
+pub fn Factory.known_spelling(self, style: Str) -> Text {
+  tidied = unicode.trim(style).words().list().join(" ")
+  @styles().first_where(known => unicode.name_key(known) == unicode.name_key(tidied)) else tidied
+}
 
 // The cards of the orders that are open.
 pub fn Factory.cards(self) -> List<Card> {
@@ -108,7 +124,7 @@ pub fn Factory.is_dyed(self, part: Part) -> Bool {
 }
 
 pub fn Factory.add_order(edit self, order: Order) -> ignorable Size {
-  if order.pairs.total() == 0 { fail Refusal.no_socks }
+  check_order(order)
   @orders.push(order)
   @orders.size - 1
 }
@@ -117,7 +133,7 @@ pub fn Factory.change_order(edit self, id: Size, order: Order) {
   before = @orders.get(id) else fail Refusal.not_found
   is_same_sock = order.style == before.style and order.shade == before.shade
   if not is_same_sock and @lots.any(lot => lot.order == id) { fail Refusal.already_knitted }
-  if order.pairs.total() == 0 { fail Refusal.no_socks }
+  check_order(order)
   @orders[id] = order
 }
 
@@ -189,6 +205,11 @@ fn Factory.book(edit self, booking: Booking, shade: Shade, today: Day) -> Size {
       @baths.size - 1
     }
   }
+}
+
+fn check_order(order: Order) {
+  if order.customer.is_blank() or order.style.is_blank() { fail Refusal.unnamed }
+  if order.pairs.total() == 0 { fail Refusal.no_socks }
 }
 
 fn check_bath_day(day: Day, today: Day) {

@@ -3,6 +3,7 @@ import ./sizes { SockSize }
 
 pub type Refusal =
   | not_found
+  | unnamed
   | no_socks
   | nothing_counted
   | too_many(SockSize)
@@ -17,6 +18,7 @@ pub type Refusal =
 pub fn Refusal.explanation(self) -> Text {
   match self {
     :not_found => "That's no longer on the board."
+    :unnamed => "Name the customer and the style."
     :no_socks => "Enter a number for at least one size."
     :nothing_counted => "Count at least one sock."
     :too_many(size) => "That's more socks than there are in size {size.label}."

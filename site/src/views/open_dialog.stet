@@ -1,5 +1,7 @@
 import ../dialogs
+import ../state
 import ./count_dialog { CountDialog }
+import ./order_form { OrderForm }
 import ./plan_dialog { PlanDialog }
 
 pub view OpenDialog() {
@@ -8,5 +10,6 @@ pub view OpenDialog() {
   match open {
     :count(card) => <CountDialog key={card.id} card={card}/>
     :plan(standing) => <PlanDialog key={standing.id} standing={standing}/>
+    :new_order => <OrderForm key="new" id={none} start={order_form.blank_order(state.today)}/>
   }
 }

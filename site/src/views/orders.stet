@@ -1,4 +1,6 @@
 // The forecast for each open order.
+import icons { Icon }
+import ../dialogs
 import ../rules/losses { Outlook }
 import ../state
 import ./order_card { OrderCard }
@@ -25,6 +27,7 @@ pub view Orders() {
           </button>
         }
       </div>
+      <button on.click={dialogs.open(:new_order)}><Icon name={icons.plus}/>"New order"</button>
     </header>
     if state.outlook == :bad {
       <p class="alert warning">

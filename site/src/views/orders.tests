@@ -1,6 +1,6 @@
 // The sample's figures were worked out apart from the page, in exact fractions.
 import test_tabs { css, open_tab, wait }
-import ./targets { in_order }
+import ./helpers { in_order }
 
 with test_tabs
 

@@ -1,5 +1,5 @@
 import test_tabs { css, open_tab, wait }
-import ./targets { in_order }
+import ./helpers { in_order }
 
 with test_tabs
 
