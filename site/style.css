@@ -36,6 +36,7 @@ input:user-invalid { border-color: var(--destructive) }
 .dialog-heading { display: flex; align-items: center; justify-content: start; gap: 0.75rem; overflow-wrap: anywhere }
 .dialog-heading h2 { font-size: 1.4rem }
 
+dialog h3 { margin-bottom: -0.5rem; font-size: 1.15rem }
 dialog.roomy { width: min(44rem, 100vw - 1rem); max-width: none }
 
 fieldset { min-width: 0; margin: 0; padding: 0; border: 0 }

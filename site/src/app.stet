@@ -1,3 +1,4 @@
+import widgets/dialog
 import widgets/toasts
 import ./state
 import ./views/floor { Floor }
@@ -20,6 +21,7 @@ view Page() {
       <Floor/>
     </main>
     <OpenDialog/>
+    <dialog.ConfirmDialog/>
     <toasts.ToastList/>
   </div>
 }

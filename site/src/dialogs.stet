@@ -2,7 +2,7 @@
 import ./rules/factory { Card }
 import ./rules/standing { Standing }
 
-pub type Open = count(Card) | plan(Standing) | new_order
+pub type Open = count(Card) | plan(Standing) | new_order | order(Standing) | edit_order(Standing)
 
 pub var current: Open? = none
 

@@ -9,6 +9,7 @@ import ./workdays { Day }
 pub type Change =
   | add_order(Order)
   | change_order(Size, Order)
+  | close_order(Size)
   | count(PartId, Tally)
   | start_lot(order: Size, socks: BySize, way: Way)
 
@@ -16,6 +17,7 @@ pub fn Change.applied_to(self, take factory: Factory, today: Day) -> Factory {
   match self {
     :add_order(order) => factory.add_order(order)
     :change_order(id, order) => factory.change_order(id, order)
+    :close_order(id) => factory.set_closed(id, true)
     :count(id, tally) => factory.count(id, tally, today)
     :start_lot(order, socks, way) => way.start(edit factory, order, socks, today)
   }

@@ -14,3 +14,10 @@ pub fn add_order(tab: BrowserTab, customer: Str, style: Str, pairs: Str) {
   tab.type("39–42", pairs)
   tab.click("Save order")
 }
+
+// The rows of the table that has this label, with a bar between their cells.
+pub fn rows(tab: BrowserTab, label: Str) -> List<Text> {
+  columns = tab.count(css("table[aria-label='{label}'] thead th"))
+  cells = tab.texts(css("table[aria-label='{label}'] tbody tr > *"))
+  cells.chunks(columns).map(row => row.join(" | "))
+}

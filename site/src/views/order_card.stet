@@ -26,6 +26,13 @@ pub view OrderCard(standing: Standing) {
     </div>
     <p class="advice">{advice(standing)}</p>
     <footer>
+      <button
+        class="small"
+        aria-label="Details for {order.customer}"
+        on.click={dialogs.open(:order(standing))}
+      >
+        "Details"
+      </button>
       if standing.missing_pairs() > 0 {
         <button
           class="small primary"

@@ -2,6 +2,7 @@
 import zone
 import ../rules/catch_up { Race }
 import ../rules/factory { PartId }
+import ../rules/losses { Share }
 import ../rules/workdays { Day }
 
 const ms_a_day = 86_400_000
@@ -23,6 +24,8 @@ pub fn lot(id: PartId) -> Text {
 pub fn socks(count: Int) -> Text { count.with_noun("sock", "socks") }
 
 pub fn pairs(count: Int) -> Text { count.with_noun("pair", "pairs") }
+
+pub fn percent(share: Share) -> Text { "{(100.0 * F64(share) / F64(losses.whole)).to_fixed(1)}%" }
 
 pub fn days(count: Int) -> Text { count.with_noun("day", "days") }
 

@@ -1,0 +1,89 @@
+// An order's forecast in full, with the losses that it goes by.
+import fields
+import extra/data_table
+import widgets/dialog
+import ../dialogs
+import ../rules/losses { Source }
+import ../rules/stages
+import ../rules/standing { Line, Standing }
+import ../state
+import ./form_parts { Heading }
+import ./words
+
+data Row { label: Text, ordered: Int, finished: Int, expected: Int, missing: Int, odd: Int }
+pub Row is fields.Fields
+
+fn row_of(label: Str, lines: [Line]) -> Row {
+  Row {
+    label,
+    ordered: lines.sum(line => line.ordered),
+    finished: lines.sum(line => line.finished),
+    expected: lines.sum(line => line.expected),
+    missing: lines.sum(line => line.missing),
+    odd: lines.sum(line => line.odd),
+  }
+}
+
+pub view OrderDialog(standing: Standing) {
+  order = standing.order
+
+  <dialog.Dialog class="roomy" aria-label="Order for {order.customer}" on.close={dialogs.close()}>
+    <div class="stack">
+      <Heading title="Due {words.day(order.due, "%A %-d %B %Y")}" order={order}/>
+      <h3>
+        if state.outlook == :bad { "Pairs, after a bad week" } else { "Pairs" }
+      </h3>
+      <PairsTable lines={standing.lines}/>
+      <h3>"Usual losses for this style"</h3>
+      <Rates style={order.style}/>
+      <footer class="row">
+        <button on.click={dialogs.open(:edit_order(standing))}>"Edit order"</button>
+        <button on.click={dialogs.open(:plan(standing))}>"Start a lot"</button>
+        <button on.click={close_order(standing)}>"Close order"</button>
+        <button class="primary end" autofocus on.click={dialogs.close()}>"Done"</button>
+      </footer>
+    </div>
+  </dialog.Dialog>
+}
+
+view PairsTable(lines: [Line]) {
+  live rows = lines.map(line => row_of(line.size.label, [line])) + [row_of("All sizes", lines)]
+  live table = data_table.table(@rows, row => row.label, [
+    data_table.column("label", "Size", sortable: false),
+    data_table.column("ordered", "Ordered", sortable: false),
+    data_table.column("finished", "Finished", sortable: false),
+    data_table.column("expected", "Expected", sortable: false),
+    data_table.column("missing", "Short", sortable: false),
+    data_table.column("odd", "Odd socks expected", sortable: false),
+  ])
+
+  <data_table.Table table={@table} label="Pairs by size"/>
+}
+
+view Rates(style: Str) {
+  <dl class="rates">
+    for stage in stages.working {
+      rate = losses.rate(state.factory, stage, style)
+      <div>
+        <dt>{stage.label}</dt>
+        <dd><strong>{words.percent(rate.loss)}</strong><small>{origin(rate.source)}</small></dd>
+      </div>
+    }
+  </dl>
+}
+
+table origin(source: Source) -> Str {
+  :style   => "its own counts"
+  :factory => "all styles"
+  :assumed => "assumed"
+}
+
+action close_order(standing: Standing) {
+  skip if running
+
+  detail = "Its pairs aren't all finished. Its lots will leave the board until it's reopened."
+  if standing.status == :complete
+      or await dialog.confirm("Close this order early?", detail: detail, accept: "Close it") {
+    state.make(:close_order(standing.id), "Closed the order for {standing.order.customer}.")
+  }
+}

@@ -1,0 +1,54 @@
+import test_tabs { css, open_tab }
+import ./helpers { in_order, rows }
+
+with test_tabs
+
+test "an order's table has its pairs by size, with odd socks apart" {
+  tab = open_tab("/")
+  tab.click("Details for Loja do Bolhão")
+  expect rows(tab, "Pairs by size") == [
+    "35–38 | 120 | 0 | 122 | 0 | 0",
+    "39–42 | 240 | 0 | 222 | 18 | 1",
+    "43–46 | 120 | 0 | 116 | 4 | 1",
+    "All sizes | 480 | 0 | 460 | 22 | 2",
+  ]
+
+  tab.click("Done")
+  tab.click("Details for Elétrico 28")
+  expect rows(tab, "Pairs by size").last() == "All sizes | 270 | 158 | 281 | 0 | 2"
+}
+
+test "it says which counts each rate comes from" {
+  tab = open_tab("/")
+  tab.click("Details for Maison Lenoir")
+  expect tab.texts(css(".rates strong")) == ["3.3%", "1.7%", "11.6%", "0.8%", "1.1%"]
+  expect tab.texts(css(".rates small"))[2..] == ["its own counts", "all styles", "all styles"]
+}
+
+test "an order that grows is short again" {
+  tab = open_tab("/")
+  tab.click("Details for Elétrico 28")
+  tab.click("Edit order")
+  expect tab.attribute("Style", "readonly") is not none and tab.is_disabled("Colour")
+  expect tab.value("Due") == "2027-03-03"
+  tab.type("35–38", "100")
+  tab.click("Save order")
+  expect tab.texts(in_order("Elétrico", ".badge")) == ["4 pairs short"]
+  expect tab.has_text(
+    in_order("Elétrico", ".advice"),
+    "Knit 12 socks. Bath 7 has run, so they'd need another.",
+  )
+}
+
+test "closing an unfinished order asks first, and keeps its losses in the forecast" {
+  tab = open_tab("/")
+  tab.click("Details for Elétrico 28")
+  tab.click("Close order")
+  tab.click("Cancel")
+  expect tab.is_visible("Due Wednesday 3 March 2027")
+
+  tab.click("Close order")
+  tab.click("Close it")
+  expect tab.count(css(".order")) == 4 and tab.count(css("[data-stage=pairing] .lot")) == 0
+  expect tab.texts(in_order("Harbour", ".figures")) == ["107 / 100", "208 / 200", "107 / 100"]
+}
