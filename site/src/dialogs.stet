@@ -2,7 +2,13 @@
 import ./rules/factory { Card }
 import ./rules/standing { Standing }
 
-pub type Open = count(Card) | plan(Standing) | new_order | order(Standing) | edit_order(Standing)
+pub type Open =
+  | count(Card)
+  | lot(number: Int)
+  | plan(Standing)
+  | new_order
+  | order(Standing)
+  | edit_order(Standing)
 
 pub var current: Open? = none
 

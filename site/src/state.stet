@@ -1,6 +1,7 @@
 // The factory, which is saved in the browser, and today's date.
 import locale
 import storage
+import widgets/dialog
 import widgets/toasts
 import ./dialogs
 import ./rules/changes { Change }
@@ -38,6 +39,26 @@ pub fn make(change: Change, news: Str) {
 
   dialogs.close()
   toasts.show(news, kind: :success)
+}
+
+pub data Question { title: Text, detail: Text, accept: Text }
+
+pub action make_if_sure(change: Change, news: Text, question: Question) {
+  skip if running
+
+  seen = copy @factory
+  is_sure = await dialog.confirm(
+    question.title,
+    detail: question.detail,
+    accept: question.accept,
+    is_destructive: true,
+  )
+  if not is_sure { return }
+  if @factory != seen {
+    return toasts.show("The board changed in another tab, so nothing was done.", kind: :warning)
+  }
+
+  make(change, news)
 }
 
 pub type Trial = allowed(Factory) | refused(Refusal)

@@ -10,6 +10,8 @@ pub type Change =
   | add_order(Order)
   | change_order(Size, Order)
   | close_order(Size)
+  | take_back(lot: Int)
+  | cancel_lot(lot: Int)
   | count(PartId, Tally)
   | start_lot(order: Size, socks: BySize, way: Way)
 
@@ -18,6 +20,8 @@ pub fn Change.applied_to(self, take factory: Factory, today: Day) -> Factory {
     :add_order(order) => factory.add_order(order)
     :change_order(id, order) => factory.change_order(id, order)
     :close_order(id) => factory.set_closed(id, true)
+    :take_back(lot) => factory.take_back(lot)
+    :cancel_lot(lot) => factory.cancel_lot(lot)
     :count(id, tally) => factory.count(id, tally, today)
     :start_lot(order, socks, way) => way.start(edit factory, order, socks, today)
   }

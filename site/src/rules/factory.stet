@@ -168,6 +168,18 @@ pub fn Factory.count(edit self, id: PartId, tally: Tally, today: Day) {
   @lots[index].count(id.part, tally, today)
 }
 
+pub fn Factory.take_back(edit self, number: Int) {
+  index = @position_of(number)
+  @lots[index].take_back()
+}
+
+// Removes a lot that was started by mistake.
+pub fn Factory.cancel_lot(edit self, number: Int) {
+  index = @position_of(number)
+  if not @lots[index].counts.is_empty() { fail Refusal.already_counted }
+  @lots.remove(index)
+}
+
 pub fn Factory.rebook(edit self, id: PartId, booking: Booking, today: Day) {
   claim if fails { identical(self, old self) }
 
@@ -184,9 +196,13 @@ pub fn Factory.move_bath(edit self, bath: Size, day: Day, today: Day) {
   @baths[bath].day = day
 }
 
+fn Factory.position_of(self, number: Int) -> Size {
+  @lots.find_where(lot => lot.number == number) else fail Refusal.not_found
+}
+
 // Returns the position of a part's lot, and the part.
 fn Factory.locate(self, id: PartId) -> (Size, Part) {
-  index = @lots.find_where(lot => lot.number == id.lot) else fail Refusal.not_found
+  index = @position_of(id.lot)
   (index, @lots[index].parts.get(id.part) else fail Refusal.not_found)
 }
 

@@ -58,3 +58,11 @@ test "a bath can only be put on a working day that hasn't gone" {
   factory.move_bath(0, monday, monday)
   expect factory.baths == [Bath { shade: :navy, day: monday }]
 }
+
+test "only a lot that has never been counted can be removed, and its number isn't used again" {
+  var factory = two_lots()
+  advance(edit factory, 101, [0])
+  expect factory.cancel_lot(101) fails :already_counted
+  factory.cancel_lot(102)
+  expect factory.start_lot(0, medium(12), :join(0), monday) == 103
+}

@@ -23,7 +23,7 @@ pub type Lot {
   pub readonly counts: List<Count>,
 }
   // Every sock that was knitted is in a part, or was rejected at a count.
-  claim every size: SockSize {
+  claim every size in SockSize.all {
     @parts.sum(part => part.socks.at(size)) + @counts.sum(count => count.tally.rejected.at(size))
       == @knitted.at(size)
   }
@@ -97,6 +97,18 @@ pub fn Lot.count(edit self, part: Size, tally: Tally, today: Day) {
   @parts[part] = Part { ..before, socks: tally.good, stage: next, since: today }
   if left.total() > 0 { @parts.push(Part { ..before, socks: left }) }
   @counts.push(Count { part, before, tally, day: today })
+}
+
+// Puts the socks of the latest count back at their stage, together with any that it left there.
+pub fn Lot.take_back(edit self) {
+  claim @knitted == old @knitted
+
+  last = @counts.pop() else fail Refusal.not_found
+  moved = copy @parts[last.part]
+  was_split = last.tally.good.total() + last.tally.rejected.total() < last.before.socks.total()
+  left = if was_split { @parts.remove(@parts.size - 1).socks } else { BySize {} }
+  socks = BySize.from(size => moved.socks.at(size) + last.tally.rejected.at(size) + left.at(size))
+  @parts[last.part] = Part { ..last.before, socks, bath: moved.bath }
 }
 
 // Books a part on another dye bath.

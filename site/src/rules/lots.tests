@@ -28,3 +28,21 @@ test "socks are good once they've passed pairing, and then stay as they are" {
   expect lot.count(0, tally(BySize(5, 0, 0)), 100) fails :already_finished
   expect lot.rebook(0, 1) fails :already_dyed
 }
+
+type Few = Int where 0 <= it <= 4
+
+test "taking counts back retraces them" (steps: List<(Few, Few, Few)>) {
+  var lot = Lot(101, 0, BySize(6, 0, 0), 0, 100), earlier = List<Lot>()
+  for (part, good, rejected) in steps {
+    before = copy lot
+    lot.count(part, tally(BySize(good, 0, 0), BySize(rejected, 0, 0)), 101) catch _ { continue }
+    earlier.push(before)
+  }
+
+  for before in reverse earlier {
+    lot.take_back()
+    expect lot == before
+  }
+
+  expect lot.take_back() fails :not_found
+}

@@ -8,6 +8,7 @@ pub type Refusal =
   | nothing_counted
   | too_many(SockSize)
   | already_finished
+  | already_counted
   | already_dyed
   | already_knitted
   | bath_has_run
@@ -23,6 +24,7 @@ pub fn Refusal.explanation(self) -> Text {
     :nothing_counted => "Count at least one sock."
     :too_many(size) => "That's more socks than there are in size {size.label}."
     :already_finished => "These socks are already finished."
+    :already_counted => "This lot has been counted, so it can't be removed."
     :already_dyed => "These socks have been dyed, so their bath can't change."
     :already_knitted => "The style and colour can't change once knitting has begun."
     :bath_has_run => "That dye bath has already run. Book another."

@@ -14,3 +14,6 @@ dd { margin: 0; font-weight: 600 }
 .zero dd { font-weight: 400; color: var(--muted-foreground) }
 
 .timing.danger, .timing.warning { font-weight: 600 }
+
+footer { display: flex; gap: 0.25rem }
+footer button { flex: 1 1 auto }

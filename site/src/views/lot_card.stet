@@ -32,15 +32,24 @@ pub view LotCard(card: Card) {
       }
     </dl>
     <BathNote card={card}/>
-    if card.part.stage != :finished {
+    <footer>
       <button
-        class="small"
-        aria-label="Count {words.lot(card.id)}"
-        on.click={dialogs.open(:count(card))}
+        class="small ghost"
+        aria-label="Record of {words.lot(card.id)}"
+        on.click={dialogs.open(:lot(card.id.lot))}
       >
-        "Count"<Icon name={icons.arrow_right}/>
+        "Record"
       </button>
-    }
+      if card.part.stage != :finished {
+        <button
+          class="small"
+          aria-label="Count {words.lot(card.id)}"
+          on.click={dialogs.open(:count(card))}
+        >
+          "Count"<Icon name={icons.arrow_right}/>
+        </button>
+      }
+    </footer>
   </article>
 }
 

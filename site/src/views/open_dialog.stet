@@ -1,6 +1,7 @@
 import ../dialogs
 import ../state
 import ./count_dialog { CountDialog }
+import ./lot_dialog { LotDialog }
 import ./order_dialog { OrderDialog }
 import ./order_form { OrderForm }
 import ./plan_dialog { PlanDialog }
@@ -10,6 +11,7 @@ pub view OpenDialog() {
 
   match open {
     :count(card) => <CountDialog key={card.id} card={card}/>
+    :lot(number) => <LotDialog number={number}/>
     :plan(standing) => <PlanDialog key={standing.id} standing={standing}/>
     :order(standing) => <OrderDialog standing={standing}/>
     :edit_order(standing) => <OrderForm key={standing.id} id={standing.id} start={standing.order}/>

@@ -78,12 +78,11 @@ table origin(source: Source) -> Str {
   :assumed => "assumed"
 }
 
-action close_order(standing: Standing) {
-  skip if running
+fn close_order(standing: Standing) {
+  news = "Closed the order for {standing.order.customer}."
+  if standing.status == :complete { return state.make(:close_order(standing.id), news) }
 
   detail = "Its pairs aren't all finished. Its lots will leave the board until it's reopened."
-  if standing.status == :complete
-      or await dialog.confirm("Close this order early?", detail: detail, accept: "Close it") {
-    state.make(:close_order(standing.id), "Closed the order for {standing.order.customer}.")
-  }
+  question = state.Question { title: "Close this order early?", detail, accept: "Close it" }
+  state.make_if_sure(:close_order(standing.id), news, question)
 }

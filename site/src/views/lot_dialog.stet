@@ -1,0 +1,108 @@
+// Where every sock of a lot has gone, and the counts that say so.
+import fields
+import unicode
+import extra/data_table
+import widgets/dialog
+import ../dialogs
+import ../rules/factory { PartId }
+import ../rules/lots { Count, Lot }
+import ../rules/sizes { BySize, SockSize }
+import ../state
+import ./form_parts { Heading }
+import ./words
+
+data Balance { size: Text, good: Int, rejected: Int, unfinished: Int, knitted: Int }
+pub Balance is fields.Fields
+
+data CountRow { number: Int, day: Text, card: Text, stage: Text, good: Text, rejected: Text }
+pub CountRow is fields.Fields
+
+pub view LotDialog(number: Int) {
+  lot = state.factory.lot(number) else return
+  is_dyed = lot.parts.any(part => state.factory.is_dyed(part))
+
+  <dialog.Dialog class="roomy" aria-label="Record of lot {number}" on.close={dialogs.close()}>
+    <div class="stack">
+      <Heading title="Lot {number}" order={state.factory.orders[lot.order]} is_dyed={is_dyed}/>
+      <h3>"Socks"</h3>
+      <BalanceTable lot={lot}/>
+      <h3>"Counts"</h3>
+      <CountTable lot={lot}/>
+      <footer class="row">
+        if lot.counts.last() is some(last) {
+          <button on.click={take_back(lot, last)}>"Take back the last count"</button>
+        } else {
+          <button on.click={cancel(number)}>"Remove this lot"</button>
+        }
+        <button class="primary end" autofocus on.click={dialogs.close()}>"Done"</button>
+      </footer>
+    </div>
+  </dialog.Dialog>
+}
+
+view BalanceTable(lot: Lot) {
+  live rows = SockSize.all.map(size => Balance {
+    size: size.label,
+    good: lot.good(size),
+    rejected: lot.rejected(size),
+    unfinished: lot.unfinished(size),
+    knitted: lot.knitted.at(size),
+  })
+
+  live table = data_table.table(@rows, row => row.size, [
+    data_table.column("size", "Size", sortable: false),
+    data_table.column("good", "Good", sortable: false),
+    data_table.column("rejected", "+ Rejected", sortable: false),
+    data_table.column("unfinished", "+ Unfinished", sortable: false),
+    data_table.column("knitted", "= Knitted", sortable: false),
+  ])
+
+  <data_table.Table table={@table} label="Socks by size"/>
+}
+
+view CountTable(lot: Lot) {
+  live table = data_table.table(count_rows(lot), row => "{row.number}", [
+    data_table.column("stage", "Out of", sortable: false),
+    data_table.column("day", "Day", sortable: false),
+    data_table.column("card", "Card", sortable: false),
+    data_table.column("good", "Good, by size", sortable: false, numeric: true),
+    data_table.column("rejected", "Rejected", sortable: false, numeric: true),
+  ])
+
+  <data_table.Table table={@table} label="Counts" empty="This lot has yet to be counted."/>
+  if @table.page_count > 1 { <data_table.Footer table={@table}/> }
+}
+
+fn count_rows(lot: Lot) -> List<CountRow> {
+  List.filled_by(lot.counts.size, number => {
+    count = lot.counts[number]
+    CountRow {
+      number,
+      day: words.day(count.day),
+      card: words.lot(PartId { lot: lot.number, part: count.part }),
+      stage: count.before.stage.label,
+      good: listed(count.tally.good),
+      rejected: listed(count.tally.rejected),
+    }
+  })
+}
+
+fn listed(socks: BySize) -> Text {
+  SockSize.all.map(size => socks.at(size).with_commas()).join(" · ")
+}
+
+fn take_back(lot: Lot, last: Count) {
+  var detail = "Its socks go back to {unicode.lower(last.before.stage.label)}, to be counted again."
+  if last.before.stage == :toe_closing and state.factory.is_dyed(lot.parts[last.part]) {
+    detail += " Their bath has run, so they'll need another."
+  }
+
+  question = state.Question { title: "Take back the last count?", detail, accept: "Take it back" }
+  state.make_if_sure(:take_back(lot.number), "Took back a count of lot {lot.number}.", question)
+}
+
+fn cancel(number: Int) {
+  detail = "Only do this if its socks were never knitted."
+  question = state.Question { title: "Remove lot {number}?", detail, accept: "Remove it" }
+  state.make_if_sure(:cancel_lot(number), "Removed lot {number}.", question)
+}

@@ -1,0 +1,44 @@
+import test_tabs { css, open_tab }
+import ./helpers { in_order, rows }
+
+with test_tabs
+
+test "a lot's record accounts for every sock, on all of its cards" {
+  tab = open_tab("/")
+  tab.click("Record of Lot 108/2")
+  expect rows(tab, "Socks by size")
+    == ["35–38 | 193 | 11 | 0 | 204", "39–42 | 125 | 16 | 123 | 264", "43–46 | 0 | 7 | 125 | 132"]
+  expect rows(tab, "Counts")[3..] == [
+    "Boarding | Thu 25 Feb | Lot 108 | 194 · 249 · 125 | 1 · 2 · 1",
+    "Pairing | Fri 26 Feb | Lot 108 | 193 · 125 · 0 | 1 · 1 · 0",
+  ]
+}
+
+test "taking back a count returns its rejects, and rejoins the socks that it left" {
+  tab = open_tab("/")
+  tab.click("Record of Lot 108")
+  tab.click("Take back the last count")
+  tab.click("Take it back")
+  expect tab.count(css("[data-stage=finished] .lot")) == 0
+  expect tab.texts(css("[data-stage=pairing] dd")) == ["194", "249", "125"]
+}
+
+test "an answer doesn't take back a count that another tab made after the question" {
+  (first, second) = (open_tab("/"), open_tab("/"))
+  first.click("Record of Lot 105")
+  first.click("Take back the last count")
+  second.click("Count Lot 105")
+  second.click("Move to pairing")
+  first.click("Take it back")
+  expect first.is_visible("The board changed in another tab, so nothing was done.")
+  expect first.texts(css("[data-stage=pairing] h4")) == ["Lot 105", "Lot 108/2"]
+}
+
+test "removing an extra lot brings its shortfall back" {
+  tab = open_tab("/")
+  tab.click("Record of Lot 106")
+  expect tab.is_visible("This lot has yet to be counted.")
+  tab.click("Remove this lot")
+  tab.click("Remove it")
+  expect tab.texts(in_order("Maison", ".figures")) == ["136 / 150", "140 / 150"]
+}
