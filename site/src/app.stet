@@ -1,5 +1,6 @@
 import widgets/dialog
 import widgets/toasts
+import widgets/tooltips
 import ./state
 import ./views/floor { Floor }
 import ./views/open_dialog { OpenDialog }
@@ -22,6 +23,7 @@ view Page() {
     </main>
     <OpenDialog/>
     <dialog.ConfirmDialog/>
+    <tooltips.Tooltips/>
     <toasts.ToastList/>
   </div>
 }

@@ -4,6 +4,7 @@ import ./rules/standing { Standing }
 
 pub type Open =
   | count(Card)
+  | rebook(Card)
   | lot(number: Int)
   | plan(Standing)
   | new_order

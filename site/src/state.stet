@@ -9,6 +9,7 @@ import ./rules/factory { Factory }
 import ./rules/losses { Outlook }
 import ./rules/refusals { Refusal }
 import ./rules/sample
+import ./rules/schedule { Schedule }
 import ./rules/standing
 import ./rules/workdays { Day }
 
@@ -22,6 +23,8 @@ live store =
   storage.slot("factory", @first_sample, area: :unsent, on.outside_change: dialogs.close())
 
 pub live factory = @store.value
+
+pub live schedule = Schedule { pace: @factory.pace, today: @today }
 
 pub var outlook = Outlook.usual
 

@@ -1,7 +1,7 @@
 // Everything that a planner can do to the factory. A change is a value, so that a form can try it
 // on a copy, and show what would happen before it's made.
 import ./catch_up { Way }
-import ./factory { Factory, Order, PartId }
+import ./factory { Booking, Factory, Order, PartId }
 import ./lots { Tally }
 import ./sizes { BySize }
 import ./workdays { Day }
@@ -12,6 +12,7 @@ pub type Change =
   | close_order(Size)
   | take_back(lot: Int)
   | cancel_lot(lot: Int)
+  | rebook(PartId, Booking)
   | count(PartId, Tally)
   | start_lot(order: Size, socks: BySize, way: Way)
 
@@ -22,6 +23,7 @@ pub fn Change.applied_to(self, take factory: Factory, today: Day) -> Factory {
     :close_order(id) => factory.set_closed(id, true)
     :take_back(lot) => factory.take_back(lot)
     :cancel_lot(lot) => factory.cancel_lot(lot)
+    :rebook(id, booking) => factory.rebook(id, booking, today)
     :count(id, tally) => factory.count(id, tally, today)
     :start_lot(order, socks, way) => way.start(edit factory, order, socks, today)
   }

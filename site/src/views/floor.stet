@@ -43,7 +43,7 @@ fn drop(move: sortable.Move<PartId>) {
   card = state.factory.cards().first_where(it => it.id == move.id) else return
   steps = move.to.list - Int(card.part.stage)
   if steps == 1 {
-    dialogs.open(:count(card))
+    lot_card.move_onward(card)
   } else if steps == 0 {
     toasts.show("Lots stay in the order that they were started.")
   } else if steps < 0 {

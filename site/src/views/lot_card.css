@@ -13,6 +13,7 @@ dt { font-size: 0.68rem; color: var(--muted-foreground) }
 dd { margin: 0; font-weight: 600 }
 .zero dd { font-weight: 400; color: var(--muted-foreground) }
 
+.booking { display: flex; align-items: center; justify-content: space-between; min-height: 1.65rem; margin-block: -0.25rem }
 .timing.danger, .timing.warning { font-weight: 600 }
 
 footer { display: flex; gap: 0.25rem }

@@ -31,7 +31,19 @@ pub view LotCard(card: Card) {
         </div>
       }
     </dl>
-    <BathNote card={card}/>
+    <div class="booking">
+      <BathNote card={card}/>
+      if not state.factory.is_dyed(card.part) {
+        <button
+          class="ghost icon small"
+          aria-label="Rebook {words.lot(card.id)}"
+          data-tip="Book another bath"
+          on.click={dialogs.open(:rebook(card))}
+        >
+          <Icon name={icons.calendar_sync}/>
+        </button>
+      }
+    </div>
     <footer>
       <button
         class="small ghost"
@@ -41,16 +53,18 @@ pub view LotCard(card: Card) {
         "Record"
       </button>
       if card.part.stage != :finished {
-        <button
-          class="small"
-          aria-label="Count {words.lot(card.id)}"
-          on.click={dialogs.open(:count(card))}
-        >
+        <button class="small" aria-label="Count {words.lot(card.id)}" on.click={move_onward(card)}>
           "Count"<Icon name={icons.arrow_right}/>
         </button>
       }
     </footer>
   </article>
+}
+
+// Socks that missed their bath need another before they can go to the dyehouse.
+pub fn move_onward(card: Card) {
+  needs_bath = card.part.stage == :toe_closing and state.factory.has_missed_bath(card.part)
+  dialogs.open(if needs_bath { :rebook(card) } else { :count(card) })
 }
 
 view BathNote(card: Card) {

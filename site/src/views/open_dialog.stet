@@ -5,6 +5,7 @@ import ./lot_dialog { LotDialog }
 import ./order_dialog { OrderDialog }
 import ./order_form { OrderForm }
 import ./plan_dialog { PlanDialog }
+import ./rebook_dialog { RebookDialog }
 
 pub view OpenDialog() {
   open = dialogs.current else return
@@ -12,6 +13,7 @@ pub view OpenDialog() {
   match open {
     :count(card) => <CountDialog key={card.id} card={card}/>
     :lot(number) => <LotDialog number={number}/>
+    :rebook(card) => <RebookDialog key={card.id} card={card}/>
     :plan(standing) => <PlanDialog key={standing.id} standing={standing}/>
     :order(standing) => <OrderDialog standing={standing}/>
     :edit_order(standing) => <OrderForm key={standing.id} id={standing.id} start={standing.order}/>

@@ -74,7 +74,6 @@ pub view PlanDialog(standing: Standing) {
 }
 
 view Ways(plan: CatchUp, chosen: Way, socks: Int, due: Day, on.choose: Dyeing) {
-  schedule = Schedule { pace: state.factory.pace, today: state.today }
   last_finish = plan.ways.map(way => way.finished_on).max() else chosen.finished_on
   shared_bath: Day? = match plan.race {
     :in_time(bath, _) | :too_late(bath, _) => state.factory.baths[bath].day
@@ -105,7 +104,7 @@ view Ways(plan: CatchUp, chosen: Way, socks: Int, due: Day, on.choose: Dyeing) {
           if way.finished_on > due { ", late" }
         </span>
         <small class.danger={not way.made_late.is_empty()}>{remark_on(way)}</small>
-        <timeline.Track scale={scale} route={schedule.route(socks, way.dyed_on)}/>
+        <timeline.Track scale={scale} route={state.schedule.route(socks, way.dyed_on)}/>
       </label>
     }
     <timeline.Key scale={scale}/>

@@ -1,0 +1,72 @@
+// Where a planner finds another dye bath for socks that have yet to be dyed.
+import widgets/dialog
+import ../dialogs
+import ../rules/changes { Change }
+import ../rules/factory { Booking, Card }
+import ../rules/workdays { Day }
+import ../state
+import ./day_field { DayField }
+import ./form_parts { Buttons, Heading }
+import ./words
+
+pub view RebookDialog(card: Card) {
+  // This is none for a new bath.
+  var chosen = other_baths(card).first_where(
+    bath => state.schedule.days_to_spare(card.part, state.factory.baths[bath].day) >= 0
+  )
+  var new_day: Day? = state.schedule.ready_day(card.part)
+
+  live day = if @chosen is some(bath) {
+    state.factory.baths[bath].day
+  } else {
+    @new_day else state.today
+  }
+
+  live booking: Booking = if @chosen is some(bath) { :join(bath) } else { :new_bath(@day) }
+  live change = Change.rebook(card.id, @booking)
+  live problem = state.try_out(@change).problem()
+
+  title = "Another bath for {words.lot(card.id)}"
+
+  <dialog.Dialog aria-label={title} on.close={dialogs.close()}>
+    <form on.submit={state.make(@change, "{words.lot(card.id)} is booked for {words.day(@day)}.")}>
+      <Heading title={title} order={state.factory.orders[card.order]} is_dyed={false}/>
+      <fieldset class="choices" aria-label="Dye bath">
+        for bath in other_baths(card) {
+          <label class="choice">
+            <input type="radio" name="bath" checked={@chosen == bath} on.change={@chosen = bath}/>
+            "Join {words.bath(bath)} on {words.day(state.factory.baths[bath].day)}"
+          </label>
+        }
+        <label class="choice">
+          <input type="radio" name="bath" checked={@chosen is none} on.change={@chosen = none}/>
+          "Book a new bath"
+        </label>
+      </fieldset>
+      if @chosen is none { <DayField label="Day" day={edit @new_day}/> }
+      if @problem is none { <Outcome card={card} day={@day}/> }
+      <Buttons accept="Book it" problem={@problem}/>
+    </form>
+  </dialog.Dialog>
+}
+
+view Outcome(card: Card, day: Day) {
+  spare = state.schedule.days_to_spare(card.part, day)
+  finish = state.schedule.finish_day(card.part, day)
+  is_late = finish > state.factory.orders[card.order].due
+
+  <p class="alert outcome" class.warning={spare < 0 or is_late} role="status">
+    if spare < 0 {
+      "The lot would miss that bath by {words.days(-spare)}."
+    } else {
+      "The lot would be finished on {words.day(finish)}, "
+      if is_late { "after the due date." } else { "in time." }
+    }
+  </p>
+}
+
+fn other_baths(card: Card) -> List<Size> {
+  shade = state.factory.orders[card.order].shade
+  state.factory.open_baths()
+    .filter(bath => bath != card.part.bath and state.factory.baths[bath].shade == shade)
+}

@@ -1,0 +1,46 @@
+import test_tabs { css, open_tab, wait }
+import ./helpers { in_order }
+
+with test_tabs
+
+test "lots that missed their bath are booked on another before they can be dyed" {
+  tab = open_tab("/")
+  for step in ["Count Lot 103", "Move to dyeing", "Count Lot 103", "Move to boarding"] {
+    tab.click(step)
+  }
+
+  expect tab.texts(in_order("Harbour", ".badge")) == ["Missing a bath"]
+
+  tab.click("Count Lot 107")
+  expect tab.is_visible("Another bath for Lot 107") and tab.value("Day") == "2027-03-02"
+  tab.type("Day", "2027-03-06")
+  expect tab.is_visible("The dyehouse is closed at the weekend.") and tab.is_disabled("Book it")
+  tab.type("Day", "2027-03-11")
+  expect tab.texts(css(".outcome"))
+    == ["The lot would be finished on Mon 15 Mar, after the due date."]
+  tab.type("Day", "2027-03-10")
+  expect tab.texts(css(".outcome")) == ["The lot would be finished on Fri 12 Mar, in time."]
+  tab.click("Book it")
+
+  tab.click("Rebook Lot 107/2")
+  expect tab.is_checked("Join Bath 8 on Wed 10 Mar")
+  tab.click("Book it")
+  expect tab.texts(in_order("Harbour", ".badge")) == ["Covered"]
+}
+
+test "a lot that sits at its stage falls behind its bath" {
+  tab = open_tab("/")
+  wait(48h)
+  expect tab.texts(css("[data-stage=knitting] .timing"))
+    == ["2 days late for Bath 6", "1 day late for Bath 3"]
+  expect tab.texts(css("[data-stage=dyeing] .timing")) == ["Bath 4 was due Tue 2 Mar"]
+
+  tab.click("Rebook Lot 106")
+  tab.type("Day", "2027-03-04")
+  expect tab.texts(css(".outcome")) == ["The lot would miss that bath by 1 day."]
+}
+
+test "socks that have been dyed can't be rebooked" {
+  tab = open_tab("/")
+  expect tab.is_visible("Rebook Lot 104") and not tab.is_visible("Rebook Lot 105")
+}
