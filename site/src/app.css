@@ -12,6 +12,7 @@ h1 { font-size: 1.4rem; line-height: 1.15 }
 .today { margin: 0; color: #c9d7f5; font-size: 0.8rem }
 
 main { max-width: 110rem; margin: auto; padding: 0.25rem 1.25rem 2rem }
+.screen { margin: 0; padding: 0 }
 
 @media (max-width: 40rem) {
   .masthead, main { padding-inline: 0.75rem }

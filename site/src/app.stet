@@ -1,14 +1,23 @@
 import widgets/dialog
+import widgets/tabs
 import widgets/toasts
 import widgets/tooltips
 import ./state
+import ./views/baths { Baths }
 import ./views/floor { Floor }
 import ./views/open_dialog { OpenDialog }
 import ./views/orders { Orders }
 import ./views/sock { Sock }
 import ./views/words
 
+table Screen | label: Str {
+  board      | "Board"
+  baths      | "Dye baths"
+}
+
 view Page() {
+  var screen = Screen.board
+
   <div>
     <header class="masthead">
       <div class="logo"><Sock shade={:blue}/><Sock shade={:yellow}/></div>
@@ -18,8 +27,24 @@ view Page() {
       </hgroup>
     </header>
     <main>
-      <Orders/>
-      <Floor/>
+      <tabs.Tabs
+        id="screens"
+        aria-label="Screens"
+        items={Screen.all}
+        selected={@screen}
+        on.select={@screen = value}
+      >
+        view label(tab) { {tab.label} }
+      </tabs.Tabs>
+      <tabs.Panel id="screens" class="screen">
+        match @screen {
+          :board => {
+            <Orders/>
+            <Floor/>
+          }
+          :baths => <Baths/>
+        }
+      </tabs.Panel>
     </main>
     <OpenDialog/>
     <dialog.ConfirmDialog/>

@@ -13,6 +13,7 @@ pub type Change =
   | take_back(lot: Int)
   | cancel_lot(lot: Int)
   | rebook(PartId, Booking)
+  | move_bath(Size, Day)
   | count(PartId, Tally)
   | start_lot(order: Size, socks: BySize, way: Way)
 
@@ -24,6 +25,7 @@ pub fn Change.applied_to(self, take factory: Factory, today: Day) -> Factory {
     :take_back(lot) => factory.take_back(lot)
     :cancel_lot(lot) => factory.cancel_lot(lot)
     :rebook(id, booking) => factory.rebook(id, booking, today)
+    :move_bath(bath, day) => factory.move_bath(bath, day, today)
     :count(id, tally) => factory.count(id, tally, today)
     :start_lot(order, socks, way) => way.start(edit factory, order, socks, today)
   }

@@ -3,10 +3,7 @@ import ./factory { Factory, Order }
 import ./losses { Outlook, Survival, whole }
 import ./lots { Lot, Part }
 import ./pairing { Bundle, Kind, Piles }
-import ./sizes { BySize, Quantity, SockSize }
-
-// Extra socks are knitted by the dozen.
-const dozen = 12
+import ./sizes { BySize, Quantity, SockSize, dozen }
 
 // All that an order's forecast is worked out from.
 pub data Forecast { order: Order, lots: List<Lot>, survival: Survival, baths_run: List<Size> }

@@ -1,6 +1,7 @@
 // When socks will get where they're going. A stage takes whole working days, and the next one
 // starts on the working day after. Lots don't queue for machines.
 import ./lots { Part }
+import ./sizes { dozen }
 import ./stages { Stage }
 import ./workdays { Day }
 
@@ -71,6 +72,11 @@ pub fn Schedule.finish_day(self, part: Part, bath_day: Day) -> Day {
     :finished => part.since
     else => workdays.plus(max(bath_day, @ready_day(part)), boarding_days + pairing_days)
   }
+}
+
+// The last day on which a dozen socks could be started, and still catch a bath.
+pub fn Schedule.last_start(self, bath_day: Day) -> Day {
+  workdays.plus(bath_day, -@pace.days(:knitting, dozen) - @pace.days(:toe_closing, dozen))
 }
 
 pub data Span { key stage: Stage, first: Day, days: Int }

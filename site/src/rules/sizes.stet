@@ -6,6 +6,9 @@ pub table SockSize | label: Str {
   large            | "43–46"
 }
 
+// Extra socks are knitted by the dozen.
+pub const dozen = 12
+
 // This is years of work for a factory, and keeps the forecast's arithmetic far from overflowing.
 pub const max_quantity = 999_999
 

@@ -90,9 +90,7 @@ view Consequences(card: Card, after: Factory) {
       after.cards().filter(other => other.part.bath == bath and after.has_missed_bath(other.part))
     <p class="alert bath-warning" class.warning={not stranded.is_empty()}>
       "This marks {words.bath(bath)} as run, so no more socks can join it."
-      if not stranded.is_empty() {
-        " {stranded.map(other => words.lot(other.id)).join(", ")} will need another bath."
-      }
+      if not stranded.is_empty() { " {words.lots(stranded)} will need another bath." }
     </p>
   }
   <p class="alert outcome" class.warning={missing > 0} class.success={missing == 0} role="status">

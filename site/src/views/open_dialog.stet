@@ -2,6 +2,7 @@ import ../dialogs
 import ../state
 import ./count_dialog { CountDialog }
 import ./lot_dialog { LotDialog }
+import ./move_bath_dialog { MoveBathDialog }
 import ./order_dialog { OrderDialog }
 import ./order_form { OrderForm }
 import ./plan_dialog { PlanDialog }
@@ -14,6 +15,7 @@ pub view OpenDialog() {
     :count(card) => <CountDialog key={card.id} card={card}/>
     :lot(number) => <LotDialog number={number}/>
     :rebook(card) => <RebookDialog key={card.id} card={card}/>
+    :move_bath(bath) => <MoveBathDialog key={bath} bath={bath}/>
     :plan(standing) => <PlanDialog key={standing.id} standing={standing}/>
     :order(standing) => <OrderDialog standing={standing}/>
     :edit_order(standing) => <OrderForm key={standing.id} id={standing.id} start={standing.order}/>

@@ -122,9 +122,7 @@ fn name_of(way: Way) -> Text {
 }
 
 fn remark_on(way: Way) -> Text {
-  if not way.made_late.is_empty() {
-    return "This makes lots late for {way.made_late.map(id => state.factory.orders[id].customer).join(", ")}."
-  }
+  if not way.made_late.is_empty() { return words.makes_late(state.factory, way.made_late) }
 
   match way.dyeing {
     :share(_) => "They'll match the order's other socks in this bath."

@@ -1,7 +1,7 @@
 // How the page names things.
 import zone
 import ../rules/catch_up { Race }
-import ../rules/factory { PartId }
+import ../rules/factory { Card, Factory, PartId }
 import ../rules/losses { Share }
 import ../rules/workdays { Day }
 
@@ -21,6 +21,8 @@ pub fn lot(id: PartId) -> Text {
   if id.part == 0 { "Lot {id.lot}" } else { "Lot {id.lot}/{id.part + 1}" }
 }
 
+pub fn lots(cards: [Card]) -> Text { cards.map(card => lot(card.id)).join(", ") }
+
 pub fn socks(count: Int) -> Text { count.with_noun("sock", "socks") }
 
 pub fn pairs(count: Int) -> Text { count.with_noun("pair", "pairs") }
@@ -38,4 +40,8 @@ pub fn race(outcome: Race) -> Text {
     :already_run(id) => "{bath(id)} has run, so they'd need another."
     :no_bath => "The order has no dye bath yet."
   }
+}
+
+pub fn makes_late(factory: Factory, orders: [Size]) -> Text {
+  "This makes lots late for {orders.map(id => factory.orders[id].customer).join(", ")}."
 }

@@ -1,0 +1,34 @@
+import test_tabs { css, open_tab }
+
+with test_tabs
+
+test "each bath to come lists its lots, and the last day to start another" {
+  tab = open_tab("/")
+  tab.click("Dye baths")
+  expect tab.texts(css(".bath h3"))
+    == ["Bath 4, Tue 2 Mar", "Bath 6, Wed 3 Mar", "Bath 3, Thu 4 Mar"]
+  expect tab.texts(css("[aria-label='Bath 3'] header small")) == ["Atlantic navy · 1,856 socks"]
+  expect tab.texts(css(".bath .badge")) == [
+    "In the dyehouse", "No time to spare", "2 days to spare", "2 days to spare", "1 day to spare",
+  ]
+  expect tab.texts(css(".last-call")) == [
+    "It's too late to start a lot for this bath.",
+    "A small lot can catch it if it starts by Mon 1 Mar.",
+    "A small lot can catch it if it starts by Tue 2 Mar.",
+  ]
+}
+
+test "moving a bath warns of lots that would miss it, and of orders that would be late" {
+  tab = open_tab("/")
+  tab.click("Dye baths")
+  tab.click("Change the day of Bath 3")
+  expect tab.count(css("dialog .alert")) == 0
+  tab.type("Day", "2027-02-26")
+  expect tab.is_disabled("Move it")
+  tab.type("Day", "2027-03-02")
+  expect tab.texts(css("dialog .alert")) == ["Lot 107/2 wouldn't be ready."]
+  tab.type("Day", "2027-03-10")
+  expect tab.texts(css("dialog .alert")) == ["This makes lots late for Loja do Bolhão."]
+  tab.click("Move it")
+  expect tab.is_visible("Bath 3, Wed 10 Mar")
+}

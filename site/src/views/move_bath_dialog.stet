@@ -1,0 +1,43 @@
+import widgets/dialog
+import ../dialogs
+import ../rules/catch_up
+import ../rules/changes { Change }
+import ../rules/factory { Factory }
+import ../rules/standing
+import ../rules/workdays { Day }
+import ../state
+import ./day_field { DayField }
+import ./form_parts { Buttons }
+import ./words
+
+pub view MoveBathDialog(bath: Size) {
+  var typed: Day? = state.factory.baths[bath].day
+
+  live day = @typed else state.today
+  live change = Change.move_bath(bath, @day)
+  live trial = state.try_out(@change)
+
+  title = "Move {words.bath(bath)}"
+
+  <dialog.Dialog aria-label={title} on.close={dialogs.close()}>
+    <form on.submit={state.make(@change, "{words.bath(bath)} is now on {words.day(@day)}.")}>
+      <header class="dialog-heading"><h2>{title}</h2></header>
+      <DayField label="Day" day={edit @typed}/>
+      if @typed is not none and @trial is :allowed(after) { <Warnings bath={bath} after={after}/> }
+      <Buttons accept="Move it" problem={@trial.problem()}/>
+    </form>
+  </dialog.Dialog>
+}
+
+view Warnings(bath: Size, after: Factory) {
+  booked = after.cards().filter(card => card.part.bath == bath)
+  behind = booked.filter(card => standing.timing(after, card.part, state.today) is :behind(_))
+  late = catch_up.made_late(state.factory, bath, after.baths[bath].day, state.today)
+
+  if not behind.is_empty() {
+    <p class="alert warning">"{words.lots(behind)} wouldn't be ready."</p>
+  }
+  if not late.is_empty() {
+    <p class="alert warning">{words.makes_late(after, late)}</p>
+  }
+}
