@@ -5,14 +5,17 @@ import widgets/tooltips
 import ./state
 import ./views/baths { Baths }
 import ./views/floor { Floor }
+import ./views/loss_table { LossTable }
 import ./views/open_dialog { OpenDialog }
 import ./views/orders { Orders }
+import ./views/pace_form { PaceForm }
 import ./views/sock { Sock }
 import ./views/words
 
 table Screen | label: Str {
   board      | "Board"
   baths      | "Dye baths"
+  losses     | "Losses & pace"
 }
 
 view Page() {
@@ -43,6 +46,10 @@ view Page() {
             <Floor/>
           }
           :baths => <Baths/>
+          :losses => {
+            <LossTable/>
+            <PaceForm key={state.factory.pace} saved={state.factory.pace}/>
+          }
         }
       </tabs.Panel>
     </main>

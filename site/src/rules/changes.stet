@@ -3,6 +3,7 @@
 import ./catch_up { Way }
 import ./factory { Booking, Factory, Order, PartId }
 import ./lots { Tally }
+import ./schedule { Pace }
 import ./sizes { BySize }
 import ./workdays { Day }
 
@@ -14,6 +15,7 @@ pub type Change =
   | cancel_lot(lot: Int)
   | rebook(PartId, Booking)
   | move_bath(Size, Day)
+  | set_pace(Pace)
   | count(PartId, Tally)
   | start_lot(order: Size, socks: BySize, way: Way)
 
@@ -26,6 +28,7 @@ pub fn Change.applied_to(self, take factory: Factory, today: Day) -> Factory {
     :cancel_lot(lot) => factory.cancel_lot(lot)
     :rebook(id, booking) => factory.rebook(id, booking, today)
     :move_bath(bath, day) => factory.move_bath(bath, day, today)
+    :set_pace(pace) => factory.pace = pace
     :count(id, tally) => factory.count(id, tally, today)
     :start_lot(order, socks, way) => way.start(edit factory, order, socks, today)
   }

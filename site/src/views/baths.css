@@ -11,7 +11,7 @@
   mask: radial-gradient(circle at 50% -0.55rem, transparent 1.05rem, #000 1.1rem) 0 0 / 1.9rem 100%;
 }
 
-header { display: flex; align-items: center; justify-content: space-between; padding: 0.8rem 1rem 0.4rem }
+.bath header { display: flex; align-items: center; justify-content: space-between; padding: 0.8rem 1rem 0.4rem }
 h3 { font-size: 1.25rem }
 .list { flex: 1; align-content: start; margin: 0 1rem }
 .last-call { padding: 0.6rem 1rem 0.9rem; font-weight: 600 }

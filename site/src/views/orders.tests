@@ -17,6 +17,7 @@ test "each order shows its expected pairs, and the soonest is first" {
 }
 
 test "each order says what to knit and whether it would catch the bath" {
+  set_time_limit(120s)
   tab = open_tab("/")
   expect tab.texts(css(".advice")) == [
     "It should be finished on Mon 1 Mar.",

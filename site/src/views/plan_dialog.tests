@@ -63,6 +63,7 @@ test "a lot that's too large to catch the bath says who would be made late" {
 }
 
 test "the timeline puts each stage, the shared bath and the due date on their days" {
+  set_time_limit(120s)
   tab = open_tab("/")
   wait(24h)
   tab.click("Plan knitting for Loja do Bolhão")

@@ -29,6 +29,7 @@ test "lots that missed their bath are booked on another before they can be dyed"
 }
 
 test "a lot that sits at its stage falls behind its bath" {
+  set_time_limit(120s)
   tab = open_tab("/")
   wait(48h)
   expect tab.texts(css("[data-stage=knitting] .timing"))

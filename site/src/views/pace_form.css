@@ -1,0 +1,4 @@
+form { display: flex; flex-flow: row wrap; align-items: end; gap: 0.75rem; max-width: none }
+label { flex: 1 1 8rem }
+input { width: 100%; min-width: 0 }
+small { flex-basis: 100% }
