@@ -31,7 +31,7 @@ small:not(.danger, .warning, .success) { color: var(--muted-foreground) }
 .section-heading h2 { font-size: 1.35rem }
 .section-heading p { flex: 1 1 16rem; color: var(--muted-foreground) }
 
-.panel { padding: 1rem 1.25rem; border-radius: 12px; background: var(--sheet); box-shadow: var(--lift); --background: var(--sheet) }
+.panel { padding: 1rem 1.25rem; border-radius: 12px; border: 1px solid var(--border); background: var(--background) }
 
 input:user-invalid { border-color: var(--destructive) }
 

@@ -10,12 +10,14 @@ import ./views/open_dialog { OpenDialog }
 import ./views/orders { Orders }
 import ./views/pace_form { PaceForm }
 import ./views/sock { Sock }
+import ./views/sock_count
 import ./views/words
 
 table Screen | label: Str {
   board      | "Board"
   baths      | "Dye baths"
   losses     | "Losses & pace"
+  count      | "Sock count"
 }
 
 view Page() {
@@ -46,6 +48,10 @@ view Page() {
             <Floor/>
           }
           :baths => <Baths/>
+          :count => {
+            <sock_count.Totals/>
+            <sock_count.LotTable/>
+          }
           :losses => {
             <LossTable/>
             <PaceForm key={state.factory.pace} saved={state.factory.pace}/>

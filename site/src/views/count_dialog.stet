@@ -30,6 +30,11 @@ pub view CountDialog(card: Card) {
 
   title = "Count {words.lot(card.id)} out of {unicode.lower(card.part.stage.label)}"
   next = card.part.stage.next() else return
+  accept = if @tally.good.total() == 0 {
+    "Save count"
+  } else {
+    "Move to {unicode.lower(next.label)}"
+  }
 
   <dialog.AlertDialog aria-label={title} on.close={dialogs.close()}>
     <form on.submit={save()}>
@@ -49,7 +54,7 @@ pub view CountDialog(card: Card) {
       </div>
       <small>"Lower a good count to leave socks behind. They get a card of their own."</small>
       if @trial is :allowed(after) { <Consequences card={card} after={after}/> }
-      <Buttons accept="Move to {unicode.lower(next.label)}" problem={@trial.problem()}/>
+      <Buttons accept={accept} problem={@trial.problem()}/>
     </form>
   </dialog.AlertDialog>
 }

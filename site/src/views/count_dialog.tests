@@ -35,7 +35,7 @@ test "a count of too many socks, or of none, can't be saved" {
   expect tab.is_disabled("Move to toe closing")
 
   for field in ["Good in 35–38", "Good in 39–42", "Rejected in 39–42"] { tab.type(field, "") }
-  expect tab.is_visible("Count at least one sock.") and tab.is_disabled("Move to toe closing")
+  expect tab.is_visible("Count at least one sock.") and tab.is_disabled("Save count")
 }
 
 test "a reject count that isn't a whole number isn't taken for zero" {

@@ -2,3 +2,4 @@ form { display: flex; flex-flow: row wrap; align-items: end; gap: 0.75rem; max-w
 label { flex: 1 1 8rem }
 input { width: 100%; min-width: 0 }
 small { flex-basis: 100% }
+button { align-self: end }
