@@ -11,6 +11,7 @@ import ./views/orders { Orders }
 import ./views/pace_form { PaceForm }
 import ./views/sock { Sock }
 import ./views/sock_count
+import ./views/warehouse { Warehouse }
 import ./views/words
 
 table Screen | label: Str {
@@ -50,6 +51,7 @@ view Page() {
           :baths => <Baths/>
           :count => {
             <sock_count.Totals/>
+            <Warehouse/>
             <sock_count.LotTable/>
           }
           :losses => {

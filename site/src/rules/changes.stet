@@ -11,6 +11,7 @@ pub type Change =
   | add_order(Order)
   | change_order(Size, Order)
   | close_order(Size)
+  | reopen_order(Size)
   | take_back(lot: Int)
   | cancel_lot(lot: Int)
   | rebook(PartId, Booking)
@@ -24,6 +25,7 @@ pub fn Change.applied_to(self, take factory: Factory, today: Day) -> Factory {
     :add_order(order) => factory.add_order(order)
     :change_order(id, order) => factory.change_order(id, order)
     :close_order(id) => factory.set_closed(id, true)
+    :reopen_order(id) => factory.set_closed(id, false)
     :take_back(lot) => factory.take_back(lot)
     :cancel_lot(lot) => factory.cancel_lot(lot)
     :rebook(id, booking) => factory.rebook(id, booking, today)

@@ -27,13 +27,7 @@ fn Forecast.kind_of(self, part: Part, size: SockSize) -> Kind {
   Kind { style: @order.style, size, bath: if has_missed_bath { none } else { part.bath } }
 }
 
-// The socks that have passed every stage.
-pub fn Forecast.finished(self, size: SockSize) -> Piles {
-  parts = @lots.flat_map(lot => lot.parts).filter(part => part.stage == :finished)
-  Piles(parts.map(part => Bundle { kind: @kind_of(part, size), socks: part.socks.at(size) }))
-}
-
-// Those socks, and the ones that are expected to survive the stages that they have left.
+// The finished socks, and the ones that are expected to survive the stages that they have left.
 pub fn Forecast.expected(self, size: SockSize) -> Piles { Piles(@expected_bundles(size)) }
 
 fn Forecast.expected_bundles(self, size: SockSize) -> List<Bundle> {

@@ -1,4 +1,5 @@
 import ./fixtures { advance, first_part, medium, monday, order_of }
+import ./ledger
 
 // Order 0 is only there to make a history, in which knitting loses 10%, pairing loses 20% and the
 // other stages lose nothing. Order 1 is for these pairs.
@@ -57,10 +58,10 @@ test "only socks that have passed pairing are finished, and they face no more lo
   var factory = factory_with_order(medium(5))
   factory.start_lot(1, medium(10), :new_bath(monday + 4), monday)
   advance(edit factory, 102, [1, 0, 0, 0])
-  expect usual(factory).finished(:medium).pairs() == 0
+  expect ledger.finished(factory.lots_for(1), "Rib", :medium).pairs() == 0
 
   advance(edit factory, 102, [0])
-  finished = usual(factory).finished(:medium)
+  finished = ledger.finished(factory.lots_for(1), "Rib", :medium)
   expect (finished.pairs(), finished.odd()) == (4, 1)
   expect usual(factory).expected(:medium) == finished
 }

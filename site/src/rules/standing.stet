@@ -2,6 +2,7 @@
 import ./catch_up { CatchUp }
 import ./factory { Factory, Order }
 import ./forecast { Forecast }
+import ./ledger
 import ./losses { Outlook }
 import ./lots { Part }
 import ./schedule { Schedule }
@@ -98,7 +99,7 @@ fn line_for(forecast: Forecast, size: SockSize) -> Line {
   Line {
     size,
     ordered: forecast.order.pairs.at(size),
-    finished: forecast.finished(size).pairs(),
+    finished: ledger.finished(forecast.lots, forecast.order.style, size).pairs(),
     expected: expected.pairs(),
     missing: forecast.missing_pairs(size),
     odd: expected.odd(),
