@@ -1,4 +1,5 @@
 import widgets/dialog
+import widgets/shortcuts { Command }
 import widgets/tabs
 import widgets/toasts
 import widgets/tooltips
@@ -11,6 +12,7 @@ import ./views/orders { Orders }
 import ./views/pace_form { PaceForm }
 import ./views/sock { Sock }
 import ./views/sock_count
+import ./views/toolbar { Toolbar }
 import ./views/warehouse { Warehouse }
 import ./views/words
 
@@ -21,18 +23,46 @@ table Screen | label: Str {
   count      | "Sock count"
 }
 
+type Shortcut = undo | redo
+
+const commands: List<Command<Shortcut>> = [
+  Command { id: Shortcut.undo, label: "Undo", keys: "mod+z" },
+  Command { id: Shortcut.redo, label: "Redo", keys: "mod+shift+z" },
+]
+
 view Page() {
   var screen = Screen.board
+  var listener = shortcuts.Listener()
 
-  <div>
+  fn press(key: KeyEvent) {
+    shortcut = @listener.press(key, commands) else return
+    match shortcut {
+      :undo => state.step_back()
+      :redo => state.step_forward()
+    }
+  }
+
+  <div on.keydown={press(event)}>
     <header class="masthead">
       <div class="logo"><Sock shade={:blue}/><Sock shade={:yellow}/></div>
       <hgroup>
         <h1>"Sock Lot Shortfall Board"</h1>
         <p class="today">{words.day(state.today, "%A %-d %B %Y")}</p>
       </hgroup>
+      if state.factory.is_sample {
+        <p class="sample">
+          "This is a sample factory. "
+          <button class="link" on.click={toolbar.start_empty()}>"Start your own"</button>
+        </p>
+      }
+      <Toolbar/>
     </header>
     <main>
+      if state.is_unreadable {
+        <p class="alert danger" role="alert">
+          "The saved board couldn't be read, so this is the sample. Restore a backup if you have one."
+        </p>
+      }
       <tabs.Tabs
         id="screens"
         aria-label="Screens"

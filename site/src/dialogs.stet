@@ -5,6 +5,7 @@ import ./rules/standing { Standing }
 pub type Open =
   | count(Card)
   | rebook(Card)
+  | restore
   | move_bath(Size)
   | lot(number: Int)
   | plan(Standing)

@@ -1,6 +1,7 @@
 // The factory, which is saved in the browser, and today's date.
 import locale
 import storage
+import extra/undo
 import widgets/dialog
 import widgets/toasts
 import ./dialogs
@@ -18,11 +19,15 @@ pub var today = current_day()
 // This is a var so that the sample's dates don't move along with today's.
 var first_sample = sample.build(current_day())
 
-// An open dialog may be about something that another tab has just changed.
 live store =
-  storage.slot("factory", @first_sample, area: :unsent, on.outside_change: dialogs.close())
+  storage.slot("factory", @first_sample, area: :unsent, on.outside_change: start_afresh())
+
+var history = undo.History<Factory>.new(max_steps: 50)
 
 pub live factory = @store.value
+pub live is_unreadable = @store.is_unreadable
+pub live can_undo = @history.can_undo()
+pub live can_redo = @history.can_redo()
 
 pub live schedule = Schedule { pace: @factory.pace, today: @today }
 
@@ -36,10 +41,14 @@ pub fn plan_for(chosen: Outlook) { @outlook = chosen }
 // Makes a change and saves it, and tells the planner what happened.
 pub fn make(change: Change, news: Str) {
   day = @today
-  @store.change(saved => saved = change.applied_to(copy saved, day)) catch refusal {
+  before = @store.change(saved => {
+    after = change.applied_to(saved, day)
+    replace(edit saved, after)
+  }) catch refusal {
     return toasts.show(refusal.explanation(), kind: :error)
   }
 
+  @history.record(before)
   dialogs.close()
   toasts.show(news, kind: :success)
 }
@@ -73,6 +82,28 @@ pub fn try_out(change: Change) -> Trial {
 
 pub fn Trial.problem(self) -> Text? {
   if self is :refused(refusal) { refusal.explanation() } else { none }
+}
+
+pub fn step_back() {
+  var board = copy @factory
+  if @history.undo(edit board) { return_to(board, "Undone.") }
+}
+
+pub fn step_forward() {
+  var board = copy @factory
+  if @history.redo(edit board) { return_to(board, "Redone.") }
+}
+
+fn return_to(board: Factory, news: Str) {
+  @store.set(board)
+  dialogs.close()
+  toasts.show(news, duration: 2s)
+}
+
+// After another tab's change, Undo would erase that work, and an open dialog may be out of date.
+fn start_afresh() {
+  @history.clear()
+  dialogs.close()
 }
 
 fn current_day() -> Day {

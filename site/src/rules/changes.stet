@@ -12,6 +12,7 @@ pub type Change =
   | change_order(Size, Order)
   | close_order(Size)
   | reopen_order(Size)
+  | replace(Factory)
   | take_back(lot: Int)
   | cancel_lot(lot: Int)
   | rebook(PartId, Booking)
@@ -26,6 +27,7 @@ pub fn Change.applied_to(self, take factory: Factory, today: Day) -> Factory {
     :change_order(id, order) => factory.change_order(id, order)
     :close_order(id) => factory.set_closed(id, true)
     :reopen_order(id) => factory.set_closed(id, false)
+    :replace(other) => factory = other
     :take_back(lot) => factory.take_back(lot)
     :cancel_lot(lot) => factory.cancel_lot(lot)
     :rebook(id, booking) => factory.rebook(id, booking, today)

@@ -35,7 +35,10 @@ fn Balance.plus(self, lot: Lot, size: SockSize) -> Balance {
 // The socks of one size that have passed every stage, from lots that are all of this style.
 pub fn finished(style_lots: [Lot], style: Str, size: SockSize) -> Piles {
   parts = style_lots.flat_map(lot => lot.parts).filter(part => part.stage == :finished)
-  Piles(parts.map(part => Bundle { kind: Kind { style, size, bath: part.bath }, socks: part.socks.at(size) }))
+  Piles(parts.map(part => Bundle {
+    kind: Kind { style, size, bath: part.bath },
+    socks: part.socks.at(size),
+  }))
 }
 
 // An order's finished socks of one size from one bath.

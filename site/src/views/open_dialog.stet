@@ -7,6 +7,7 @@ import ./order_dialog { OrderDialog }
 import ./order_form { OrderForm }
 import ./plan_dialog { PlanDialog }
 import ./rebook_dialog { RebookDialog }
+import ./toolbar { RestoreDialog }
 
 pub view OpenDialog() {
   open = dialogs.current else return
@@ -16,6 +17,7 @@ pub view OpenDialog() {
     :lot(number) => <LotDialog number={number}/>
     :rebook(card) => <RebookDialog key={card.id} card={card}/>
     :move_bath(bath) => <MoveBathDialog key={bath} bath={bath}/>
+    :restore => <RestoreDialog/>
     :plan(standing) => <PlanDialog key={standing.id} standing={standing}/>
     :order(standing) => <OrderDialog standing={standing}/>
     :edit_order(standing) => <OrderForm key={standing.id} id={standing.id} start={standing.order}/>

@@ -34,6 +34,11 @@ pub view Orders() {
         "This is the forecast if every stage loses half as many socks again as usual."
       </p>
     }
+    if state.standings.is_empty() {
+      <p class="empty">
+        "There are no open orders. Add one, and the board will propose its first lot."
+      </p>
+    }
     <div class="orders">
       for standing in state.standings { <OrderCard standing={standing}/> }
     </div>

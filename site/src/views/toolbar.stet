@@ -1,0 +1,98 @@
+// Undo and redo, and what can be done with the board as a whole.
+import browser
+import icons { Icon }
+import json
+import uploads
+import widgets/dialog
+import widgets/menus
+import ../dialogs
+import ../rules/factory { Factory }
+import ../rules/sample
+import ../state
+import ./words
+
+pub view Toolbar() {
+  <div class="toolbar">
+    <button
+      class="tool ghost icon"
+      aria-label="Undo"
+      data-tip="Undo"
+      disabled={not state.can_undo}
+      on.click={state.step_back()}
+    >
+      <Icon name={icons.undo_2}/>
+    </button>
+    <button
+      class="tool ghost icon"
+      aria-label="Redo"
+      data-tip="Redo"
+      disabled={not state.can_redo}
+      on.click={state.step_forward()}
+    >
+      <Icon name={icons.redo_2}/>
+    </button>
+    <menus.Menu class="tool ghost icon" aria-label="More">
+      view label() { <Icon name={icons.ellipsis}/> }
+      <menus.MenuItem on.click={download_backup()}>"Download a backup"</menus.MenuItem>
+      <menus.MenuItem on.click={dialogs.open(:restore)}>"Restore a backup"</menus.MenuItem>
+      <menus.MenuItem on.click={start_empty()}>"Start an empty board"</menus.MenuItem>
+      <menus.MenuItem on.click={replace_board(sample.build(state.today), "the sample")}>
+        "Load the sample"
+      </menus.MenuItem>
+    </menus.Menu>
+  </div>
+}
+
+pub view RestoreDialog() {
+  var is_unreadable = false
+
+  action restore(file: File) {
+    skip if running
+
+    backup = (await Files.read_text(file)).map(text => json.try_decode<Factory>(text)) else none
+    @is_unreadable = backup is none
+    replace_board(backup else return, "the backup")
+    dialogs.close()
+  }
+
+  <dialog.Dialog aria-label="Restore" on.close={dialogs.close()}>
+    <div class="stack">
+      <h2>"Restore a backup"</h2>
+      <uploads.DropZone class="empty" on.files={for file in value { restore(file) }}>
+        "Drop a backup here, or"
+        <uploads.FileButton
+          accept=".json"
+          multiple={false}
+          on.files={for file in value { restore(file) }}
+        >
+          "Choose a file"
+        </uploads.FileButton>
+      </uploads.DropZone>
+      if @is_unreadable {
+        <p class="alert danger" role="alert">
+          "That isn't a backup of this board, or its socks don't add up."
+        </p>
+      }
+      <footer class="row"><button class="end" on.click={dialogs.close()}>"Cancel"</button></footer>
+    </div>
+  </dialog.Dialog>
+}
+
+pub fn start_empty() { replace_board(Factory(), "an empty one") }
+
+fn replace_board(replacement: Factory, name: Str) {
+  detail = "All of its orders, lots and counts will go."
+  question = state.Question {
+    title: "Replace this board with {name}?",
+    detail,
+    accept: "Replace it",
+  }
+
+  state.make_if_sure(:replace(replacement), "Replaced the board with {name}.", question)
+}
+
+fn download_backup() {
+  Files.download(
+    File([json.encode(state.factory)], "sock-board-{words.day(state.today, "%F")}.json")
+  )
+}

@@ -1,0 +1,83 @@
+import test_tabs { BrowserTab, css, open_tab }
+import ./helpers { add_order, in_order }
+
+with test_tabs
+
+fn count_lot_105(tab: BrowserTab) {
+  tab.click("Count Lot 105")
+  tab.click("Move to pairing")
+}
+
+fn is_boarding(tab: BrowserTab) -> Bool {
+  tab.texts(css("[data-stage=boarding] h4")) == ["Lot 105"]
+}
+
+fn restore(tab: BrowserTab, backup: Str) {
+  tab.add_file("backup.json", "application/json", backup.bytes)
+  tab.click("More")
+  tab.click("Restore a backup")
+  tab.drop_files(css(".drop-zone"), ["backup.json"])
+}
+
+test "a count can be undone and redone, by the buttons or the keys" {
+  tab = open_tab("/")
+  expect tab.is_disabled("Undo")
+  count_lot_105(tab)
+  tab.click("Undo")
+  expect is_boarding(tab)
+  tab.click("Redo")
+  expect not is_boarding(tab)
+  tab.press("ctrl+z")
+  tab.reload()
+  expect is_boarding(tab)
+}
+
+test "Undo can't erase what another tab has done" {
+  (first, second) = (open_tab("/"), open_tab("/"))
+  count_lot_105(first)
+  add_order(second, "Ana", "Lace", "10")
+  expect first.is_disabled("Undo") and first.count(css(".order")) == 6
+}
+
+test "an empty board says so on every screen, and assumes its losses" {
+  tab = open_tab("/")
+  tab.click("Start your own")
+  tab.click("Replace it")
+  expect not tab.is_visible("Start your own")
+  for (screen, text) in [
+    ("Dye baths", "No baths are booked."),
+    ("Losses & pace", "There are no styles"),
+    ("Sock count", "0 good + 0 rejected + 0 unfinished = 0 knitted"),
+    ("Board", "There are no open orders."),
+  ] {
+    tab.click(screen)
+    expect tab.has_text(css("main"), text)
+  }
+
+  // Five losses of 2% leave 90.4%, so 1,000 socks take 1,107, which rounds up to 93 dozen.
+  add_order(tab, "Ana", "Lace", "500")
+  expect tab.has_text(in_order("Ana", ".advice"), "Knit 1,116 socks.")
+}
+
+test "a backup brings the board back as it was" {
+  tab = open_tab("/")
+  tab.click("More")
+  tab.click("Download a backup")
+  expect tab.downloads()[0].name == "sock-board-2027-03-01.json"
+  count_lot_105(tab)
+  restore(tab, tab.downloads()[0].text())
+  tab.click("Replace it")
+  expect is_boarding(tab)
+}
+
+test "a backup or a saved board whose socks don't add up is refused" {
+  tab = open_tab("/")
+  count_lot_105(tab)
+  doctored = (tab.stored(:unsent, "factory") else "").replace(`"medium":467`, `"medium":468`)
+  expect doctored.contains(`"medium":468`)
+  restore(tab, doctored)
+  expect tab.is_visible("That isn't a backup of this board, or its socks don't add up.")
+
+  tab.store(:unsent, "factory", doctored)
+  expect tab.has_text(css("main > .alert"), "The saved board couldn't be read")
+}
