@@ -43,6 +43,9 @@ pub type Factory {
       part.bath < @baths.size and @baths[part.bath].shade == @orders[lot.order].shade
     }
   }
+  // The lots' numbers rise, so no two are the same.
+  claim every later in 1..@lots.size { @lots[later - 1].number < @lots[later].number }
+  claim every lot in @lots { lot.number < @next_lot }
 
 pub Factory is Json
 
@@ -161,6 +164,12 @@ pub fn Factory.start_lot(
 
 pub fn Factory.count(edit self, id: PartId, tally: Tally, today: Day) {
   claim if fails { identical(self, old self) }
+
+  // No sock goes into a bath that has run, where it would be taken to match socks that it doesn't.
+  claim if succeeds and tally.good.total() > 0 {
+    counted = (old self).locate(id).1
+    counted.stage.next() != :dyeing or not (old self).has_run(counted.bath)
+  }
 
   (index, part) = @locate(id)
   enters_dyeing = part.stage == :toe_closing and tally.good.total() > 0

@@ -28,7 +28,13 @@ fn Forecast.kind_of(self, part: Part, size: SockSize) -> Kind {
 }
 
 // The finished socks, and the ones that are expected to survive the stages that they have left.
-pub fn Forecast.expected(self, size: SockSize) -> Piles { Piles(@expected_bundles(size)) }
+pub fn Forecast.expected(self, size: SockSize) -> Piles {
+  // The forecast never counts on a sock that was rejected, or that was never knitted.
+  claim 2 * result.pairs() + result.odd()
+    <= @lots.flat_map(lot => lot.parts).sum(part => part.socks.at(size))
+
+  Piles(@expected_bundles(size))
+}
 
 fn Forecast.expected_bundles(self, size: SockSize) -> List<Bundle> {
   @lots.flat_map(lot => lot.parts).map(part => @survivors_of(part, size))
@@ -46,6 +52,13 @@ pub fn Forecast.missing_pairs(self, size: SockSize) -> Size {
 // The lot to knit, which is empty if nothing is missing. It's none if losses are so heavy that no
 // lot would be large enough.
 pub fn Forecast.proposal(self) -> BySize? {
+  // Socks are proposed in just the sizes that look short.
+  claim if result is some(socks) {
+    every size: SockSize {
+      (socks.at(size) > 0) == (@expected(size).pairs() < @order.pairs.at(size))
+    }
+  }
+
   BySize(try @socks_to_knit(:small), try @socks_to_knit(:medium), try @socks_to_knit(:large))
 }
 
