@@ -63,3 +63,8 @@ legend { padding: 0; font-weight: 600; font-size: 1rem }
 .choice:has(:checked) { border-color: var(--ring); box-shadow: 0 0 0 1px var(--ring) }
 .choice > strong { flex: 1 1 12rem }
 .choice > small, .choice > div { flex-basis: 100%; margin: 0; padding: 0 }
+
+/* At the bottom of a phone, a toast would cover the buttons of the next dialog. */
+@media (max-width: 64rem) {
+  .toasts { --toasts-inset: 3.5rem 0.5rem auto auto }
+}

@@ -1,17 +1,15 @@
 // How the page names things.
+import time
 import zone
 import ../rules/catch_up { Race }
 import ../rules/factory { Card, Factory, PartId }
 import ../rules/losses { Share }
 import ../rules/workdays { Day }
 
-const ms_a_day = 86_400_000
-
+// A huge lot at a very slow pace would finish after the calendar ends.
 pub fn day(number: Day, pattern: Str = "%a %-d %b") -> Text {
-  zone.format(
-    pattern,
-    Moment.checked_from_ms(number * ms_a_day) else panic("the day is beyond the calendar"),
-  )
+  date = time.Date.from_day_number(time.DayNumber.of(number) else return "far off")
+  zone.format(pattern, date.start_of_day())
 }
 
 pub fn bath(id: Size) -> Text { "Bath {id + 1}" }
