@@ -5,9 +5,9 @@
 
 :root {
   --font-heading: "Iowan Old Style", "Palatino Linotype", Georgia, serif;
-  --paper: light-dark(#f7f3ea, #161513);
-  --well: light-dark(#eee8da, #1f1d1a);
-  --sheet: light-dark(#fff, #292724);
+  --paper: light-dark(#f7f3ea, #11100e);
+  --well: light-dark(#eee8da, #191714);
+  --sheet: light-dark(#fff, #221f1c);
   --finished: light-dark(#1f4aa8, #8fb2f5);
   --expected: light-dark(#b4c8ec, #3d527d);
   --undyed: #eadfc6;
@@ -38,6 +38,7 @@ input:user-invalid { border-color: var(--destructive) }
 .dialog-heading { display: flex; align-items: center; justify-content: start; gap: 0.75rem; overflow-wrap: anywhere }
 .dialog-heading h2 { font-size: 1.4rem }
 
+dialog .stack { outline: none; scroll-margin: 2rem }
 dialog h3 { margin-bottom: -0.5rem; font-size: 1.15rem }
 dialog.roomy { width: min(44rem, 100vw - 1rem); max-width: none }
 

@@ -7,7 +7,7 @@
 }
 
 .stage { display: flex; flex-direction: column; padding: 0.5rem; border-radius: 12px; background: var(--well) }
-.stage[data-stage="dyeing"] { background: light-dark(#dde5f3, #1b2232) }
+.stage[data-stage="dyeing"] { background: light-dark(#dde5f3, #131a29) }
 
 .stage > header { display: grid; grid-template-columns: 1fr auto; align-items: baseline; line-height: 1.25; padding: 0.15rem 0.3rem 0.5rem }
 h3 { font-size: 1.1rem }

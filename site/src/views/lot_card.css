@@ -3,8 +3,7 @@
 header { display: flex; align-items: start; gap: 0.5rem; min-width: 0 }
 header div { min-width: 0; line-height: 1.3 }
 h4 { font: 600 0.95rem/1.2 var(--font-sans) }
-.name { display: flex; align-items: center; gap: 0.3rem; white-space: nowrap }
-.badge { padding: 0 0.3rem; min-height: 0; font-size: 0.68rem }
+.badge { position: absolute; inset: -0.4rem 1.9rem auto auto; padding: 0 0.3rem; min-height: 0; font-size: 0.68rem }
 .customer { display: block; overflow: hidden; text-overflow: ellipsis; white-space: nowrap }
 
 dl { display: grid; grid-template-columns: repeat(3, 1fr); gap: 2px; margin: 0; text-align: center }

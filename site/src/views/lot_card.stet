@@ -14,12 +14,10 @@ pub view LotCard(card: Card) {
     <header>
       <Sock shade={order.shade} is_dyed={state.factory.is_dyed(card.part)}/>
       <div>
-        <div class="name">
-          <h4>{words.lot(card.id)}</h4>
-          if state.factory.is_extra(card.order, card.id.lot) {
-            <span class="badge primary">"Extra"</span>
-          }
-        </div>
+        <h4>{words.lot(card.id)}</h4>
+        if state.factory.is_extra(card.order, card.id.lot) {
+          <span class="badge primary">"Extra"</span>
+        }
         <small class="customer">{order.customer}</small>
       </div>
     </header>
@@ -47,10 +45,10 @@ pub view LotCard(card: Card) {
     <footer>
       <button
         class="small ghost"
-        aria-label="Record of {words.lot(card.id)}"
+        aria-label="History of {words.lot(card.id)}"
         on.click={dialogs.open(:lot(card.id.lot))}
       >
-        "Record"
+        "History"
       </button>
       if card.part.stage != :finished {
         <button class="small" aria-label="Count {words.lot(card.id)}" on.click={move_onward(card)}>

@@ -21,8 +21,8 @@ pub view LotDialog(number: Int) {
   lot = state.factory.lot(number) else return
   is_dyed = lot.parts.any(part => state.factory.is_dyed(part))
 
-  <dialog.Dialog class="roomy" aria-label="Record of lot {number}" on.close={dialogs.close()}>
-    <div class="stack">
+  <dialog.Dialog class="roomy" aria-label="History of lot {number}" on.close={dialogs.close()}>
+    <div class="stack" tabindex="-1" autofocus>
       <Heading title="Lot {number}" order={state.factory.orders[lot.order]} is_dyed={is_dyed}/>
       <h3>"Socks"</h3>
       <BalanceTable lot={lot}/>
@@ -34,7 +34,7 @@ pub view LotDialog(number: Int) {
         } else {
           <button on.click={cancel(number)}>"Remove this lot"</button>
         }
-        <button class="primary end" autofocus on.click={dialogs.close()}>"Done"</button>
+        <button class="primary end" on.click={dialogs.close()}>"Done"</button>
       </footer>
     </div>
   </dialog.Dialog>

@@ -5,7 +5,7 @@ with test_tabs
 
 test "a lot's record accounts for every sock, on all of its cards" {
   tab = open_tab("/")
-  tab.click("Record of Lot 108/2")
+  tab.click("History of Lot 108/2")
   expect rows(tab, "Socks by size")
     == ["35–38 | 193 | 11 | 0 | 204", "39–42 | 125 | 16 | 123 | 264", "43–46 | 0 | 7 | 125 | 132"]
   expect rows(tab, "Counts")[3..] == [
@@ -16,7 +16,7 @@ test "a lot's record accounts for every sock, on all of its cards" {
 
 test "taking back a count returns its rejects, and rejoins the socks that it left" {
   tab = open_tab("/")
-  tab.click("Record of Lot 108")
+  tab.click("History of Lot 108")
   tab.click("Take back the last count")
   tab.click("Take it back")
   expect tab.count(css("[data-stage=finished] .lot")) == 0
@@ -25,7 +25,7 @@ test "taking back a count returns its rejects, and rejoins the socks that it lef
 
 test "an answer doesn't take back a count that another tab made after the question" {
   (first, second) = (open_tab("/"), open_tab("/"))
-  first.click("Record of Lot 105")
+  first.click("History of Lot 105")
   first.click("Take back the last count")
   second.click("Count Lot 105")
   second.click("Move to pairing")
@@ -36,7 +36,7 @@ test "an answer doesn't take back a count that another tab made after the questi
 
 test "removing an extra lot brings its shortfall back" {
   tab = open_tab("/")
-  tab.click("Record of Lot 106")
+  tab.click("History of Lot 106")
   expect tab.is_visible("This lot has yet to be counted.")
   tab.click("Remove this lot")
   tab.click("Remove it")

@@ -100,11 +100,12 @@ fn call_for_knitting(standing: Standing) -> Text {
   (some(socks), some(plan)) = (standing.proposal, standing.catch_up)
     else return "At these losses, no one lot could make up the order."
 
-  lateness = if plan.best.finished_on > standing.order.due {
-    " They'd be finished after the due date."
+  call = "Knit {words.socks(socks.total())}. {words.race(plan.race)}"
+  if plan.best.finished_on > standing.order.due {
+    "{call} They'd be finished after the due date."
+  } else if plan.best.dyeing is :hold(_) {
+    "{call} There's time to hold it."
   } else {
-    ""
+    call
   }
-
-  "Knit {words.socks(socks.total())}. {words.race(plan.race)}{lateness}"
 }

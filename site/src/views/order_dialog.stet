@@ -28,7 +28,7 @@ pub view OrderDialog(standing: Standing) {
   order = standing.order
 
   <dialog.Dialog class="roomy" aria-label="Order for {order.customer}" on.close={dialogs.close()}>
-    <div class="stack">
+    <div class="stack" tabindex="-1" autofocus>
       <Heading title="Due {words.day(order.due, "%A %-d %B %Y")}" order={order}/>
       <h3>
         if state.outlook == :bad { "Pairs, after a bad week" } else { "Pairs" }
@@ -40,7 +40,7 @@ pub view OrderDialog(standing: Standing) {
         <button on.click={dialogs.open(:edit_order(standing))}>"Edit order"</button>
         <button on.click={dialogs.open(:plan(standing))}>"Start a lot"</button>
         <button on.click={close_order(standing)}>"Close order"</button>
-        <button class="primary end" autofocus on.click={dialogs.close()}>"Done"</button>
+        <button class="primary end" on.click={dialogs.close()}>"Done"</button>
       </footer>
     </div>
   </dialog.Dialog>

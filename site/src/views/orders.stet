@@ -20,6 +20,11 @@ pub view Orders() {
           "No order in production looks short."
         }
       </p>
+      <div class="key" aria-hidden="true">
+        <small class="finished">"Finished"</small>
+        <small class="expected">"Expected"</small>
+        <small class="short">"Short"</small>
+      </div>
       <div class="segmented" role="group" aria-label="Plan for">
         for outlook in Outlook.all {
           <button aria-pressed={outlook == state.outlook} on.click={state.plan_for(outlook)}>

@@ -22,7 +22,7 @@ test "each order says what to knit and whether it would catch the bath" {
   expect tab.texts(css(".advice")) == [
     "It should be finished on Mon 1 Mar.",
     "That counts 84 extra socks underway. It should be finished on Fri 5 Mar.",
-    "Knit 48 socks. They'd miss Bath 4 by 1 day.",
+    "Knit 48 socks. They'd miss Bath 4 by 1 day. There's time to hold it.",
     "Knit 60 socks. They'd catch Bath 3 with 1 day to spare.",
     "It should be finished on Mon 8 Mar.",
   ]

@@ -23,7 +23,7 @@
 }
 .track > .span[data-step="dyeing"] { background-color: #1f4aa8; color: #fff }
 
-@container (width < 1.9rem) {
+@container (width < 2.3rem) {
   .span span { font-size: 0; display: block }
   .span span::first-letter { font-size: 0.72rem }
 }
