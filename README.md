@@ -52,7 +52,7 @@ The rules are in site/src/rules. The proofs are about calls that return, and don
 
 **An extra lot catches a bath if there are enough working days to knit it and close its toes.**
 - Proved: the days to spare are the working days before the bath, less the days of those two stages.
-  A lot is never said to be in time for its order's bath if that has run, or if its day has gone.
+  A proposed lot is never said to catch a bath that has run, or one whose day has gone.
 - Only tested: how long a stage takes, finishing dates, which orders a held bath makes late, and
   which bath is recommended.
 
