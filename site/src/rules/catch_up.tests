@@ -52,7 +52,7 @@ test "a bath isn't held at the cost of another order that shares it" {
 }
 
 test "after the shared bath has run, another of its colour is used if it's soon enough" {
-  for (day, best) in [(friday, Dyeing.join(2)), (friday + 7, :alone)] {
+  for (day, best) in [(wednesday, Dyeing.join(2)), (friday, :join(2)), (friday + 7, :alone)] {
     var factory = with_bath_on(monday)
     advance(edit factory, 101, [0])
     factory.start_lot(

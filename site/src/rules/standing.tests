@@ -30,3 +30,13 @@ test "the sample tells the same story on every day of the week" {
   expect standings.filter_map(it => it.catch_up?.race) == [:in_time(2, 1), :too_late(3, 1)]
   expect standings.map(it => it.extra_socks_underway) == [0, 0, 84, 0, 0]
 }
+
+test "socks in a bath that was run early don't wait for its day" {
+  var factory = Factory()
+  factory.add_order(order_of(medium(10)))
+  factory.start_lot(0, medium(12), :new_bath(monday + 9), monday)
+  factory.start_lot(0, medium(12), :join(0), monday)
+  advance(edit factory, 101, [0, 0])
+  advance(edit factory, 102, [0, 0, 0])
+  expect Standing(factory, 0, :usual, monday).finish_day == monday + 2
+}

@@ -89,3 +89,22 @@ test "an empty lot can't be started" {
   expect tab.is_visible("Enter a number for at least one size.")
     and tab.is_disabled("Start knitting")
 }
+
+test "each way is drawn with its own bath" {
+  tab = open_tab("/")
+  tab.click("Plan knitting for Loja do Bolhão")
+  start = "Knitting Mon 1 Mar, Toe closing Tue 2 Mar"
+  expect [1, 2].map(row => tab.name_of(css(".choice:nth-of-type({row}) .track"))) == [
+    "{start}, Dyeing Thu 4 Mar, Boarding Fri 5 Mar, Pairing Mon 8 Mar",
+    "{start}, Dyeing Wed 3 Mar, Boarding Thu 4 Mar, Pairing Fri 5 Mar",
+  ]
+}
+
+test "a lot that's planned for a bad week is judged by a bad week's losses" {
+  tab = open_tab("/")
+  tab.click("A bad week")
+  tab.click("Plan knitting for Loja do Bolhão")
+  expect tab.value("35–38") == "12"
+  tab.type("35–38", "")
+  expect tab.is_visible("The order would still be 1 pair short.")
+}
