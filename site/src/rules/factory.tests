@@ -1,3 +1,4 @@
+import json
 import ./fixtures { advance, first_part, medium, monday, order_of }
 
 // Lots 101 and 102 are both booked on bath 0.
@@ -65,4 +66,15 @@ test "only a lot that has never been counted can be removed, and its number isn'
   expect factory.cancel_lot(101) fails :already_counted
   factory.cancel_lot(102)
   expect factory.start_lot(0, medium(12), :join(0), monday) == 103
+}
+
+// The first version of the page wrote this. Lot 101 was split at dyeing, and lot 102 had a count
+// taken back and was rebooked.
+const first_backup: Str = embed "first_backup.json"
+
+test "a board that the first version saved can still be read, and unwound" {
+  var factory = json.decode<Factory>(first_backup)
+  for number in [102, 102, 102, 101, 101, 101] { factory.take_back(number) }
+  expect factory.cards().map(card => (card.part.stage, card.part.socks))
+    == [(:knitting, medium(100)), (:knitting, medium(12))]
 }

@@ -27,6 +27,17 @@ pub type Lot {
     @parts.sum(part => part.socks.at(size)) + @counts.sum(count => count.tally.rejected.at(size))
       == @knitted.at(size)
   }
+  // Each count was of socks that the counts before it had left there, and the parts are just what
+  // all of them have left. So a count can always be taken back, even in a lot from a backup.
+  // allow(slow-guard): a lot has five counts for each of its few parts.
+  claim every at, count in @counts {
+    count.before.stage != :finished
+      and count.tally.fits(count.before.socks)
+      and follow(count.part, @knitted, @counts[..at]) == count.before.place()
+  }
+  claim @parts.size - 1 == @counts.count(count => count.splits())
+  // allow(slow-guard): as above.
+  claim every index, part in @parts { follow(index, @knitted, @counts) == part.place() }
 
 pub Lot is Json
 
@@ -56,6 +67,12 @@ pub fn Lot.unfinished(self, size: SockSize) -> Int {
 
 pub proof fn every_sock_is_accounted_for(lot: Lot, size: SockSize) {
   claim lot.good(size) + lot.rejected(size) + lot.unfinished(size) == lot.knitted.at(size)
+}
+
+// Whether a tally counts some of these socks, and no more than there are in any size.
+pub fn Tally.fits(self, socks: BySize) -> Bool {
+  @good.total() + @rejected.total() > 0
+    and SockSize.all.all(size => @good.at(size) + @rejected.at(size) <= socks.at(size))
 }
 
 // The socks that a tally leaves at their stage.
@@ -102,11 +119,18 @@ pub fn Lot.count(edit self, part: Size, tally: Tally, today: Day) {
 // Puts the socks of the latest count back at their stage, together with any that it left there.
 pub fn Lot.take_back(edit self) {
   claim @knitted == old @knitted
+  claim never panics
+  claim if (old @counts).last() is some(undone) {
+    succeeds
+      and @counts + [undone] == old @counts
+      and @parts[undone.part] == Part { ..undone.before, bath: (old @parts)[undone.part].bath }
+  } else {
+    fails and identical(self, old self)
+  }
 
   last = @counts.pop() else fail Refusal.not_found
   moved = copy @parts[last.part]
-  was_split = last.tally.good.total() + last.tally.rejected.total() < last.before.socks.total()
-  left = if was_split { @parts.remove(@parts.size - 1).socks } else { BySize {} }
+  left = if last.splits() { @parts.remove(@parts.size - 1).socks } else { BySize {} }
   socks = BySize.from(size => moved.socks.at(size) + last.tally.rejected.at(size) + left.at(size))
   @parts[last.part] = Part { ..last.before, socks, bath: moved.bath }
 }
@@ -123,4 +147,63 @@ pub fn Lot.rebook(edit self, part: Size, bath: Size) {
   if part >= @parts.size { fail Refusal.not_found }
   if @parts[part].stage.is_after_dyeing() { fail Refusal.already_dyed }
   @parts[part].bath = bath
+}
+
+// Whether a count left socks behind, as a new part.
+fn Count.splits(self) -> Bool {
+  @tally.good.total() + @tally.rejected.total() < @before.socks.total()
+}
+
+// What the counts settle about a part. They don't settle its bath until it has left dyeing.
+data Place { socks: BySize, stage: Stage, dyed_in: Size? }
+
+fn Part.place(self) -> Place {
+  Place {
+    socks: @socks,
+    stage: @stage,
+    dyed_in: if @stage.is_after_dyeing() { @bath } else { none },
+  }
+}
+
+fn Count.moved(self) -> Place {
+  Part { ..@before, socks: @tally.good, stage: @before.stage.next() else :finished }.place()
+}
+
+fn Count.stayed(self) -> Place {
+  Tally { good, rejected } = @tally
+  socks = BySize.from(size => max(0, @before.socks.at(size) - good.at(size) - rejected.at(size)))
+  Part { ..@before, socks }.place()
+}
+
+// Where these counts leave a part, or none if they don't make one with that index.
+fn follow(part: Size, knitted: BySize, counts: [Count]) -> Place? {
+  claim never panics
+  claim result == followed(part, knitted, counts)
+
+  var place: Place? = none, parts = 1
+  if part == 0 {
+    place = Place { socks: knitted, stage: :knitting, dyed_in: none }
+  }
+
+  for at, count in counts {
+    invariant place == followed(part, knitted, counts[..at])
+    invariant parts == 1 + counts[..at].count(earlier => earlier.splits())
+
+    if count.part == part and part < parts { place = count.moved() }
+    if not count.splits() { continue }
+    if parts == part { place = count.stayed() }
+    parts += 1
+  }
+
+  place
+}
+
+spec fn followed(part: Size, knitted: BySize, counts: [Count]) -> Place? {
+  claim (result is none) == (part > counts.count(count => count.splits()))
+
+  newest = counts.count(count => count.splits())
+  if part > newest { return none }
+  last = counts.last() else return Place { socks: knitted, stage: :knitting, dyed_in: none }
+  if last.splits() and part == newest { return last.stayed() }
+  if last.part == part { last.moved() } else { followed(part, knitted, counts[..counts.size - 1]) }
 }

@@ -1,3 +1,5 @@
+import json
+
 fn tally(good: BySize, rejected: BySize = BySize {}) -> Tally { Tally { good, rejected } }
 
 test "good socks move on, and those that weren't counted stay as a new part" {
@@ -45,4 +47,31 @@ test "taking counts back retraces them" (steps: List<(Few, Few, Few)>) {
   }
 
   expect lot.take_back() fails :not_found
+}
+
+// Each of these still adds up to the 120 that were knitted.
+test "a saved lot whose counts don't fit its parts isn't read" {
+  var lot = Lot(101, 0, BySize(0, 120, 0), 0, 100)
+  lot.count(0, tally(BySize(0, 117, 0), BySize(0, 3, 0)), 101)
+  saved = json.encode(lot)
+  expect json.try_decode<Lot>(saved) == lot
+
+  for (right, wrong) in [
+    (`"part":0`, `"part":7`),
+    (`"good":{"small":0,"medium":117`, `"good":{"small":0,"medium":17`),
+    (`"good":{"small":0,"medium":117`, `"good":{"small":0,"medium":118`),
+    (`"before":{"socks":{"small":0`, `"before":{"socks":{"small":5`),
+    (`"stage":"knitting"`, `"stage":"dyeing"`),
+    (`"stage":"toe_closing"`, `"stage":"finished"`),
+  ] {
+    expect json.try_decode<Lot>(saved.replace(right, wrong)) is none
+  }
+}
+
+test "a saved lot isn't read if its socks have another bath than they were counted out of" {
+  var lot = Lot(101, 0, BySize(0, 120, 0), 0, 100)
+  for day in 101..=103 { lot.count(0, tally(BySize(0, 120, 0)), day) }
+  saved = json.encode(lot)
+  expect json.try_decode<Lot>(saved) == lot
+  expect json.try_decode<Lot>(saved.replace(`"since":103,"bath":0`, `"since":103,"bath":1`)) is none
 }

@@ -81,3 +81,13 @@ test "a backup or a saved board whose socks don't add up is refused" {
   tab.store(:unsent, "factory", doctored)
   expect tab.has_text(css("main > .alert"), "The saved board couldn't be read")
 }
+
+test "a backup whose counts don't fit its cards is refused" {
+  tab = open_tab("/")
+  count_lot_105(tab)
+  saved = tab.stored(:unsent, "factory") else ""
+  (right, wrong) = each((`"part":0`, `"part":7`), (`"good":{"small":257`, `"good":{"small":57`))
+  restore(tab, saved.replace(right, wrong))
+  expect tab.is_visible("That isn't a backup of this board, or its socks don't add up.")
+  expect tab.stored(:unsent, "factory") == saved
+}
