@@ -177,9 +177,25 @@ pub fn Factory.count(edit self, id: PartId, tally: Tally, today: Day) {
   @lots[index].count(id.part, tally, today)
 }
 
+// The board can't tell a count that never happened from one that had the wrong numbers. So this is
+// refused wherever it could end with socks put down to a bath that they weren't dyed in.
 pub fn Factory.take_back(edit self, number: Int) {
   index = @position_of(number)
-  @lots[index].take_back()
+  last = copy (@lots[index].counts.last() else fail Refusal.not_found)
+  moved = copy @lots[index].parts[last.part]
+  if moved.stage == :dyeing and moved.socks.total() > 0 and @has_run(moved.bath) {
+    fail Refusal.dyed_since
+  }
+
+  var after = copy self
+  after.lots[index].take_back()
+  if @has_run(moved.bath) and not after.has_run(moved.bath) {
+    if @lots.first_where(lot => lot.is_bound_for(moved.bath)) is some(late) {
+      fail Refusal.missed_by(late.number)
+    }
+  }
+
+  self = after
 }
 
 // Removes a lot that was started by mistake.

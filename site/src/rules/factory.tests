@@ -35,6 +35,56 @@ test "socks that were in the dyehouse when their bath ran were dyed in it" {
   advance(edit factory, 102, [0])
 }
 
+test "dyed socks can't be taken back to before their bath" {
+  var factory = two_lots()
+  advance(edit factory, 102, [0, 0])
+  advance(edit factory, 101, [0, 0, 0])
+  expect factory.take_back(102) fails :dyed_since
+  expect factory.is_dyed(factory.lots[1].parts[0])
+
+  // If the bath never ran, its count goes first.
+  factory.take_back(101)
+  factory.take_back(102)
+  expect not factory.has_missed_bath(factory.lots[1].parts[0])
+}
+
+test "a count that sent no socks to the dyehouse can be taken back after the bath has run" {
+  var factory = two_lots()
+  advance(edit factory, 102, [0, 12])
+  advance(edit factory, 101, [0, 0, 0])
+  factory.take_back(102)
+  expect factory.has_missed_bath(factory.lots[1].parts[0])
+}
+
+test "taking back a count doesn't let socks into a bath that they missed" {
+  var factory = two_lots()
+  if each(false, true) { advance(edit factory, 102, [0]) }
+  advance(edit factory, 101, [0, 0, 0])
+  factory.set_closed(0, each(false, true))
+  expect factory.take_back(101) fails :missed_by(102)
+  expect factory.has_missed_bath(factory.lots[1].parts[0])
+
+  factory.rebook(first_part(102), :new_bath(monday + 7), monday)
+  factory.take_back(101)
+  expect not factory.has_run(0)
+}
+
+test "a count out of a bath can be taken back if another shows that the bath ran" {
+  var factory = two_lots()
+  advance(edit factory, 101, [0, 0])
+  for part in [0, 1] {
+    factory.count(
+      PartId { lot: 101, part },
+      Tally { good: medium(50), rejected: medium(0) },
+      monday,
+    )
+  }
+
+  factory.take_back(101)
+  expect factory.is_dyed(factory.lots[0].parts[1])
+  expect factory.take_back(101) fails :missed_by(102)
+}
+
 test "only orders of one colour share a bath" {
   var factory = two_lots()
   navy = factory.add_order(order_of(medium(5), style: "Trail"))

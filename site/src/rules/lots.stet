@@ -65,6 +65,11 @@ pub fn Lot.unfinished(self, size: SockSize) -> Int {
   @parts.sum(part => if part.stage == :finished { 0 } else { part.socks.at(size) })
 }
 
+// Whether any of its socks are booked on this bath, and have yet to reach the dyehouse.
+pub fn Lot.is_bound_for(self, bath: Size) -> Bool {
+  @parts.any(part => part.bath == bath and part.stage.is_before_dyeing() and part.socks.total() > 0)
+}
+
 pub proof fn every_sock_is_accounted_for(lot: Lot, size: SockSize) {
   claim lot.good(size) + lot.rejected(size) + lot.unfinished(size) == lot.knitted.at(size)
 }

@@ -11,6 +11,8 @@ pub type Refusal =
   | already_counted
   | already_dyed
   | already_knitted
+  | dyed_since
+  | missed_by(lot: Int)
   | bath_has_run
   | wrong_shade
   | day_has_gone
@@ -27,6 +29,8 @@ pub fn Refusal.explanation(self) -> Text {
     :already_counted => "This lot has been counted, so it can't be removed."
     :already_dyed => "These socks have been dyed, so their bath can't change."
     :already_knitted => "The style and colour can't change once knitting has begun."
+    :dyed_since => "These socks have been dyed since that count, so it can't be taken back."
+    :missed_by(lot) => "Lot {lot} missed this bath. Book it another before taking back that count."
     :bath_has_run => "That dye bath has already run. Book another."
     :wrong_shade => "That dye bath is for another colour."
     :day_has_gone => "That day has gone. Choose today or later."

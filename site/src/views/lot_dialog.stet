@@ -20,6 +20,7 @@ pub CountRow is fields.Fields
 pub view LotDialog(number: Int) {
   lot = state.factory.lot(number) else return
   is_dyed = lot.parts.any(part => state.factory.is_dyed(part))
+  problem = if lot.counts.is_empty() { none } else { state.try_out(:take_back(number)).problem() }
 
   <dialog.Dialog class="roomy" aria-label="History of lot {number}" on.close={dialogs.close()}>
     <div class="stack" tabindex="-1" autofocus>
@@ -28,9 +29,12 @@ pub view LotDialog(number: Int) {
       <BalanceTable lot={lot}/>
       <h3>"Counts"</h3>
       <CountTable lot={lot}/>
+      if problem is some(message) { <p class="alert warning">{message}</p> }
       <footer class="row">
         if lot.counts.last() is some(last) {
-          <button on.click={take_back(lot, last)}>"Take back the last count"</button>
+          <button disabled={problem is not none} on.click={take_back(lot, last)}>
+            "Take back the last count"
+          </button>
         } else {
           <button on.click={cancel(number)}>"Remove this lot"</button>
         }
@@ -93,8 +97,12 @@ fn listed(socks: BySize) -> Text {
 
 fn take_back(lot: Lot, last: Count) {
   var detail = "Its socks go back to {unicode.lower(last.before.stage.label)}, to be counted again."
-  if last.before.stage == :toe_closing and state.factory.is_dyed(lot.parts[last.part]) {
-    detail += " Their bath has run, so they'll need another."
+  bath = last.before.bath
+  if state.try_out(:take_back(lot.number)) is :allowed(after)
+      and state.factory.has_run(bath)
+      and not after.has_run(bath) {
+    detail += " {words.bath(bath)} will count as not yet run."
+    detail += " If it did run, count them again before other socks can join it."
   }
 
   question = state.Question { title: "Take back the last count?", detail, accept: "Take it back" }

@@ -1,4 +1,4 @@
-import test_tabs { css, open_tab }
+import test_tabs { BrowserTab, css, open_tab }
 import ./helpers { in_order, rows }
 
 with test_tabs
@@ -21,6 +21,40 @@ test "taking back a count returns its rejects, and rejoins the socks that it lef
   tab.click("Take it back")
   expect tab.count(css("[data-stage=finished] .lot")) == 0
   expect tab.texts(css("[data-stage=pairing] dd")) == ["194", "249", "125"]
+}
+
+fn move(tab: BrowserTab, lot: Int, stages: [Str]) {
+  for stage in stages {
+    tab.click("Count Lot {lot}")
+    tab.click("Move to {stage}")
+  }
+}
+
+// Lots 103 and 107 share Bath 3, and lot 107/2 is still being knitted.
+test "a lot's history says why a count that settles a bath can't be taken back" {
+  tab = open_tab("/")
+  move(tab, 107, ["dyeing"])
+  move(tab, 103, ["dyeing", "boarding"])
+  for (lot, reason) in [
+    (107, "These socks have been dyed since that count, so it can't be taken back."),
+    (103, "Lot 107 missed this bath. Book it another before taking back that count."),
+  ] {
+    tab.click("History of Lot {lot}")
+    expect tab.is_disabled("Take back the last count") and tab.is_visible(reason)
+    tab.click("Done")
+  }
+}
+
+test "the planner is warned before a bath goes back to not having run" {
+  tab = open_tab("/")
+  tab.click("History of Lot 105")
+  tab.click("Take back the last count")
+  expect tab.screen().contains("Bath 5 will count as not yet run.")
+  tab.click("Take it back")
+
+  tab.click("History of Lot 105")
+  tab.click("Take back the last count")
+  expect tab.is_visible("Its socks go back to toe closing, to be counted again.")
 }
 
 test "an answer doesn't take back a count that another tab made after the question" {
