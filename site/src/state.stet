@@ -26,8 +26,8 @@ var history = undo.History<Factory>.new(max_steps: 50)
 
 pub live factory = @store.value
 pub live is_unreadable = @store.is_unreadable
-pub live can_undo = @history.can_undo()
-pub live can_redo = @history.can_redo()
+pub live can_undo = @history.can_undo() and not @is_unreadable
+pub live can_redo = @history.can_redo() and not @is_unreadable
 
 pub live schedule = Schedule { pace: @factory.pace, today: @today }
 
@@ -40,6 +40,17 @@ pub fn plan_for(chosen: Outlook) { @outlook = chosen }
 
 // Makes a change and saves it, and tells the planner what happened.
 pub fn make(change: Change, news: Str) {
+  if not @is_unreadable { return save(change, news) }
+
+  detail = "This change is to the sample."
+  make_if_sure(change, news, Question {
+    title: "Save over your board?",
+    detail,
+    accept: "Save over it",
+  })
+}
+
+fn save(change: Change, news: Str) {
   day = @today
   before = @store.change(saved => {
     after = change.applied_to(saved, day)
@@ -58,19 +69,25 @@ pub data Question { title: Text, detail: Text, accept: Text }
 pub action make_if_sure(change: Change, news: Text, question: Question) {
   skip if running
 
-  seen = copy @factory
+  (seen, was_unreadable) = (copy @factory, @is_unreadable)
+  warning = if was_unreadable {
+    " The saved board that couldn't be read will be replaced."
+  } else {
+    ""
+  }
+
   is_sure = await dialog.confirm(
     question.title,
-    detail: question.detail,
+    detail: question.detail + warning,
     accept: question.accept,
     is_destructive: true,
   )
   if not is_sure { return }
-  if @factory != seen {
+  if @factory != seen or @is_unreadable != was_unreadable {
     return toasts.show("The board changed in another tab, so nothing was done.", kind: :warning)
   }
 
-  make(change, news)
+  save(change, news)
 }
 
 pub type Trial = allowed(Factory) | refused(Refusal)
@@ -86,12 +103,12 @@ pub fn Trial.problem(self) -> Text? {
 
 pub fn step_back() {
   var board = copy @factory
-  if @history.undo(edit board) { return_to(board, "Undone.") }
+  if @can_undo and @history.undo(edit board) { return_to(board, "Undone.") }
 }
 
 pub fn step_forward() {
   var board = copy @factory
-  if @history.redo(edit board) { return_to(board, "Redone.") }
+  if @can_redo and @history.redo(edit board) { return_to(board, "Redone.") }
 }
 
 fn return_to(board: Factory, news: Str) {

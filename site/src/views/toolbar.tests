@@ -91,3 +91,50 @@ test "a backup whose counts don't fit its cards is refused" {
   expect tab.is_visible("That isn't a backup of this board, or its socks don't add up.")
   expect tab.stored(:unsent, "factory") == saved
 }
+
+const unreadable = `{"orders":[{"customer":"Ana"`
+
+fn open_unreadable_board() -> BrowserTab {
+  tab = open_tab("/")
+  tab.store(:unsent, "factory", unreadable)
+  tab.reload()
+  tab
+}
+
+test "a count on the sample only replaces an unreadable board if the planner agrees" {
+  tab = open_unreadable_board()
+  count_lot_105(tab)
+  expect tab.is_visible("Save over your board?")
+  tab.press("escape")
+  expect tab.stored(:unsent, "factory") == unreadable
+
+  tab.click("Move to pairing")
+  tab.click("Save over it")
+  expect not is_boarding(tab) and tab.count(css("main > .alert")) == 0
+  expect tab.stored(:unsent, "factory.unread") == unreadable
+
+  add_order(tab, "Ana", "Lace", "10")
+  tab.reload()
+  expect not is_boarding(tab) and tab.count(css(".order")) == 6
+}
+
+test "a change that has its own question says that it replaces an unreadable board" {
+  tab = open_unreadable_board()
+  tab.click("Start your own")
+  expect tab.screen().contains("The saved board that couldn't be read will be replaced.")
+  tab.click("Replace it")
+  expect tab.count(css(".order")) == 0
+}
+
+// The board looks the same before and after here, since it's the sample.
+test "neither Redo nor an earlier question replaces a board that has become unreadable" {
+  tab = open_tab("/")
+  count_lot_105(tab)
+  tab.click("Undo")
+  tab.click("Start your own")
+  tab.store(:unsent, "factory", unreadable)
+  tab.click("Replace it")
+  expect tab.is_disabled("Redo")
+  tab.press("ctrl+shift+z")
+  expect tab.stored(:unsent, "factory") == unreadable
+}
