@@ -16,6 +16,14 @@ import ./views/toolbar { Toolbar }
 import ./views/warehouse { Warehouse }
 import ./views/words
 
+// The page only saves a change from rules/changes.stet, or a board that Undo or Redo goes back to.
+claim never uses Storage.set except [state.save, state.return_to]
+
+// Nothing that was entered is thrown away unless the planner has said yes.
+claim before state.save(change, _) {
+  change is not :replace(_) | :take_back(_) | :cancel_lot(_) or dialog.confirm returned true
+}
+
 table Screen | label: Str {
   board      | "Board"
   baths      | "Dye baths"
