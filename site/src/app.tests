@@ -47,6 +47,7 @@ test "the largest order at the slowest pace can still be planned" {
   tab.click("Plan knitting for Ana")
   for size in ["35–38", "39–42", "43–46"] { tab.type(size, "999999") }
   tab.click("Start knitting")
+  tab.reload()
   tab.click("Rebook Lot 109")
   expect tab.is_visible("Another bath for Lot 109")
 }

@@ -19,8 +19,13 @@ pub var today = current_day()
 // This is a var so that the sample's dates don't move along with today's.
 var first_sample = sample.build(current_day())
 
-live store =
-  storage.slot("factory", @first_sample, area: :unsent, on.outside_change: start_afresh())
+live store = storage.slot(
+  "factory",
+  @first_sample,
+  from_text: Factory.from_saved,
+  area: :unsent,
+  on.outside_change: start_afresh(),
+)
 
 var history = undo.History<Factory>.new(max_steps: 50)
 

@@ -51,6 +51,24 @@ pub Factory is Json
 
 pub fn Factory.new() -> Factory { Factory {} }
 
+// The page never makes a day or a lot number near this, and sums on those below it can't overflow.
+const largest_saved_number = 1_000_000_000
+
+// Reads a saved board or a backup. Decoding it tests the claims of Factory and Lot.
+pub fn Factory.from_saved(text: Str) -> Factory? {
+  saved = try json.try_decode<Factory>(text)
+  numbers = saved.orders.map(order => order.due)
+    + saved.baths.map(bath => bath.day)
+    + saved.lots.flat_map(lot => lot.parts.map(part => part.since))
+    + saved.lots.flat_map(lot => lot.counts.map(count => count.before.since))
+    + [saved.next_lot]
+  if numbers.all(number => -largest_saved_number <= number <= largest_saved_number) {
+    saved
+  } else {
+    none
+  }
+}
+
 pub fn Factory.lot(self, number: Int) -> read Lot? {
   @lots.first_where(lot => lot.number == number)
 }

@@ -1,5 +1,6 @@
-import json
 import ./fixtures { advance, first_part, medium, monday, order_of }
+import ./ledger { Balance }
+import ./standing
 
 // Lots 101 and 102 are both booked on bath 0.
 fn two_lots() -> Factory {
@@ -123,8 +124,41 @@ test "only a lot that has never been counted can be removed, and its number isn'
 const first_backup: Str = embed "first_backup.json"
 
 test "a board that the first version saved can still be read, and unwound" {
-  var factory = json.decode<Factory>(first_backup)
+  var factory = Factory.from_saved(first_backup) else panic("it can't be read")
   for number in [102, 102, 102, 101, 101, 101] { factory.take_back(number) }
   expect factory.cards().map(card => (card.part.stage, card.part.socks))
     == [(:knitting, medium(100)), (:knitting, medium(12))]
+}
+
+// The copies of a text that have one of its numbers replaced.
+fn with_each_number_as(number: Int, text: Str) -> List<Text> {
+  var copies = List<Text>()
+  for at in 1..text.size {
+    if text[at - 1] != ':' or not text[at].is_digit() { continue }
+    copies.push("{text[..at]}{number}{text[text.bytes.skip(at, digits)..]}")
+  }
+
+  copies
+}
+
+const digits = ascii_set("0123456789")
+
+test "a backup with any one number changed is refused, or else can be used" {
+  number = each(0, 1, 7, 103, -1, Int.max_value(), Int.min_value())
+  copies = with_each_number_as(number, first_backup)
+  readable = copies.filter_map(text => Factory.from_saved(text))
+  expect readable.size < copies.size
+
+  for saved in readable {
+    var factory = copy saved
+    for lot in reverse saved.lots {
+      for _ in lot.counts {
+        expect standing.of_open_orders(factory, :usual, monday).size == 1
+        expect Balance(factory.lots).knitted == 112
+        factory.take_back(lot.number)
+      }
+    }
+
+    factory.start_lot(0, medium(12), :new_bath(monday), monday)
+  }
 }

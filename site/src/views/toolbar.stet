@@ -49,7 +49,7 @@ pub view RestoreDialog() {
   action restore(file: File) {
     skip if running
 
-    backup = (await Files.read_text(file)).map(text => json.try_decode<Factory>(text)) else none
+    backup = (await Files.read_text(file)).map(text => Factory.from_saved(text)) else none
     @is_unreadable = backup is none
     replace_board(backup else return, "the backup")
     dialogs.close()
