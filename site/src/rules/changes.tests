@@ -1,9 +1,11 @@
 // Plays random changes against a model that follows each sock by itself.
 import json
 import ./catch_up { CatchUp }
-import ./fixtures { monday, order_of }
+import ./fixtures { medium, monday, order_of }
 import ./ledger { Balance }
 import ./losses { Outlook }
+import ./model { Model, by_size, finished, pair_one_by_one }
+import ./shades { Shade }
 import ./sizes { SockSize }
 import ./standing { Standing }
 
@@ -11,43 +13,72 @@ type Pick = Int where 0 <= it <= 9
 type Few = Int where 1 <= it <= 150
 
 type Step =
-  | start(order: Pick, small: Few, large: Few, way: Pick)
+  | start(order: Pick, small: Few, middle: Few?, large: Few, way: Pick)
   | count(card: Pick, rejected: Pick, staying: Pick)
-  | count_to_the_end(card: Pick, rejected: Pick)
-  | rebook(card: Pick)
+  | count_onward(card: Pick, rejected: Pick, stages: Pick)
+  | take_back(lot: Pick)
+  | remove(lot: Pick)
+  | book_new_bath(card: Pick, days_on: Pick)
+  | join_bath(card: Pick, bath: Pick)
+  | move_bath(bath: Pick, days_on: Pick)
+  | close_or_reopen(order: Pick)
+  | wait(days: Pick)
 
-// `stages_passed` is 5 for a good sock. `bath` is noted as the sock comes out of the dye.
-data Sock {
-  order: Size,
-  size: SockSize,
-  card: PartId,
-  stages_passed: Int = 0,
-  is_rejected: Bool = false,
-  bath: Size? = none,
-}
+type Game { factory: Factory, model: Model }
 
-type Game { factory: Factory, socks: List<Sock> = [] }
-
-fn play(steps: [Step]) -> Game {
-  var game = Game { factory: Factory() }
-  for style in ["Rib", "Trail"] {
-    game.factory.add_order(order_of(BySize(60, 0, 45), style: style))
+// Lots 101 and 102 are for order 0, and share a bath. Order 1 has the same colour, and order 2 has
+// the same style.
+fn Game.new(first: BySize, second: BySize) -> Game {
+  var game = Game { factory: Factory(), model: Model { today: monday } }
+  for (style, shade) in [("Rib", Shade.navy), ("Trail", :navy), ("Rib", :wine)] {
+    order = order_of(BySize(60, 30, 45), style: style, shade: shade)
+    game.model.orders.push(order)
+    game.make(:add_order(order), true)
   }
 
-  game.start(0, BySize(101, 0, 7), 0)
+  for socks in [first, second] { game.start(0, socks, 0) }
+  game
+}
+
+fn play(steps: [Step]) -> Game {
+  var game = Game(BySize(101, 0, 7), BySize(3, 15, 0))
   for step in steps { game.take_step(step) }
   game
 }
 
+// A day that's chosen may be yesterday, and a bath or a lot may be one that isn't there.
 fn Game.take_step(edit self, step: Step) {
+  (yesterday, baths, lots) = (@model.today - 1, @model.baths.size + 1, @model.next_lot - 101)
   match step {
-    :start(order, small, large, way) => @start(order % 2, BySize(small, 0, large), way)
+    :start(order, small, middle, large, way) =>
+      @start(order % 3, BySize(small, middle else 0, large), way)
     :count(card, rejected, staying) => @count(@pick(card) else return, rejected, staying)
-    :count_to_the_end(card, rejected) => {
+    :count_onward(card, rejected, stages) => {
       id = @pick(card) else return
-      for _ in 0..5 { @count(id, rejected, 0) }
+      for _ in 0..=stages { @count(id, rejected, 0) }
     }
-    :rebook(card) => _ = @make(:rebook(@pick(card) else return, :new_bath(monday + 3)))
+    :take_back(pick) => {
+      lot = 101 + pick % lots
+      is_allowed = @model.take_back(lot)
+      @make(:take_back(lot), is_allowed)
+    }
+    :remove(pick) => {
+      lot = 101 + pick % lots
+      is_allowed = @model.remove(lot)
+      @make(:cancel_lot(lot), is_allowed)
+    }
+    :book_new_bath(card, days_on) => @rebook(card, :new_bath(yesterday + days_on))
+    :join_bath(card, bath) => @rebook(card, :join(bath % baths))
+    :move_bath(bath, days_on) => {
+      is_allowed = @model.move_bath(bath % baths, yesterday + days_on)
+      @make(:move_bath(bath % baths, yesterday + days_on), is_allowed)
+    }
+    :close_or_reopen(pick) => {
+      (order, was_closed) = (pick % 3, @model.orders[pick % 3].is_closed)
+      @model.orders[order].is_closed = not was_closed
+      @make(if was_closed { :reopen_order(order) } else { :close_order(order) }, true)
+    }
+    :wait(days) => @model.today += days
   }
 }
 
@@ -56,74 +87,138 @@ fn Game.pick(self, card: Pick) -> PartId? {
   if cards.is_empty() { none } else { cards[card % cards.size].id }
 }
 
-fn Game.make(edit self, change: Change) -> Bool {
-  @factory = change.applied_to(copy @factory, monday) catch _ { return false }
-  true
-}
-
-fn Game.start(edit self, order: Size, socks: BySize, way: Pick) {
-  ways = CatchUp(@factory, order, socks, monday).ways
-  lot = ways[way % ways.size].start(edit @factory, order, socks, monday)
-  for size in SockSize.all {
-    @socks.grow_by(socks.at(size), Sock { order, size, card: PartId { lot, part: 0 } })
+// The factory has to accept just the changes that the model allows.
+fn Game.make(edit self, change: Change, is_allowed: Bool) {
+  @factory = change.applied_to(copy @factory, @model.today) catch _ {
+    expect not is_allowed
+    return
   }
+
+  expect is_allowed
 }
 
-// In each size, the first socks are rejected, the next stay behind and the rest move on.
+fn Game.start(edit self, order: Size, socks: BySize, pick: Pick) {
+  ways = CatchUp(@factory, order, socks, @model.today).ways
+  way = ways[pick % ways.size]
+  if way.dyeing is :hold(held) { expect @model.move_bath(held, way.dyed_on) }
+  expect @model.start(order, socks, match way.dyeing {
+    :share(bath) | :hold(bath) | :join(bath) => :join(bath)
+    :alone => :new_bath(way.dyed_on)
+  })
+
+  @make(:start_lot(order, socks, way), true)
+}
+
 fn Game.count(edit self, id: PartId, rejected: Pick, staying: Pick) {
-  parts = copy (@factory.lot(id.lot) else panic("no such lot")).parts
-  here = BySize.from(
-    size => @socks.count(sock => sock.card == id and sock.size == size and not sock.is_rejected)
-  )
+  here = by_size(@model.on_card(id))
   tally = Tally {
     good: BySize.from(size => max(0, here.at(size) - rejected - staying)),
     rejected: BySize.from(size => min(rejected, here.at(size))),
   }
 
-  if not @make(:count(id, tally)) { return }
+  is_allowed = @model.count(id, rejected, staying)
+  @make(:count(id, tally), is_allowed)
+}
 
-  var seen = [0, 0, 0]
-  for edit sock in @socks {
-    if sock.card != id or sock.is_rejected { continue }
-    seen[Int(sock.size)] += 1
-    if seen[Int(sock.size)] <= rejected {
-      sock.is_rejected = true
-    } else if seen[Int(sock.size)] <= rejected + staying {
-      sock.card.part = parts.size
-    } else {
-      sock.stages_passed += 1
-      if sock.stages_passed == 3 { sock.bath = parts[id.part].bath }
-    }
+fn Game.rebook(edit self, card: Pick, booking: Booking) {
+  id = @pick(card) else return
+  is_allowed = @model.rebook(id, booking)
+  @make(:rebook(id, booking), is_allowed)
+}
+
+fn Game.compare_cards(self) {
+  expect (@factory.orders, @factory.baths) == (@model.orders, @model.baths)
+  cards = @factory.cards()
+  expect cards.sum(card => card.part.socks.total())
+    == @model.socks.count(sock => not sock.is_rejected and not @model.orders[sock.order].is_closed)
+
+  for card in cards {
+    socks = @model.on_card(card.id)
+    expect by_size(socks) == card.part.socks
+
+    dyed_in: Size? = if @factory.is_dyed(card.part) { card.part.bath } else { none }
+    shown = (card.order, Int(card.part.stage), card.part.bath, dyed_in)
+    expect socks.all(sock => (sock.order, sock.stage, sock.booked_on, sock.dyed_in) == shown)
+    expect @factory.has_missed_bath(card.part)
+      == (dyed_in is none and @model.has_run(card.part.bath))
   }
 }
 
-// Returns the pairs and the odd socks.
-fn pair_one_by_one(socks: [Sock]) -> (Int, Int) {
-  var waiting = List<Sock>(), pairs = 0
-  for sock in socks {
-    if waiting.find_where(other => other.size == sock.size and other.bath == sock.bath)
-        is some(at) {
-      waiting.remove(at)
-      pairs += 1
-    } else {
-      waiting.push(sock)
-    }
-  }
+fn Game.compare_totals(self) {
+  good = @model.socks.filter(sock => sock.stage == finished)
+  balance = Balance(@factory.lots)
+  expect (balance.knitted, balance.good) == (@model.socks.size, good.size)
+  expect balance.rejected == @model.socks.count(sock => sock.is_rejected)
 
-  (pairs, waiting.size)
-}
-
-test "the totals, the pairs and the odd socks are those of the model" (steps: List<Step>) {
-  game = play(steps)
-  good = game.socks.filter(sock => sock.stages_passed == 5)
-  balance = Balance(game.factory.lots)
-  expect (balance.knitted, balance.good) == (game.socks.size, good.size)
-  expect balance.rejected == game.socks.count(sock => sock.is_rejected)
-
-  for order in 0..2 {
-    shelves = ledger.shelves(game.factory).filter(shelf => shelf.order == order)
+  shelves = ledger.shelves(@factory)
+  for order in 0..3 {
+    own = shelves.filter(shelf => shelf.order == order)
     expect pair_one_by_one(good.filter(sock => sock.order == order))
-      == (shelves.sum(shelf => shelf.pairs), shelves.count(shelf => shelf.has_odd_sock))
+      == (own.sum(shelf => shelf.pairs), own.count(shelf => shelf.has_odd_sock))
+  }
+
+  for shelf in shelves {
+    socks = good.count(
+      sock => sock.order == shelf.order and sock.size == shelf.size and sock.dyed_in == shelf.bath
+    )
+    expect (shelf.pairs, shelf.has_odd_sock) == (socks / 2, socks % 2 == 1)
+  }
+}
+
+test "the cards, the totals, the pairs and the odd socks are those of the model" (
+  steps: List<Step>,
+) {
+  var game = play([])
+  for step in steps {
+    game.take_step(step)
+    game.compare_cards()
+    game.compare_totals()
+  }
+}
+
+fn Game.try_every_order_of(self, steps: [Step], length: Int) {
+  if length == 0 { return }
+  for step in steps {
+    var next = copy self
+    next.take_step(step)
+    next.compare_cards()
+    if next.factory != @factory { next.try_every_order_of(steps, length - 1) }
+  }
+}
+
+// Random steps seldom take a count back just after a shared bath has run.
+test "two lots that share a bath agree with the model, in every run of six steps around it" {
+  var game = Game(medium(3), medium(1))
+  for card in [0, 1] { game.take_step(:count(card, 0, 0)) }
+  game.try_every_order_of(
+    [
+      :count(0, 0, 1), :count(1, 0, 0), :count(1, 1, 0), :count(2, 0, 0), :take_back(0),
+      :take_back(1), :book_new_bath(1, 1), :join_bath(1, 0),
+    ],
+    6,
+  )
+}
+
+test "a forecast has each sock's chance of passing the stages that it has left" (
+  steps: List<Step>,
+) {
+  Game { factory, model } = play(steps)
+  rates = List.filled_by(finished, stage => model.pass_rate("Rib", stage))
+  for line in Standing(factory, 0, :usual, model.today).lines {
+    socks = model.socks.filter(
+      sock => sock.order == 0 and sock.size == line.size and not sock.is_rejected
+    )
+    var average = 0.0
+    for sock in socks {
+      var chance = 1.0
+      for rate in rates[sock.stage..] { chance *= rate }
+      average += chance
+    }
+
+    // The rates are kept in millionths, and each card's survivors are rounded down.
+    slack = F64(socks.size) * 0.00001
+    cards = Set.of(socks.map(sock => sock.card)).size
+    expect average - F64(cards) - slack <= F64(2 * line.expected + line.odd) <= average + slack
   }
 }
 
@@ -132,9 +227,10 @@ test "a forecast lies between the finished pairs and what the socks could make" 
   outlook: Outlook,
 ) {
   game = play(steps)
-  for line in Standing(game.factory, 0, outlook, monday).lines {
-    left =
-      game.socks.count(sock => sock.order == 0 and sock.size == line.size and not sock.is_rejected)
+  for line in Standing(game.factory, 0, outlook, game.model.today).lines {
+    left = game.model.socks.count(
+      sock => sock.order == 0 and sock.size == line.size and not sock.is_rejected
+    )
     expect line.finished <= line.expected and 2 * line.expected + line.odd <= left
   }
 }
@@ -144,7 +240,8 @@ test "every way that's offered can be taken, catches its bath and ends the short
   outlook: Outlook,
   days: Pick,
 ) {
-  (before, today) = (play(steps).factory, monday + days)
+  game = play(steps)
+  (before, today) = (game.factory, game.model.today + days)
   short = Standing(before, 0, outlook, today)
   (some(socks), some(plan)) = (short.proposal, short.catch_up) else return
   expect plan.best.made_late.is_empty()
@@ -158,5 +255,5 @@ test "every way that's offered can be taken, catches its bath and ends the short
 
 test "any factory can be saved and read back" (steps: List<Step>) {
   played = play(steps).factory
-  expect json.try_decode<Factory>(json.encode(played)) == played
+  expect Factory.from_saved(json.encode(played)) == played
 }
