@@ -73,6 +73,8 @@ pub fn Factory.lot(self, number: Int) -> read Lot? {
   @lots.first_where(lot => lot.number == number)
 }
 
+pub spec fn Factory.part(self, id: PartId) -> Part? { (try @lot(id.lot)).parts.get(id.part) }
+
 pub fn Factory.lots_for(self, order: Size) -> List<Lot> { @lots.filter(lot => lot.order == order) }
 
 pub fn Factory.styles(self) -> List<Text> {
@@ -130,9 +132,16 @@ fn Factory.baths_of(self, parts: [Part]) -> List<Size> {
 
 // A bath has run once any socks have been counted out of it.
 pub fn Factory.has_run(self, bath: Size) -> Bool {
-  @lots.any(
-    lot => lot.counts.any(count => count.before.stage == :dyeing and count.before.bath == bath)
-  )
+  // The counts tell the same story as the cards.
+  claim result == any lot in @lots { lot.has_part_dyed_in(bath) }
+
+  prove every lot in @lots {
+    lot.has_part_dyed_in(bath) == lot.counts.any(count => count.is_out_of(bath))
+  } by {
+    lots.dyed_parts_were_counted_out(lot, bath)
+  }
+
+  @lots.any(lot => lot.counts.any(count => count.is_out_of(bath)))
 }
 
 // Whether a part's bath ran before the part got there.
@@ -226,6 +235,20 @@ pub fn Factory.cancel_lot(edit self, number: Int) {
 pub fn Factory.rebook(edit self, id: PartId, booking: Booking, today: Day) {
   claim if fails { identical(self, old self) }
 
+  // Dyed socks can't be rebooked, even while they're still in the dyehouse. Any others can.
+  claim succeeds
+    == ((old self).lot(id.lot) is some(lot)
+      and lot.parts.get(id.part) is some(before)
+      and not (old self).is_dyed(before)
+      and (old self).can_book(booking, (old @orders)[lot.order].shade, today))
+
+  // Only the part's bath changes, and never to one that has run.
+  claim if succeeds {
+    (old self).part(id) is some(before)
+      and @part(id) == Part { ..before, bath: (old self).bath_of(booking) }
+      and not @has_run((old self).bath_of(booking))
+  }
+
   (index, part) = @locate(id)
   if @is_dyed(part) { fail Refusal.already_dyed }
   bath = @book(booking, @orders[@lots[index].order].shade, today)
@@ -247,6 +270,17 @@ fn Factory.position_of(self, number: Int) -> Size {
 fn Factory.locate(self, id: PartId) -> (Size, Part) {
   index = @position_of(id.lot)
   (index, @lots[index].parts.get(id.part) else fail Refusal.not_found)
+}
+
+pub spec fn Factory.can_book(self, booking: Booking, shade: Shade, today: Day) -> Bool {
+  match booking {
+    :join(bath) => @baths.get(bath)?.shade == shade and not @has_run(bath)
+    :new_bath(day) => day >= today and workdays.is_working(day)
+  }
+}
+
+pub spec fn Factory.bath_of(self, booking: Booking) -> Size {
+  if booking is :join(bath) { bath } else { @baths.size }
 }
 
 // Returns the bath that a booking is for, and adds it if it's new.

@@ -5,6 +5,8 @@ import ./sizes { BySize, SockSize }
 import ./stages { Stage }
 import ./workdays { Day }
 
+part proofs/lots
+
 // Socks from one lot that travel together, and have a card on the board. `bath` is the dye bath
 // that they're booked on, and later the one that they were dyed in.
 pub data Part { socks: BySize, stage: Stage, since: Day, bath: Size }
@@ -154,6 +156,10 @@ pub fn Lot.rebook(edit self, part: Size, bath: Size) {
   @parts[part].bath = bath
 }
 
+pub fn Count.is_out_of(self, bath: Size) -> Bool {
+  @before.stage == :dyeing and @before.bath == bath
+}
+
 // Whether a count left socks behind, as a new part.
 fn Count.splits(self) -> Bool {
   @tally.good.total() + @tally.rejected.total() < @before.socks.total()
@@ -211,4 +217,8 @@ spec fn followed(part: Size, knitted: BySize, counts: [Count]) -> Place? {
   last = counts.last() else return Place { socks: knitted, stage: :knitting, dyed_in: none }
   if last.splits() and part == newest { return last.stayed() }
   if last.part == part { last.moved() } else { followed(part, knitted, counts[..counts.size - 1]) }
+}
+
+pub spec fn Lot.has_part_dyed_in(self, bath: Size) -> Bool {
+  any part in @parts { part.stage.is_after_dyeing() and part.bath == bath }
 }
