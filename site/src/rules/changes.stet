@@ -2,7 +2,7 @@
 // on a copy, and show what would happen before it's made.
 import ./catch_up { Way }
 import ./factory { Booking, Factory, Order, PartId }
-import ./lots { Tally }
+import ./lots { Count, Lot, Part, Tally }
 import ./schedule { Pace }
 import ./sizes { BySize }
 import ./workdays { Day }
@@ -22,6 +22,26 @@ pub type Change =
   | start_lot(order: Size, socks: BySize, way: Way)
 
 pub fn Change.applied_to(self, take factory: Factory, today: Day) -> Factory {
+  spec before = old factory
+
+  // A valid count is accepted. Its good socks move on, and it's added to its lot's record.
+  claim if self is :count(id, tally) {
+    succeeds == before.can_count(id, tally)
+      and if succeeds { is_counted(before, result, id, tally, today) }
+  }
+
+  // A change touches no lot but the one that it names, and never alters what was knitted.
+  claim if succeeds {
+    match self {
+      :count(id, _) | :rebook(id, _) => differs_only_in(id.lot, before.lots, result.lots)
+      :take_back(number) => differs_only_in(number, before.lots, result.lots)
+      :cancel_lot(number) => lacks_only(number, before.lots, result.lots)
+      :start_lot(order, socks, _) => adds_only(order, socks, before.lots, result.lots)
+      :replace(other) => result == other
+      else => result.lots == before.lots
+    }
+  }
+
   match self {
     :add_order(order) => factory.add_order(order)
     :change_order(id, order) => factory.change_order(id, order)
@@ -38,4 +58,32 @@ pub fn Change.applied_to(self, take factory: Factory, today: Day) -> Factory {
   }
 
   factory
+}
+
+spec fn is_counted(before: Factory, after: Factory, id: PartId, tally: Tally, today: Day) -> Bool {
+  (some(was), some(now)) = (before.lot(id.lot), after.lot(id.lot)) else return false
+  (part, moved) = (was.parts[id.part], now.parts[id.part])
+  (moved.socks, moved.bath) == (tally.good, part.bath)
+    and part.stage.next() == moved.stage
+    and now.counts == was.counts + [Count { part: id.part, before: part, tally, day: today }]
+}
+
+spec fn differs_only_in(number: Int, before: [Lot], after: [Lot]) -> Bool {
+  after.size == before.size and every at, lot in before {
+    (after[at].number, after[at].order, after[at].knitted) == (lot.number, lot.order, lot.knitted)
+      and (lot.number == number or after[at] == lot)
+  }
+}
+
+// The lot that has gone had never been counted.
+spec fn lacks_only(number: Int, before: [Lot], after: [Lot]) -> Bool {
+  at = before.find_where(lot => lot.number == number) else return false
+  before[at].counts.is_empty() and after == before.without(at)
+}
+
+spec fn adds_only(order: Size, socks: BySize, before: [Lot], after: [Lot]) -> Bool {
+  added = after.last() else return false
+  after == before + [added]
+    and (added.order, added.knitted) == (order, socks)
+    and added.counts.is_empty()
 }

@@ -189,7 +189,15 @@ pub fn Factory.start_lot(
   @next_lot - 1
 }
 
+// A count has to be of socks that are there, and that have somewhere to go.
+pub spec fn Factory.can_count(self, id: PartId, tally: Tally) -> Bool {
+  part = @part(id) else return false
+  is_shut_out = part.stage.next() == :dyeing and tally.good.total() > 0 and @has_run(part.bath)
+  tally.fits(part.socks) and part.stage != :finished and not is_shut_out
+}
+
 pub fn Factory.count(edit self, id: PartId, tally: Tally, today: Day) {
+  claim succeeds == (old self).can_count(id, tally)
   claim if fails { identical(self, old self) }
 
   // No sock goes into a bath that has run, where it would be taken to match socks that it doesn't.
