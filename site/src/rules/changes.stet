@@ -42,6 +42,23 @@ pub fn Change.applied_to(self, take factory: Factory, today: Day) -> Factory {
     }
   }
 
+  // No change, not even a count taken back, passes socks off as being from another bath or style.
+  spec keeps_positions = self is not :replace(_) | :cancel_lot(_)
+  claim if succeeds and keeps_positions { dyed_cards_keep_their_bath(before, result) }
+  claim if succeeds and keeps_positions { missed_cards_stay_out(before, result) }
+  claim if succeeds and self is not :replace(_) {
+    every lot in before.lots {
+      result.orders[lot.order].style == before.orders[lot.order].style
+    }
+  }
+
+  // Only taking back a count can reopen a bath.
+  claim if succeeds and self is not :replace(_) | :take_back(_) {
+    every bath: Size {
+      if before.has_run(bath) { result.has_run(bath) }
+    }
+  }
+
   match self {
     :add_order(order) => factory.add_order(order)
     :change_order(id, order) => factory.change_order(id, order)
@@ -86,4 +103,30 @@ spec fn adds_only(order: Size, socks: BySize, before: [Lot], after: [Lot]) -> Bo
   after == before + [added]
     and (added.order, added.knitted) == (order, socks)
     and added.counts.is_empty()
+}
+
+// A card that has been dyed never gets another bath, and never goes back to before the dyehouse.
+spec fn dyed_cards_keep_their_bath(before: Factory, after: Factory) -> Bool {
+  every at, lot in before.lots {
+    every index, was in lot.parts {
+      if was.socks.total() > 0
+          and before.is_dyed(was)
+          and after.lots[at].parts.get(index) is some(now) {
+        now.bath == was.bath and not now.stage.is_before_dyeing()
+      }
+    }
+  }
+}
+
+// A card that has missed its bath has missed it for as long as it's booked on it.
+spec fn missed_cards_stay_out(before: Factory, after: Factory) -> Bool {
+  every at, lot in before.lots {
+    every index, was in lot.parts {
+      if was.socks.total() > 0
+          and before.has_missed_bath(was)
+          and after.lots[at].parts.get(index) is some(now) {
+        after.has_missed_bath(now) or now.bath != was.bath or now.socks.total() == 0
+      }
+    }
+  }
 }
