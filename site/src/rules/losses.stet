@@ -29,6 +29,9 @@ pub table Outlook | label: Str     | percent: Size {
 
 // The sample for one style, or for all of them if `style` is none.
 pub fn sample(factory: Factory, stage: Stage, style: Str?) -> Sample {
+  claim result.rejected == total_at(factory, stage, style, :rejected)
+  claim result.counted == total_at(factory, stage, style, :good) + result.rejected
+
   var good = 0, rejected = 0
   for lot in factory.lots {
     if style is some(name) and factory.orders[lot.order].style != name { continue }
@@ -42,6 +45,22 @@ pub fn sample(factory: Factory, stage: Stage, style: Str?) -> Sample {
   Sample { counted: good + rejected, rejected }
 }
 
+pub type Verdict = good | rejected
+
+// The good or the rejected socks in all of the counts out of a stage.
+pub spec fn total_at(factory: Factory, stage: Stage, style: Str?, verdict: Verdict) -> Int {
+  factory.lots.sum(lot => if style is none or style == factory.orders[lot.order].style {
+    lot.counts.sum(count => socks_in(count, stage, verdict))
+  } else {
+    0
+  })
+}
+
+spec fn socks_in(count: Count, stage: Stage, verdict: Verdict) -> Int {
+  if count.before.stage != stage { return 0 }
+  if verdict == :good { count.tally.good.total() } else { count.tally.rejected.total() }
+}
+
 // This is none if the sample is too small.
 pub fn Sample.loss(self) -> Share? {
   if @counted < least_sample { return none }
@@ -50,9 +69,23 @@ pub fn Sample.loss(self) -> Share? {
 
 // A style goes by its own record at a stage if it has one, and otherwise by the factory's.
 pub fn rate(factory: Factory, stage: Stage, style: Str) -> Rate {
+  claim result.loss == usual_loss(factory, stage, style)
+
   if sample(factory, stage, style).loss() is some(loss) { return Rate { loss, source: :style } }
   if sample(factory, stage, none).loss() is some(loss) { return Rate { loss, source: :factory } }
   Rate { loss: assumed_loss, source: :assumed }
+}
+
+// The figures here are README.md's, and not the code's constants.
+pub spec fn usual_loss(factory: Factory, stage: Stage, style: Str) -> Int {
+  counted_loss(factory, stage, style)
+    else (counted_loss(factory, stage, none) else (whole * 2 / 100))
+}
+
+spec fn counted_loss(factory: Factory, stage: Stage, style: Str?) -> Int? {
+  rejected = total_at(factory, stage, style, :rejected)
+  counted = total_at(factory, stage, style, :good) + rejected
+  if counted >= 100 { rejected * whole / counted } else { none }
 }
 
 // For each working stage, the share of the socks there that are expected to reach the end.
@@ -60,9 +93,17 @@ pub data Survival { shares: List<Share> } where shares.size == 5
 
 pub fn Survival.new(losses: [Share]) -> Survival {
   require losses.size == stages.working.size
+  claim every at, loss in losses {
+    result.shares[at] == after_loss(result.shares.get(at + 1) else whole, loss)
+  }
 
   var shares = List<Share>(), share: Share = whole
-  for loss in reverse losses {
+  for at, loss in reverse losses {
+    invariant shares.size == losses.size - at and share == (shares.first() else whole)
+    invariant every done, it in shares {
+      it == after_loss(shares.get(done + 1) else whole, losses[at + done])
+    }
+
     share = share * (whole - loss) / whole
     shares.insert(0, share)
   }
@@ -70,7 +111,20 @@ pub fn Survival.new(losses: [Share]) -> Survival {
   Survival { shares }
 }
 
+pub spec fn after_loss(share: Int, loss: Int) -> Int { share * (whole - loss) / whole }
+
 pub fn survival(factory: Factory, style: Str, outlook: Outlook) -> Survival {
+  // Socks face the loss of their own stage, and then what socks at the next one face. So the stages
+  // that they've passed play no part.
+  claim every stage: Stage {
+    if stage.next() is some(next) {
+      loss = min(whole, usual_loss(factory, stage, style) * outlook.percent / 100)
+      result.from(stage) == after_loss(result.from(next), loss)
+    } else {
+      result.from(stage) == whole
+    }
+  }
+
   Survival(
     stages.working.map(
       stage => min(whole, rate(factory, stage, style).loss * outlook.percent / 100)
@@ -84,6 +138,7 @@ pub fn Survival.from(self, stage: Stage) -> Share {
 
 // Part of a sock is no use, so this rounds down.
 pub fn Survival.survivors(self, socks: Size, stage: Stage) -> Size {
+  claim result * whole <= socks * @from(stage) < (result + 1) * whole
   claim result <= socks
   claim if stage == :finished { result == socks }
 
