@@ -46,3 +46,44 @@ pub spec fn pairs_by_hand(bundles: [Bundle]) -> Int {
   earlier = bundles[..bundles.size - 1]
   pairs_by_hand(earlier) + (socks_of(earlier, last.kind) % 2 + last.socks) / 2
 }
+
+// The pairs in bundles of one style and size, taken a bath at a time.
+pub proof fn pairs_go_bath_by_bath(bundles: [Bundle], style: Str, size: SockSize, baths: Size) {
+  require every bundle in bundles {
+    bundle.kind.style == style
+      and bundle.kind.size == size
+      and if bundle.kind.bath is some(bath) { bath < baths }
+  }
+
+  claim pairs_by_hand(bundles) == pairs_in_baths(bundles, baths) + socks_in_bath(bundles, none) / 2
+
+  if bundles.size > 0 {
+    pairs_go_bath_by_bath(bundles[..bundles.size - 1], style, size, baths)
+    (earlier, last) = (bundles[..bundles.size - 1], bundles[bundles.size - 1])
+    prove socks_of(earlier, last.kind) == socks_in_bath(earlier, last.kind.bath)
+    last_bundle_adds_to_one_bath(bundles, baths)
+  }
+}
+
+pub spec fn pairs_in_baths(bundles: [Bundle], baths: Size) -> Int {
+  range_list(0, baths).sum(bath => socks_in_bath(bundles, bath) / 2)
+}
+
+pub spec fn socks_in_bath(bundles: [Bundle], bath: Int?) -> Int {
+  bundles.sum(bundle => if bundle.kind.bath == bath { bundle.socks } else { 0 })
+}
+
+proof fn last_bundle_adds_to_one_bath(bundles: [Bundle], baths: Size) {
+  require bundles.size > 0
+
+  spec last = bundles[bundles.size - 1]
+  spec earlier = bundles[..bundles.size - 1]
+  claim pairs_in_baths(bundles, baths) - pairs_in_baths(earlier, baths)
+    == if last.kind.bath is some(bath) and bath < baths {
+      (socks_in_bath(earlier, bath) % 2 + last.socks) / 2
+    } else {
+      0
+    }
+
+  if baths > 0 { last_bundle_adds_to_one_bath(bundles, baths - 1) }
+}
