@@ -122,6 +122,10 @@ pub fn Factory.baths_for(self, order: Size) -> List<Size> {
 }
 
 fn Factory.baths_of(self, parts: [Part]) -> List<Size> {
+  claim every bath: Size {
+    result.has(bath) == any part in parts { part.bath == bath and part.socks.total() > 0 }
+  }
+
   var used = List<Size>()
   for part in parts {
     if part.socks.total() > 0 and not used.has(part.bath) { used.push(part.bath) }

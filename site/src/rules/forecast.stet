@@ -1,4 +1,5 @@
 // Predicts the pairs that an order will end up with, and the extra socks that it needs.
+import ./by_hand
 import ./factory { Factory, Order }
 import ./losses { Outlook, Survival, whole }
 import ./lots { Lot, Part }
@@ -11,6 +12,8 @@ pub data Forecast { order: Order, lots: List<Lot>, survival: Survival, baths_run
 pub fn Forecast.new(factory: Factory, order: Size, outlook: Outlook) -> Forecast {
   // Every lot of the order counts, whether it's the first or an extra one, and no other lot does.
   claim every lot in factory.lots { result.lots.has(lot) == (lot.order == order) }
+  claim result.is_for(factory, order)
+  claim result.survival == losses.survival(factory, factory.orders[order].style, outlook)
 
   Forecast {
     order: factory.orders[order],
@@ -18,6 +21,17 @@ pub fn Forecast.new(factory: Factory, order: Size, outlook: Outlook) -> Forecast
     survival: losses.survival(factory, factory.orders[order].style, outlook),
     baths_run: factory.baths_for(order).filter(bath => factory.has_run(bath)),
   }
+}
+
+pub spec fn Forecast.is_for(self, factory: Factory, order: Size) -> Bool {
+  factory.orders.get(order) == @order
+    and @lots == factory.lots.filter(lot => lot.order == order)
+    and every bath: Size {
+      @baths_run.has(bath)
+        == (factory.has_run(bath) and any part in by_hand.parts_of(factory, order) {
+          part.bath == bath and part.socks.total() > 0
+        })
+    }
 }
 
 // Socks that missed their bath won't match those that were in it. They're expected to share
@@ -42,6 +56,31 @@ fn Forecast.expected_bundles(self, size: SockSize) -> List<Bundle> {
 
 fn Forecast.survivors_of(self, part: Part, size: SockSize) -> Bundle {
   Bundle { kind: @kind_of(part, size), socks: @survival.survivors(part.socks.at(size), part.stage) }
+}
+
+// The forecast pairs each card's socks within that card's own size and bath.
+pub proof fn expected_pairs_are_those_by_hand(
+  forecast: Forecast,
+  factory: Factory,
+  order: Size,
+  size: SockSize,
+) {
+  require forecast.is_for(factory, order)
+  claim forecast.expected(size).pairs()
+    == by_hand.expected_pairs(factory, order, forecast.survival, size)
+
+  bundles = forecast.expected_bundles(size)
+  by_hand.baths_exist(factory, order)
+  prove every part in by_hand.parts_of(factory, order) {
+    part.socks.at(size) == 0 or forecast.baths_run.has(part.bath) == factory.has_run(part.bath)
+  }
+
+  prove every bath: Int? {
+    pairing.socks_in_bath(bundles, bath)
+      == by_hand.expected_socks(factory, order, forecast.survival, size, bath)
+  }
+
+  pairing.pairs_go_bath_by_bath(bundles, forecast.order.style, size, factory.baths.size)
 }
 
 // Spare pairs of one size don't make up for missing pairs of another.

@@ -1,9 +1,10 @@
 // How each card and each order stands, all things considered.
+import ./by_hand
 import ./catch_up { CatchUp }
 import ./factory { Factory, Order }
-import ./forecast { Forecast }
+import ./forecast { Forecast, expected_pairs_are_those_by_hand }
 import ./ledger
-import ./losses { Outlook }
+import ./losses { Outlook, Survival }
 import ./lots { Part }
 import ./schedule { Schedule }
 import ./sizes { BySize, SockSize }
@@ -30,6 +31,20 @@ pub data Line {
   odd: Int,
 }
 
+pub spec fn Line.is_right(
+  self,
+  factory: Factory,
+  order: Size,
+  survival: Survival,
+  size: SockSize,
+) -> Bool {
+  @size == size
+    and @ordered == factory.orders[order].pairs.at(size)
+    and @finished == by_hand.finished_pairs(factory, order, size)
+    and @expected == by_hand.expected_pairs(factory, order, survival, size)
+    and @missing == max(0, @ordered - @expected)
+}
+
 pub type Status = not_started | complete | short | bath_trouble | late | covered
 
 pub data Standing {
@@ -44,9 +59,38 @@ pub data Standing {
 }
 
 pub fn Standing.new(factory: Factory, id: Size, outlook: Outlook, today: Day) -> Standing {
+  spec ordered = factory.orders[id].pairs
+  spec survival = losses.survival(factory, factory.orders[id].style, outlook)
+  spec is_started = factory.lots.count(lot => lot.order == id) > 0
+
+  claim result.lines.size == 3 and every size: SockSize {
+    result.lines[Int(size)].is_right(factory, id, survival, size)
+  }
+
+  // "Ready to ship" means that enough pairs are finished in every size.
+  spec is_finished = every size: SockSize {
+    by_hand.finished_pairs(factory, id, size) >= ordered.at(size)
+  }
+
+  claim (result.status == :complete) == (is_started and is_finished)
+
+  // "Covered" means that enough are expected in every size, and no other status hides a shortfall.
+  spec has_enough = every size: SockSize {
+    by_hand.expected_pairs(factory, id, survival, size) >= ordered.at(size)
+  }
+
+  claim if result.status is :covered | :late | :bath_trouble { has_enough }
+  claim (result.status == :short) == (is_started and not is_finished and not has_enough)
+
+  claim result.proposal == Forecast(factory, id, outlook).proposal()
+
   order = factory.orders[id]
   forecast = Forecast(factory, id, outlook)
   lines = SockSize.all.map(size => line_for(forecast, size))
+  prove every size: SockSize { lines[Int(size)].is_right(factory, id, survival, size) } by {
+    line_is_right(forecast, factory, id, size)
+  }
+
   proposal = forecast.proposal()
   underway = factory.cards().filter(card => card.order == id and card.part.stage != :finished)
   finish_day = underway.map(card => finish_day_of(factory, card.part, today)).max()
@@ -110,4 +154,12 @@ fn finish_day_of(factory: Factory, part: Part, today: Day) -> Day {
   // A bath may have been run ahead of its day.
   bath_day = if factory.has_run(part.bath) { today } else { factory.baths[part.bath].day }
   Schedule { pace: factory.pace, today }.finish_day(part, bath_day)
+}
+
+proof fn line_is_right(forecast: Forecast, factory: Factory, id: Size, size: SockSize) {
+  require forecast.is_for(factory, id)
+  claim line_for(forecast, size).is_right(factory, id, forecast.survival, size)
+
+  by_hand.baths_exist(factory, id)
+  expected_pairs_are_those_by_hand(forecast, factory, id, size)
 }
