@@ -1,11 +1,18 @@
 // Everything that a planner can do to the factory. A change is a value, so that a form can try it
 // on a copy, and show what would happen before it's made.
+import ./by_hand
 import ./catch_up { Way }
 import ./factory { Booking, Factory, Order, PartId }
+import ./forecast { Forecast, a_shortfall_is_knitted_once }
+import ./losses { Outlook, usual_loss }
 import ./lots { Count, Lot, Part, Tally }
 import ./schedule { Pace }
 import ./sizes { BySize }
+import ./stages { Stage }
+import ./standing { Standing }
 import ./workdays { Day }
+
+part proofs/knitted_once
 
 pub type Change =
   | add_order(Order)

@@ -185,6 +185,11 @@ pub fn Factory.start_lot(
   booking: Booking,
   today: Day,
 ) -> ignorable Int {
+  claim succeeds
+    == ((old @orders).get(order) is some(it)
+      and socks.total() > 0
+      and (old self).can_book(booking, it.shade, today))
+
   if order >= @orders.size { fail Refusal.not_found }
   if socks.total() == 0 { fail Refusal.no_socks }
   bath = @book(booking, @orders[order].shade, today)

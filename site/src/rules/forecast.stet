@@ -127,7 +127,8 @@ spec fn adds_lot(before: Forecast, after: Forecast, extra: Lot, part: Part) -> B
   extra.parts == [part]
     and part.stage == :knitting
     and after.lots == before.lots + [extra]
-    and Forecast { ..after, lots: before.lots } == before
+    and (after.order, after.survival) == (before.order, before.survival)
+    and every bath: Size { after.baths_run.has(bath) == before.baths_run.has(bath) }
 }
 
 // Once the proposed lot is underway, in whichever bath, nothing more is proposed.

@@ -1,6 +1,6 @@
 // What past counts say about how many socks each stage will lose.
 import ./factory { Factory }
-import ./lots { Count }
+import ./lots { Count, Lot }
 import ./stages { Stage }
 
 // A fraction, in millionths. Whole numbers keep the forecast exact, and let it be proved.
@@ -113,17 +113,21 @@ pub fn Survival.new(losses: [Share]) -> Survival {
 
 pub spec fn after_loss(share: Int, loss: Int) -> Int { share * (whole - loss) / whole }
 
-pub fn survival(factory: Factory, style: Str, outlook: Outlook) -> Survival {
-  // Socks face the loss of their own stage, and then what socks at the next one face. So the stages
-  // that they've passed play no part.
-  claim every stage: Stage {
+// Socks face the loss of their own stage, and then what socks at the next one face. So the stages
+// that they've passed play no part.
+pub spec fn Survival.goes_by(self, factory: Factory, style: Str, outlook: Outlook) -> Bool {
+  every stage: Stage {
     if stage.next() is some(next) {
       loss = min(whole, usual_loss(factory, stage, style) * outlook.percent / 100)
-      result.from(stage) == after_loss(result.from(next), loss)
+      @from(stage) == after_loss(@from(next), loss)
     } else {
-      result.from(stage) == whole
+      @from(stage) == whole
     }
   }
+}
+
+pub fn survival(factory: Factory, style: Str, outlook: Outlook) -> Survival {
+  claim result.goes_by(factory, style, outlook)
 
   Survival(
     stages.working.map(
