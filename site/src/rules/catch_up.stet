@@ -45,6 +45,13 @@ fn race_for(factory: Factory, order: Size, schedule: Schedule, part: Part) -> Ra
     not factory.has_run(bath) and 0 <= days == schedule.days_to_spare(part, factory.baths[bath].day)
   }
 
+  // Nobody is told that it's too late while one of the order's baths can still be caught.
+  claim every bath in factory.baths_for(order) {
+    if not factory.has_run(bath) and schedule.days_to_spare(part, factory.baths[bath].day) >= 0 {
+      result is :in_time(_, _)
+    }
+  }
+
   var race = Race.no_bath
   for bath in factory.baths_for(order) {
     if factory.has_run(bath) {
