@@ -29,8 +29,9 @@ pub fn Refusal.explanation(self) -> Text {
     :already_counted => "This lot has been counted, so it can't be removed."
     :already_dyed => "These socks have been dyed, so their bath can't change."
     :already_knitted => "The style and colour can't change once knitting has begun."
-    :dyed_since => "These socks have been dyed since that count, so it can't be taken back."
-    :missed_by(lot) => "Lot {lot} missed this bath. Book it another before taking back that count."
+    :dyed_since => "These socks have been dyed since the last count, so it can't be taken back."
+    :missed_by(lot) =>
+      "Lot {lot} missed this lot's bath. Book it another before taking back the last count."
     :bath_has_run => "That dye bath has already run. Book another."
     :wrong_shade => "That dye bath is for another colour."
     :day_has_gone => "That day has gone. Choose today or later."

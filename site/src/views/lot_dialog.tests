@@ -36,8 +36,8 @@ test "a lot's history says why a count that settles a bath can't be taken back" 
   move(tab, 107, ["dyeing"])
   move(tab, 103, ["dyeing", "boarding"])
   for (lot, reason) in [
-    (107, "These socks have been dyed since that count, so it can't be taken back."),
-    (103, "Lot 107 missed this bath. Book it another before taking back that count."),
+    (107, "These socks have been dyed since the last count, so it can't be taken back."),
+    (103, "Lot 107 missed this lot's bath. Book it another before taking back the last count."),
   ] {
     tab.click("History of Lot {lot}")
     expect tab.is_disabled("Take back the last count") and tab.is_visible(reason)
