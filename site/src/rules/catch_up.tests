@@ -1,3 +1,4 @@
+import ./factory { Booking }
 import ./fixtures { advance, medium, monday, order_of }
 
 // An extra lot that starts on Monday is ready for a bath on Wednesday, and is then finished on
@@ -68,4 +69,31 @@ test "after the shared bath has run, another of its colour is used if it's soon 
     expect plan.ways.map(way => way.dyeing) == [:join(2), :alone]
     expect plan.best.dyeing == best
   }
+}
+
+test "the race is for the order's earliest bath that can be caught, or else one that can be held" {
+  var factory = with_bath_on(friday)
+  for day in [thursday, tuesday] { factory.start_lot(0, medium(12), :new_bath(day), monday) }
+  expect extra_lot(factory).race == :in_time(1, 1)
+
+  // The two later baths are run ahead of their days.
+  advance(edit factory, 101, [0])
+  advance(edit factory, 102, [0, 0, 0])
+  expect extra_lot(factory).race == :too_late(2, 1)
+}
+
+test "holding a bath is blamed once for each order that it delays, and for no other" {
+  var factory = with_bath_on(tuesday)
+  for _ in 1..=3 { factory.add_order(order_of(medium(5), due: thursday)) }
+
+  // Order 1 has two lots waiting for the bath, and order 2 has one waiting for another.
+  for (order, booking) in [(1, Booking.join(0)), (1, :join(0)), (2, :new_bath(tuesday))] {
+    lot = factory.start_lot(order, medium(12), booking, monday)
+    advance(edit factory, lot, [0, 0])
+  }
+
+  // Order 3 is late anyway, since its lot won't be ready until Wednesday.
+  factory.start_lot(3, medium(12), :join(0), monday)
+  expect made_late(factory, 0, wednesday, monday) == [1]
+  expect made_late(factory, 0, thursday, monday) == [1, 3]
 }

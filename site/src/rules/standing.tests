@@ -40,3 +40,29 @@ test "socks in a bath that was run early don't wait for its day" {
   advance(edit factory, 102, [0, 0, 0])
   expect Standing(factory, 0, :usual, monday).finish_day == monday + 2
 }
+
+test "an order isn't covered by socks that have missed their bath" {
+  var factory = Factory()
+  factory.add_order(order_of(medium(20)))
+  factory.start_lot(0, medium(24), :new_bath(monday + 3), monday)
+  factory.start_lot(0, medium(24), :join(0), monday)
+  advance(edit factory, 101, [0, 0])
+  expect status_on(factory, monday) == :covered
+  advance(edit factory, 101, [0])
+  expect status_on(factory, monday) == :bath_trouble
+}
+
+// Of 112 socks, five losses of 2% leave 101, and five of 3% leave 96.
+test "the board has the open orders by their due days, under the outlook that was chosen" {
+  var factory = Factory()
+  for due in [monday + 18, monday + 11, monday + 14] {
+    order = factory.add_order(order_of(medium(50), due: due))
+    factory.start_lot(order, medium(112), :new_bath(monday + 3), monday)
+  }
+
+  factory.set_closed(2, true)
+  for (outlook, status) in [(Outlook.usual, Status.covered), (:bad, :short)] {
+    expect of_open_orders(factory, outlook, monday).map(it => (it.id, it.status))
+      == [(1, status), (0, status)]
+  }
+}
