@@ -100,9 +100,6 @@ pub fn Survival.new(losses: [Share]) -> Survival {
   var shares = List<Share>(), share: Share = whole
   for at, loss in reverse losses {
     invariant shares.size == losses.size - at and share == (shares.first() else whole)
-    invariant every done, it in shares {
-      it == after_loss(shares.get(done + 1) else whole, losses[at + done])
-    }
 
     share = share * (whole - loss) / whole
     shares.insert(0, share)

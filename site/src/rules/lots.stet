@@ -197,6 +197,7 @@ fn follow(part: Size, knitted: BySize, counts: [Count]) -> Place? {
   }
 
   for at, count in counts {
+    // The part is where the counts so far have left it.
     invariant place == followed(part, knitted, counts[..at])
     invariant parts == 1 + counts[..at].count(earlier => earlier.splits())
 

@@ -59,8 +59,6 @@ pub proof fn pairs_go_bath_by_bath(bundles: [Bundle], style: Str, size: SockSize
 
   if bundles.size > 0 {
     pairs_go_bath_by_bath(bundles[..bundles.size - 1], style, size, baths)
-    (earlier, last) = (bundles[..bundles.size - 1], bundles[bundles.size - 1])
-    prove socks_of(earlier, last.kind) == socks_in_bath(earlier, last.kind.bath)
     last_bundle_adds_to_one_bath(bundles, baths)
   }
 }

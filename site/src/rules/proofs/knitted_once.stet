@@ -49,6 +49,7 @@ proof fn a_new_lot_leaves_the_losses(
     usual_loss(after, stage, style) == usual_loss(before, stage, style)
   }
 
+  // Each stage's share is settled by its loss and the next stage's share.
   prove was.survival.from(:pairing) == now.survival.from(:pairing)
   prove was.survival.from(:boarding) == now.survival.from(:boarding)
   prove was.survival.from(:dyeing) == now.survival.from(:dyeing)

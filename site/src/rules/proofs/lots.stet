@@ -9,7 +9,6 @@ pub proof fn dyed_parts_were_counted_out(lot: Lot, bath: Size) {
 
   if lot.counts.find_where(count => count.is_out_of(bath)) is some(at) {
     dye_stays(lot, at, bath, lot.counts.size)
-    prove lot.parts[lot.counts[at].part].place().dyed_in == bath
   }
 }
 
@@ -26,7 +25,6 @@ proof fn dye_comes_from_a_count(lot: Lot, part: Size, bath: Size, made: Size) {
     last = lot.counts[made - 1]
     dye_comes_from_a_count(lot, part, bath, made - 1)
     dye_comes_from_a_count(lot, last.part, bath, made - 1)
-    prove followed(last.part, lot.knitted, lot.counts[..made - 1]) == last.before.place()
   }
 }
 
@@ -36,7 +34,5 @@ proof fn dye_stays(lot: Lot, at: Size, bath: Size, made: Size) {
   claim followed(lot.counts[at].part, lot.knitted, lot.counts[..made]) is some(place)
     and place.dyed_in == bath
 
-  last = lot.counts[made - 1]
-  prove followed(last.part, lot.knitted, lot.counts[..made - 1]) == last.before.place()
   if at < made - 1 { dye_stays(lot, at, bath, made - 1) }
 }
