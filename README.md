@@ -29,36 +29,68 @@ most. The **⋯** menu downloads and restores backups.
 
 ## The rules that it keeps
 
-The rules are in site/src/rules. The proofs are about calls that return, and don't rule out a panic.
+The rules are in site/src/rules. The proofs are about calls that return, and don't rule out a panic
+unless it says so here. A *change* is anything that a planner does but Undo, Redo or replacing the
+whole board, which put another board in this one's place.
 
 **Good, rejected and unfinished socks add up to the number knitted.**
-- Proved for each size of each lot, after any count, rebooking or count taken back, and for the
-  totals over many lots. None of those changes the number knitted.
-- A saved board or a backup is checked against this as it's read, and refused if it fails.
+- Proved for each size of each lot, on every board, and for the totals over many lots.
+- Proved: a change touches no lot but the one that it names, and never alters a lot's number
+  knitted. Starting a lot adds just that lot, and only one with no counts can be removed.
+- Proved: a count is accepted just if it's of unfinished socks that are on the card, and sends none
+  into a bath that has run. Its good socks then move on one stage.
+- Only tested: which removals, and which counts to take back, are accepted.
 
 **A pair is two socks of the same style, size and dye bath, and odd ones are reported separately.**
-- Proved: socks are paired only within their style, size and bath, and each is in one pair or is
-  odd. A lot is only ever in a bath of its order's colour. No count sends socks into a bath that has
-  run, and socks that have left dyeing can't be rebooked.
-- Only tested: giving each sock its style, size and bath before it's paired, telling that a bath has
-  run, and the list of finished pairs and odd socks.
+- Proved: an order's finished and expected pairs are those that its own cards make, a size and a bath
+  at a time. The list of finished pairs and odd socks has every finished sock once.
+- Proved: a lot keeps its style, and is only ever in a bath of its order's colour. A bath has run
+  just if one of its cards has left dyeing, and then no count, rebooking or new lot can join it.
+- Proved: dyed socks can't be rebooked, even while they're in the dyehouse, and any others can. No
+  change gives a dyed card another bath, or puts it back before the dyehouse. A card that has missed
+  its bath has missed it for as long as it has socks and is booked on it.
+- Those proofs are about one change at a time. Taking back a count can reopen a bath, as is
+  described below, and it's proved that no other change can.
+- Only tested: the bath of socks that rejoin their card when a count is taken back, telling from a
+  card's stage and bath that it's dyed or has missed, and the number of odd socks in a forecast.
+
+**The forecast goes by past losses at the remaining stages.**
+- Proved: the loss rates are those described below, and a card's socks face just the losses of their
+  own stage and the later ones.
+- Proved: an order is "Ready to ship" just if it has been started and enough pairs are finished in
+  every size. It's only "Covered" if enough are expected in every size. Any other that has been
+  started is short just if some size is.
+- Only tested: choosing among "Covered", "Running late" and "Missing a bath", and listing the orders.
 
 **Extra lots that are underway count before more are proposed.**
 - Proved: an order's forecast has all of its lots, and a new one adds at least its own surviving
   pairs. Socks are proposed in just the sizes that look short, as the fewest dozens that would make
-  the missing pairs by themselves. With that lot added, and the same losses, nothing more is
-  proposed. The forecast never counts more socks than the order's lots still hold.
-- Only tested: that starting a lot adds just that lot, and leaves the losses as they were.
+  the missing pairs by themselves. The forecast never counts more socks than the lots still hold.
+- Proved: once the change that the page makes has started the proposed lot, whether it catches,
+  holds, joins or books a bath, nothing more is proposed under the same outlook.
+- Only tested: that each way which is offered is accepted.
 
 **An extra lot catches a bath if there are enough working days to knit it and close its toes.**
 - Proved: the days to spare are the working days before the bath, less the days of those two stages.
-  A proposed lot is never said to catch a bath that has run, or one whose day has gone.
+  A proposed lot is never said to catch a bath that has run, or one whose day has gone, and is said
+  to catch one of its order's baths if it can.
 - Only tested: how long a stage takes, finishing dates, which orders a held bath makes late, and
   which bath is recommended.
 
-The loss rates, each order's status, and all that the page draws are only tested. The tests play
-random changes against a model that follows each sock by itself, and read the page's figures back
-against ones that were worked out separately.
+**What was entered isn't lost or spoiled unawares.**
+- Checked as a saved board or a backup is read: its socks add up, its counts fit its cards, and its
+  baths have their orders' colours. It's refused if not, or if a day or a lot number is absurdly
+  large. It's proved that every board which the page makes passes the first three checks, and that
+  a lot which passes can have its last count undone without a panic.
+- Proved, by Stet's experimental model of a page: a board is only replaced, a lot removed or a count
+  taken back after the planner has said yes. The compiler checks that the page has no way to save
+  but those, the other changes, Undo and Redo.
+- Only tested: if the saved board can't be read, the sample shows, and the page asks before it saves
+  over that board. The old text then stays in the browser's storage, as "factory.unread".
+
+All that the page draws, and what its forms pass to the rules, are only tested. The tests play random
+changes over many days against a model that follows each sock by itself, and that says which must be
+accepted. They also read the page's figures back against ones that were worked out separately.
 
 ## What was decided where the brief is silent
 
@@ -72,6 +104,12 @@ against ones that were worked out separately.
   queue for machines, and a bath holds any number of socks.
 - A bath has run once any socks are counted out of it. All that were booked on it and in the
   dyehouse were dyed in it. The others have missed it: they still count as underway, but need another.
+- The board can't tell a count that never happened from one with the wrong numbers, so taking one
+  back is refused in two cases. Dyed socks can't go back to toe closing. And a bath's only count
+  can't be taken back until the socks that missed it have been rebooked, even a closed order's, which
+  has to be reopened for that. Undo has neither limit.
+- Otherwise, taking back a bath's only count reopens it, and its socks are waiting again. The page
+  warns of this. If the bath did run, it's for the planner to count them out before others join it.
 - The recommended bath is one that makes no other lot late and finishes on time, or else soonest.
   Among those, the order's own bath comes first and a new one last.
 
