@@ -74,14 +74,14 @@ whole board, which put another board in this one's place.
 - Proved: the days to spare are the working days before the bath, less the days of those two stages.
   A proposed lot is never said to catch a bath that has run, or one whose day has gone, and is said
   to catch one of its order's baths if it can.
-- Only tested: how long a stage takes, finishing dates, which orders a held bath makes late, and
-  which bath is recommended.
+- Only tested: that it's the proposed lot which is timed, how long a stage takes, finishing dates,
+  which orders a held bath makes late, and which bath is recommended.
 
 **What was entered isn't lost or spoiled unawares.**
 - Checked as a saved board or a backup is read: its socks add up, its counts fit its cards, and its
   baths have their orders' colours. It's refused if not, or if a day or a lot number is absurdly
   large. It's proved that every board which the page makes passes the first three checks, and that
-  a lot which passes can have its last count undone without a panic.
+  taking back a count never panics on a board which passes them.
 - Proved, by Stet's experimental model of a page: a board is only replaced, a lot removed or a count
   taken back after the planner has said yes. The compiler checks that the page has no way to save
   but those, the other changes, Undo and Redo.

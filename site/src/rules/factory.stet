@@ -224,6 +224,8 @@ pub fn Factory.count(edit self, id: PartId, tally: Tally, today: Day) {
 // The board can't tell a count that never happened from one that had the wrong numbers. So this is
 // refused wherever it could end with socks put down to a bath that they weren't dyed in.
 pub fn Factory.take_back(edit self, number: Int) {
+  claim never panics
+
   index = @position_of(number)
   last = copy (@lots[index].counts.last() else fail Refusal.not_found)
   moved = copy @lots[index].parts[last.part]
