@@ -92,6 +92,12 @@ test "a backup whose counts don't fit its cards is refused" {
   expect tab.stored(:unsent, "factory") == saved
 }
 
+test "some other program's JSON file isn't taken for a backup" {
+  tab = open_tab("/")
+  restore(tab, `{"name":"invoices","version":"1.0"}`)
+  expect tab.is_visible("That isn't a backup of this board, or its socks don't add up.")
+}
+
 const unreadable = `{"orders":[{"customer":"Ana"`
 
 fn open_unreadable_board() -> BrowserTab {
