@@ -130,6 +130,17 @@ test "a board that the first version saved can still be read, and unwound" {
     == [(:knitting, medium(100)), (:knitting, medium(12))]
 }
 
+test "a text is only read as a board if it has every member that a board is saved with" {
+  names = ["orders", "baths", "lots", "pace", "is_sample", "next_lot"]
+  saved = json.Tree.read_json(first_backup) else panic("it isn't JSON")
+  var text = copy saved
+  for name in names {
+    if each(false, true) { _ = text.remove(name) }
+  }
+
+  expect (Factory.from_saved(text.json()) is not none) == (text == saved)
+}
+
 // The copies of a text that have one of its numbers replaced.
 fn with_each_number_as(number: Int, text: Str) -> List<Text> {
   var copies = List<Text>()
