@@ -54,8 +54,14 @@ pub fn Factory.new() -> Factory { Factory {} }
 // The page never makes a day or a lot number near this, and sums on those below it can't overflow.
 const largest_saved_number = 1_000_000_000
 
+// Every version of the page has saved these. Left to their defaults, any JSON object would be read
+// as an empty board.
+const saved_members: List<Text> = ["orders", "baths", "lots", "pace", "is_sample", "next_lot"]
+
 // Reads a saved board or a backup. Decoding it tests the claims of Factory and Lot.
 pub fn Factory.from_saved(text: Str) -> Factory? {
+  document = json.parse(text) catch _ { return none }
+  if not saved_members.all(name => document.at(name).has_value()) { return none }
   saved = try json.try_decode<Factory>(text)
   numbers = saved.orders.map(order => order.due)
     + saved.baths.map(bath => bath.day)
