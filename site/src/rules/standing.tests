@@ -1,4 +1,5 @@
-import ./fixtures { advance, medium, monday, order_of }
+import ./fixtures { advance, first_part, medium, monday, order_of }
+import ./lots { Tally }
 import ./sample
 
 fn status_on(factory: Factory, today: Day) -> Status { Standing(factory, 0, :usual, today).status }
@@ -50,6 +51,16 @@ test "an order isn't covered by socks that have missed their bath" {
   expect status_on(factory, monday) == :covered
   advance(edit factory, 101, [0])
   expect status_on(factory, monday) == :bath_trouble
+}
+
+// At 600 a day, the last of 3,000 socks are knitted on Friday, and are ready to dye on Tuesday.
+test "counting out the first socks of a lot doesn't get the last ones to their bath sooner" {
+  var factory = Factory()
+  factory.add_order(order_of(medium(1300)))
+  factory.start_lot(0, medium(3000), :new_bath(monday + 4), monday)
+  factory.count(first_part(101), Tally { good: medium(1800), rejected: medium(0) }, monday + 2)
+  expect timing(factory, factory.lots[0].parts[1], monday + 2) == :behind(2)
+  expect status_on(factory, monday + 2) == :bath_trouble
 }
 
 // Of 112 socks, five losses of 2% leave 101, and five of 3% leave 96.
