@@ -1,4 +1,6 @@
-import ./fixtures { medium, monday }
+import ./factory { Factory, PartId }
+import ./fixtures { advance, medium, monday, order_of }
+import ./lots { Tally }
 
 const on_monday = Schedule { pace: Pace {}, today: monday }
 
@@ -37,4 +39,39 @@ test "a route ends on the day that the lot is finished" (socks: SocksADay, wait:
   last = schedule.route(socks, bath_day)[4]
   part = part_at(:knitting, socks, since: schedule.today)
   expect workdays.plus(last.first, last.days - 1) == schedule.finish_day(part, bath_day)
+}
+
+type Daily = Int where 50 <= it <= 900
+type Knitted = Int where 1 <= it <= 5000
+type Percent = Int where 0 <= it <= 100
+
+// The stage works at exactly its pace. Each day, some of what it has got through is counted out.
+test "however a lot is counted, its last socks are expected when the stage gets through them" (
+  knitted: Knitted,
+  daily: Daily,
+  counts: List<Percent>,
+) {
+  var factory = Factory()
+  factory.pace = Pace { knitting: daily, toe_closing: daily, boarding: daily, pairing: daily }
+  factory.add_order(order_of(medium(1)))
+  factory.start_lot(0, medium(knitted), :new_bath(monday), monday)
+  advance(edit factory, 101, List.filled(each(0, 1, 3, 4), 0))
+
+  last_day = workdays.plus(monday, (knitted - 1) / daily)
+  var today = monday, done = 0, part = 0
+  for percent in counts {
+    if today == last_day { break }
+    done += daily
+    counted = done * percent / 100
+    if counted > 0 {
+      tally = Tally { good: medium(counted - counted / 9), rejected: medium(counted / 9) }
+      factory.count(PartId { lot: 101, part }, tally, today)
+      done -= counted
+      part += 1
+    }
+
+    schedule = Schedule { pace: factory.pace, today }
+    expect schedule.last_day_at_stage(factory.lots[0].parts[part]) == last_day
+    today = workdays.next(today)
+  }
 }
