@@ -224,7 +224,7 @@ pub fn Factory.count(edit self, id: PartId, tally: Tally, today: Day) {
   (index, part) = @locate(id)
   enters_dyeing = part.stage == :toe_closing and tally.good.total() > 0
   if enters_dyeing and @has_run(part.bath) { fail Refusal.bath_has_run }
-  @lots[index].count(id.part, tally, today)
+  @lots[index].count(id.part, tally, @pace, today)
 }
 
 // The board can't tell a count that never happened from one that had the wrong numbers. So this is

@@ -1,6 +1,7 @@
 // A lot is a number of socks that were knitted together. It's counted each time it leaves a stage.
 import json { Json }
 import ./refusals { Refusal }
+import ./schedule { Pace }
 import ./sizes { BySize, SockSize }
 import ./stages { Stage }
 import ./workdays { Day }
@@ -8,7 +9,8 @@ import ./workdays { Day }
 part proofs/lots
 
 // Socks from one lot that travel together, and have a card on the board. `bath` is the dye bath
-// that they're booked on, and later the one that they were dyed in.
+// that they're booked on, and later the one that they were dyed in. `since` is the day that their
+// stage's work on them begins.
 pub data Part { socks: BySize, stage: Stage, since: Day, bath: Size }
 
 // What a planner enters when socks leave a stage. Any that are in neither number stay there.
@@ -101,7 +103,7 @@ pub fn Tally.leaves(self, socks: BySize) -> BySize {
 }
 
 // Moves a part's good socks to the next stage. Those that weren't counted become a new part.
-pub fn Lot.count(edit self, part: Size, tally: Tally, today: Day) {
+pub fn Lot.count(edit self, part: Size, tally: Tally, pace: Pace, today: Day) {
   claim @knitted == old @knitted
   claim if fails { identical(self, old self) }
   claim if succeeds {
@@ -119,7 +121,14 @@ pub fn Lot.count(edit self, part: Size, tally: Tally, today: Day) {
   left = tally.leaves(before.socks)
 
   @parts[part] = Part { ..before, socks: tally.good, stage: next, since: today }
-  if left.total() > 0 { @parts.push(Part { ..before, socks: left }) }
+  if left.total() > 0 {
+    @parts.push(Part {
+      ..before,
+      socks: left,
+      since: pace.start_of_rest(before, left.total(), today),
+    })
+  }
+
   @counts.push(Count { part, before, tally, day: today })
 }
 

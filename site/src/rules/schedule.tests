@@ -28,6 +28,10 @@ test "the days that a lot has spent at its stage count, but it can't leave befor
   expect on_monday.ready_day(part_at(:toe_closing, 1800)) == monday + 2
 }
 
+test "if socks are counted out ahead of the pace, the rest don't wait for the days that were saved" {
+  expect Pace {}.start_of_rest(part_at(:knitting, 3000), 600, monday) == monday + 1
+}
+
 test "a lot is finished after its bath, boarding and pairing" {
   finish_days = Stage.all.map(stage => on_monday.finish_day(part_at(stage, 2401), monday + 4))
   expect finish_days.map(day => day - monday) == [16, 10, 10, 3, 1, 0]
