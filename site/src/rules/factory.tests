@@ -86,6 +86,30 @@ test "a count out of a bath can be taken back if another shows that the bath ran
   expect factory.take_back(101) fails :missed_by(102)
 }
 
+// This splits lot 101, and books the 30 socks that it leaves behind on bath 1.
+fn split_over_two_baths(tally: Tally) -> Factory {
+  var factory = two_lots()
+  factory.count(first_part(101), tally, monday)
+  factory.rebook(PartId { lot: 101, part: 1 }, :new_bath(monday + 7), monday)
+  factory
+}
+
+test "taking back a count of rejects doesn't return a rebooked lot to a bath that has run" {
+  var factory = split_over_two_baths(Tally { good: medium(0), rejected: medium(70) })
+  advance(edit factory, 102, [0, 0, 0])
+  factory.take_back(101)
+  expect factory.lots[0].parts.map(part => (part.socks, part.bath)) == [(medium(100), 1)]
+}
+
+test "cards that are booked on two baths aren't joined until the planner has chosen one" {
+  var factory = split_over_two_baths(Tally { good: medium(70), rejected: medium(0) })
+  expect factory.take_back(101) fails _
+
+  factory.rebook(first_part(101), :join(1), monday)
+  factory.take_back(101)
+  expect factory.lots[0].parts.map(part => (part.socks, part.bath)) == [(medium(100), 1)]
+}
+
 test "only orders of one colour share a bath" {
   var factory = two_lots()
   navy = factory.add_order(order_of(medium(5), style: "Trail"))
