@@ -59,6 +59,11 @@ pub fn Change.applied_to(self, take factory: Factory, today: Day) -> Factory {
     }
   }
 
+  // Only a rebooking moves socks to another bath, even when two cards are joined.
+  claim if succeeds and keeps_positions and self is not :rebook(_, _) {
+    socks_keep_their_booking(before, result)
+  }
+
   // Only taking back a count can reopen a bath.
   claim if succeeds and self is not :replace(_) | :take_back(_) {
     every bath: Size {
@@ -134,6 +139,17 @@ spec fn missed_cards_stay_out(before: Factory, after: Factory) -> Bool {
           and after.lots[at].parts.get(index) is some(now) {
         after.has_missed_bath(now) or now.bath != was.bath or now.socks.total() == 0
       }
+    }
+  }
+}
+
+// If a card has gone, its socks are on the one that the lot's last count was of.
+spec fn socks_keep_their_booking(before: Factory, after: Factory) -> Bool {
+  every at, lot in before.lots {
+    every index, was in lot.parts {
+      parts = after.lots[at].parts
+      holder = if index < parts.size { index } else { lot.counts[lot.counts.size - 1].part }
+      was.socks.total() == 0 or parts[holder].bath == was.bath
     }
   }
 }
