@@ -63,6 +63,7 @@ pub fn Factory.from_saved(text: Str) -> Factory? {
   document = json.parse(text) catch _ { return none }
   if not saved_members.all(name => document.at(name).has_value()) { return none }
   saved = try json.try_decode<Factory>(text)
+  if saved.lots.any(lot => lot.has_redyed_part()) { return none }
   numbers = saved.orders.map(order => order.due)
     + saved.baths.map(bath => bath.day)
     + saved.lots.flat_map(lot => lot.parts.map(part => part.since))
@@ -238,6 +239,8 @@ pub fn Factory.take_back(edit self, number: Int) {
   if moved.stage == :dyeing and moved.socks.total() > 0 and @has_run(moved.bath) {
     fail Refusal.dyed_since
   }
+
+  if @lots[index].is_booked_apart() { fail Refusal.booked_apart }
 
   var after = copy self
   after.lots[index].take_back()

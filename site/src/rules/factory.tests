@@ -103,7 +103,7 @@ test "taking back a count of rejects doesn't return a rebooked lot to a bath tha
 
 test "cards that are booked on two baths aren't joined until the planner has chosen one" {
   var factory = split_over_two_baths(Tally { good: medium(70), rejected: medium(0) })
-  expect factory.take_back(101) fails _
+  expect factory.take_back(101) fails :booked_apart
 
   factory.rebook(first_part(101), :join(1), monday)
   factory.take_back(101)
@@ -163,6 +163,11 @@ test "a text is only read as a board if it has every member that a board is save
   }
 
   expect (Factory.from_saved(text.json()) is not none) == (text == saved)
+}
+
+test "a backup is refused if it gives another bath to dyed socks that were left in the dyehouse" {
+  card = `"medium":35,"large":0},"stage":"dyeing","since":20822,"bath":`
+  expect Factory.from_saved(first_backup.replace("{card}0", "{card}1")) is none
 }
 
 // The copies of a text that have one of its numbers replaced.

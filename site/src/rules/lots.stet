@@ -133,22 +133,39 @@ pub fn Lot.count(edit self, part: Size, tally: Tally, pace: Pace, today: Day) {
 }
 
 // Puts the socks of the latest count back at their stage, together with any that it left there.
+// If it left any, they all have the bath of those, since the counted card may be empty.
 pub fn Lot.take_back(edit self) {
   claim @knitted == old @knitted
   claim never panics
   claim if (old @counts).last() is some(undone) {
+    booked = (old @parts)[if undone.splits() { old @parts.size - 1 } else { undone.part }]
     succeeds
       and @counts + [undone] == old @counts
-      and @parts[undone.part] == Part { ..undone.before, bath: (old @parts)[undone.part].bath }
+      and @parts[undone.part] == Part { ..undone.before, bath: booked.bath }
   } else {
     fails and identical(self, old self)
   }
 
   last = @counts.pop() else fail Refusal.not_found
-  moved = copy @parts[last.part]
-  left = if last.splits() { @parts.remove(@parts.size - 1).socks } else { BySize {} }
-  socks = BySize.from(size => moved.socks.at(size) + last.tally.rejected.at(size) + left.at(size))
-  @parts[last.part] = Part { ..last.before, socks, bath: moved.bath }
+  bath = if last.splits() { @parts.remove(@parts.size - 1).bath } else { @parts[last.part].bath }
+  @parts[last.part] = Part { ..last.before, bath }
+}
+
+// Whether the latest count put socks on two cards that now have different baths.
+pub fn Lot.is_booked_apart(self) -> Bool {
+  last = @counts.last() else return false
+  moved = @parts[last.part]
+  last.splits() and moved.socks.total() > 0 and moved.bath != @parts[@parts.size - 1].bath
+}
+
+// Whether socks that a count left in the dyehouse have another bath than the one that dyed them.
+// Only a damaged backup has any.
+pub fn Lot.has_redyed_part(self) -> Bool {
+  for index, split in @counts.filter(count => count.splits()) {
+    if split.before.stage == :dyeing and @parts[index + 1].bath != split.before.bath { return true }
+  }
+
+  false
 }
 
 // Books a part on another dye bath.

@@ -122,8 +122,11 @@ pub fn Model.take_back(edit self, lot: Int) -> Bool {
     @socks.any(sock => sock.booked_on == bath and sock.stage < dyeing and not sock.is_rejected)
   if reopens_bath and was_missed { return false }
 
-  // The socks all come back together, on the booking that the counted card has now.
-  booked_on = (@socks.first_where(sock => sock.card == card) else panic("an empty card")).booked_on
+  // The socks all come back together, and none that's on the floor may lose its booking.
+  joined = @socks.filter(sock => sock.card == card or sock.card == split_off)
+  on_floor = joined.filter(sock => not sock.is_rejected)
+  booked_on = (on_floor.first() else joined[0]).booked_on
+  if on_floor.any(sock => sock.booked_on != booked_on) { return false }
   for edit sock in @socks {
     if (sock.card == card and sock.stage >= stage) or sock.card == split_off {
       sock = Sock { ..sock, card, stage, booked_on, is_rejected: false }

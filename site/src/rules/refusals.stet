@@ -13,6 +13,7 @@ pub type Refusal =
   | already_knitted
   | dyed_since
   | missed_by(lot: Int)
+  | booked_apart
   | bath_has_run
   | wrong_shade
   | day_has_gone
@@ -32,6 +33,8 @@ pub fn Refusal.explanation(self) -> Text {
     :dyed_since => "These socks have been dyed since the last count, so it can't be taken back."
     :missed_by(lot) =>
       "Lot {lot} missed this lot's bath. Book it another before taking back the last count."
+    :booked_apart =>
+      "The last count's two cards have different baths. Book them on one before taking it back."
     :bath_has_run => "That dye bath has already run. Book another."
     :wrong_shade => "That dye bath is for another colour."
     :day_has_gone => "That day has gone. Choose today or later."
