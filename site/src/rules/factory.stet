@@ -233,6 +233,13 @@ pub fn Factory.count(edit self, id: PartId, tally: Tally, today: Day) {
 pub fn Factory.take_back(edit self, number: Int) {
   claim never panics
 
+  // A bath that any socks have missed is never reopened.
+  claim every bath: Size {
+    if (old self).has_run(bath) and any lot in old @lots { lot.is_bound_for(bath) } {
+      @has_run(bath)
+    }
+  }
+
   index = @position_of(number)
   last = copy (@lots[index].counts.last() else fail Refusal.not_found)
   moved = copy @lots[index].parts[last.part]
