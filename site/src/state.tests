@@ -1,4 +1,4 @@
-import test_tabs { css, open_tab }
+import test_tabs { css, open_tab, wait }
 import ./views/helpers { add_order }
 
 with test_tabs
@@ -14,4 +14,25 @@ test "an order that the browser couldn't store isn't said to be saved" {
   expect tab.is_visible("Saved the order for Rui.")
   tab.reload()
   expect tab.count(css(".order")) == 7
+}
+
+const ways_to_save: List<List<Text>> = [
+  ["Count Lot 105", "Move to pairing"],
+  ["History of Lot 106", "Remove this lot", "Remove it"],
+  ["Undo"],
+  ["Redo"],
+]
+
+test "however the board is changed, it warns for just as long as its latest save has failed" {
+  set_time_limit(120s)
+  tab = open_tab("/")
+  var is_full = each(false, true)
+  for steps in ways_to_save {
+    tab.set_storage_full(is_full)
+    for step in steps { tab.click(step) }
+    expect tab.has_text(css(".toasts"), "couldn't be saved") == is_full
+    wait(1m)
+    expect tab.has_text(css("main"), "Download a backup before you close") == is_full
+    is_full = not is_full
+  }
 }
