@@ -71,6 +71,12 @@ view Page() {
           "The saved board couldn't be read, so this is the sample. Restore a backup if you have one."
         </p>
       }
+      if state.is_unsaved {
+        <p class="alert danger" role="alert">
+          "This browser's storage is full or blocked, so your latest changes aren't saved. "
+          "Download a backup before you close or reload the page."
+        </p>
+      }
       <tabs.Tabs
         id="screens"
         aria-label="Screens"

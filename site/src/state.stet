@@ -24,6 +24,7 @@ live store = storage.slot(
   @first_sample,
   from_text: Factory.from_saved,
   area: :unsent,
+  shows_notice: false,
   on.outside_change: start_afresh(),
 )
 
@@ -31,6 +32,7 @@ var history = undo.History<Factory>.new(max_steps: 50)
 
 pub live factory = @store.value
 pub live is_unreadable = @store.is_unreadable
+pub live is_unsaved = @store.has_failed
 pub live can_undo = @history.can_undo() and not @is_unreadable
 pub live can_redo = @history.can_redo() and not @is_unreadable
 
@@ -66,7 +68,11 @@ fn save(change: Change, news: Str) {
 
   @history.record(before)
   dialogs.close()
-  toasts.show(news, kind: :success)
+  if @is_unsaved { warn_unsaved() } else { toasts.show(news, kind: :success) }
+}
+
+fn warn_unsaved() {
+  toasts.show("That's on the board, but it couldn't be saved.", kind: :warning)
 }
 
 pub data Question { title: Text, detail: Text, accept: Text }
@@ -119,7 +125,7 @@ pub fn step_forward() {
 fn return_to(board: Factory, news: Str) {
   @store.set(board)
   dialogs.close()
-  toasts.show(news, duration: 2s)
+  if @is_unsaved { warn_unsaved() } else { toasts.show(news, duration: 2s) }
 }
 
 // After another tab's change, Undo would erase that work, and an open dialog may be out of date.
