@@ -107,6 +107,13 @@ fn open_unreadable_board() -> BrowserTab {
   tab
 }
 
+test "a backup of a board that can't be read has that board, and not the sample" {
+  tab = open_unreadable_board()
+  tab.click("More")
+  tab.click("Download a backup")
+  expect tab.downloads()[0].text() == unreadable
+}
+
 test "a count on the sample only replaces an unreadable board if the planner agrees" {
   tab = open_unreadable_board()
   count_lot_105(tab)
