@@ -139,6 +139,30 @@ test "a change that has its own question says that it replaces an unreadable boa
   expect tab.count(css(".order")) == 0
 }
 
+test "whatever couldn't be read can be downloaded as it was, after any kind of save over it" {
+  set_time_limit(120s)
+  (text, steps) = each(
+    (unreadable, "Count Lot 105, Move to pairing, Save over it"),
+    (` {"encomendas": ["Bolhão"]} `, "Start your own, Replace it"),
+    ("null", "More, Load the sample, Replace it"),
+  )
+
+  tab = open_tab("/")
+  tab.click("More")
+  expect not tab.is_visible("Download the unreadable board")
+  tab.press("escape")
+
+  tab.store(:unsent, "factory", text)
+  for step in steps.split_text(", ") { tab.click(step) }
+  for _ in 1..=2 {
+    tab.click("More")
+    tab.click("Download the unreadable board")
+    tab.reload()
+  }
+
+  expect tab.downloads().map(file => file.text()) == [text, text]
+}
+
 // The board looks the same before and after here, since it's the sample.
 test "neither Redo nor an earlier question replaces a board that has become unreadable" {
   tab = open_tab("/")
