@@ -1,4 +1,5 @@
 // The factory, which is saved in the browser, and today's date.
+import json
 import locale
 import storage
 import extra/undo
@@ -28,10 +29,16 @@ live store = storage.slot(
   on.outside_change: start_afresh(),
 )
 
+// The store keeps a board that it couldn't read here, when it saves over it.
+live unread_store = storage.slot<Text>("factory.unread", "", from_text: verbatim, area: :unsent)
+
+fn verbatim(text: Str) -> Text? { text }
+
 var history = undo.History<Factory>.new(max_steps: 50)
 
 pub live factory = @store.value
 pub live is_unreadable = @store.is_unreadable
+pub live unread_board = @unread_store.found
 pub live is_unsaved = @store.has_failed
 pub live can_undo = @history.can_undo() and not @is_unreadable
 pub live can_redo = @history.can_redo() and not @is_unreadable
@@ -99,6 +106,12 @@ pub action make_if_sure(change: Change, news: Text, question: Question) {
   }
 
   save(change, news)
+}
+
+// While the saved board can't be read, it's the one to keep, and not the sample that's showing.
+pub fn backup() -> Text {
+  if @is_unreadable and Storage.get(:unsent, "factory") is some(text) { return text }
+  json.encode(@factory)
 }
 
 pub type Trial = allowed(Factory) | refused(Refusal)

@@ -1,7 +1,6 @@
 // Undo and redo, and what can be done with the board as a whole.
 import browser
 import icons { Icon }
-import json
 import uploads
 import widgets/dialog
 import widgets/menus
@@ -33,12 +32,22 @@ pub view Toolbar() {
     </button>
     <menus.Menu class="tool ghost icon" aria-label="More">
       view label() { <Icon name={icons.ellipsis}/> }
-      <menus.MenuItem on.click={download_backup()}>"Download a backup"</menus.MenuItem>
+      <menus.MenuItem on.click={download(state.backup(), "sock-board")}>
+        "Download a backup"
+      </menus.MenuItem>
+      if state.unread_board is some(text) {
+        <menus.MenuItem on.click={download(text, "unreadable-sock-board")}>
+          "Download the unreadable board"
+        </menus.MenuItem>
+      }
       <menus.MenuItem on.click={dialogs.open(:restore)}>"Restore a backup"</menus.MenuItem>
       <menus.MenuItem on.click={start_empty()}>"Start an empty board"</menus.MenuItem>
-      <menus.MenuItem on.click={replace_board(sample.build(state.today), "the sample")}>
-        "Load the sample"
-      </menus.MenuItem>
+      // The sample stands in for an unreadable board, and the store won't save it over that.
+      if not state.is_unreadable {
+        <menus.MenuItem on.click={replace_board(sample.build(state.today), "the sample")}>
+          "Load the sample"
+        </menus.MenuItem>
+      }
     </menus.Menu>
   </div>
 }
@@ -91,8 +100,6 @@ fn replace_board(replacement: Factory, name: Str) {
   state.make_if_sure(:replace(replacement), "Replaced the board with {name}.", question)
 }
 
-fn download_backup() {
-  Files.download(
-    File([json.encode(state.factory)], "sock-board-{words.day(state.today, "%F")}.json")
-  )
+fn download(text: Str, name: Str) {
+  Files.download(File([text], "{name}-{words.day(state.today, "%F")}.json"))
 }

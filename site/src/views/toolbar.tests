@@ -144,7 +144,7 @@ test "whatever couldn't be read can be downloaded as it was, after any kind of s
   (text, steps) = each(
     (unreadable, "Count Lot 105, Move to pairing, Save over it"),
     (` {"encomendas": ["Bolhão"]} `, "Start your own, Replace it"),
-    ("null", "More, Load the sample, Replace it"),
+    ("null", "History of Lot 106, Remove this lot, Remove it"),
   )
 
   tab = open_tab("/")
@@ -161,6 +161,14 @@ test "whatever couldn't be read can be downloaded as it was, after any kind of s
   }
 
   expect tab.downloads().map(file => file.text()) == [text, text]
+}
+
+test "the sample isn't offered while it's standing in for an unreadable board" {
+  tab = open_tab("/")
+  tab.click("More")
+  expect tab.is_visible("Load the sample")
+  tab.store(:unsent, "factory", unreadable)
+  expect tab.is_visible("Download a backup") and not tab.is_visible("Load the sample")
 }
 
 // The board looks the same before and after here, since it's the sample.
