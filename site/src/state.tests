@@ -36,3 +36,18 @@ test "however the board is changed, it warns for just as long as its latest save
     is_full = not is_full
   }
 }
+
+test "a count in another tab doesn't throw away an order that's being typed" {
+  (first, second) = (open_tab("/"), open_tab("/"))
+  first.click("New order")
+  first.type("Customer", "Ana")
+  second.click("Count Lot 105")
+  second.click("Move to pairing")
+  expect first.count(css("dialog")) == 1
+
+  first.type("Style", "Lace")
+  first.type("39–42", "10")
+  first.click("Save order")
+  expect second.is_visible("Details for Ana")
+  expect second.texts(css("[data-stage=pairing] h4")) == ["Lot 105", "Lot 108/2"]
+}
