@@ -51,3 +51,53 @@ test "a count in another tab doesn't throw away an order that's being typed" {
   expect second.is_visible("Details for Ana")
   expect second.texts(css("[data-stage=pairing] h4")) == ["Lot 105", "Lot 108/2"]
 }
+
+// `outdating` has the steps that change what the form is about.
+data Form { opening: Text, field: Text, entry: Text, outdating: Text }
+
+const forms: List<Form> = [
+  Form {
+    opening: "Count Lot 105",
+    field: "Rejected in 39–42",
+    entry: "7",
+    outdating: "Count Lot 105, Move to pairing",
+  },
+  Form {
+    opening: "Rebook Lot 106",
+    field: "Day",
+    entry: "2027-03-10",
+    outdating: "History of Lot 106, Remove this lot, Remove it",
+  },
+  Form {
+    opening: "Plan knitting for Fjell & Fjord",
+    field: "43–46",
+    entry: "60",
+    outdating: "Plan knitting for Fjell & Fjord, Start knitting",
+  },
+  Form {
+    opening: "Details for Maison Lenoir, Edit order",
+    field: "35–38",
+    entry: "160",
+    outdating: "Start your own, Replace it",
+  },
+  Form {
+    opening: "Dye baths, Change the day of Bath 4",
+    field: "Day",
+    entry: "2027-03-10",
+    outdating: "Count Lot 104, Move to boarding",
+  },
+]
+
+test "a form keeps its entries until another tab changes what it's about, and then says why" {
+  set_time_limit(120s)
+  (first, second) = (open_tab("/"), open_tab("/"))
+  form = forms[each(0..forms.size)]
+  for step in form.opening.split_text(", ") { first.click(step) }
+  first.type(form.field, form.entry)
+  for step in ["Details for Elétrico 28", "Close order", "Close it"] { second.click(step) }
+  expect first.count(css("dialog")) == 1 and first.value(form.field) == form.entry
+
+  for step in form.outdating.split_text(", ") { second.click(step) }
+  expect first.count(css("dialog")) == 0
+  expect first.is_visible("Another tab changed what you had open, so it was closed without saving.")
+}
