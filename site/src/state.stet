@@ -144,7 +144,25 @@ fn return_to(board: Factory, news: Str) {
 // After another tab's change, Undo would erase that work, and an open dialog may be out of date.
 fn start_afresh() {
   @history.clear()
-  dialogs.close()
+  if dialogs.current is some(open) and not is_up_to_date(open) {
+    dialogs.close()
+    toasts.show(
+      "Another tab changed what you had open, so it was closed without saving.",
+      kind: :warning,
+    )
+  }
+}
+
+// Whether what a dialog was opened with is still on the board. It reads all else as that changes.
+fn is_up_to_date(open: dialogs.Open) -> Bool {
+  match open {
+    :new_order | :restore => true
+    :count(card) | :rebook(card) => @factory.cards().has(card)
+    :move_bath(bath) => @factory.open_baths().has(bath)
+    :lot(number) => @factory.lot(number) is not none
+    :plan(shown) | :order(shown) => @standings.has(shown)
+    :edit_order(shown) => @factory.orders.get(shown.id) == shown.order
+  }
 }
 
 fn current_day() -> Day {

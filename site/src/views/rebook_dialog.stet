@@ -11,11 +11,13 @@ import ./words
 
 pub view RebookDialog(card: Card) {
   // This is none for a new bath.
-  var chosen = other_baths(card).first_where(
+  var picked = other_baths(card).first_where(
     bath => state.schedule.days_to_spare(card.part, state.factory.baths[bath].day) >= 0
   )
   var new_day: Day? = state.schedule.ready_day(card.part)
 
+  // Another tab may run or empty the bath that was picked.
+  live chosen = other_baths(card).first_where(bath => bath == @picked)
   live day = if @chosen is some(bath) {
     state.factory.baths[bath].day
   } else {
@@ -34,12 +36,12 @@ pub view RebookDialog(card: Card) {
       <fieldset class="choices" aria-label="Dye bath">
         for bath in other_baths(card) {
           <label class="choice">
-            <input type="radio" name="bath" checked={@chosen == bath} on.change={@chosen = bath}/>
+            <input type="radio" name="bath" checked={@chosen == bath} on.change={@picked = bath}/>
             "Join {words.bath(bath)} on {words.day(state.factory.baths[bath].day)}"
           </label>
         }
         <label class="choice">
-          <input type="radio" name="bath" checked={@chosen is none} on.change={@chosen = none}/>
+          <input type="radio" name="bath" checked={@chosen is none} on.change={@picked = none}/>
           "Book a new bath"
         </label>
       </fieldset>

@@ -45,3 +45,12 @@ test "socks that have been dyed can't be rebooked" {
   tab = open_tab("/")
   expect tab.is_visible("Rebook Lot 104") and not tab.is_visible("Rebook Lot 105")
 }
+
+test "if another tab takes away the bath that was picked, a new one is offered" {
+  (first, second) = (open_tab("/"), open_tab("/"))
+  for step in ["Rebook Lot 107/2", "Book it"] { second.click(step) }
+  first.click("Rebook Lot 103")
+  expect first.is_checked("Join Bath 8 on Wed 3 Mar")
+  second.click("Undo")
+  expect first.texts(css(".choice")) == ["Book a new bath"] and first.is_checked("Book a new bath")
+}
