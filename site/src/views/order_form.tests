@@ -47,3 +47,12 @@ test "a half-filled order says what it lacks, and is forgotten if it's cancelled
   tab.click("New order")
   expect tab.value("Customer") == ""
 }
+
+test "a style's capitals can be corrected" {
+  tab = open_tab("/")
+  add_order(tab, "Ana", "lACE", "10")
+  for step in ["Details for Ana", "Edit order"] { tab.click(step) }
+  tab.type("Style", "Lace")
+  tab.click("Save order")
+  expect tab.texts(in_order("Ana", "header small")) == ["Lace · Azulejo blue"]
+}
