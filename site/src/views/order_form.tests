@@ -56,3 +56,18 @@ test "a style's capitals can be corrected" {
   tab.click("Save order")
   expect tab.texts(in_order("Ana", "header small")) == ["Lace · Azulejo blue"]
 }
+
+test "an edited style is saved as it's typed, unless another order has that style" {
+  set_time_limit(120s)
+  tab = open_tab("/")
+  add_order(tab, "Ana", "Lace", "10")
+  for (typed, saved) in [
+    ("LACE", "LACE"), ("évora lace", "évora lace"), (" Évora  Lace", "Évora Lace"),
+    ("RIBEIRA RIB", "Ribeira rib"), ("ribeira rib", "Ribeira rib"), ("lace", "lace"),
+  ] {
+    for step in ["Details for Ana", "Edit order"] { tab.click(step) }
+    tab.type("Style", typed)
+    tab.click("Save order")
+    expect tab.texts(in_order("Ana", "header small")) == ["{saved} · Azulejo blue"]
+  }
+}
