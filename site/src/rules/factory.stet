@@ -94,9 +94,15 @@ pub fn Factory.styles(self) -> List<Text> {
 }
 
 // A style that's typed with other capitals or spaces is the same style, with the same losses.
-pub fn Factory.known_spelling(self, style: Str) -> Text {
+// The order that's being edited has no say, so that its own spelling can be corrected.
+pub fn Factory.known_spelling(self, style: Str, edited: Size?) -> Text {
   tidied = unicode.trim(style).words().list().join(" ")
-  @styles().first_where(known => unicode.name_key(known) == unicode.name_key(tidied)) else tidied
+  name = unicode.name_key(tidied)
+  for id, order in @orders {
+    if id != edited and unicode.name_key(order.style) == name { return order.style }
+  }
+
+  tidied
 }
 
 // The cards of the orders that are open.

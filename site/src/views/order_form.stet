@@ -33,7 +33,7 @@ pub view OrderForm(id: Size?, start: Order) {
   live order = Order {
     ..start,
     customer: unicode.trim(@customer),
-    style: state.factory.known_spelling(@style),
+    style: state.factory.known_spelling(@style, id),
     shade: @shade,
     pairs: @pairs.quantities(),
     due: @due else start.due,
