@@ -98,6 +98,15 @@ pub fn Forecast.proposal(self) -> BySize? {
     }
   }
 
+  // Each size gets the fewest dozens that would make its missing pairs, if any lot could.
+  claim if result is some(socks) {
+    every size: SockSize {
+      is_just_enough(socks.at(size), @pairs_short(size), @survival)
+    }
+  } else {
+    any size: SockSize { is_out_of_reach(@pairs_short(size), @survival) }
+  }
+
   BySize(try @socks_to_knit(:small), try @socks_to_knit(:medium), try @socks_to_knit(:large))
 }
 
@@ -109,17 +118,29 @@ fn Forecast.socks_to_knit(self, size: SockSize) -> Quantity? {
 fn socks_for(pairs: Size, survival: Survival) -> Quantity? {
   claim (result == 0) == (pairs == 0)
   claim if result is some(socks) {
-    socks % dozen == 0
-      and survival.survivors(socks, :knitting) >= 2 * pairs
-      and (socks == 0 or survival.survivors(socks - dozen, :knitting) < 2 * pairs)
+    is_just_enough(socks, pairs, survival)
   } else {
-    survival.survivors(sizes.max_quantity / dozen * dozen, :knitting) < 2 * pairs
+    is_out_of_reach(pairs, survival)
   }
 
   if pairs == 0 { return 0 }
   share = survival.from(:knitting)
   if share == 0 { return none }
   Quantity.of((2 * pairs * whole).ceil_div(share).ceil_div(dozen) * dozen)
+}
+
+spec fn Forecast.pairs_short(self, size: SockSize) -> Int {
+  @order.pairs.at(size) - @expected(size).pairs()
+}
+
+spec fn is_just_enough(socks: Quantity, pairs: Int, survival: Survival) -> Bool {
+  socks % 12 == 0
+    and survival.survivors(socks, :knitting) >= 2 * pairs
+    and (socks == 0 or survival.survivors(socks - 12, :knitting) < 2 * pairs)
+}
+
+spec fn is_out_of_reach(pairs: Int, survival: Survival) -> Bool {
+  survival.survivors(sizes.max_quantity / 12 * 12, :knitting) < 2 * pairs
 }
 
 // Whether `after` is `before` with one more lot, all of whose socks are in `part`, being knitted.
