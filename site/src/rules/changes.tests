@@ -253,6 +253,41 @@ test "every way that's offered can be taken, catches its bath and ends the short
   }
 }
 
+fn finish_of(factory: Factory, order: Size, today: Day) -> Day {
+  Standing(factory, order, :usual, today).finish_day else today
+}
+
+test "a way never makes another order late without naming it" (
+  steps: List<Step>,
+  socks: schedule.SocksADay,
+) {
+  game = play(steps)
+  (before, today) = (game.factory, game.model.today)
+  for way in CatchUp(before, 0, medium(socks), today).ways {
+    after = Change.start_lot(0, medium(socks), way).applied_to(before, today)
+    for other in 1..3 {
+      limit = max(before.orders[other].due, finish_of(before, other, today))
+      expect way.made_late.has(other) or finish_of(after, other, today) <= limit
+    }
+  }
+}
+
+test "no sock of a covered order is bound for a bath that has run, has gone or is too late" (
+  steps: List<Step>,
+) {
+  var game = Game(BySize(150, 80, 120), BySize(30, 30, 30))
+  for step in steps {
+    game.take_step(step)
+    Standing { status, order, .. } = Standing(game.factory, 0, :usual, game.model.today)
+    if status != :covered or order.is_closed { continue }
+    for sock in game.model.socks {
+      if sock.order != 0 or sock.is_rejected or sock.stage >= Int(Stage.dyeing) { continue }
+      expect not game.model.has_run(sock.booked_on)
+      expect game.model.today < game.model.baths[sock.booked_on].day < order.due
+    }
+  }
+}
+
 test "any factory can be saved and read back" (steps: List<Step>) {
   played = play(steps).factory
   expect Factory.from_saved(json.encode(played)) == played
