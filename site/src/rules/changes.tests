@@ -176,6 +176,13 @@ test "the cards, the totals, the pairs and the odd socks are those of the model"
   }
 }
 
+test "socks that were rebooked, joined and all rejected come back on their new bath" {
+  play([
+    :count(0, 1, 0), :count(1, 5, 0), :count(1, 1, 9), :book_new_bath(1, 1), :take_back(1),
+    :count(1, 9, 0), :count(1, 9, 0), :take_back(1),
+  ]).compare_cards()
+}
+
 fn Game.try_every_order_of(self, steps: [Step], length: Int) {
   if length == 0 { return }
   for step in steps {

@@ -123,7 +123,8 @@ pub fn Model.take_back(edit self, lot: Int) -> Bool {
   if reopens_bath and was_missed { return false }
 
   // The socks all come back together, and none that's on the floor may lose its booking.
-  joined = @socks.filter(sock => sock.card == card or sock.card == split_off)
+  joined =
+    @socks.filter(sock => (sock.card == card and sock.stage >= stage) or sock.card == split_off)
   on_floor = joined.filter(sock => not sock.is_rejected)
   booked_on = (on_floor.first() else joined[0]).booked_on
   if on_floor.any(sock => sock.booked_on != booked_on) { return false }
