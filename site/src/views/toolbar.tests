@@ -114,6 +114,15 @@ test "a backup of a board that can't be read has that board, and not the sample"
   expect tab.downloads()[0].text() == unreadable
 }
 
+test "if a save over an unreadable board fails, the backup has the work that wasn't saved" {
+  tab = open_unreadable_board()
+  tab.set_storage_full(true)
+  add_order(tab, "Rui", "Lace", "10")
+  for step in ["Save over it", "More", "Download a backup"] { tab.click(step) }
+  expect Factory.from_saved(tab.downloads()[0].text())?.orders.last()?.customer == "Rui"
+  expect tab.stored(:unsent, "factory") == unreadable
+}
+
 test "a count on the sample only replaces an unreadable board if the planner agrees" {
   tab = open_unreadable_board()
   count_lot_105(tab)
