@@ -109,8 +109,12 @@ pub action make_if_sure(change: Change, news: Text, question: Question) {
 }
 
 // While the saved board can't be read, it's the one to keep, and not the sample that's showing.
+// But changes that couldn't be saved come first, since a reload would lose them.
 pub fn backup() -> Text {
-  if @is_unreadable and Storage.get(:unsent, "factory") is some(text) { return text }
+  if @is_unreadable and not @is_unsaved and Storage.get(:unsent, "factory") is some(text) {
+    return text
+  }
+
   json.encode(@factory)
 }
 

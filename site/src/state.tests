@@ -37,6 +37,18 @@ test "however the board is changed, it warns for just as long as its latest save
   }
 }
 
+test "a tab with unsaved changes goes on warning, and doesn't save over another tab's work" {
+  (first, second) = (open_tab("/"), open_tab("/"))
+  first.set_storage_full(true)
+  add_order(first, "Ana", "Lace", "10")
+  first.set_storage_full(false)
+  add_order(second, "Rui", "Lace", "10")
+  add_order(first, "Eva", "Lace", "10")
+  expect first.has_text(css("main"), "Download a backup before you close")
+  second.reload()
+  expect second.is_visible("Details for Rui")
+}
+
 test "a count in another tab doesn't throw away an order that's being typed" {
   (first, second) = (open_tab("/"), open_tab("/"))
   first.click("New order")
