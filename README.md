@@ -9,6 +9,27 @@ shared dye bath. It's a web page with no server, written in Stet, whose pages ar
     stet prove          # proves the claims
     stet release        # writes the site to site/dist
 
+## Questions for the owner
+
+The brief doesn't settle these. Each says what the board does today, and what it could do instead.
+
+1. **Should a count be correctable in place?** Today it's taken back and entered again. Taking back
+   a bath's only count reopens the bath, so socks can be booked on one that really ran, and are then
+   shown as dyed in it. And a toe-closing count can't be corrected once its bath has run. A form that
+   changes a count's numbers would end both.
+2. **Are rejects ever entered before the good socks?** The board assumes not. If the first count at
+   a stage is 100 rejects, that's a loss of 100%, and every order that goes by it expects no pairs
+   until good socks are counted. It could leave a count out until its whole card has been counted.
+3. **Is a count entered in the morning or the evening?** The next stage gets the day of the count as
+   its first, so after an evening count a lot looks a day earlier than it is. It could get the next.
+4. **Do a closed order's socks still go into their bath?** They leave the bath's list, but if the
+   order is reopened after it has run, those in the dyehouse are shown as dyed. They could stay on
+   the list, or count as having missed it.
+5. **May two orders' odd socks make a pair,** if their style, size and bath are the same? Today they
+   don't, and both are reported as odd.
+6. **What should go when the browser's storage fills?** Closed orders are never removed, so the only
+   way on is an empty board, which forgets the past losses. Old orders could be archived.
+
 ## Using it
 
 The page opens on a sample factory. **Start your own** empties it.
@@ -23,9 +44,9 @@ The page opens on a sample factory. **Start your own** empties it.
 **A bad week** shows the forecast with losses half as high again. The other tabs have the baths to
 come, each style's losses, the factory's pace, and a count of every sock, with the odd ones apart.
 
-Undo takes back a change until the page is reloaded, and after that a lot's **History** can take
-back its counts. The board is saved only in this browser, which has room for a few thousand lots at
-most. The **⋯** menu downloads and restores backups.
+Undo takes back the last 50 changes, until the page is reloaded or another tab makes one. After that
+a lot's **History** can take back its counts. The board is saved only in this browser, which has
+room for a few thousand lots at most. The **⋯** menu downloads and restores backups.
 
 ## The rules that it keeps
 
@@ -43,16 +64,19 @@ whole board, which put another board in this one's place.
 
 **A pair is two socks of the same style, size and dye bath, and odd ones are reported separately.**
 - Proved: an order's finished and expected pairs are those that its own cards make, a size and a bath
-  at a time. The list of finished pairs and odd socks has every finished sock once.
+  at a time. Its socks that have missed their baths are expected to share one more. The list of
+  finished pairs and odd socks has every finished sock once.
 - Proved: a lot keeps its style, and is only ever in a bath of its order's colour. A bath has run
   just if one of its cards has left dyeing, and then no count, rebooking or new lot can join it.
 - Proved: dyed socks can't be rebooked, even while they're in the dyehouse, and any others can. No
   change gives a dyed card another bath, or puts it back before the dyehouse. A card that has missed
   its bath has missed it for as long as it has socks and is booked on it.
+- Proved: only a rebooking moves the socks on a card to another bath, even when a count is taken
+  back and two cards are joined.
 - Those proofs are about one change at a time. Taking back a count can reopen a bath, as is
   described below, and it's proved that no other change can.
-- Only tested: the bath of socks that rejoin their card when a count is taken back, telling from a
-  card's stage and bath that it's dyed or has missed, and the number of odd socks in a forecast.
+- Only tested: telling from a card's stage and bath that it's dyed or has missed, and the number of
+  odd socks in a forecast.
 
 **The forecast goes by past losses at the remaining stages.**
 - Proved: the loss rates are those described below, and a card's socks face just the losses of their
@@ -65,7 +89,8 @@ whole board, which put another board in this one's place.
 **Extra lots that are underway count before more are proposed.**
 - Proved: an order's forecast has all of its lots, and a new one adds at least its own surviving
   pairs. Socks are proposed in just the sizes that look short, as the fewest dozens that would make
-  the missing pairs by themselves. The forecast never counts more socks than the lots still hold.
+  the missing pairs by themselves. A lot is proposed unless some size would need over 999,999 socks.
+  The forecast never counts more socks than the lots still hold.
 - Proved: once the change that the page makes has started the proposed lot, whether it catches,
   holds, joins or books a bath, nothing more is proposed under the same outlook.
 - Only tested: that each way which is offered is accepted.
@@ -74,19 +99,24 @@ whole board, which put another board in this one's place.
 - Proved: the days to spare are the working days before the bath, less the days of those two stages.
   A proposed lot is never said to catch a bath that has run, or one whose day has gone, and is said
   to catch one of its order's baths if it can.
-- Only tested: that it's the proposed lot which is timed, how long a stage takes, finishing dates,
-  which orders a held bath makes late, and which bath is recommended.
+- Only tested: counting the working days, that it's the proposed lot which is timed, how long a
+  stage takes, the timing of lots that are underway, finishing dates, which orders a held bath makes
+  late, and which bath is recommended.
 
 **What was entered isn't lost or spoiled unawares.**
 - Checked as a saved board or a backup is read: its socks add up, its counts fit its cards, and its
-  baths have their orders' colours. It's refused if not, or if a day or a lot number is absurdly
-  large. It's proved that every board which the page makes passes the first three checks, and that
-  taking back a count never panics on a board which passes them.
+  baths have their orders' colours. It's proved that every board which the page makes passes those
+  checks, and that taking back a count never panics on a board which passes them.
+- Only tested: one is also refused if it lacks its orders, baths, lots or settings, if it gives dyed
+  socks that a count left in the dyehouse another bath, or if a day or a lot number is over a billion.
 - Proved, by Stet's experimental model of a page: a board is only replaced, a lot removed or a count
   taken back after the planner has said yes. The compiler checks that the page has no way to save
   but those, the other changes, Undo and Redo.
 - Only tested: if the saved board can't be read, the sample shows, and the page asks before it saves
-  over that board. The old text then stays in the browser's storage, as "factory.unread".
+  over that board. Until then a backup has the unreadable text, and afterwards the **⋯** menu can
+  download the latest such board.
+- Only tested: if a save fails, the page says so until one succeeds. A change in another tab leaves
+  a form open, unless it alters what the form is about. Then the page says why it has closed.
 
 All that the page draws, and what its forms pass to the rules, are only tested. The tests play random
 changes over many days against a model that follows each sock by itself, and that says which must be
@@ -101,13 +131,15 @@ accepted. They also read the page's figures back against ones that were worked o
   from the style's own counts once there are 100 socks, or else from all styles, or else is 2%.
   The forecast is an average, rounded down, so an order that's only just covered can still fall short.
 - The factory works from Monday to Friday, with no holidays. A stage takes whole days. Lots don't
-  queue for machines, and a bath holds any number of socks.
+  queue for machines, and a bath holds any number of socks. Socks that a count leaves behind are
+  worked on after the counted ones. A card that's overdue is expected to leave its stage today.
 - A bath has run once any socks are counted out of it. All that were booked on it and in the
   dyehouse were dyed in it. The others have missed it: they still count as underway, but need another.
 - The board can't tell a count that never happened from one with the wrong numbers, so taking one
   back is refused in two cases. Dyed socks can't go back to toe closing. And a bath's only count
   can't be taken back until the socks that missed it have been rebooked, even a closed order's, which
   has to be reopened for that. Undo has neither limit.
+- Taking back a count joins the two cards that it made, so they have to be booked on the same bath.
 - Otherwise, taking back a bath's only count reopens it, and its socks are waiting again. The page
   warns of this. If the bath did run, it's for the planner to count them out before others join it.
 - The recommended bath is one that makes no other lot late and finishes on time, or else soonest.
