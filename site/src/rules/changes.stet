@@ -77,7 +77,14 @@ pub fn Change.applied_to(self, take factory: Factory, today: Day) -> Factory {
     :close_order(id) => factory.set_closed(id, true)
     :reopen_order(id) => factory.set_closed(id, false)
     :replace(other) => factory = other
-    :take_back(lot) => factory.take_back(lot)
+    :take_back(lot) => {
+      factory.take_back(lot)
+      prove every other in before.lots {
+        every was in other.parts {
+          if was.socks.total() > 0 and before.has_missed_bath(was) { factory.has_run(was.bath) }
+        }
+      }
+    }
     :cancel_lot(lot) => factory.cancel_lot(lot)
     :rebook(id, booking) => factory.rebook(id, booking, today)
     :move_bath(bath, day) => factory.move_bath(bath, day, today)
