@@ -108,3 +108,12 @@ test "a lot that's planned for a bad week is judged by a bad week's losses" {
   tab.type("35–38", "")
   expect tab.is_visible("The order would still be 1 pair short.")
 }
+
+test "holding a bath isn't offered once its day has gone" {
+  tab = open_tab("/")
+  for step in ["History of Lot 106", "Remove this lot", "Remove it"] { tab.click(step) }
+  for step in ["History of Lot 105", "Take back the last count", "Take it back"] { tab.click(step) }
+  for step in ["Details for Maison Lenoir", "Start a lot"] { tab.click(step) }
+  tab.type("39–42", "24")
+  expect tab.texts(css(".choice > strong")) == ["Book a new bath on Wed 3 Mar"]
+}

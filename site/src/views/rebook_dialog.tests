@@ -54,3 +54,19 @@ test "if another tab takes away the bath that was picked, a new one is offered" 
   second.click("Undo")
   expect first.texts(css(".choice")) == ["Book a new bath"] and first.is_checked("Book a new bath")
 }
+
+// Bath 5 ran on Thu 25 Feb, the day before lot 106 was started.
+test "a bath whose day has gone isn't offered until its day is changed" {
+  tab = open_tab("/")
+  for step in ["History of Lot 105", "Take back the last count", "Take it back"] { tab.click(step) }
+  expect tab.texts(css("[aria-label='Lot 105'] .timing")) == ["Bath 5 was due Thu 25 Feb"]
+  tab.click("Rebook Lot 106")
+  expect tab.texts(css(".choice")) == ["Book a new bath"]
+
+  for step in ["Cancel", "Dye baths", "Change the day of Bath 5"] { tab.click(step) }
+  tab.type("Day", "2027-03-03")
+  for step in ["Move it", "Board", "Rebook Lot 106"] { tab.click(step) }
+  expect tab.texts(css(".choice")) == ["Join Bath 5 on Wed 3 Mar", "Book a new bath"]
+  tab.click("Book it")
+  expect tab.texts(css("[aria-label='Lot 106'] .timing")) == ["Bath 5 on Wed 3 Mar"]
+}
