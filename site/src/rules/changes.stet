@@ -64,6 +64,11 @@ pub fn Change.applied_to(self, take factory: Factory, today: Day) -> Factory {
     socks_keep_their_booking(before, result)
   }
 
+  // A bath whose day has gone may really have run, so no card gets a booking on it.
+  claim if succeeds and self is :rebook(_, _) | :start_lot(_, _, _) {
+    books_no_gone_bath(before, result, today)
+  }
+
   // Only taking back a count can reopen a bath.
   claim if succeeds and self is not :replace(_) | :take_back(_) {
     every bath: Size {
@@ -157,6 +162,17 @@ spec fn socks_keep_their_booking(before: Factory, after: Factory) -> Bool {
       parts = after.lots[at].parts
       holder = if index < parts.size { index } else { lot.counts[lot.counts.size - 1].part }
       was.socks.total() == 0 or parts[holder].bath == was.bath
+    }
+  }
+}
+
+// Each card that's on such a bath was on it already.
+spec fn books_no_gone_bath(before: Factory, after: Factory, today: Day) -> Bool {
+  every at, lot in after.lots {
+    every index, part in lot.parts {
+      if before.baths.get(part.bath) is some(bath) and bath.day < today {
+        at < before.lots.size and before.lots[at].parts.get(index)?.bath == part.bath
+      }
     }
   }
 }

@@ -100,7 +100,10 @@ fn Game.make(edit self, change: Change, is_allowed: Bool) {
 fn Game.start(edit self, order: Size, socks: BySize, pick: Pick) {
   ways = CatchUp(@factory, order, socks, @model.today).ways
   way = ways[pick % ways.size]
-  if way.dyeing is :hold(held) { expect @model.move_bath(held, way.dyed_on) }
+  if way.dyeing is :hold(held) {
+    expect @model.baths[held].day >= @model.today and @model.move_bath(held, way.dyed_on)
+  }
+
   expect @model.start(order, socks, match way.dyeing {
     :share(bath) | :hold(bath) | :join(bath) => :join(bath)
     :alone => :new_bath(way.dyed_on)

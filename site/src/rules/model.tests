@@ -45,13 +45,15 @@ fn Model.counts_out_of(self, bath: Size) -> Int {
 
 pub fn Model.has_run(self, bath: Size) -> Bool { @counts_out_of(bath) > 0 }
 
+fn Model.is_to_come(self, bath: Size) -> Bool { not @has_run(bath) and @baths[bath].day >= @today }
+
 // Day 0 was a Thursday.
 fn Model.can_dye_on(self, day: Day) -> Bool { day >= @today and day % 7 is not 2 | 3 }
 
 fn Model.book(edit self, order: Size, booking: Booking) -> Size? {
   shade = @orders[order].shade
   match booking {
-    :join(bath) if @baths.get(bath)?.shade == shade and not @has_run(bath) => bath
+    :join(bath) if @baths.get(bath)?.shade == shade and @is_to_come(bath) => bath
     :new_bath(day) if @can_dye_on(day) => {
       @baths.push(Bath { shade, day })
       @baths.size - 1
