@@ -71,6 +71,7 @@ whole board, which put another board in this one's place.
 - Proved: dyed socks can't be rebooked, even while they're in the dyehouse, and any others can. No
   change gives a dyed card another bath, or puts it back before the dyehouse. A card that has missed
   its bath has missed it for as long as it has socks and is booked on it.
+- Proved: no rebooking or new lot puts a card on a bath whose day has gone.
 - Proved: only a rebooking moves the socks on a card to another bath, even when a count is taken
   back and two cards are joined.
 - Those proofs are about one change at a time. Taking back a count can reopen a bath, as is
@@ -135,13 +136,15 @@ accepted. They also read the page's figures back against ones that were worked o
   worked on after the counted ones. A card that's overdue is expected to leave its stage today.
 - A bath has run once any socks are counted out of it. All that were booked on it and in the
   dyehouse were dyed in it. The others have missed it: they still count as underway, but need another.
+- A bath whose day has gone isn't offered, not even to hold for a new lot, and takes no new booking
+  until its day is changed under **Dye baths**. Socks that are already booked on it stay.
 - The board can't tell a count that never happened from one with the wrong numbers, so taking one
   back is refused in two cases. Dyed socks can't go back to toe closing. And a bath's only count
   can't be taken back until the socks that missed it have been rebooked, even a closed order's, which
   has to be reopened for that. Undo has neither limit.
 - Taking back a count joins the two cards that it made, so they have to be booked on the same bath.
 - Otherwise, taking back a bath's only count reopens it, and its socks are waiting again. The page
-  warns of this. If the bath did run, it's for the planner to count them out before others join it.
+  warns of this. Until that bath's day has gone, other socks can join it.
 - The recommended bath is one that makes no other lot late and finishes on time, or else soonest.
   Among those, the order's own bath comes first and a new one last.
 

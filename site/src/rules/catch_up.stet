@@ -1,6 +1,7 @@
 // Whether a lot that starts today can catch its order's dye bath, and what else can be done.
 import ./factory { Factory }
 import ./lots { Part }
+import ./refusals { Refusal }
 import ./schedule { Schedule }
 import ./sizes { BySize }
 import ./workdays { Day }
@@ -34,7 +35,7 @@ pub fn CatchUp.new(
   schedule = Schedule { pace: factory.pace, today }
   part = Part { socks, stage: :knitting, since: today, bath: factory.baths.size }
   race = race_for(factory, order, schedule, part)
-  ways = choices(factory, order, race, schedule.ready_day(part))
+  ways = choices(factory, order, race, schedule.ready_day(part), today)
     .map(dyeing => way_for(factory, dyeing, schedule, part, days_to_wait))
   CatchUp { race, best: best_of(ways, factory.orders[order].due), ways }
 }
@@ -69,10 +70,13 @@ fn race_for(factory: Factory, order: Size, schedule: Schedule, part: Part) -> Ra
 
 // Those that keep the order in one shade come first, and a bath of its own, which costs most, is
 // last.
-fn choices(factory: Factory, order: Size, race: Race, ready: Day) -> List<Dyeing> {
+fn choices(factory: Factory, order: Size, race: Race, ready: Day, today: Day) -> List<Dyeing> {
   var found = List<Dyeing>()
   if race is :in_time(bath, _) { found.push(:share(bath)) }
-  if race is :too_late(bath, _) { found.push(:hold(bath)) }
+  if race is :too_late(bath, _) and not factory.has_day_gone(bath, today) {
+    found.push(:hold(bath))
+  }
+
   for other in factory.open_baths() {
     suits = factory.baths[other].shade == factory.orders[order].shade
       and factory.baths[other].day >= ready
@@ -137,7 +141,11 @@ pub fn Way.start(
   today: Day,
 ) -> ignorable Int {
   var changed = copy factory
-  if @dyeing is :hold(held) { changed.move_bath(held, @dyed_on, today) }
+  if @dyeing is :hold(held) {
+    if factory.has_day_gone(held, today) { fail Refusal.bath_day_gone }
+    changed.move_bath(held, @dyed_on, today)
+  }
+
   number = match @dyeing {
     :share(bath) | :hold(bath) | :join(bath) => changed.start_lot(order, socks, :join(bath), today)
     :alone => changed.start_lot(order, socks, :new_bath(@dyed_on), today)

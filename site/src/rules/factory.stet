@@ -161,6 +161,11 @@ pub fn Factory.has_run(self, bath: Size) -> Bool {
   @lots.any(lot => lot.counts.any(count => count.is_out_of(bath)))
 }
 
+// Such a bath may really have run, so it takes no new booking until its day is changed.
+pub fn Factory.has_day_gone(self, bath: Size, today: Day) -> Bool {
+  @baths.get(bath) is some(it) and it.day < today
+}
+
 // Whether a part's bath ran before the part got there.
 pub fn Factory.has_missed_bath(self, part: Part) -> Bool {
   part.stage.is_before_dyeing() and @has_run(part.bath)
@@ -315,7 +320,8 @@ fn Factory.locate(self, id: PartId) -> (Size, Part) {
 
 pub spec fn Factory.can_book(self, booking: Booking, shade: Shade, today: Day) -> Bool {
   match booking {
-    :join(bath) => @baths.get(bath)?.shade == shade and not @has_run(bath)
+    :join(bath) =>
+      @baths.get(bath)?.shade == shade and not @has_run(bath) and @baths[bath].day >= today
     :new_bath(day) => day >= today and workdays.is_working(day)
   }
 }
@@ -331,6 +337,7 @@ fn Factory.book(edit self, booking: Booking, shade: Shade, today: Day) -> Size {
       if bath >= @baths.size { fail Refusal.not_found }
       if @baths[bath].shade != shade { fail Refusal.wrong_shade }
       if @has_run(bath) { fail Refusal.bath_has_run }
+      if @has_day_gone(bath, today) { fail Refusal.bath_day_gone }
       bath
     }
     :new_bath(day) => {

@@ -135,6 +135,21 @@ test "a bath can only be put on a working day that hasn't gone" {
   expect factory.baths == [Bath { shade: :navy, day: monday }]
 }
 
+test "a bath can be joined on its day, and after that only once its day has been changed" {
+  var factory = two_lots()
+  factory.start_lot(0, medium(12), :join(0), monday + 3)
+  factory.rebook(first_part(103), :new_bath(monday + 7), monday + 3)
+  expect factory.start_lot(0, medium(12), :join(0), monday + 4) fails :bath_day_gone
+  expect factory.rebook(first_part(103), :join(0), monday + 4) fails :bath_day_gone
+
+  // The socks that are booked on it can still go in.
+  factory.count(first_part(102), Tally { good: medium(12), rejected: medium(0) }, monday + 4)
+  factory.count(first_part(102), Tally { good: medium(12), rejected: medium(0) }, monday + 4)
+
+  factory.move_bath(0, monday + 4, monday + 4)
+  factory.rebook(first_part(103), :join(0), monday + 4)
+}
+
 test "only a lot that has never been counted can be removed, and its number isn't used again" {
   var factory = two_lots()
   advance(edit factory, 101, [0])

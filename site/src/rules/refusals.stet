@@ -15,6 +15,7 @@ pub type Refusal =
   | missed_by(lot: Int)
   | booked_apart
   | bath_has_run
+  | bath_day_gone
   | wrong_shade
   | day_has_gone
   | weekend
@@ -36,6 +37,7 @@ pub fn Refusal.explanation(self) -> Text {
     :booked_apart =>
       "The last count's two cards have different baths. Book them on one before taking it back."
     :bath_has_run => "That dye bath has already run. Book another."
+    :bath_day_gone => "That dye bath's day has gone. Change its day, or book another."
     :wrong_shade => "That dye bath is for another colour."
     :day_has_gone => "That day has gone. Choose today or later."
     :weekend => "The dyehouse is closed at the weekend."

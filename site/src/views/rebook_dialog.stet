@@ -71,4 +71,5 @@ fn other_baths(card: Card) -> List<Size> {
   shade = state.factory.orders[card.order].shade
   state.factory.open_baths()
     .filter(bath => bath != card.part.bath and state.factory.baths[bath].shade == shade)
+    .filter(bath => not state.factory.has_day_gone(bath, state.today))
 }
