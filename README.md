@@ -60,6 +60,10 @@ whole board, which put another board in this one's place.
   knitted. Starting a lot adds just that lot, and only one with no counts can be removed.
 - Proved: a count is accepted just if it's of unfinished socks that are on the card, and sends none
   into a bath that has run. Its good socks then move on one stage.
+- Proved: a correction only moves socks between good and rejected, within a size. The count keeps its
+  day, every card keeps its stage, timing and bath, and just the same baths have run. It's accepted
+  unless it has more rejects than were counted, or gives a toe-closing count its first good socks
+  after their bath has run.
 - Only tested: which removals, and which counts to take back, are accepted.
 
 **A pair is two socks of the same style, size and dye bath, and odd ones are reported separately.**

@@ -7,7 +7,7 @@ import ./forecast { Forecast, a_shortfall_is_knitted_once }
 import ./losses { Outlook, usual_loss }
 import ./lots { Count, Lot, Part, Tally }
 import ./schedule { Pace }
-import ./sizes { BySize }
+import ./sizes { BySize, SockSize }
 import ./stages { Stage }
 import ./standing { Standing }
 import ./workdays { Day }
@@ -20,6 +20,7 @@ pub type Change =
   | close_order(Size)
   | reopen_order(Size)
   | replace(Factory)
+  | correct(lot: Int, rejected: BySize)
   | take_back(lot: Int)
   | cancel_lot(lot: Int)
   | rebook(PartId, Booking)
@@ -37,11 +38,23 @@ pub fn Change.applied_to(self, take factory: Factory, today: Day) -> Factory {
       and if succeeds { is_counted(before, result, id, tally, today) }
   }
 
+  // A valid correction is accepted, and only moves socks between good and rejected, within a size.
+  claim if self is :correct(number, rejected) {
+    succeeds == before.can_correct(number, rejected)
+      and if succeeds { is_corrected(before, result, number, rejected) }
+  }
+
+  // It never changes a bath, or whether one has run.
+  claim if succeeds and self is :correct(_, _) {
+    result.baths == before.baths
+      and every bath: Size { result.has_run(bath) == before.has_run(bath) }
+  }
+
   // A change touches no lot but the one that it names, and never alters what was knitted.
   claim if succeeds {
     match self {
       :count(id, _) | :rebook(id, _) => differs_only_in(id.lot, before.lots, result.lots)
-      :take_back(number) => differs_only_in(number, before.lots, result.lots)
+      :correct(number, _) | :take_back(number) => differs_only_in(number, before.lots, result.lots)
       :cancel_lot(number) => lacks_only(number, before.lots, result.lots)
       :start_lot(order, socks, _) => adds_only(order, socks, before.lots, result.lots)
       :replace(other) => result == other
@@ -82,6 +95,7 @@ pub fn Change.applied_to(self, take factory: Factory, today: Day) -> Factory {
     :close_order(id) => factory.set_closed(id, true)
     :reopen_order(id) => factory.set_closed(id, false)
     :replace(other) => factory = other
+    :correct(lot, rejected) => factory.correct(lot, rejected)
     :take_back(lot) => {
       factory.take_back(lot)
       prove every other in before.lots {
@@ -107,6 +121,24 @@ spec fn is_counted(before: Factory, after: Factory, id: PartId, tally: Tally, to
   (moved.socks, moved.bath) == (tally.good, part.bath)
     and part.stage.next() == moved.stage
     and now.counts == was.counts + [Count { part: id.part, before: part, tally, day: today }]
+}
+
+// All else about the lot's counts and cards, such as their days, stages and baths, is as it was.
+spec fn is_corrected(before: Factory, after: Factory, number: Int, rejected: BySize) -> Bool {
+  (some(was), some(now)) = (before.lot(number), after.lot(number)) else return false
+  (some(wrong), some(right)) = (was.counts.last(), now.counts.last()) else return false
+  good = right.tally.good
+  keeps_its_socks = every size: SockSize {
+    good.at(size) + rejected.at(size) == wrong.tally.good.at(size) + wrong.tally.rejected.at(size)
+  }
+
+  keeps_its_socks
+    and right == Count { ..wrong, tally: Tally { good, rejected } }
+    and now.counts == was.counts[..was.counts.size - 1] + [right]
+    and now.parts.size == was.parts.size
+    and every index, part in was.parts {
+      now.parts[index] == if index == wrong.part { Part { ..part, socks: good } } else { part }
+    }
 }
 
 spec fn differs_only_in(number: Int, before: [Lot], after: [Lot]) -> Bool {

@@ -16,6 +16,7 @@ type Step =
   | start(order: Pick, small: Few, middle: Few?, large: Few, way: Pick)
   | count(card: Pick, rejected: Pick, staying: Pick)
   | count_onward(card: Pick, rejected: Pick, stages: Pick)
+  | correct(lot: Pick, rejected: Pick, may_be_too_many: Bool)
   | take_back(lot: Pick)
   | remove(lot: Pick)
   | book_new_bath(card: Pick, days_on: Pick)
@@ -56,6 +57,14 @@ fn Game.take_step(edit self, step: Step) {
     :count_onward(card, rejected, stages) => {
       id = @pick(card) else return
       for _ in 0..=stages { @count(id, rejected, 0) }
+    }
+    :correct(pick, rejects, may_be_too_many) => {
+      lot = 101 + pick % lots
+      counted = by_size(@model.last_counted(lot))
+      spare = if may_be_too_many { 1 } else { 0 }
+      rejected = BySize.from(size => min(rejects, counted.at(size) + spare))
+      is_allowed = @model.correct(lot, rejected)
+      @make(:correct(lot, rejected), is_allowed)
     }
     :take_back(pick) => {
       lot = 101 + pick % lots
@@ -203,7 +212,8 @@ test "two lots that share a bath agree with the model, in every run of six steps
   game.try_every_order_of(
     [
       :count(0, 0, 1), :count(1, 0, 0), :count(1, 1, 0), :count(2, 0, 0), :take_back(0),
-      :take_back(1), :book_new_bath(1, 1), :join_bath(1, 0),
+      :take_back(1), :book_new_bath(1, 1), :join_bath(1, 0), :correct(1, 0, false),
+      :correct(1, 1, false),
     ],
     6,
   )

@@ -1,11 +1,11 @@
 // Everything that the board knows: its orders, its dye baths and its lots.
 import json { Json }
 import unicode
-import ./lots { Lot, Part, Tally }
+import ./lots { Count, Lot, Part, Tally }
 import ./refusals { Refusal }
 import ./schedule { Pace }
 import ./shades { Shade }
-import ./sizes { BySize }
+import ./sizes { BySize, SockSize }
 import ./workdays { Day }
 
 // An order is for one style in one colour.
@@ -237,6 +237,31 @@ pub fn Factory.count(edit self, id: PartId, tally: Tally, today: Day) {
   enters_dyeing = part.stage == :toe_closing and tally.good.total() > 0
   if enters_dyeing and @has_run(part.bath) { fail Refusal.bath_has_run }
   @lots[index].count(id.part, tally, @pace, today)
+}
+
+// A correction can't reject socks that weren't counted, or slip a card into a bath that has run.
+pub spec fn Factory.can_correct(self, number: Int, rejected: BySize) -> Bool {
+  lot = @lot(number) else return false
+  Count { part, before, tally, .. } = lot.counts.last() else return false
+  is_shut_out =
+    before.stage == :toe_closing and tally.good.total() == 0 and @has_run(lot.parts[part].bath)
+  every size: SockSize {
+    counted = tally.good.at(size) + tally.rejected.at(size)
+    if is_shut_out { rejected.at(size) == counted } else { rejected.at(size) <= counted }
+  }
+}
+
+pub fn Factory.correct(edit self, number: Int, rejected: BySize) {
+  index = @position_of(number)
+  var lot = copy @lots[index]
+  part = (lot.counts.last() else fail Refusal.not_found).part
+  was_empty = lot.parts[part].socks.total() == 0
+  lot.correct(rejected)
+
+  moved = lot.parts[part]
+  enters_dyeing = moved.stage == :dyeing and was_empty and moved.socks.total() > 0
+  if enters_dyeing and @has_run(moved.bath) { fail Refusal.ran_without_them }
+  @lots[index] = lot
 }
 
 // The board can't tell a count that never happened from one that had the wrong numbers. So this is

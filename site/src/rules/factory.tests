@@ -110,6 +110,43 @@ test "cards that are booked on two baths aren't joined until the planner has cho
   expect factory.lots[0].parts.map(part => (part.socks, part.bath)) == [(medium(100), 1)]
 }
 
+test "a correction leaves the count's day, the cards' timing and the socks left behind" {
+  var factory = split_over_two_baths(Tally { good: medium(60), rejected: medium(10) })
+  before = copy factory.lots[0]
+  expect factory.correct(101, medium(71)) fails :too_many_rejects(:medium)
+  expect factory.correct(101, BySize(1, 0, 0)) fails :too_many_rejects(:small)
+  expect factory.correct(102, medium(0)) fails :not_found
+
+  factory.correct(101, medium(4))
+  expect factory.lots[0].parts == [Part { ..before.parts[0], socks: medium(66) }, before.parts[1]]
+  expect factory.lots[0].counts
+    == [Count { ..before.counts[0], tally: Tally { good: medium(66), rejected: medium(4) } }]
+}
+
+test "a bath stays run when all of the socks that came out of it are corrected to rejects" {
+  var factory = two_lots()
+  advance(edit factory, 101, [0, 0, 0])
+  factory.correct(101, medium(100))
+  expect factory.has_run(0) and factory.has_missed_bath(factory.lots[1].parts[0])
+}
+
+test "a toe-closing count with no good socks can gain some until its card's bath has run" {
+  var factory = two_lots()
+  advance(edit factory, 102, [0, 0])
+  factory.rebook(first_part(102), :new_bath(monday + 7), monday)
+  factory.correct(102, medium(12))
+
+  // The count was made on bath 0, but the card has left it.
+  advance(edit factory, 101, [0, 0, 0])
+  factory.correct(102, medium(5))
+  expect factory.lots[1].parts[0].socks == medium(7)
+    and not factory.is_dyed(factory.lots[1].parts[0])
+
+  factory.correct(102, medium(12))
+  advance(edit factory, factory.start_lot(0, medium(12), :join(1), monday), [0, 0, 0])
+  expect factory.correct(102, medium(11)) fails :ran_without_them
+}
+
 test "only orders of one colour share a bath" {
   var factory = two_lots()
   navy = factory.add_order(order_of(medium(5), style: "Trail"))

@@ -84,6 +84,9 @@ pub fn Tally.fits(self, socks: BySize) -> Bool {
     and SockSize.all.all(size => @good.at(size) + @rejected.at(size) <= socks.at(size))
 }
 
+// The good and the rejected socks together.
+pub fn Tally.counted(self, size: SockSize) -> Int { @good.at(size) + @rejected.at(size) }
+
 // The socks that a tally leaves at their stage.
 pub fn Tally.leaves(self, socks: BySize) -> BySize {
   spec fits = every size: SockSize { @good.at(size) + @rejected.at(size) <= socks.at(size) }
@@ -130,6 +133,20 @@ pub fn Lot.count(edit self, part: Size, tally: Tally, pace: Pace, today: Day) {
   }
 
   @counts.push(Count { part, before, tally, day: today })
+}
+
+// Gives the latest count these rejects. The rest of the socks that it counted are good.
+pub fn Lot.correct(edit self, rejected: BySize) {
+  claim if fails { identical(self, old self) }
+
+  last = copy (@counts.last() else fail Refusal.not_found)
+  for size in SockSize.all {
+    if rejected.at(size) > last.tally.counted(size) { fail Refusal.too_many_rejects(size) }
+  }
+
+  good = BySize.from(size => last.tally.counted(size) - rejected.at(size))
+  @counts[@counts.size - 1].tally = Tally { good, rejected }
+  @parts[last.part].socks = good
 }
 
 // Puts the socks of the latest count back at their stage, together with any that it left there.

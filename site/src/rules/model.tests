@@ -115,6 +115,36 @@ fn Model.set_dye(edit self, bath: Size, dyed_in: Size?) {
   }
 }
 
+// Whether a sock was counted at this entry, which has to be its lot's last.
+fn Entry.has(self, sock: Sock) -> Bool { sock.card == @card and sock.stage >= @stage }
+
+pub fn Model.last_counted(self, lot: Int) -> List<Sock> {
+  entry = @entries.last_where(it => it.card.lot == lot) else return []
+  @socks.filter(sock => entry.has(sock))
+}
+
+// In each size, the first of the socks that were counted are rejected, and the rest are good.
+pub fn Model.correct(edit self, lot: Int, rejected: BySize) -> Bool {
+  entry = copy (@entries.last_where(it => it.card.lot == lot) else return false)
+  counted = @last_counted(lot)
+  if SockSize.all.any(size => rejected.at(size) > by_size(counted).at(size)) { return false }
+
+  has_run = @has_run(counted[0].booked_on)
+  gains_its_first = counted.all(sock => sock.is_rejected) and rejected.total() < counted.size
+  if entry.stage == toe_closing and gains_its_first and has_run { return false }
+
+  var seen = [0, 0, 0]
+  for edit sock in @socks {
+    if not entry.has(sock) { continue }
+    seen[Int(sock.size)] += 1
+    sock.is_rejected = seen[Int(sock.size)] <= rejected.at(sock.size)
+    sock.stage = if sock.is_rejected { entry.stage } else { entry.stage + 1 }
+    sock.dyed_in = if sock.stage >= dyeing and has_run { sock.booked_on } else { none }
+  }
+
+  true
+}
+
 pub fn Model.take_back(edit self, lot: Int) -> Bool {
   at = @entries.find_last_where(entry => entry.card.lot == lot) else return false
   Entry { card, stage, bath, split_off } = copy @entries[at]

@@ -7,6 +7,8 @@ pub type Refusal =
   | no_socks
   | nothing_counted
   | too_many(SockSize)
+  | too_many_rejects(SockSize)
+  | ran_without_them
   | already_finished
   | already_counted
   | already_dyed
@@ -27,6 +29,10 @@ pub fn Refusal.explanation(self) -> Text {
     :no_socks => "Enter a number for at least one size."
     :nothing_counted => "Count at least one sock."
     :too_many(size) => "That's more socks than there are in size {size.label}."
+    :too_many_rejects(size) => "That's more rejects than were counted in size {size.label}."
+    :ran_without_them =>
+      "This count sent no socks to the dyehouse, and its bath has run without them. "
+        + "Good socks would be shown as dyed in it, so it can't gain any."
     :already_finished => "These socks are already finished."
     :already_counted => "This lot has been counted, so it can't be removed."
     :already_dyed => "These socks have been dyed, so their bath can't change."
