@@ -44,9 +44,12 @@ The page opens on a sample factory. **Start your own** empties it.
 **A bad week** shows the forecast with losses half as high again. The other tabs have the baths to
 come, each style's losses, the factory's pace, and a count of every sock, with the odd ones apart.
 
-Undo takes back the last 50 changes, until the page is reloaded or another tab makes one. After that
-a lot's **History** can take back its counts. The board is saved only in this browser, which has
-room for a few thousand lots at most. The **⋯** menu downloads and restores backups.
+Undo takes back the last 50 changes, until the page is reloaded or another tab makes one. A lot's
+**History** can correct the rejects of its last count at any stage, or take back a count that never
+happened. A lot that has no card on the board has its History under **Sock count**.
+
+The board is saved only in this browser, which has room for a few thousand lots at most. The **⋯**
+menu downloads and restores backups.
 
 ## The rules that it keeps
 

@@ -32,6 +32,11 @@ test "every screen and dialog fits a phone" {
     expect not tab.overflows_horizontally(css("dialog"))
     tab.click("Cancel")
   }
+
+  for opener in ["History of Lot 105", "Correct the last count"] {
+    tab.click(opener)
+    expect not tab.overflows_horizontally(css("dialog"))
+  }
 }
 
 test "the largest order at the slowest pace can still be planned" {

@@ -1,9 +1,11 @@
 // Which dialog is open. There's never more than one.
 import ./rules/factory { Card }
+import ./rules/lots { Count }
 import ./rules/standing { Standing }
 
 pub type Open =
   | count(Card)
+  | correct(lot: Int, count: Count)
   | rebook(Card)
   | restore
   | move_bath(Size)

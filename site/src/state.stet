@@ -162,6 +162,7 @@ fn is_up_to_date(open: dialogs.Open) -> Bool {
   match open {
     :new_order | :restore => true
     :count(card) | :rebook(card) => @factory.cards().has(card)
+    :correct(number, count) => @factory.lot(number)?.counts.last() == count
     :move_bath(bath) => @factory.open_baths().has(bath)
     :lot(number) => @factory.lot(number) is not none
     :plan(shown) | :order(shown) => @standings.has(shown)

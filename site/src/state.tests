@@ -75,6 +75,12 @@ const forms: List<Form> = [
     outdating: "Count Lot 105, Move to pairing",
   },
   Form {
+    opening: "History of Lot 105, Correct the last count",
+    field: "39–42",
+    entry: "7",
+    outdating: "Count Lot 105, Move to pairing",
+  },
+  Form {
     opening: "Rebook Lot 106",
     field: "Day",
     entry: "2027-03-10",

@@ -32,6 +32,7 @@ pub view LotDialog(number: Int) {
       if problem is some(message) { <p class="alert warning">{message}</p> }
       <footer class="row">
         if lot.counts.last() is some(last) {
+          <button on.click={dialogs.open(:correct(number, last))}>"Correct the last count"</button>
           <button disabled={problem is not none} on.click={take_back(lot, last)}>
             "Take back the last count"
           </button>

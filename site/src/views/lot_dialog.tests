@@ -1,5 +1,5 @@
-import test_tabs { BrowserTab, css, open_tab }
-import ./helpers { in_order, rows }
+import test_tabs { css, open_tab }
+import ./helpers { in_order, move, rows }
 
 with test_tabs
 
@@ -21,13 +21,6 @@ test "taking back a count returns its rejects, and rejoins the socks that it lef
   tab.click("Take it back")
   expect tab.count(css("[data-stage=finished] .lot")) == 0
   expect tab.texts(css("[data-stage=pairing] dd")) == ["194", "249", "125"]
-}
-
-fn move(tab: BrowserTab, lot: Int, stages: [Str]) {
-  for stage in stages {
-    tab.click("Count Lot {lot}")
-    tab.click("Move to {stage}")
-  }
 }
 
 // Lots 103 and 107 share Bath 3, and lot 107/2 is still being knitted.

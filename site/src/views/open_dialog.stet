@@ -1,5 +1,6 @@
 import ../dialogs
 import ../state
+import ./correct_dialog { CorrectDialog }
 import ./count_dialog { CountDialog }
 import ./lot_dialog { LotDialog }
 import ./move_bath_dialog { MoveBathDialog }
@@ -14,6 +15,7 @@ pub view OpenDialog() {
 
   match open {
     :count(card) => <CountDialog key={card.id} card={card}/>
+    :correct(number, count) => <CorrectDialog key={number} number={number} count={count}/>
     :lot(number) => <LotDialog number={number}/>
     :rebook(card) => <RebookDialog key={card.id} card={card}/>
     :move_bath(bath) => <MoveBathDialog key={bath} bath={bath}/>
