@@ -13,10 +13,6 @@ shared dye bath. It's a web page with no server, written in Stet, whose pages ar
 
 The brief doesn't settle these. Each says what the board does today, and what it could do instead.
 
-1. **Should a count be correctable in place?** Today it's taken back and entered again. Taking back
-   a bath's only count reopens the bath, so socks can be booked on one that really ran, and are then
-   shown as dyed in it. And a toe-closing count can't be corrected once its bath has run. A form that
-   changes a count's numbers would end both.
 2. **Are rejects ever entered before the good socks?** The board assumes not. If the first count at
    a stage is 100 rejects, that's a loss of 100%, and every order that goes by it expects no pairs
    until good socks are counted. It could leave a count out until its whole card has been counted.
@@ -145,10 +141,10 @@ accepted. They also read the page's figures back against ones that were worked o
   dyehouse were dyed in it. The others have missed it: they still count as underway, but need another.
 - A bath whose day has gone isn't offered, not even to hold for a new lot, and takes no new booking
   until its day is changed under **Dye baths**. Socks that are already booked on it stay.
-- The board can't tell a count that never happened from one with the wrong numbers, so taking one
-  back is refused in two cases. Dyed socks can't go back to toe closing. And a bath's only count
-  can't be taken back until the socks that missed it have been rebooked, even a closed order's, which
-  has to be reopened for that. Undo has neither limit.
+- Taking back is for a count that never happened. The board can't tell whether it did, so that's
+  refused in two cases. Dyed socks can't go back to toe closing. And a bath's only count can't be
+  taken back until the socks that missed it have been rebooked, even a closed order's, which has to
+  be reopened for that. Undo has neither limit.
 - Taking back a count joins the two cards that it made, so they have to be booked on the same bath.
 - Otherwise, taking back a bath's only count reopens it, and its socks are waiting again. The page
   warns of this. Until that bath's day has gone, other socks can join it.

@@ -264,8 +264,8 @@ pub fn Factory.correct(edit self, number: Int, rejected: BySize) {
   @lots[index] = lot
 }
 
-// The board can't tell a count that never happened from one that had the wrong numbers. So this is
-// refused wherever it could end with socks put down to a bath that they weren't dyed in.
+// This is for a count that never happened, but the board can't tell whether it did. So it's refused
+// wherever it could end with socks put down to a bath that they weren't dyed in.
 pub fn Factory.take_back(edit self, number: Int) {
   claim never panics
 

@@ -22,6 +22,9 @@ pub type Refusal =
   | day_has_gone
   | weekend
 
+// Taking back is for a count that never happened, so its question and its refusals end with this.
+pub const or_correct_it = "If only its numbers are wrong, correct the count instead."
+
 pub fn Refusal.explanation(self) -> Text {
   match self {
     :not_found => "That's no longer on the board."
@@ -37,11 +40,11 @@ pub fn Refusal.explanation(self) -> Text {
     :already_counted => "This lot has been counted, so it can't be removed."
     :already_dyed => "These socks have been dyed, so their bath can't change."
     :already_knitted => "The style and colour can't change once knitting has begun."
-    :dyed_since => "These socks have been dyed since the last count, so it can't be taken back."
+    :dyed_since => "These socks have been dyed since the last count, so it can't be taken back. {or_correct_it}"
     :missed_by(lot) =>
-      "Lot {lot} missed this lot's bath. Book it another before taking back the last count."
+      "Lot {lot} missed this lot's bath. Book it another before taking back the last count. {or_correct_it}"
     :booked_apart =>
-      "The last count's two cards have different baths. Book them on one before taking it back."
+      "The last count's two cards have different baths. Book them on one before taking it back. {or_correct_it}"
     :bath_has_run => "That dye bath has already run. Book another."
     :bath_day_gone => "That dye bath's day has gone. Change its day, or book another."
     :wrong_shade => "That dye bath is for another colour."

@@ -6,6 +6,7 @@ import widgets/dialog
 import ../dialogs
 import ../rules/factory { PartId }
 import ../rules/lots { Count, Lot }
+import ../rules/refusals
 import ../rules/sizes { BySize, SockSize }
 import ../state
 import ./form_parts { Heading }
@@ -97,7 +98,8 @@ fn listed(socks: BySize) -> Text {
 }
 
 fn take_back(lot: Lot, last: Count) {
-  var detail = "Its socks go back to {unicode.lower(last.before.stage.label)}, to be counted again."
+  var detail = "Only do this if the count never happened."
+  detail += " Its socks go back to {unicode.lower(last.before.stage.label)}, to be counted again."
   bath = last.before.bath
   if state.try_out(:take_back(lot.number)) is :allowed(after)
       and state.factory.has_run(bath)
@@ -106,6 +108,7 @@ fn take_back(lot: Lot, last: Count) {
     detail += " If it did run, count them again before other socks can join it."
   }
 
+  detail += " {refusals.or_correct_it}"
   question = state.Question { title: "Take back the last count?", detail, accept: "Take it back" }
   state.make_if_sure(:take_back(lot.number), "Took back a count of lot {lot.number}.", question)
 }

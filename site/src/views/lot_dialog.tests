@@ -23,6 +23,8 @@ test "taking back a count returns its rejects, and rejoins the socks that it lef
   expect tab.texts(css("[data-stage=pairing] dd")) == ["194", "249", "125"]
 }
 
+const advice = "If only its numbers are wrong, correct the count instead."
+
 // Lots 103 and 107 share Bath 3, and lot 107/2 is still being knitted.
 test "a lot's history says why a count that settles a bath can't be taken back" {
   tab = open_tab("/")
@@ -33,9 +35,22 @@ test "a lot's history says why a count that settles a bath can't be taken back" 
     (103, "Lot 107 missed this lot's bath. Book it another before taking back the last count."),
   ] {
     tab.click("History of Lot {lot}")
-    expect tab.is_disabled("Take back the last count") and tab.is_visible(reason)
+    expect tab.is_disabled("Take back the last count") and tab.is_visible("{reason} {advice}")
     tab.click("Done")
   }
+}
+
+test "a count whose cards have different baths can't be taken back, but can be corrected" {
+  tab = open_tab("/")
+  for step in ["Rebook Lot 107/2", "Book it", "History of Lot 107"] { tab.click(step) }
+  expect tab.has_text(css("dialog .alert"), "Book them on one before taking it back. {advice}")
+
+  tab.click("Correct the last count")
+  tab.type("35–38", "14")
+  tab.click("Save correction")
+  expect tab.texts(css("[aria-label='Lot 107'] dd")) == ["214", "435", "0"]
+  expect tab.texts(css("[aria-label^='Lot 107'] .timing"))
+    == ["Bath 8 on Wed 3 Mar", "Bath 3 on Thu 4 Mar"]
 }
 
 test "the planner is warned before a bath goes back to not having run" {
@@ -47,7 +62,8 @@ test "the planner is warned before a bath goes back to not having run" {
 
   tab.click("History of Lot 105")
   tab.click("Take back the last count")
-  expect tab.is_visible("Its socks go back to toe closing, to be counted again.")
+  effect = "Its socks go back to toe closing, to be counted again."
+  expect tab.is_visible("Only do this if the count never happened. {effect} {advice}")
 }
 
 test "an answer doesn't take back a count that another tab made after the question" {
