@@ -1,5 +1,5 @@
-import test_tabs { open_tab }
-import ./helpers { rows }
+import test_tabs { BrowserTab, css, open_tab }
+import ./helpers { in_order, open_two_orders, rows }
 
 with test_tabs
 
@@ -10,4 +10,27 @@ test "each style has its loss at each stage, and the worst is first" {
     "Alfama lisle | 3.3% 22 of 672 | 1.7% 11 of 650 | 11.6% 74 of 639 | 0.8% all styles | 1.1% all styles | 825",
     "Estrela hiker | 3.6% 70 of 1,956 | 3.7% 69 of 1,886 | 2.7% 29 of 1,077 | 1.0% 11 of 1,048 | 1.4% 14 of 1,037 | 882",
   ]
+}
+
+fn count(tab: BrowserTab, card: Str, good: Str, rejected: Str) {
+  tab.click("Count Lot {card}")
+  tab.type("Good in 39–42", good)
+  tab.type("Rejected in 39–42", rejected)
+  tab.click(css("dialog .primary"))
+}
+
+test "rejects that are entered first leave their own order at once, and the losses later" {
+  tab = open_two_orders("Lace", "Port wine", "200")
+  count(tab, "101", "0", "100")
+  expect tab.texts(css(".order .figures")) == ["155 / 200", "200 / 200"]
+  expect tab.has_text(in_order("A", ".advice"), "Knit 108 socks.")
+  expect tab.texts(in_order("B", ".badge")) == ["Covered"]
+
+  count(tab, "101/2", "300", "0")
+  expect tab.texts(css(".order .figures")) == ["157 / 200", "200 / 200"]
+
+  count(tab, "101/3", "44", "0")
+  expect tab.texts(css(".order .figures")) == ["158 / 200", "158 / 200"]
+  tab.click("Losses & pace")
+  expect rows(tab, "Losses")[0].starts_with("Rib | 22.5% 100 of 444 |")
 }
