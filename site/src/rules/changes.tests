@@ -177,6 +177,22 @@ fn Game.compare_totals(self) {
   }
 }
 
+fn Game.compare_losses(self) {
+  for stage in stages.working {
+    counted = @model.counted_at(Int(stage))
+    rejected = counted.count(sock => sock.stage == Int(stage))
+    expect losses.sample(@factory, stage, none) == losses.Sample { counted: counted.size, rejected }
+  }
+}
+
+test "the losses go by the model's counts, whatever has been left behind" (steps: List<Step>) {
+  var game = play([])
+  for step in steps {
+    game.take_step(step)
+    game.compare_losses()
+  }
+}
+
 test "the cards, the totals, the pairs and the odd socks are those of the model" (
   steps: List<Step>,
 ) {

@@ -1,6 +1,6 @@
 // What past counts say about how many socks each stage will lose.
 import ./factory { Factory }
-import ./lots { Count, Lot }
+import ./lots { Lot }
 import ./stages { Stage }
 
 // A fraction, in millionths. Whole numbers keep the forecast exact, and let it be proved.
@@ -47,17 +47,19 @@ pub fn sample(factory: Factory, stage: Stage, style: Str?) -> Sample {
 
 pub type Verdict = good | rejected
 
-// The good or the rejected socks in all of the counts out of a stage.
+// The good or the rejected socks in the counts out of a stage, but for any count that has left socks
+// which are still there.
 pub spec fn total_at(factory: Factory, stage: Stage, style: Str?, verdict: Verdict) -> Int {
   factory.lots.sum(lot => if style is none or style == factory.orders[lot.order].style {
-    lot.counts.sum(count => socks_in(count, stage, verdict))
+    range_list(0, lot.counts.size).sum(at => socks_in(lot, at, stage, verdict))
   } else {
     0
   })
 }
 
-spec fn socks_in(count: Count, stage: Stage, verdict: Verdict) -> Int {
-  if count.before.stage != stage { return 0 }
+spec fn socks_in(lot: Lot, at: Int, stage: Stage, verdict: Verdict) -> Int {
+  count = lot.counts[at]
+  if count.before.stage != stage or lot.has_socks_left_by(at) { return 0 }
   if verdict == :good { count.tally.good.total() } else { count.tally.rejected.total() }
 }
 

@@ -203,6 +203,24 @@ pub fn Count.is_out_of(self, bath: Size) -> Bool {
   @before.stage == :dyeing and @before.bath == bath
 }
 
+// Whether any socks that the count at this position left behind are still at that stage.
+pub spec fn Lot.has_socks_left_by(self, at: Int) -> Bool {
+  any index, part in @parts {
+    is_left_by(at, index, @counts) and part.stage == @counts[at].before.stage
+  }
+}
+
+// Whether a part was split off by the count at this position, or later on from a part that was.
+spec fn is_left_by(at: Int, part: Int, counts: [Count]) -> Bool {
+  last = counts.last() else return false
+  earlier = counts[..counts.size - 1]
+  if last.splits() and part == counts.count(count => count.splits()) {
+    earlier.size == at or is_left_by(at, last.part, earlier)
+  } else {
+    is_left_by(at, part, earlier)
+  }
+}
+
 // Whether a count left socks behind, as a new part.
 fn Count.splits(self) -> Bool {
   @tally.good.total() + @tally.rejected.total() < @before.socks.total()

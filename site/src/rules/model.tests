@@ -9,6 +9,7 @@ const toe_closing = 1
 const dyeing = 2
 pub const finished = 5
 
+// `seen_at` has each count that it was on the card for, whether or not it was counted.
 pub data Sock {
   order: Size,
   size: SockSize,
@@ -17,7 +18,11 @@ pub data Sock {
   dyed_in: Size? = none,
   stage: Int = 0,
   is_rejected: Bool = false,
+  seen_at: List<Occasion> = [],
 }
+
+// A card is only counted once at each stage.
+pub data Occasion { card: PartId, stage: Int }
 
 // `split_off` is the card that was made for the socks that a count left behind.
 pub data Entry { card: PartId, stage: Int, bath: Size, split_off: PartId? }
@@ -82,6 +87,7 @@ pub fn Model.count(edit self, card: PartId, rejected: Int, staying: Int) -> Bool
   var after = copy self, seen = [0, 0, 0]
   for edit sock in after.socks {
     if sock.card != card or sock.is_rejected { continue }
+    sock.seen_at.push(Occasion { card, stage })
     seen[Int(sock.size)] += 1
     if seen[Int(sock.size)] <= rejected {
       sock.is_rejected = true
@@ -163,6 +169,7 @@ pub fn Model.take_back(edit self, lot: Int) -> Bool {
   for edit sock in @socks {
     if (sock.card == card and sock.stage >= stage) or sock.card == split_off {
       sock = Sock { ..sock, card, stage, booked_on, is_rejected: false }
+      _ = sock.seen_at.pop()
     }
   }
 
@@ -211,9 +218,18 @@ pub fn pair_one_by_one(socks: [Sock]) -> (Int, Int) {
   (pairs, waiting.size)
 }
 
+// The socks that a stage's loss goes by. A count waits for every sock that it left there.
+pub fn Model.counted_at(self, stage: Int) -> List<Sock> {
+  still_there = @socks.filter(sock => sock.stage == stage and not sock.is_rejected)
+  waiting = Set.of(still_there.flat_map(sock => sock.seen_at))
+  @socks.filter(
+    sock => sock.seen_at.last_where(it => it.stage == stage) is some(count) and not waiting.has(count)
+  )
+}
+
 // The share of a style's socks that are expected to get through a stage.
 pub fn Model.pass_rate(self, style: Str, stage: Int) -> F64 {
-  counted = @socks.filter(sock => sock.stage > stage or (sock.stage == stage and sock.is_rejected))
+  counted = @counted_at(stage)
   for sample in [counted.filter(sock => @orders[sock.order].style == style), counted] {
     if sample.size >= 100 {
       return F64(sample.count(sock => sock.stage > stage)) / F64(sample.size)
