@@ -13,9 +13,6 @@ shared dye bath. It's a web page with no server, written in Stet, whose pages ar
 
 The brief doesn't settle these. Each says what the board does today, and what it could do instead.
 
-2. **Are rejects ever entered before the good socks?** The board assumes not. If the first count at
-   a stage is 100 rejects, that's a loss of 100%, and every order that goes by it expects no pairs
-   until good socks are counted. It could leave a count out until its whole card has been counted.
 3. **Is a count entered in the morning or the evening?** The next stage gets the day of the count as
    its first, so after an evening count a lot looks a day earlier than it is. It could get the next.
 4. **Do a closed order's socks still go into their bath?** They leave the bath's list, but if the
@@ -85,6 +82,7 @@ whole board, which put another board in this one's place.
 **The forecast goes by past losses at the remaining stages.**
 - Proved: the loss rates are those described below, and a card's socks face just the losses of their
   own stage and the later ones.
+- Proved: a count is left out of the rates just while socks that it left behind are at that stage.
 - Proved: an order is "Ready to ship" just if it has been started and enough pairs are finished in
   every size. It's only "Covered" if enough are expected in every size. Any other that has been
   started is short just if some size is.
@@ -133,7 +131,9 @@ accepted. They also read the page's figures back against ones that were worked o
 - A lot counts as knitted once it's started. A sock is good once it has passed pairing.
 - A stage's loss is the share of counted socks that were rejected there, over all sizes. It comes
   from the style's own counts once there are 100 socks, or else from all styles, or else is 2%.
-  The forecast is an average, rounded down, so an order that's only just covered can still fall short.
+  A count that leaves socks behind is in neither the rates nor that 100 until they've all been counted
+  out of the stage too, even if its order is closed. Its rejects leave its order's forecast at once.
+- The forecast is an average, rounded down, so an order that's only just covered can still fall short.
 - The factory works from Monday to Friday, with no holidays. A stage takes whole days. Lots don't
   queue for machines, and a bath holds any number of socks. Socks that a count leaves behind are
   worked on after the counted ones. A card that's overdue is expected to leave its stage today.

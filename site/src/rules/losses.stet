@@ -27,7 +27,8 @@ pub table Outlook | label: Str     | percent: Size {
   bad             | "A bad week"   | 150
 }
 
-// The sample for one style, or for all of them if `style` is none.
+// The sample for one style, or for all of them if `style` is none. Rejects are often entered before
+// the good socks, so a count says nothing about its stage until it's settled.
 pub fn sample(factory: Factory, stage: Stage, style: Str?) -> Sample {
   claim result.rejected == total_at(factory, stage, style, :rejected)
   claim result.counted == total_at(factory, stage, style, :good) + result.rejected
@@ -35,8 +36,8 @@ pub fn sample(factory: Factory, stage: Stage, style: Str?) -> Sample {
   var good = 0, rejected = 0
   for lot in factory.lots {
     if style is some(name) and factory.orders[lot.order].style != name { continue }
-    for count in lot.counts {
-      if count.before.stage != stage { continue }
+    for at, count in lot.counts {
+      if count.before.stage != stage or not lot.is_settled(at) { continue }
       good += count.tally.good.total()
       rejected += count.tally.rejected.total()
     }
@@ -47,14 +48,20 @@ pub fn sample(factory: Factory, stage: Stage, style: Str?) -> Sample {
 
 pub type Verdict = good | rejected
 
-// The good or the rejected socks in the counts out of a stage, but for any count that has left socks
-// which are still there.
+// The good or the rejected socks in the counts out of a stage, but for any count that has left
+// socks which are still there.
 pub spec fn total_at(factory: Factory, stage: Stage, style: Str?, verdict: Verdict) -> Int {
   factory.lots.sum(lot => if style is none or style == factory.orders[lot.order].style {
-    range_list(0, lot.counts.size).sum(at => socks_in(lot, at, stage, verdict))
+    total_in(lot, stage, verdict)
   } else {
     0
   })
+}
+
+spec fn total_in(lot: Lot, stage: Stage, verdict: Verdict) -> Int {
+  claim if lot.counts.is_empty() { result == 0 }
+
+  range_list(0, lot.counts.size).sum(at => socks_in(lot, at, stage, verdict))
 }
 
 spec fn socks_in(lot: Lot, at: Int, stage: Stage, verdict: Verdict) -> Int {

@@ -1,5 +1,7 @@
-import ./fixtures { advance, first_part, medium, monday, order_of }
+import ./factory { PartId }
+import ./fixtures { advance, medium, monday, order_of }
 import ./lots { Tally }
+import ./sizes { Quantity }
 
 // Lot 101 is a Rib and lot 102 a Trail.
 fn two_styles() -> Factory {
@@ -24,11 +26,35 @@ test "a rate comes from the style, or else the factory, or else is assumed" {
   expect rate(factory, :toe_closing, "Rib") == Rate { loss: 20_000, source: :assumed }
 }
 
-test "socks that stay behind aren't in the sample, and 99 are too few" {
+fn count_part(edit factory: Factory, lot: Int, part: Size, good: Quantity, rejected: Quantity) {
+  tally = Tally { good: medium(good), rejected: medium(rejected) }
+  factory.count(PartId { lot, part }, tally, monday)
+}
+
+test "99 socks are too few, and a count that leaves socks behind doesn't make up the 100" {
   var factory = two_styles()
-  factory.count(first_part(102), Tally { good: medium(90), rejected: medium(9) }, monday)
+  advance(edit factory, factory.start_lot(1, medium(99), :join(1), monday), [9])
+  count_part(edit factory, 102, 0, 190, 9)
   expect sample(factory, :knitting, none) == Sample { counted: 99, rejected: 9 }
   expect rate(factory, :knitting, "Trail").source == :assumed
+}
+
+test "a count waits for just the socks that it left behind, in however many counts" {
+  var factory = two_styles()
+  count_part(edit factory, 102, 0, 100, 10)
+  count_part(edit factory, 102, 0, 40, 5)  // This is at toe closing, and leaves part 2 there.
+  count_part(edit factory, 102, 1, 150, 0)
+  expect sample(factory, :knitting, none) == Sample { counted: 0, rejected: 0 }
+
+  count_part(edit factory, 102, 3, 39, 1)
+  expect sample(factory, :knitting, none) == Sample { counted: 300, rejected: 11 }
+
+  // Parts 2 and 3 are still at toe closing, but this count didn't leave them there.
+  count_part(edit factory, 102, 1, 148, 2)
+  expect sample(factory, :toe_closing, none) == Sample { counted: 150, rejected: 2 }
+
+  for _ in 1..=2 { factory.take_back(102) }
+  expect sample(factory, :knitting, none) == Sample { counted: 0, rejected: 0 }
 }
 
 test "socks face the losses of the stage that they're at and of those after it" {

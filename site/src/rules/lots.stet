@@ -203,6 +203,41 @@ pub fn Count.is_out_of(self, bath: Size) -> Bool {
   @before.stage == :dyeing and @before.bath == bath
 }
 
+// Whether all that the count at this position left behind have since been counted out of that
+// stage too, in however many counts.
+pub fn Lot.is_settled(self, at: Size) -> Bool {
+  require at < @counts.size
+  claim result == not @has_socks_left_by(at)
+
+  if not @counts[at].splits() { return true }
+
+  // A count that leaves some of those socks behind again passes them on to a new part.
+  var waiting: Int? = none, parts = 1
+  for index, count in @counts {
+    invariant parts == 1 + @counts[..index].count(earlier => earlier.splits())
+    invariant if waiting is some(part) {
+      is_left_by(at, part, @counts[..index]) and 0 <= part < parts
+    }
+
+    // Of the parts that have those socks, `waiting` is still at the stage and the rest are past it.
+    invariant every part: Size {
+      if is_left_by(at, part, @counts[..index]) {
+        followed(part, @knitted, @counts[..index]) is some(place)
+          and Int(place.stage) >= Int(@counts[at].before.stage)
+          and (place.stage == @counts[at].before.stage) == (waiting == part)
+      }
+    }
+
+    if index == at or count.part == waiting {
+      waiting = if count.splits() { parts } else { none }
+    }
+
+    if count.splits() { parts += 1 }
+  }
+
+  waiting is none
+}
+
 // Whether any socks that the count at this position left behind are still at that stage.
 pub spec fn Lot.has_socks_left_by(self, at: Int) -> Bool {
   any index, part in @parts {
@@ -212,6 +247,12 @@ pub spec fn Lot.has_socks_left_by(self, at: Int) -> Bool {
 
 // Whether a part was split off by the count at this position, or later on from a part that was.
 spec fn is_left_by(at: Int, part: Int, counts: [Count]) -> Bool {
+  claim if result {
+    0 <= at < counts.size
+      and counts[at].splits()
+      and 0 < part <= counts.count(count => count.splits())
+  }
+
   last = counts.last() else return false
   earlier = counts[..counts.size - 1]
   if last.splits() and part == counts.count(count => count.splits()) {

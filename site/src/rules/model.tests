@@ -223,7 +223,8 @@ pub fn Model.counted_at(self, stage: Int) -> List<Sock> {
   still_there = @socks.filter(sock => sock.stage == stage and not sock.is_rejected)
   waiting = Set.of(still_there.flat_map(sock => sock.seen_at))
   @socks.filter(
-    sock => sock.seen_at.last_where(it => it.stage == stage) is some(count) and not waiting.has(count)
+    sock => sock.seen_at.last_where(it => it.stage == stage) is some(count)
+      and not waiting.has(count)
   )
 }
 

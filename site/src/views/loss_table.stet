@@ -26,7 +26,7 @@ pub view LossTable() {
   <section>
     <header class="section-heading">
       <h2>"Where socks are lost"</h2>
-      <p>"Every count on the board updates these rates."</p>
+      <p>{words.unsettled_counts}</p>
     </header>
     <div class="panel stack">
       <data_table.Table

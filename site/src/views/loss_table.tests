@@ -7,7 +7,7 @@ test "each style has its loss at each stage, and the worst is first" {
   tab = open_tab("/")
   tab.click("Losses & pace")
   expect rows(tab, "Losses")[..2] == [
-    "Alfama lisle | 3.3% 22 of 672 | 1.7% 11 of 650 | 11.6% 74 of 639 | 0.8% all styles | 1.1% all styles | 825",
+    "Alfama lisle | 3.3% 22 of 672 | 1.7% 11 of 650 | 11.6% 74 of 639 | 0.8% all styles | 1.1% all styles | 824",
     "Estrela hiker | 3.6% 70 of 1,956 | 3.7% 69 of 1,886 | 2.7% 29 of 1,077 | 1.0% 11 of 1,048 | 1.4% 14 of 1,037 | 882",
   ]
 }
@@ -33,4 +33,10 @@ test "rejects that are entered first leave their own order at once, and the loss
   expect tab.texts(css(".order .figures")) == ["158 / 200", "158 / 200"]
   tab.click("Losses & pace")
   expect rows(tab, "Losses")[0].starts_with("Rib | 22.5% 100 of 444 |")
+}
+
+test "wherever the losses are shown, the page says which counts they leave out" {
+  tab = open_tab("/")
+  tab.click(each("Losses & pace", "Details for Harbour & Hemp"))
+  expect tab.screen().contains("A count that leaves socks behind stays out of these rates")
 }

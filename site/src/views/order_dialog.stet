@@ -36,6 +36,7 @@ pub view OrderDialog(standing: Standing) {
       <PairsTable lines={standing.lines}/>
       <h3>"Usual losses for this style"</h3>
       <Rates style={order.style}/>
+      <small>{words.unsettled_counts}</small>
       <footer class="row">
         <button on.click={dialogs.open(:edit_order(standing))}>"Edit order"</button>
         <button on.click={dialogs.open(:plan(standing))}>"Start a lot"</button>

@@ -15,7 +15,7 @@ test "an order's table has its pairs by size, with odd socks apart" {
 
   tab.click("Done")
   tab.click("Details for Elétrico 28")
-  expect rows(tab, "Pairs by size").last() == "All sizes | 270 | 158 | 281 | 0 | 2"
+  expect rows(tab, "Pairs by size").last() == "All sizes | 270 | 158 | 280 | 0 | 2"
 }
 
 test "it says which counts each rate comes from" {
@@ -50,5 +50,5 @@ test "closing an unfinished order asks first, and keeps its losses in the foreca
   tab.click("Close order")
   tab.click("Close it")
   expect tab.count(css(".order")) == 4 and tab.count(css("[data-stage=pairing] .lot")) == 0
-  expect tab.texts(in_order("Harbour", ".figures")) == ["107 / 100", "208 / 200", "107 / 100"]
+  expect tab.texts(in_order("Harbour", ".figures")) == ["106 / 100", "207 / 200", "106 / 100"]
 }

@@ -12,7 +12,8 @@ test "each order shows its expected pairs, and the soonest is first" {
     == ["Covered", "Covered", "16 pairs short", "22 pairs short", "Covered"]
   expect tab.texts(in_order("Loja", ".figures")) == ["122 / 120", "222 / 240", "116 / 120"]
   expect tab.texts(in_order("Maison", ".figures")) == ["155 / 150", "154 / 150"]
-  expect tab.texts(in_order("Harbour", ".figures")) == ["107 / 100", "208 / 200", "107 / 100"]
+  expect tab.texts(in_order("Harbour", ".figures")) == ["106 / 100", "207 / 200", "106 / 100"]
+  expect tab.texts(in_order("Elétrico", ".figures")) == ["96 / 90", "123 / 120", "61 / 60"]
   expect tab.texts(css(".summary")) == ["2 orders look short, by 38 pairs."]
 }
 

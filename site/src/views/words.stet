@@ -29,6 +29,11 @@ pub fn percent(share: Share) -> Text { "{(100.0 * F64(share) / F64(losses.whole)
 
 pub fn days(count: Int) -> Text { count.with_noun("day", "days") }
 
+// This goes wherever the losses are shown.
+pub const unsettled_counts =
+  "A count that leaves socks behind stays out of these rates until they've all been counted out of "
+    + "that stage too. Its rejects leave its own order's forecast at once."
+
 // Says whether socks that were started today would catch their order's bath.
 pub fn race(outcome: Race) -> Text {
   match outcome {
