@@ -1,5 +1,5 @@
 import test_tabs { css, open_tab }
-import ./helpers { in_order, rows }
+import ./helpers { in_order, move, open_shared_bath, rows }
 
 with test_tabs
 
@@ -51,4 +51,18 @@ test "closing an unfinished order asks first, and keeps its losses in the foreca
   tab.click("Close it")
   expect tab.count(css(".order")) == 4 and tab.count(css("[data-stage=pairing] .lot")) == 0
   expect tab.texts(in_order("Harbour", ".figures")) == ["106 / 100", "207 / 200", "106 / 100"]
+}
+
+test "closing an order early says that its socks will be dyed, just while they wait for their bath" {
+  tab = open_shared_bath()
+  for (lot, stages, is_waiting) in [
+    (102, "toe closing", false),
+    (102, "dyeing", true),
+    (101, "toe closing, dyeing, boarding", false),
+  ] {
+    move(tab, lot, stages.split_text(", ").list())
+    for step in ["Details for B", "Close order"] { tab.click(step) }
+    expect tab.screen().contains("Its 228 socks in the dyehouse will still be dyed.") == is_waiting
+    for step in ["Cancel", "Done"] { tab.click(step) }
+  }
 }
