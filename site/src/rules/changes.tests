@@ -177,6 +177,32 @@ fn Game.compare_totals(self) {
   }
 }
 
+fn Game.compare_bath_lists(self) {
+  for bath in 0..@model.baths.size {
+    if @model.has_run(bath) { continue }
+    booked = @model.socks.filter(sock => sock.booked_on == bath and not sock.is_rejected)
+    is_listed = booked.any(sock => not @model.orders[sock.order].is_closed)
+    expect @factory.open_baths().has(bath) == is_listed
+
+    due = booked.filter(
+      sock => sock.stage == Int(Stage.dyeing) or not @model.orders[sock.order].is_closed
+    )
+    cards = @factory.cards_on(bath)
+    expect cards.sum(card => card.part.socks.total()) == due.size
+    expect cards.map(card => card.id).all(id => due.any(sock => sock.card == id))
+  }
+}
+
+test "a bath lists every sock that it would dye, and the open orders' that are on their way" (
+  steps: List<Step>,
+) {
+  var game = play([:start(1, 5, none, 5, 0), :count_onward(0, 0, 1)])
+  for step in steps {
+    game.take_step(step)
+    game.compare_bath_lists()
+  }
+}
+
 fn Game.compare_losses(self) {
   for stage in stages.working {
     counted = @model.counted_at(Int(stage))

@@ -119,6 +119,11 @@ pub fn Factory.cards(self) -> List<Card> {
   found
 }
 
+// The cards on the list of a bath that has yet to run.
+pub fn Factory.cards_on(self, bath: Size) -> List<Card> {
+  @cards().filter(card => card.part.bath == bath)
+}
+
 // Every lot after an order's first is an extra one.
 pub fn Factory.is_extra(self, order: Size, number: Int) -> Bool {
   @lots.any(lot => lot.order == order and lot.number < number)

@@ -25,7 +25,7 @@ pub view Baths() {
 
 view BathCard(id: Size) {
   bath = state.factory.baths.get(id) else return
-  cards = state.factory.cards().filter(card => card.part.bath == id)
+  cards = state.factory.cards_on(id)
   socks = cards.sum(card => card.part.socks.total())
   last_start = state.schedule.last_start(bath.day)
 
