@@ -15,9 +15,6 @@ The brief doesn't settle these. Each says what the board does today, and what it
 
 3. **Is a count entered in the morning or the evening?** The next stage gets the day of the count as
    its first, so after an evening count a lot looks a day earlier than it is. It could get the next.
-4. **Do a closed order's socks still go into their bath?** They leave the bath's list, but if the
-   order is reopened after it has run, those in the dyehouse are shown as dyed. They could stay on
-   the list, or count as having missed it.
 5. **May two orders' odd socks make a pair,** if their style, size and bath are the same? Today they
    don't, and both are reported as odd.
 6. **What should go when the browser's storage fills?** Closed orders are never removed, so the only
@@ -76,8 +73,8 @@ whole board, which put another board in this one's place.
   back and two cards are joined.
 - Those proofs are about one change at a time. Taking back a count can reopen a bath, as is
   described below, and it's proved that no other change can.
-- Only tested: telling from a card's stage and bath that it's dyed or has missed, and the number of
-  odd socks in a forecast.
+- Only tested: telling from a card's stage and bath that it's dyed or has missed, which cards a bath
+  lists, which baths are offered, and the number of odd socks in a forecast.
 
 **The forecast goes by past losses at the remaining stages.**
 - Proved: the loss rates are those described below, and a card's socks face just the losses of their
@@ -139,6 +136,8 @@ accepted. They also read the page's figures back against ones that were worked o
   worked on after the counted ones. A card that's overdue is expected to leave its stage today.
 - A bath has run once any socks are counted out of it. All that were booked on it and in the
   dyehouse were dyed in it. The others have missed it: they still count as underway, but need another.
+- A closed order's socks that are waiting in the dyehouse still go into their bath. They stay on its
+  list and in its total, marked "Order closed". A bath with only closed orders' socks isn't listed.
 - A bath whose day has gone isn't offered, not even to hold for a new lot, and takes no new booking
   until its day is changed under **Dye baths**. Socks that are already booked on it stay.
 - Taking back is for a count that never happened. The board can't tell whether it did, so that's

@@ -106,12 +106,19 @@ pub fn Factory.known_spelling(self, style: Str, edited: Size?) -> Text {
 }
 
 // The cards of the orders that are open.
-pub fn Factory.cards(self) -> List<Card> {
+pub fn Factory.cards(self) -> List<Card> { @cards_where((order, _) => not order.is_closed) }
+
+// The cards on the list of a bath that has yet to run. Socks that are waiting in the dyehouse go in
+// even if their order is closed.
+pub fn Factory.cards_on(self, bath: Size) -> List<Card> {
+  @cards_where((order, part) => part.bath == bath and (part.stage == :dyeing or not order.is_closed))
+}
+
+fn Factory.cards_where(self, is_wanted: fn(Order, Part) -> Bool) -> List<Card> {
   var found = List<Card>()
   for lot in @lots {
-    if @orders[lot.order].is_closed { continue }
     for index, part in lot.parts {
-      if part.socks.total() == 0 { continue }
+      if not is_wanted(@orders[lot.order], part) or part.socks.total() == 0 { continue }
       found.push(Card { id: PartId { lot: lot.number, part: index }, order: lot.order, part })
     }
   }
@@ -119,17 +126,12 @@ pub fn Factory.cards(self) -> List<Card> {
   found
 }
 
-// The cards on the list of a bath that has yet to run.
-pub fn Factory.cards_on(self, bath: Size) -> List<Card> {
-  @cards().filter(card => card.part.bath == bath)
-}
-
 // Every lot after an order's first is an extra one.
 pub fn Factory.is_extra(self, order: Size, number: Int) -> Bool {
   @lots.any(lot => lot.order == order and lot.number < number)
 }
 
-// The baths that have socks booked on them and have yet to run, from the earliest.
+// The baths that have an open order's socks booked on them and have yet to run, from the earliest.
 pub fn Factory.open_baths(self) -> List<Size> {
   @baths_of(@cards().map(card => card.part)).filter(bath => not @has_run(bath))
 }

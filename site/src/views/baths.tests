@@ -47,3 +47,14 @@ test "a closed order's socks in the dyehouse stay on their bath's list, and are 
   for step in ["Sock count", "Reopen B", "Board"] { tab.click(step) }
   expect tab.texts(css("[aria-label='Lot 102'] .timing")) == ["Dyed in Bath 1"]
 }
+
+test "a closed order's other socks leave the list, and so does a bath that no open order needs" {
+  tab = open_tab("/")
+  for customer in ["Fjell & Fjord", "Harbour & Hemp"] {
+    for step in ["Details for {customer}", "Close order", "Close it"] { tab.click(step) }
+  }
+
+  tab.click("Dye baths")
+  expect tab.texts(css(".bath h3")) == ["Bath 6, Wed 3 Mar", "Bath 3, Thu 4 Mar"]
+  expect tab.texts(css("[aria-label='Bath 3'] header small")) == ["Atlantic navy · 969 socks"]
+}

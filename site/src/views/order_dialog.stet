@@ -83,7 +83,15 @@ fn close_order(standing: Standing) {
   news = "Closed the order for {standing.order.customer}."
   if standing.status == :complete { return state.make(:close_order(standing.id), news) }
 
-  detail = "Its pairs aren't all finished. Its lots will leave the board until it's reopened."
+  var detail = "Its pairs aren't all finished. Its lots will leave the board until it's reopened."
+  waiting = state.factory.cards()
+    .filter(card => card.order == standing.id and card.part.stage == :dyeing)
+    .filter(card => not state.factory.is_dyed(card.part))
+    .sum(card => card.part.socks.total())
+  if waiting > 0 {
+    detail += " Its {words.socks(waiting)} in the dyehouse will still be dyed."
+  }
+
   question = state.Question { title: "Close this order early?", detail, accept: "Close it" }
   state.make_if_sure(:close_order(standing.id), news, question)
 }
