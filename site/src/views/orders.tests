@@ -48,3 +48,18 @@ test "planning for a bad week calls for more socks" {
   expect tab.texts(in_order("Loja", ".figures")) == ["119 / 120", "217 / 240", "113 / 120"]
   expect tab.has_text(in_order("Loja", ".advice"), "Knit 96 socks.")
 }
+
+test "a due day has its year if that isn't this year" {
+  tab = open_tab("/")
+  for (due, shown) in [
+    ("2028-03-10", "Due Fri 10 Mar 2028"),
+    ("2027-03-12", "Due Fri 12 Mar"),
+    ("2027-12-31", "Due Fri 31 Dec"),
+    ("2026-12-31", "Due Thu 31 Dec 2026"),
+  ] {
+    for step in ["Details for Maison Lenoir", "Edit order"] { tab.click(step) }
+    tab.type("Due", due)
+    tab.click("Save order")
+    expect tab.texts(in_order("Maison", ".facts small")) == [shown]
+  }
+}
