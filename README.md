@@ -147,6 +147,7 @@ accepted. They also read the page's figures back against ones that were worked o
 - Taking back a count joins the two cards that it made, so they have to be booked on the same bath.
 - Otherwise, taking back a bath's only count reopens it, and its socks are waiting again. The page
   warns of this. Until that bath's day has gone, other socks can join it.
+- A day is shown with its year whenever that isn't the current one.
 - The recommended bath is one that makes no other lot late and finishes on time, or else soonest.
   Among those, the order's own bath comes first and a new one last.
 

@@ -1,5 +1,6 @@
 .axis, .track { position: relative; height: 2.1rem }
 .axis { margin-inline: calc(0.75rem + 1px) }
+.axis:has(.year) { height: 3rem }
 .axis small { position: absolute; display: grid; justify-content: center; text-align: center; font-size: 0.72rem; line-height: 1.3 }
 
 .track { border-radius: 5px; background: var(--paper) }

@@ -31,7 +31,8 @@ pub view Axis(scale: Scale) {
     for label in 0..scale.days / step {
       day = workdays.plus(scale.first, label * step)
       <small style.left="{scale.left(day)}%" style.width="{scale.width(1)}%">
-        {words.day(day, "%a")}<strong>{words.day(day, "%-d")}</strong>
+        {words.formatted(day, "%a")}<strong>{words.formatted(day, "%-d")}</strong>
+        if not words.is_this_year(day) { <span class="year">{words.formatted(day, "%Y")}</span> }
       </small>
     }
   </div>

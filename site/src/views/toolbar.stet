@@ -101,5 +101,5 @@ fn replace_board(replacement: Factory, name: Str) {
 }
 
 fn download(text: Str, name: Str) {
-  Files.download(File([text], "{name}-{words.day(state.today, "%F")}.json"))
+  Files.download(File([text], "{name}-{words.formatted(state.today, "%F")}.json"))
 }

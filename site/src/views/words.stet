@@ -5,9 +5,16 @@ import ../rules/catch_up { Race }
 import ../rules/factory { Card, Factory, PartId }
 import ../rules/losses { Share }
 import ../rules/workdays { Day }
+import ../state
+
+pub fn day(number: Day) -> Text {
+  formatted(number, if is_this_year(number) { "%a %-d %b" } else { "%a %-d %b %Y" })
+}
+
+pub fn is_this_year(number: Day) -> Bool { formatted(number, "%Y") == formatted(state.today, "%Y") }
 
 // A huge lot at a very slow pace would finish after the calendar ends.
-pub fn day(number: Day, pattern: Str = "%a %-d %b") -> Text {
+pub fn formatted(number: Day, pattern: Str) -> Text {
   date = time.Date.from_day_number(time.DayNumber.of(number) else return "far off")
   zone.format(pattern, date.start_of_day())
 }

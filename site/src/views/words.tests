@@ -13,14 +13,14 @@ const months: List<Text> = [
 // Reads each day as a planner would, taking it to be in 2027 unless it says otherwise. If that's
 // the wrong year, its weekday doesn't fit. Returns how many were in other years.
 fn check_days(screen: Str) -> Int {
-  var plain = "{screen}"
-  for mark in [".", ",", "]", "\""] { plain = plain.replace(mark, " ") }
-  parts = plain.words().list()
+  // A screen's text runs some of its pieces together, as in "Thu 4 MarDue".
+  parts = screen.words().list()
   var in_other_years = 0
   for at in 0..parts.size - 2 {
-    (some(weekday), some(number), some(month)) =
-      (weekdays.find(parts[at]), parts[at + 1].to_int(), months.find(parts[at + 2])) else continue
-    year = (parts.get(at + 3) else "").to_int() else 0
+    weekday = weekdays.find(parts[at]) else continue
+    number = parts[at + 1].to_int() else continue
+    month = months.find(parts[at + 2].first_bytes(3)) else continue
+    year = (parts.get(at + 3) else "").first_bytes(4).to_int() else 0
     expect year != 2027
     if year > 2000 { in_other_years += 1 }
 
