@@ -98,6 +98,39 @@ test "some other program's JSON file isn't taken for a backup" {
   expect tab.is_visible("That isn't a backup of this board, or its socks don't add up.")
 }
 
+// The sample, as it's saved after one count, with this as the number of its next lot.
+fn saved_with_next_lot(tab: BrowserTab, number: Int) -> Text {
+  count_lot_105(tab)
+  saved = tab.stored(:unsent, "factory") else ""
+  expect saved.contains(`"next_lot":109`)
+  saved.replace(`"next_lot":109`, "\"next_lot\":{number}")
+}
+
+test "a lot is refused, with a reason, once a restored board's lot numbers have run out" {
+  tab = open_tab("/")
+  numbers_left = each(0, 1)
+  restore(tab, saved_with_next_lot(tab, 1_000_000_000 - numbers_left))
+  tab.click("Replace it")
+  if numbers_left == 1 {
+    for step in ["Plan knitting for Fjell & Fjord", "Start knitting"] { tab.click(step) }
+  }
+
+  tab.click("Plan knitting for Loja do Bolhão")
+  expect tab.is_disabled("Start knitting")
+  expect tab.has_text(css("dialog .alert"), "This board has run out of lot numbers")
+
+  tab.reload()
+  expect tab.count(css("main > .alert")) == 0 and not is_boarding(tab)
+  expect tab.is_visible("Lot 999999999") == (numbers_left == 1)
+}
+
+test "a board that an earlier version saved with a lot number past a billion opens" {
+  tab = open_tab("/")
+  tab.store(:unsent, "factory", saved_with_next_lot(tab, 1_000_000_001))
+  tab.reload()
+  expect tab.count(css("main > .alert")) == 0 and not is_boarding(tab)
+}
+
 const unreadable = `{"orders":[{"customer":"Ana"`
 
 fn open_unreadable_board() -> BrowserTab {
