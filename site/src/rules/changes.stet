@@ -82,6 +82,11 @@ pub fn Change.applied_to(self, take factory: Factory, today: Day) -> Factory {
     books_no_gone_bath(before, result, today)
   }
 
+  // No change gives a board a day or a lot number that would keep it from being read again.
+  claim if succeeds and before.is_in_range() and is_a_date(today) and @has_real_dates() {
+    result.is_in_range()
+  }
+
   // Only taking back a count can reopen a bath.
   claim if succeeds and self is not :replace(_) | :take_back(_) {
     every bath: Size {
@@ -206,5 +211,18 @@ spec fn books_no_gone_bath(before: Factory, after: Factory, today: Day) -> Bool 
         at < before.lots.size and before.lots[at].parts.get(index)?.bath == part.bath
       }
     }
+  }
+}
+
+// This allows for over a million years either way, which is more than a clock or a date field gives.
+spec fn is_a_date(day: Day) -> Bool { -500_000_000 <= day <= 500_000_000 }
+
+spec fn Change.has_real_dates(self) -> Bool {
+  match self {
+    :add_order(order) | :change_order(_, order) => is_a_date(order.due)
+    :rebook(_, :new_bath(day)) | :move_bath(_, day) => is_a_date(day)
+    :start_lot(_, _, way) => is_a_date(way.dyed_on)
+    :replace(other) => other.is_in_range()
+    else => true
   }
 }

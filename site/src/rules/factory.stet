@@ -64,17 +64,19 @@ pub fn Factory.from_saved(text: Str) -> Factory? {
   if not saved_members.all(name => document.at(name).has_value()) { return none }
   saved = try json.try_decode<Factory>(text)
   if saved.lots.any(lot => lot.has_redyed_part()) { return none }
-  numbers = saved.orders.map(order => order.due)
-    + saved.baths.map(bath => bath.day)
-    + saved.lots.flat_map(lot => lot.parts.map(part => part.since))
-    + saved.lots.flat_map(lot => lot.counts.map(count => count.before.since))
-    + [saved.next_lot]
-  if numbers.all(number => -largest_saved_number <= number <= largest_saved_number) {
-    saved
-  } else {
-    none
-  }
+  if saved.is_in_range() { saved } else { none }
 }
+
+// Whether its days and its lot numbers are ones that a saved board may have.
+pub fn Factory.is_in_range(self) -> Bool {
+  @orders.all(order => can_save(order.due))
+    and @baths.all(bath => can_save(bath.day))
+    and @lots.all(lot => lot.parts.all(part => can_save(part.since)))
+    and @lots.all(lot => lot.counts.all(count => can_save(count.before.since)))
+    and can_save(@next_lot)
+}
+
+fn can_save(number: Int) -> Bool { -largest_saved_number <= number <= largest_saved_number }
 
 pub fn Factory.lot(self, number: Int) -> read Lot? {
   @lots.first_where(lot => lot.number == number)
@@ -111,7 +113,9 @@ pub fn Factory.cards(self) -> List<Card> { @cards_where((order, _) => not order.
 // The cards on the list of a bath that has yet to run. Socks that are waiting in the dyehouse go in
 // even if their order is closed.
 pub fn Factory.cards_on(self, bath: Size) -> List<Card> {
-  @cards_where((order, part) => part.bath == bath and (part.stage == :dyeing or not order.is_closed))
+  @cards_where(
+    (order, part) => part.bath == bath and (part.stage == :dyeing or not order.is_closed)
+  )
 }
 
 fn Factory.cards_where(self, is_wanted: fn(Order, Part) -> Bool) -> List<Card> {

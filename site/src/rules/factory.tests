@@ -1,3 +1,5 @@
+import ./catch_up { Way }
+import ./changes { Change }
 import ./fixtures { advance, first_part, medium, monday, order_of }
 import ./ledger { Balance }
 import ./standing
@@ -252,5 +254,32 @@ test "a backup with any one number changed is refused, or else can be used" {
     }
 
     factory.start_lot(0, medium(12), :new_bath(monday), monday)
+  }
+}
+
+test "a backup with any one number at its limit still opens after each change that it accepts" {
+  number = each(999_999_999, 1_000_000_000, 2_000_000_000, -1_000_000_000)
+  way = Way { dyeing: :alone, dyed_on: monday, finished_on: monday, made_late: [] }
+  one_good = Tally { good: medium(1), rejected: medium(0) }
+  tried: List<Change> = [
+    :start_lot(0, medium(12), way),
+    :start_lot(0, medium(12), way),
+    :correct(101, medium(1)),
+    :count(first_part(102), one_good),
+    :count(PartId { lot: 101, part: 1 }, one_good),
+    :take_back(102),
+    :take_back(102),
+    :take_back(102),
+    :take_back(102),
+    :rebook(first_part(102), :new_bath(monday)),
+    :count(first_part(102), one_good),
+  ]
+
+  for text in with_each_number_as(number, first_backup) {
+    var factory = Factory.from_saved(text) else continue
+    for change in tried {
+      factory = change.applied_to(copy factory, monday) catch _ { continue }
+      expect Factory.from_saved(json.encode(factory)) == factory
+    }
   }
 }
