@@ -92,7 +92,7 @@ whole board, which put another board in this one's place.
   The forecast never counts more socks than the lots still hold.
 - Proved: once the change that the page makes has started the proposed lot, whether it catches,
   holds, joins or books a bath, nothing more is proposed under the same outlook.
-- Only tested: that each way which is offered is accepted.
+- Only tested: that each way which is offered is accepted, while there are lot numbers left.
 
 **An extra lot catches a bath if there are enough working days to knit it and close its toes.**
 - Proved: the days to spare are the working days before the bath, less the days of those two stages.
@@ -107,7 +107,10 @@ whole board, which put another board in this one's place.
   baths have their orders' colours. It's proved that every board which the page makes passes those
   checks, and that taking back a count never panics on a board which passes them.
 - Only tested: one is also refused if it lacks its orders, baths, lots or settings, if it gives dyed
-  socks that a count left in the dyehouse another bath, or if a day or a lot number is over a billion.
+  socks that a count left in the dyehouse another bath, if a day is over a billion, or if its next
+  lot number is over two billion. No board that the tests make is refused for these.
+- Proved: no change takes a board's days or lot numbers past those limits, if the dates that it's
+  given are within a million years. No lot is started once number 999,999,999 has been used.
 - Proved, by Stet's experimental model of a page: a board is only replaced, a lot removed or a count
   taken back after the planner has said yes. The compiler checks that the page has no way to save
   but those, the other changes, Undo and Redo.

@@ -2,16 +2,17 @@
 // on a copy, and show what would happen before it's made.
 import ./by_hand
 import ./catch_up { Way }
-import ./factory { Booking, Factory, Order, PartId }
+import ./factory { Booking, Factory, Order, PartId, is_corrected }
 import ./forecast { Forecast, a_shortfall_is_knitted_once }
 import ./losses { Outlook, usual_loss }
 import ./lots { Count, Lot, Part, Tally }
 import ./schedule { Pace }
-import ./sizes { BySize, SockSize }
+import ./sizes { BySize }
 import ./stages { Stage }
 import ./standing { Standing }
 import ./workdays { Day }
 
+part proofs/in_range
 part proofs/knitted_once
 
 pub type Change =
@@ -82,11 +83,6 @@ pub fn Change.applied_to(self, take factory: Factory, today: Day) -> Factory {
     books_no_gone_bath(before, result, today)
   }
 
-  // No change gives a board a day or a lot number that would keep it from being read again.
-  claim if succeeds and before.is_in_range() and is_a_date(today) and @has_real_dates() {
-    result.is_in_range()
-  }
-
   // Only taking back a count can reopen a bath.
   claim if succeeds and self is not :replace(_) | :take_back(_) {
     every bath: Size {
@@ -126,24 +122,6 @@ spec fn is_counted(before: Factory, after: Factory, id: PartId, tally: Tally, to
   (moved.socks, moved.bath) == (tally.good, part.bath)
     and part.stage.next() == moved.stage
     and now.counts == was.counts + [Count { part: id.part, before: part, tally, day: today }]
-}
-
-// All else about the lot's counts and cards, such as their days, stages and baths, is as it was.
-spec fn is_corrected(before: Factory, after: Factory, number: Int, rejected: BySize) -> Bool {
-  (some(was), some(now)) = (before.lot(number), after.lot(number)) else return false
-  (some(wrong), some(right)) = (was.counts.last(), now.counts.last()) else return false
-  good = right.tally.good
-  keeps_its_socks = every size: SockSize {
-    good.at(size) + rejected.at(size) == wrong.tally.good.at(size) + wrong.tally.rejected.at(size)
-  }
-
-  keeps_its_socks
-    and right == Count { ..wrong, tally: Tally { good, rejected } }
-    and now.counts == was.counts[..was.counts.size - 1] + [right]
-    and now.parts.size == was.parts.size
-    and every index, part in was.parts {
-      now.parts[index] == if index == wrong.part { Part { ..part, socks: good } } else { part }
-    }
 }
 
 spec fn differs_only_in(number: Int, before: [Lot], after: [Lot]) -> Bool {
@@ -211,18 +189,5 @@ spec fn books_no_gone_bath(before: Factory, after: Factory, today: Day) -> Bool 
         at < before.lots.size and before.lots[at].parts.get(index)?.bath == part.bath
       }
     }
-  }
-}
-
-// This allows for over a million years either way, which is more than a clock or a date field gives.
-spec fn is_a_date(day: Day) -> Bool { -500_000_000 <= day <= 500_000_000 }
-
-spec fn Change.has_real_dates(self) -> Bool {
-  match self {
-    :add_order(order) | :change_order(_, order) => is_a_date(order.due)
-    :rebook(_, :new_bath(day)) | :move_bath(_, day) => is_a_date(day)
-    :start_lot(_, _, way) => is_a_date(way.dyed_on)
-    :replace(other) => other.is_in_range()
-    else => true
   }
 }

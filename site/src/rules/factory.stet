@@ -51,8 +51,12 @@ pub Factory is Json
 
 pub fn Factory.new() -> Factory { Factory {} }
 
-// The page never makes a day or a lot number near this, and sums on those below it can't overflow.
+// Only a backup that was edited has a day or a lot number near this, and sums on those below it
+// can't overflow.
 const largest_saved_number = 1_000_000_000
+
+// Earlier versions went on numbering lots past that, and what they saved still has to open.
+const largest_saved_next_lot = 2 * largest_saved_number
 
 // Every version of the page has saved these. Left to their defaults, any JSON object would be read
 // as an empty board.
@@ -73,10 +77,10 @@ pub fn Factory.is_in_range(self) -> Bool {
     and @baths.all(bath => can_save(bath.day))
     and @lots.all(lot => lot.parts.all(part => can_save(part.since)))
     and @lots.all(lot => lot.counts.all(count => can_save(count.before.since)))
-    and can_save(@next_lot)
+    and -largest_saved_number <= @next_lot <= largest_saved_next_lot
 }
 
-fn can_save(number: Int) -> Bool { -largest_saved_number <= number <= largest_saved_number }
+fn can_save(day: Day) -> Bool { -largest_saved_number <= day <= largest_saved_number }
 
 pub fn Factory.lot(self, number: Int) -> read Lot? {
   @lots.first_where(lot => lot.number == number)
@@ -217,10 +221,12 @@ pub fn Factory.start_lot(
   claim succeeds
     == ((old @orders).get(order) is some(it)
       and socks.total() > 0
+      and old @next_lot < largest_saved_number
       and (old self).can_book(booking, it.shade, today))
 
   if order >= @orders.size { fail Refusal.not_found }
   if socks.total() == 0 { fail Refusal.no_socks }
+  if @next_lot >= largest_saved_number { fail Refusal.out_of_lot_numbers }
   bath = @book(booking, @orders[order].shade, today)
   @lots.push(Lot(@next_lot, order, socks, bath, today))
   @next_lot += 1
@@ -262,7 +268,32 @@ pub spec fn Factory.can_correct(self, number: Int, rejected: BySize) -> Bool {
   }
 }
 
+// All else about the lot's counts and cards, such as their days, stages and baths, is as it was.
+pub spec fn is_corrected(before: Factory, after: Factory, number: Int, rejected: BySize) -> Bool {
+  (some(was), some(now)) = (before.lot(number), after.lot(number)) else return false
+  (some(wrong), some(right)) = (was.counts.last(), now.counts.last()) else return false
+  good = right.tally.good
+  keeps_its_socks = every size: SockSize {
+    good.at(size) + rejected.at(size) == wrong.tally.good.at(size) + wrong.tally.rejected.at(size)
+  }
+
+  keeps_its_socks
+    and right == Count { ..wrong, tally: Tally { good, rejected } }
+    and now.counts == was.counts[..was.counts.size - 1] + [right]
+    and now.parts.size == was.parts.size
+    and every index, part in was.parts {
+      now.parts[index] == if index == wrong.part { Part { ..part, socks: good } } else { part }
+    }
+}
+
 pub fn Factory.correct(edit self, number: Int, rejected: BySize) {
+  claim succeeds == (old self).can_correct(number, rejected)
+  claim if succeeds {
+    is_corrected(old self, self, number, rejected)
+  } else {
+    identical(self, old self)
+  }
+
   index = @position_of(number)
   var lot = copy @lots[index]
   part = (lot.counts.last() else fail Refusal.not_found).part

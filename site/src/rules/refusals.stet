@@ -5,6 +5,7 @@ pub type Refusal =
   | not_found
   | unnamed
   | no_socks
+  | out_of_lot_numbers
   | nothing_counted
   | too_many(SockSize)
   | too_many_rejects(SockSize)
@@ -30,6 +31,8 @@ pub fn Refusal.explanation(self) -> Text {
     :not_found => "That's no longer on the board."
     :unnamed => "Name the customer and the style."
     :no_socks => "Enter a number for at least one size."
+    :out_of_lot_numbers =>
+      "This board has run out of lot numbers. Restore another backup, or start an empty board."
     :nothing_counted => "Count at least one sock."
     :too_many(size) => "That's more socks than there are in size {size.label}."
     :too_many_rejects(size) => "That's more rejects than were counted in size {size.label}."

@@ -29,6 +29,8 @@ pub fn Pace.days(self, stage: Stage, socks: Int) -> Int {
 // The day that work begins on the socks that a count leaves behind. The counted ones came first,
 // and took their share of the days, though none after today.
 pub fn Pace.start_of_rest(self, counted: Part, left: Int, today: Day) -> Day {
+  claim if 0 <= left <= counted.socks.total() { min(counted.since, today) <= result <= today + 3 }
+
   days_used = @days(counted.stage, counted.socks.total()) - @days(counted.stage, left)
   min(workdays.plus(counted.since, days_used), workdays.next(today))
 }
