@@ -9,17 +9,6 @@ shared dye bath. It's a web page with no server, written in Stet, whose pages ar
     stet prove          # proves the claims
     stet release        # writes the site to site/dist
 
-## Questions for the owner
-
-The brief doesn't settle these. Each says what the board does today, and what it could do instead.
-
-3. **Is a count entered in the morning or the evening?** The next stage gets the day of the count as
-   its first, so after an evening count a lot looks a day earlier than it is. It could get the next.
-5. **May two orders' odd socks make a pair,** if their style, size and bath are the same? Today they
-   don't, and both are reported as odd.
-6. **What should go when the browser's storage fills?** Closed orders are never removed, so the only
-   way on is an empty board, which forgets the past losses. Old orders could be archived.
-
 ## Using it
 
 The page opens on a sample factory. **Start your own** empties it.
@@ -38,8 +27,9 @@ Undo takes back the last 50 changes, until the page is reloaded or another tab m
 **History** can correct the rejects of its last count at any stage, or take back a count that never
 happened. A lot that has no card on the board has its History under **Sock count**.
 
-The board is saved only in this browser, which has room for a few thousand lots at most. The **⋯**
-menu downloads and restores backups.
+The board is saved only in this browser, which has room for a few thousand lots at most. Nothing is
+removed when that fills: the page warns, and the **⋯** menu downloads and restores backups. A backup
+that was edited by hand, and lacks an inner field such as one size of an order, gets its default.
 
 ## The rules that it keeps
 
@@ -127,7 +117,7 @@ accepted. They also read the page's figures back against ones that were worked o
 ## What was decided where the brief is silent
 
 - An order is one style in one colour, in up to three sizes. Its socks pair across its lots, but
-  never with another order's. Every lot after its first is an extra one.
+  two orders' odd socks never make a pair. Every lot after its first is an extra one.
 - A lot counts as knitted once it's started. A sock is good once it has passed pairing.
 - A stage's loss is the share of counted socks that were rejected there, over all sizes. It comes
   from the style's own counts once there are 100 socks, or else from all styles, or else is 2%.
@@ -137,6 +127,7 @@ accepted. They also read the page's figures back against ones that were worked o
 - The factory works from Monday to Friday, with no holidays. A stage takes whole days. Lots don't
   queue for machines, and a bath holds any number of socks. Socks that a count leaves behind are
   worked on after the counted ones. A card that's overdue is expected to leave its stage today.
+- Counts are taken to be entered in the morning, so the next stage starts that day.
 - A bath has run once any socks are counted out of it. All that were booked on it and in the
   dyehouse were dyed in it. The others have missed it: they still count as underway, but need another.
 - A closed order's socks that are waiting in the dyehouse still go into their bath. They stay on its

@@ -52,7 +52,10 @@ pub view CountDialog(card: Card) {
           <SizeEntry size={size} socks={card.part.socks.at(size)} entry={edit @entries[index]}/>
         }
       </div>
-      <small>"Lower a good count to leave socks behind. They get a card of their own."</small>
+      <small>
+        "Lower a good count to leave socks behind. They get a card of their own. "
+        "A count is taken to be entered in the morning, so the next stage starts today."
+      </small>
       if @trial is :allowed(after) { <Consequences card={card} after={after}/> }
       <Buttons accept={accept} problem={@trial.problem()}/>
     </form>

@@ -59,6 +59,12 @@ test "the dialog says what a count will do to its order" {
   expect tab.has_text(css(".outcome"), "will be 1 pair short.")
 }
 
+test "the dialog says that a count is taken to be entered in the morning" {
+  tab = open_tab("/")
+  tab.click("Count Lot 105")
+  expect tab.has_text(css("dialog"), "entered in the morning, so the next stage starts today.")
+}
+
 test "the dialog warns of the lots that a bath will leave behind" {
   tab = open_tab("/")
   tab.click("Count Lot 103")
