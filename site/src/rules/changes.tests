@@ -237,6 +237,14 @@ test "socks that were rebooked, joined and all rejected come back on their new b
   ]).compare_cards()
 }
 
+test "rejects that are corrected to good join their card, on the bath that it has now" {
+  game = play([
+    :count(1, 3, 0), :count(1, 6, 6), :book_new_bath(1, 1), :take_back(1), :correct(1, 0, false),
+  ])
+  expect game.factory.lots[1].parts.map(part => (part.socks, part.bath)) == [(BySize(3, 15, 0), 1)]
+  game.compare_cards()
+}
+
 fn Game.try_every_order_of(self, steps: [Step], length: Int) {
   if length == 0 { return }
   for step in steps {

@@ -168,9 +168,12 @@ pub fn Model.take_back(edit self, lot: Int) -> Bool {
   if on_floor.any(sock => sock.booked_on != booked_on) { return false }
   for edit sock in @socks {
     if (sock.card == card and sock.stage >= stage) or sock.card == split_off {
-      sock = Sock { ..sock, card, stage, booked_on, is_rejected: false }
+      sock = Sock { ..sock, card, stage, is_rejected: false }
       _ = sock.seen_at.pop()
     }
+
+    // The card's earlier rejects go with it, since a correction may make them good.
+    if sock.card == card { sock.booked_on = booked_on }
   }
 
   @entries.remove(at)
