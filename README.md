@@ -43,10 +43,10 @@ whole board, which put another board in this one's place.
   knitted. Starting a lot adds just that lot, and only one with no counts can be removed.
 - Proved: a count is accepted just if it's of unfinished socks that are on the card, and sends none
   into a bath that has run. Its good socks then move on one stage.
-- Proved: a correction only moves socks between good and rejected, within a size. The count keeps its
-  day, every card keeps its stage, timing and bath, and just the same baths have run. It's accepted
-  unless it has more rejects than were counted, or gives a toe-closing count its first good socks
-  after their bath has run.
+- Proved: a correction only moves socks between good and rejected, within a size. The count keeps
+  its day, and every card keeps its stage, timing and bath. It never changes whether a bath has run.
+  It's refused just if it has more rejects than were counted, or if a toe-closing count with no good
+  socks would gain some after its bath has run.
 - Only tested: which removals, and which counts to take back, are accepted.
 
 **A pair is two socks of the same style, size and dye bath, and odd ones are reported separately.**
@@ -100,7 +100,7 @@ whole board, which put another board in this one's place.
   socks that a count left in the dyehouse another bath, if a day is over a billion, or if its next
   lot number is over two billion. No board that the tests make is refused for these.
 - Proved: no change takes a board's days or lot numbers past those limits, if the dates that it's
-  given are within a million years. No lot is started once number 999,999,999 has been used.
+  given are within a million years. A lot is refused once the next number is a billion.
 - Proved, by Stet's experimental model of a page: a board is only replaced, a lot removed or a count
   taken back after the planner has said yes. The compiler checks that the page has no way to save
   but those, the other changes, Undo and Redo.

@@ -45,8 +45,12 @@ pub fn Refusal.explanation(self) -> Text {
     :already_knitted => "The style and colour can't change once knitting has begun."
     :dyed_since =>
       "These socks have been dyed since the last count, so it can't be taken back. {or_correct_it}"
-    :missed_by(lot) => "Lot {lot} missed this lot's bath. Book it another before taking back the last count. {or_correct_it}"
-    :booked_apart => "The last count's two cards have different baths. Book them on one before taking it back. {or_correct_it}"
+    :missed_by(lot) =>
+      "Lot {lot} missed this lot's bath. Book it another before taking back the last count. "
+        + or_correct_it
+    :booked_apart =>
+      "The last count's two cards have different baths. Book them on one before taking it back. "
+        + or_correct_it
     :bath_has_run => "That dye bath has already run. Book another."
     :bath_day_gone => "That dye bath's day has gone. Change its day, or book another."
     :wrong_shade => "That dye bath is for another colour."
