@@ -114,6 +114,31 @@ All that the page draws, and what its forms pass to the rules, are only tested. 
 changes over many days against a model that follows each sock by itself, and that says which must be
 accepted. They also read the page's figures back against ones that were worked out separately.
 
+## The knitting queue
+
+- **Knitting lines**, beside the pace, is 1 to 99, or blank for no limit. The knitting pace is one
+  line's. Empty boards and older saves start blank, and the sample has 3. Later stages don't queue.
+- The queue is the Knitting column. Its top cards have a line each, and the rest wait. Each waiting
+  card is forecast, in order, on the first line to come free, from the working day after that line's
+  card should end. An overdue card keeps its line, and is expected to end today.
+- Days spent waiting don't count. A card that loses its line keeps the working days that it had
+  before today, and needs at least one more. When a change frees or adds a line, the first waiting
+  card starts that day, or on Monday after a weekend.
+- Waiting socks are underway and can be counted, and any that a count leaves keep the card's place.
+- A new lot goes to the bottom, or to the top if no line is free and it's to be knitted first. An
+  order's advice goes by waiting. A closed order's cards leave the queue, and come back at the
+  bottom. A take-back that returns a lot to knitting puts it at the top, unless it has a card there.
+- A move that would make a card late, or later, for a bath that has yet to run names it and asks
+  first. "Knit it first" names such cards in the form, for the bath that's chosen there.
+
+The ticket left these open:
+- A reopened order's cards keep their order among themselves.
+- While lines are blank, cards can be moved, but the column says nothing of busy lines. A card
+  doesn't stop when its order is closed, as it never did, until a number of lines is entered.
+- A count that's taken back never happened. So a card that was counted off a line has been knitting
+  since, and one that was counted while it waited has been waiting.
+- Switching between "Wait its turn" and "Knit it first" goes back to the recommended bath.
+
 ## What was decided where the brief is silent
 
 - An order is one style in one colour, in up to three sizes. Its socks pair across its lots, but
@@ -124,8 +149,8 @@ accepted. They also read the page's figures back against ones that were worked o
   A count that leaves socks behind is in neither the rates nor that 100 until they've all been counted
   out of the stage too, even if its order is closed. Its rejects leave its order's forecast at once.
 - The forecast is an average, rounded down, so an order that's only just covered can still fall short.
-- The factory works from Monday to Friday, with no holidays. A stage takes whole days. Lots don't
-  queue for machines, and a bath holds any number of socks. Socks that a count leaves behind are
+- The factory works from Monday to Friday, with no holidays. A stage takes whole days. Lots only
+  queue for knitting, and a bath holds any number of socks. Socks that a count leaves behind are
   worked on after the counted ones. A card that's overdue is expected to leave its stage today.
 - Counts are taken to be entered in the morning, so the next stage starts that day.
 - A bath has run once any socks are counted out of it. All that were booked on it and in the
