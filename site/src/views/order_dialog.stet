@@ -29,7 +29,8 @@ pub view OrderDialog(standing: Standing) {
 
   <dialog.Dialog class="roomy" aria-label="Order for {order.customer}" on.close={dialogs.close()}>
     <div class="stack" tabindex="-1" autofocus>
-      <Heading title="Due {words.formatted(order.due, "%A %-d %B %Y")}" order={order}/>
+      <Heading title={order.customer} order={order}/>
+      <p>"Due {words.formatted(order.due, "%A %-d %B %Y")}"</p>
       <h3>
         if state.outlook == :bad { "Pairs, after a bad week" } else { "Pairs" }
       </h3>

@@ -66,3 +66,10 @@ test "closing an order early says that its socks will be dyed, just while they w
     for step in ["Cancel", "Done"] { tab.click(step) }
   }
 }
+
+test "an order's details are titled by its customer, and still give its due day" {
+  tab = open_tab("/")
+  tab.click("Details for Maison Lenoir")
+  expect tab.texts(css("dialog h2")) == ["Maison Lenoir"]
+  expect tab.is_visible("Due Monday 8 March 2027")
+}
