@@ -49,3 +49,20 @@ test "Escape in the middle of a drag changes nothing" {
   expect tab.count(css("dialog")) == 0
   expect tab.texts(css("[data-stage=dyeing] h4")) == ["Lot 104"]
 }
+
+test "the Extra badge is inside its card, and clear of its title and its handle" {
+  tab = open_tab("/")
+  tab.resize(each(360, 1280), 1000)
+  tab.click("Count Lot 106")
+  tab.type("Good in 35–38", "12")
+  tab.click("Move to toe closing")
+  for name in ["Lot 106", "Lot 106/2"] {
+    card = tab.bounding_box(css("[aria-label='{name}']"))
+    badge = tab.bounding_box(css("[aria-label='{name}'] .badge"))
+    expect card.x <= badge.x and badge.x + badge.width <= card.x + card.width
+    expect card.y <= badge.y and badge.y + badge.height <= card.y + card.height
+    for other in [css("[aria-label='{name}'] h4"), "Move {name}"] {
+      expect not badge.overlaps(tab.bounding_box(other))
+    }
+  }
+}

@@ -3,7 +3,10 @@
 header { display: flex; align-items: start; gap: 0.5rem; min-width: 0 }
 header div { min-width: 0; line-height: 1.3 }
 h4 { font: 600 0.95rem/1.2 var(--font-sans) }
-.badge { position: absolute; inset: -0.4rem 1.9rem auto auto; padding: 0 0.3rem; min-height: 0; font-size: 0.68rem }
+
+/* The padding keeps the badge clear of the card's handle. */
+.title { display: flex; flex-wrap: wrap; align-items: center; gap: 0 0.25rem; padding-right: 1rem }
+.badge { padding: 0 0.3rem; min-height: 0; font-size: 0.68rem }
 .customer { display: block; overflow: hidden; text-overflow: ellipsis; white-space: nowrap }
 
 dl { display: grid; grid-template-columns: repeat(3, 1fr); gap: 2px; margin: 0; text-align: center }

@@ -14,10 +14,12 @@ pub view LotCard(card: Card) {
     <header>
       <Sock shade={order.shade} is_dyed={state.factory.is_dyed(card.part)}/>
       <div>
-        <h4>{words.lot(card.id)}</h4>
-        if state.factory.is_extra(card.order, card.id.lot) {
-          <span class="badge primary">"Extra"</span>
-        }
+        <div class="title">
+          <h4>{words.lot(card.id)}</h4>
+          if state.factory.is_extra(card.order, card.id.lot) {
+            <span class="badge primary">"Extra"</span>
+          }
+        </div>
         <small class="customer">{order.customer}</small>
       </div>
     </header>
