@@ -95,7 +95,7 @@ pub fn Change.applied_to(self, take factory: Factory, today: Day) -> Factory {
     :change_order(id, order) => factory.change_order(id, order)
     :close_order(id) => factory.set_closed(id, true)
     :reopen_order(id) => factory.set_closed(id, false)
-    :replace(other) => factory = other
+    :replace(other) => return other
     :correct(lot, rejected) => factory.correct(lot, rejected)
     :take_back(lot) => {
       factory.take_back(lot)
@@ -113,6 +113,7 @@ pub fn Change.applied_to(self, take factory: Factory, today: Day) -> Factory {
     :start_lot(order, socks, way) => way.start(edit factory, order, socks, today)
   }
 
+  factory.hand_out_lines(today)
   factory
 }
 

@@ -3,8 +3,11 @@ import json
 import ./catch_up { CatchUp }
 import ./fixtures { medium, monday, order_of }
 import ./ledger { Balance }
+import ./lines { Lines }
+import ./lineup { Lineup }
 import ./losses { Outlook }
 import ./model { Model, by_size, finished, pair_one_by_one }
+import ./queue_model { QueueModel }
 import ./shades { Shade }
 import ./sizes { SockSize }
 import ./standing { Standing }
@@ -23,9 +26,10 @@ type Step =
   | join_bath(card: Pick, bath: Pick)
   | move_bath(bath: Pick, days_on: Pick)
   | close_or_reopen(order: Pick)
+  | set_lines(lines: Pick, daily: Few)
   | wait(days: Pick)
 
-type Game { factory: Factory, model: Model }
+type Game { factory: Factory, model: Model, knitting: QueueModel = QueueModel {} }
 
 // Lots 101 and 102 are for order 0, and share a bath. Order 1 has the same colour, and order 2 has
 // the same style.
@@ -87,7 +91,13 @@ fn Game.take_step(edit self, step: Step) {
       @model.orders[order].is_closed = not was_closed
       @make(if was_closed { :reopen_order(order) } else { :close_order(order) }, true)
     }
-    :wait(days) => @model.today += days
+    :set_lines(pick, daily) => {
+      @make(:set_pace(Pace { knitting: daily, lines: Lines.of(pick % 4) }), true)
+    }
+    :wait(days) => {
+      for day in @model.today..@model.today + days { @knitting.work_on(day) }
+      @model.today += days
+    }
   }
 }
 
@@ -104,6 +114,7 @@ fn Game.make(edit self, change: Change, is_allowed: Bool) {
   }
 
   expect is_allowed
+  @knitting.follow(change, @model)
 }
 
 fn Game.start(edit self, order: Size, socks: BySize, pick: Pick) {
@@ -121,7 +132,7 @@ fn Game.start(edit self, order: Size, socks: BySize, pick: Pick) {
   @make(:start_lot(order, socks, way), true)
 }
 
-fn Game.count(edit self, id: PartId, rejected: Pick, staying: Pick) {
+fn Game.count(edit self, id: PartId, rejected: Pick, staying: Int) {
   here = by_size(@model.on_card(id))
   tally = Tally {
     good: BySize.from(size => max(0, here.at(size) - rejected - staying)),
@@ -203,6 +214,73 @@ test "a bath lists every sock that it would dye, and the open orders' that are o
   }
 }
 
+fn Game.compare_queue(self) {
+  (cards, lineup) = (@factory.queued(), Lineup(@factory, @model.today))
+  expected = @knitting.forecast(@model)
+  expect cards.map(card => card.id.lot) == expected.map(turn => turn.lot)
+  expect lineup.busy_lines == expected.count(turn => turn.waits_until is none)
+  for place, card in cards {
+    expect lineup.waits_until(card) == expected[place].waits_until
+
+    // No lot here takes over a day to close its toes.
+    ready_day = lineup.schedule.ready_day(lineup.timed(card))
+    expect ready_day == workdays.plus(expected[place].last_day, 2)
+  }
+}
+
+// These are for the tests of the queue, which want lots that take days and stay in knitting.
+type QueueStep =
+  | start(order: Pick, socks: Few, way: Pick)
+  | count_some(card: Pick, staying: Few?)
+  | take_back(lot: Pick)
+  | next_day
+  | other(Step)
+
+fn Game.with_lines(lines: Pick) -> Game {
+  play([:set_lines(lines, 30), :start(1, 40, none, 40, 0), :start(2, 70, none, 1, 0)])
+}
+
+fn Game.take_queue_step(edit self, step: QueueStep) {
+  match step {
+    :start(order, socks, way) => @start(order % 3, medium(socks), way)
+    :count_some(card, staying) => {
+      cards = @factory.queued()
+      if not cards.is_empty() { @count(cards[card % cards.size].id, 0, staying else 0) }
+    }
+    :take_back(lot) => @take_step(:take_back(lot))
+    :next_day => @take_step(:wait(1))
+    :other(other) => @take_step(other)
+  }
+}
+
+test "the queue and its days are those of a model that knits a day at a time" (
+  lines: Pick,
+  steps: List<QueueStep>,
+) {
+  var game = Game.with_lines(lines)
+  for step in steps {
+    game.take_queue_step(step)
+    game.compare_queue()
+  }
+
+  expect Factory.from_saved(json.encode(game.factory)) == game.factory
+}
+
+test "with lines blank, every card has the dates of its own socks, whatever is done" (
+  steps: List<QueueStep>,
+) {
+  var game = Game.with_lines(0)
+  for step in steps {
+    if step is :other(:set_lines(_, _)) { continue }
+    game.take_queue_step(step)
+    lineup = Lineup(game.factory, game.model.today)
+    expect lineup.has_free_line()
+    for card in game.factory.cards() {
+      expect lineup.schedule.ready_day(lineup.timed(card)) == lineup.schedule.ready_day(card.part)
+    }
+  }
+}
+
 fn Game.compare_losses(self) {
   for stage in stages.working {
     counted = @model.counted_at(Int(stage))
@@ -272,7 +350,7 @@ test "two lots that share a bath agree with the model, in every run of six steps
 test "a forecast has each sock's chance of passing the stages that it has left" (
   steps: List<Step>,
 ) {
-  Game { factory, model } = play(steps)
+  Game { factory, model, .. } = play(steps)
   rates = List.filled_by(finished, stage => model.pass_rate("Rib", stage))
   for line in Standing(factory, 0, :usual, model.today).lines {
     socks = model.socks.filter(

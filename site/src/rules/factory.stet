@@ -2,6 +2,7 @@
 import json { Json }
 import unicode
 import ./lots { Count, Lot, Part, Tally }
+import ./queue { Queue }
 import ./refusals { Refusal }
 import ./schedule { Pace }
 import ./shades { Shade }
@@ -33,6 +34,7 @@ pub type Factory {
   pub readonly orders: List<Order> = [],
   pub readonly baths: List<Bath> = [],
   pub readonly lots: List<Lot> = [],
+  pub readonly queue: Queue = Queue(),
   pub pace: Pace = Pace {},
   pub is_sample: Bool = false,
   next_lot: Int = 101,
@@ -77,10 +79,11 @@ pub fn Factory.is_in_range(self) -> Bool {
     and @baths.all(bath => can_save(bath.day))
     and @lots.all(lot => lot.parts.all(part => can_save(part.since)))
     and @lots.all(lot => lot.counts.all(count => can_save(count.before.since)))
+    and @queue.is_in_range()
     and -largest_saved_number <= @next_lot <= largest_saved_next_lot
 }
 
-fn can_save(day: Day) -> Bool { -largest_saved_number <= day <= largest_saved_number }
+pub fn can_save(day: Day) -> Bool { -largest_saved_number <= day <= largest_saved_number }
 
 pub fn Factory.lot(self, number: Int) -> read Lot? {
   @lots.first_where(lot => lot.number == number)
@@ -120,6 +123,16 @@ pub fn Factory.cards_on(self, bath: Size) -> List<Card> {
   @cards_where(
     (order, part) => part.bath == bath and (part.stage == :dyeing or not order.is_closed)
   )
+}
+
+// The Knitting column, from the top.
+pub fn Factory.queued(self) -> List<Card> {
+  @knitting_cards().filter(card => not @orders[card.order].is_closed)
+}
+
+// This has the closed orders' cards too.
+fn Factory.knitting_cards(self) -> List<Card> {
+  @queue.sorted(@cards_where((_, part) => part.stage == :knitting))
 }
 
 fn Factory.cards_where(self, is_wanted: fn(Order, Part) -> Bool) -> List<Card> {
@@ -207,10 +220,32 @@ pub fn Factory.change_order(edit self, id: Size, order: Order) {
 // A closed order leaves the board, but its counts still inform the forecast.
 pub fn Factory.set_closed(edit self, order: Size, is_closed: Bool) {
   if order >= @orders.size { fail Refusal.not_found }
+  if @orders[order].is_closed and not is_closed {
+    cards = @knitting_cards()
+    @queue.rearrange(cards.sorted_by(card => card.order == order))
+  }
+
   @orders[order].is_closed = is_closed
 }
 
-// Puts a lot on the knitting machines, and returns its number.
+// Gives the top cards of the queue a line each from today, and stops the rest. Every change ends
+// with this, since nothing else frees a line: a card that's overdue keeps its own.
+pub fn Factory.hand_out_lines(edit self, today: Day) {
+  claim identical(self, Factory { ..old self, queue: @queue })
+
+  cards = @queued()
+  on_lines = Set.of(cards[..min(cards.size, @pace.lines else cards.size)].map(card => card.id.lot))
+  for lot in @lots {
+    part = lot.parts.first_where(it => it.stage == :knitting) else continue
+    if on_lines.has(lot.number) {
+      @queue.resume(lot.number, today)
+    } else if @pace.lines is not none {
+      @queue.stop(lot, part, today)
+    }
+  }
+}
+
+// Puts a lot at the bottom of the knitting queue, and returns its number.
 pub fn Factory.start_lot(
   edit self,
   order: Size,
@@ -254,6 +289,10 @@ pub fn Factory.count(edit self, id: PartId, tally: Tally, today: Day) {
   enters_dyeing = part.stage == :toe_closing and tally.good.total() > 0
   if enters_dyeing and @has_run(part.bath) { fail Refusal.bath_has_run }
   @lots[index].count(id.part, tally, @pace, today)
+  if part.stage == :knitting {
+    left = part.socks.total() - tally.good.total() - tally.rejected.total()
+    @queue.count(id.lot, part, left, @pace, today)
+  }
 }
 
 // A correction can't reject socks that weren't counted, or slip a card into a bath that has run.
@@ -333,6 +372,11 @@ pub fn Factory.take_back(edit self, number: Int) {
     if @lots.first_where(lot => lot.is_bound_for(moved.bath)) is some(late) {
       fail Refusal.missed_by(late.number)
     }
+  }
+
+  if last.before.stage == :knitting {
+    after.queue.take_back(number)
+    if not @lots[index].parts.any(part => part.stage == :knitting) { after.queue.put_first(number) }
   }
 
   self = after

@@ -1,5 +1,7 @@
 // When socks will get where they're going. A stage takes whole working days, and the next one
-// starts on the working day after. Lots don't queue for machines.
+// starts on the working day after. Lots only queue for knitting, so a card that's at that stage has
+// to be dated by a Lineup first.
+import ./lines { Lines }
 import ./lots { Part }
 import ./sizes { dozen }
 import ./stages { Stage }
@@ -8,11 +10,13 @@ import ./workdays { Day }
 pub type SocksADay = Int where 1 <= it <= 999_999, "Enter a whole number from 1 to 999,999."
 
 // How fast a lot gets through each stage. A dye bath takes a day, however many socks are in it.
+// The knitting pace is one line's, and `lines` is none if there's no limit to them.
 pub data Pace {
   knitting: SocksADay = 600,
   toe_closing: SocksADay = 1200,
   boarding: SocksADay = 2400,
   pairing: SocksADay = 2400,
+  lines: Lines? = none,
 }
 
 pub fn Pace.days(self, stage: Stage, socks: Int) -> Int {
@@ -41,6 +45,13 @@ pub data Schedule { pace: Pace, today: Day }
 fn Schedule.last_day_at_stage(self, part: Part) -> Day {
   days = @pace.days(part.stage, part.socks.total())
   max(workdays.plus(part.since, days - 1), workdays.plus(@today, 0))
+}
+
+// The working days that a part still needs at its stage, counting today.
+pub fn Schedule.days_left(self, part: Part) -> Int {
+  claim result >= 1
+
+  workdays.between(@today, @last_day_at_stage(part)) + 1
 }
 
 // The first day on which a part could go into a dye bath.
