@@ -8,10 +8,10 @@ import widgets/toasts
 import ./dialogs
 import ./rules/changes { Change }
 import ./rules/factory { Factory }
+import ./rules/lineup { Lineup }
 import ./rules/losses { Outlook }
 import ./rules/refusals { Refusal }
 import ./rules/sample
-import ./rules/schedule { Schedule }
 import ./rules/standing
 import ./rules/workdays { Day }
 
@@ -43,7 +43,8 @@ pub live is_unsaved = @store.has_failed
 pub live can_undo = @history.can_undo() and not @is_unreadable
 pub live can_redo = @history.can_redo() and not @is_unreadable
 
-pub live schedule = Schedule { pace: @factory.pace, today: @today }
+pub live lineup = Lineup(@factory, @today)
+pub live schedule = @lineup.schedule
 
 pub var outlook = Outlook.usual
 

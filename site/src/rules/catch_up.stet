@@ -1,5 +1,6 @@
-// Whether a lot that starts today can catch its order's dye bath, and what else can be done.
+// Whether a new lot can catch its order's dye bath, and what else can be done.
 import ./factory { Factory }
+import ./lineup { Lineup }
 import ./lots { Part }
 import ./refusals { Refusal }
 import ./schedule { Schedule }
@@ -22,22 +23,22 @@ pub type Race =
   | already_run(bath: Size)
   | no_bath
 
-pub data CatchUp { race: Race, ways: List<Way>, best: Way }
+pub data CatchUp { starts_on: Day, race: Race, ways: List<Way>, best: Way }
 
 // A new bath is put `days_to_wait` after the lot is ready, which gives others time to catch it.
 pub fn CatchUp.new(
   factory: Factory,
   order: Size,
   socks: BySize,
-  today: Day,
+  lineup: Lineup,
   days_to_wait: Int = 0,
 ) -> CatchUp {
-  schedule = Schedule { pace: factory.pace, today }
-  part = Part { socks, stage: :knitting, since: today, bath: factory.baths.size }
+  (schedule, starts_on) = (lineup.schedule, lineup.next_start)
+  part = Part { socks, stage: :knitting, since: starts_on, bath: factory.baths.size }
   race = race_for(factory, order, schedule, part)
-  ways = choices(factory, order, race, schedule.ready_day(part), today)
-    .map(dyeing => way_for(factory, dyeing, schedule, part, days_to_wait))
-  CatchUp { race, best: best_of(ways, factory.orders[order].due), ways }
+  ways = choices(factory, order, race, schedule.ready_day(part), schedule.today)
+    .map(dyeing => way_for(factory, dyeing, lineup, part, days_to_wait))
+  CatchUp { starts_on, race, best: best_of(ways, factory.orders[order].due), ways }
 }
 
 // If an order has several baths to come, the race is for the first that can be caught.
@@ -87,13 +88,8 @@ fn choices(factory: Factory, order: Size, race: Race, ready: Day, today: Day) ->
   found
 }
 
-fn way_for(
-  factory: Factory,
-  dyeing: Dyeing,
-  schedule: Schedule,
-  part: Part,
-  days_to_wait: Int,
-) -> Way {
+fn way_for(factory: Factory, dyeing: Dyeing, lineup: Lineup, part: Part, days_to_wait: Int) -> Way {
+  schedule = lineup.schedule
   dyed_on = match dyeing {
     :share(bath) | :join(bath) => factory.baths[bath].day
     :hold(_) => schedule.ready_day(part)
@@ -104,23 +100,19 @@ fn way_for(
     dyeing,
     dyed_on,
     finished_on: schedule.finish_day(part, dyed_on),
-    made_late: if dyeing is :hold(held) {
-      made_late(factory, held, dyed_on, schedule.today)
-    } else {
-      []
-    },
+    made_late: if dyeing is :hold(held) { made_late(factory, held, dyed_on, lineup) } else { [] },
   }
 }
 
 // The orders that would be late, or later than they are, if a bath were moved to this day.
-pub fn made_late(factory: Factory, bath: Size, day: Day, today: Day) -> List<Size> {
-  schedule = Schedule { pace: factory.pace, today }
+pub fn made_late(factory: Factory, bath: Size, day: Day, lineup: Lineup) -> List<Size> {
+  schedule = lineup.schedule
   var orders = List<Size>()
   for card in factory.cards() {
     if card.part.bath != bath or orders.has(card.order) { continue }
-    limit =
-      max(factory.orders[card.order].due, schedule.finish_day(card.part, factory.baths[bath].day))
-    if schedule.finish_day(card.part, day) > limit { orders.push(card.order) }
+    part = lineup.timed(card)
+    limit = max(factory.orders[card.order].due, schedule.finish_day(part, factory.baths[bath].day))
+    if schedule.finish_day(part, day) > limit { orders.push(card.order) }
   }
 
   orders

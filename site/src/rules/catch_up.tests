@@ -17,7 +17,9 @@ fn with_bath_on(day: Day) -> Factory {
   factory
 }
 
-fn extra_lot(factory: Factory) -> CatchUp { CatchUp(factory, 0, medium(24), monday) }
+fn extra_lot(factory: Factory) -> CatchUp {
+  CatchUp(factory, 0, medium(24), Lineup(factory, monday))
+}
 
 test "a lot that's ready by the day of the shared bath goes into it" {
   expect extra_lot(with_bath_on(wednesday)).race == :in_time(0, 0)
@@ -94,6 +96,6 @@ test "holding a bath is blamed once for each order that it delays, and for no ot
 
   // Order 3 is late anyway, since its lot won't be ready until Wednesday.
   factory.start_lot(3, medium(12), :join(0), monday)
-  expect made_late(factory, 0, wednesday, monday) == [1]
-  expect made_late(factory, 0, thursday, monday) == [1, 3]
+  expect made_late(factory, 0, wednesday, Lineup(factory, monday)) == [1]
+  expect made_late(factory, 0, thursday, Lineup(factory, monday)) == [1, 3]
 }

@@ -4,6 +4,7 @@ import ./by_hand
 import ./catch_up { Way }
 import ./factory { Booking, Factory, Order, PartId, is_corrected }
 import ./forecast { Forecast, a_shortfall_is_knitted_once }
+import ./lineup { Lineup }
 import ./losses { Outlook, usual_loss }
 import ./lots { Count, Lot, Part, Tally }
 import ./schedule { Pace }

@@ -1,7 +1,8 @@
 // Plays random changes against a model that follows each sock by itself.
 import json
 import ./catch_up { CatchUp }
-import ./fixtures { medium, monday, order_of }
+import ./factory { Card }
+import ./fixtures { first_part, medium, monday, order_of }
 import ./ledger { Balance }
 import ./lines { Lines }
 import ./lineup { Lineup }
@@ -118,7 +119,7 @@ fn Game.make(edit self, change: Change, is_allowed: Bool) {
 }
 
 fn Game.start(edit self, order: Size, socks: BySize, pick: Pick) {
-  ways = CatchUp(@factory, order, socks, @model.today).ways
+  ways = CatchUp(@factory, order, socks, Lineup(@factory, @model.today)).ways
   way = ways[pick % ways.size]
   if way.dyeing is :hold(held) {
     expect @model.baths[held].day >= @model.today and @model.move_bath(held, way.dyed_on)
@@ -352,7 +353,7 @@ test "a forecast has each sock's chance of passing the stages that it has left" 
 ) {
   Game { factory, model, .. } = play(steps)
   rates = List.filled_by(finished, stage => model.pass_rate("Rib", stage))
-  for line in Standing(factory, 0, :usual, model.today).lines {
+  for line in Standing(factory, 0, :usual, Lineup(factory, model.today)).lines {
     socks = model.socks.filter(
       sock => sock.order == 0 and sock.size == line.size and not sock.is_rejected
     )
@@ -375,7 +376,7 @@ test "a forecast lies between the finished pairs and what the socks could make" 
   outlook: Outlook,
 ) {
   game = play(steps)
-  for line in Standing(game.factory, 0, outlook, game.model.today).lines {
+  for line in Standing(game.factory, 0, outlook, Lineup(game.factory, game.model.today)).lines {
     left = game.model.socks.count(
       sock => sock.order == 0 and sock.size == line.size and not sock.is_rejected
     )
@@ -390,19 +391,25 @@ test "every way that's offered can be taken, catches its bath and ends the short
 ) {
   game = play(steps)
   (before, today) = (game.factory, game.model.today + days)
-  short = Standing(before, 0, outlook, today)
+  short = Standing(before, 0, outlook, Lineup(before, today))
   (some(socks), some(plan)) = (short.proposal, short.catch_up) else return
   expect plan.best.made_late.is_empty()
 
   for way in plan.ways {
     after = Change.start_lot(0, socks, way).applied_to(before, today)
-    expect Standing(after, 0, outlook, today).proposal == BySize {}
-    expect standing.timing(after, after.lots[before.lots.size].parts[0], today) is :on_time(_)
+    expect Standing(after, 0, outlook, Lineup(after, today)).proposal == BySize {}
+    started = Card {
+      id: first_part(after.lots[before.lots.size].number),
+      order: 0,
+      part: after.lots[before.lots.size].parts[0],
+    }
+
+    expect standing.timing(after, Lineup(after, today), started) is :on_time(_)
   }
 }
 
 fn finish_of(factory: Factory, order: Size, today: Day) -> Day {
-  Standing(factory, order, :usual, today).finish_day else today
+  Standing(factory, order, :usual, Lineup(factory, today)).finish_day else today
 }
 
 test "a way never makes another order late without naming it" (
@@ -411,7 +418,7 @@ test "a way never makes another order late without naming it" (
 ) {
   game = play(steps)
   (before, today) = (game.factory, game.model.today)
-  for way in CatchUp(before, 0, medium(socks), today).ways {
+  for way in CatchUp(before, 0, medium(socks), Lineup(before, today)).ways {
     after = Change.start_lot(0, medium(socks), way).applied_to(before, today)
     for other in 1..3 {
       limit = max(before.orders[other].due, finish_of(before, other, today))
@@ -426,7 +433,8 @@ test "no sock of a covered order is bound for a bath that has run, has gone or i
   var game = Game(BySize(150, 80, 120), BySize(30, 30, 30))
   for step in steps {
     game.take_step(step)
-    Standing { status, order, .. } = Standing(game.factory, 0, :usual, game.model.today)
+    Standing { status, order, .. } =
+      Standing(game.factory, 0, :usual, Lineup(game.factory, game.model.today))
     if status != :covered or order.is_closed { continue }
     for sock in game.model.socks {
       if sock.order != 0 or sock.is_rejected or sock.stage >= Int(Stage.dyeing) { continue }

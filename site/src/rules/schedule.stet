@@ -66,11 +66,12 @@ pub fn Schedule.ready_day(self, part: Part) -> Day {
 
 // The working days that a part would wait for a bath. It's negative if the part would be late.
 pub fn Schedule.days_to_spare(self, part: Part, bath_day: Day) -> Int {
-  // A new lot catches a bath just if there's time to knit it and close its toes before that day.
+  // A new lot catches a bath just if there's time to knit it and close its toes, from the day
+  // that it gets a line.
   spec socks = part.socks.total()
-  claim if part.stage == :knitting and part.since == @today and socks > 0 {
+  claim if part.stage == :knitting and part.since >= @today and socks > 0 {
     result
-      == workdays.between(@today, bath_day)
+      == workdays.between(part.since, bath_day)
         - @pace.days(:knitting, socks)
         - @pace.days(:toe_closing, socks)
   }
@@ -101,9 +102,9 @@ pub fn Schedule.last_start(self, bath_day: Day) -> Day {
 
 pub data Span { key stage: Stage, first: Day, days: Int }
 
-// The days that a lot would spend at each stage, if it started today.
-pub fn Schedule.route(self, socks: Int, bath_day: Day) -> List<Span> {
-  var spans = List<Span>(), first = workdays.plus(@today, 0)
+// The days that a lot would spend at each stage, if it got a line on this day.
+pub fn Schedule.route(self, socks: Int, starts_on: Day, bath_day: Day) -> List<Span> {
+  var spans = List<Span>(), first = workdays.plus(starts_on, 0)
   for stage in stages.working {
     if stage == :dyeing { first = max(first, bath_day) }
     days = @pace.days(stage, socks)

@@ -40,7 +40,7 @@ test "a lot is finished after its bath, boarding and pairing" {
 test "a route ends on the day that the lot is finished" (socks: SocksADay, wait: u8, start: u8) {
   schedule = Schedule { pace: Pace {}, today: monday + start }
   bath_day = workdays.plus(monday, wait)
-  last = schedule.route(socks, bath_day)[4]
+  last = schedule.route(socks, schedule.today, bath_day)[4]
   part = part_at(:knitting, socks, since: schedule.today)
   expect workdays.plus(last.first, last.days - 1) == schedule.finish_day(part, bath_day)
 }

@@ -1,23 +1,23 @@
 // How each card and each order stands, all things considered.
 import ./by_hand
 import ./catch_up { CatchUp }
-import ./factory { Factory, Order }
+import ./factory { Card, Factory, Order }
 import ./forecast { Forecast, expected_pairs_are_those_by_hand }
 import ./ledger
+import ./lineup { Lineup }
 import ./losses { Outlook, Survival }
-import ./lots { Part }
-import ./schedule { Schedule }
 import ./sizes { BySize, SockSize }
 import ./workdays { Day }
 
-// Where a part stands with its dye bath.
+// Where a card stands with its dye bath.
 pub type Timing = on_time(days_to_spare: Int) | behind(days: Int) | missed | waiting | dyed
 
-pub fn timing(factory: Factory, part: Part, today: Day) -> Timing {
+pub fn timing(factory: Factory, lineup: Lineup, card: Card) -> Timing {
+  part = lineup.timed(card)
   if factory.is_dyed(part) { return :dyed }
   if factory.has_missed_bath(part) { return :missed }
   if part.stage == :dyeing { return :waiting }
-  spare = Schedule { pace: factory.pace, today }.days_to_spare(part, factory.baths[part.bath].day)
+  spare = lineup.schedule.days_to_spare(part, factory.baths[part.bath].day)
   if spare < 0 { :behind(-spare) } else { :on_time(spare) }
 }
 
@@ -58,7 +58,7 @@ pub data Standing {
   extra_socks_underway: Int,
 }
 
-pub fn Standing.new(factory: Factory, id: Size, outlook: Outlook, today: Day) -> Standing {
+pub fn Standing.new(factory: Factory, id: Size, outlook: Outlook, lineup: Lineup) -> Standing {
   spec ordered = factory.orders[id].pairs
   spec survival = losses.survival(factory, factory.orders[id].style, outlook)
   spec is_started = factory.lots.count(lot => lot.order == id) > 0
@@ -93,7 +93,7 @@ pub fn Standing.new(factory: Factory, id: Size, outlook: Outlook, today: Day) ->
 
   proposal = forecast.proposal()
   underway = factory.cards().filter(card => card.order == id and card.part.stage != :finished)
-  finish_day = underway.map(card => finish_day_of(factory, card.part, today)).max()
+  finish_day = underway.map(card => finish_day_of(factory, lineup, card)).max()
 
   status: Status = if forecast.lots.is_empty() {
     :not_started
@@ -101,7 +101,7 @@ pub fn Standing.new(factory: Factory, id: Size, outlook: Outlook, today: Day) ->
     :complete
   } else if lines.any(line => line.missing > 0) {
     :short
-  } else if underway.any(card => timing(factory, card.part, today) is :behind(_) | :missed) {
+  } else if underway.any(card => timing(factory, lineup, card) is :behind(_) | :missed) {
     :bath_trouble
   } else if finish_day is some(day) and day > order.due {
     :late
@@ -116,7 +116,7 @@ pub fn Standing.new(factory: Factory, id: Size, outlook: Outlook, today: Day) ->
     status,
     proposal,
     catch_up: if proposal is some(socks) and socks.total() > 0 {
-      CatchUp(factory, id, socks, today)
+      CatchUp(factory, id, socks, lineup)
     } else {
       none
     },
@@ -128,9 +128,10 @@ pub fn Standing.new(factory: Factory, id: Size, outlook: Outlook, today: Day) ->
 }
 
 pub fn of_open_orders(factory: Factory, outlook: Outlook, today: Day) -> List<Standing> {
+  lineup = Lineup(factory, today)
   var standings = List<Standing>()
   for id, order in factory.orders {
-    if not order.is_closed { standings.push(Standing(factory, id, outlook, today)) }
+    if not order.is_closed { standings.push(Standing(factory, id, outlook, lineup)) }
   }
 
   standings.sorted_by(it => it.order.due)
@@ -150,10 +151,12 @@ fn line_for(forecast: Forecast, size: SockSize) -> Line {
   }
 }
 
-fn finish_day_of(factory: Factory, part: Part, today: Day) -> Day {
+fn finish_day_of(factory: Factory, lineup: Lineup, card: Card) -> Day {
+  (part, schedule) = (lineup.timed(card), lineup.schedule)
+
   // A bath may have been run ahead of its day.
-  bath_day = if factory.has_run(part.bath) { today } else { factory.baths[part.bath].day }
-  Schedule { pace: factory.pace, today }.finish_day(part, bath_day)
+  bath_day = if factory.has_run(part.bath) { schedule.today } else { factory.baths[part.bath].day }
+  schedule.finish_day(part, bath_day)
 }
 
 proof fn line_is_right(forecast: Forecast, factory: Factory, id: Size, size: SockSize) {

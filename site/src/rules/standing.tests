@@ -2,7 +2,9 @@ import ./fixtures { advance, first_part, medium, monday, order_of }
 import ./lots { Tally }
 import ./sample
 
-fn status_on(factory: Factory, today: Day) -> Status { Standing(factory, 0, :usual, today).status }
+fn status_on(factory: Factory, today: Day) -> Status {
+  Standing(factory, 0, :usual, Lineup(factory, today)).status
+}
 
 test "an order's status follows its lot through the factory" {
   var factory = Factory()
@@ -26,7 +28,7 @@ test "an order's status follows its lot through the factory" {
 test "the sample tells the same story on every day of the week" {
   today = monday + each(0..7)
   factory = sample.build(today)
-  standings = [2, 3, 4, 5, 6].map(id => Standing(factory, id, :usual, today))
+  standings = [2, 3, 4, 5, 6].map(id => Standing(factory, id, :usual, Lineup(factory, today)))
   expect standings.map(it => it.status) == [:short, :short, :covered, :covered, :covered]
   expect standings.filter_map(it => it.catch_up?.race) == [:in_time(2, 1), :too_late(3, 1)]
   expect standings.map(it => it.extra_socks_underway) == [0, 0, 84, 0, 0]
@@ -39,7 +41,7 @@ test "socks in a bath that was run early don't wait for its day" {
   factory.start_lot(0, medium(12), :join(0), monday)
   advance(edit factory, 101, [0, 0])
   advance(edit factory, 102, [0, 0, 0])
-  expect Standing(factory, 0, :usual, monday).finish_day == monday + 2
+  expect Standing(factory, 0, :usual, Lineup(factory, monday)).finish_day == monday + 2
 }
 
 test "an order isn't covered by socks that have missed their bath" {
@@ -59,7 +61,7 @@ test "counting out the first socks of a lot doesn't get the last ones to their b
   factory.add_order(order_of(medium(1300)))
   factory.start_lot(0, medium(3000), :new_bath(monday + 4), monday)
   factory.count(first_part(101), Tally { good: medium(1800), rejected: medium(0) }, monday + 2)
-  expect timing(factory, factory.lots[0].parts[1], monday + 2) == :behind(2)
+  expect timing(factory, Lineup(factory, monday + 2), factory.queued()[0]) == :behind(2)
   expect status_on(factory, monday + 2) == :bath_trouble
 }
 

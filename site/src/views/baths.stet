@@ -69,7 +69,7 @@ view Booked(card: Card) {
 
   <li>
     <div>{words.lot(card.id)}<small>"{order.customer} · {card.part.stage.label}"</small></div>
-    match standing.timing(state.factory, card.part, state.today) {
+    match standing.timing(state.factory, state.lineup, card) {
       _ if order.is_closed => <span class="badge">"Order closed"</span>
       :on_time(0) => <span class="badge warning">"No time to spare"</span>
       :on_time(days) => <span class="badge success">"{words.days(days)} to spare"</span>

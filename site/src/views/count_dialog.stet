@@ -3,6 +3,7 @@ import unicode
 import widgets/dialog
 import ../dialogs
 import ../rules/factory { Card, Factory }
+import ../rules/lineup { Lineup }
 import ../rules/lots { Tally }
 import ../rules/sizes { BySize, Quantity, SockSize }
 import ../rules/standing { Standing }
@@ -90,7 +91,7 @@ view SizeEntry(size: SockSize, socks: Quantity, edit entry: Entry) {
 }
 
 view Consequences(card: Card, after: Factory) {
-  missing = Standing(after, card.order, :usual, state.today).missing_pairs()
+  missing = Standing(after, card.order, :usual, Lineup(after, state.today)).missing_pairs()
   bath = card.part.bath
 
   if after.has_run(bath) and not state.factory.has_run(bath) {

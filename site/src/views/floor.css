@@ -11,6 +11,7 @@
 
 .stage > header { display: grid; grid-template-columns: 1fr auto; align-items: baseline; line-height: 1.25; padding: 0.15rem 0.3rem 0.5rem }
 h3 { font-size: 1.1rem }
+.total, .lines { text-align: end }
 [lang="pt"] { font-style: italic }
 
 /* These restyle the list, the rows and the handles of extra/sortable. */

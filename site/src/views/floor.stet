@@ -11,7 +11,12 @@ import ./words
 
 pub view Floor() {
   live cards = state.factory.cards()
-  live columns = Stage.all.map(stage => @cards.filter(card => card.part.stage == stage))
+  live columns = Stage.all.map(stage => if stage == :knitting {
+    state.factory.queued()
+  } else {
+    @cards.filter(card => card.part.stage == stage)
+  })
+
   live board =
     sortable.board(@columns, card => card.id, card => words.lot(card.id), on.move: drop(value))
 
@@ -28,6 +33,11 @@ pub view Floor() {
             <h3>{stage.label}</h3>
             <small class="total">{words.socks(socks)}</small>
             <small lang="pt">{stage.portuguese}</small>
+            if stage == :knitting and state.factory.pace.lines is some(lines) {
+              <small class="lines">
+                "{state.lineup.busy_lines} of {lines.with_noun("line", "lines")} busy"
+              </small>
+            }
           </header>
           <sortable.Column board={@board} index={index} label={stage.label} class="lots">
             view row(card) { <LotCard card={card}/> }

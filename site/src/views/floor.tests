@@ -1,4 +1,5 @@
-import test_tabs { css, open_tab }
+import test_tabs { css, open_tab, wait }
+import ./helpers { days_to_spare, open_empty_board, open_one_line, queue, set_lines, start_order }
 
 with test_tabs
 
@@ -65,4 +66,77 @@ test "the Extra badge is inside its card, and clear of its title and its handle"
       expect not badge.overlaps(tab.bounding_box(other))
     }
   }
+}
+
+test "six lots that were all covered are late once they have to share two lines" {
+  set_time_limit(120s)
+  tab = open_empty_board()
+  for name in ["A", "B", "C", "D", "E", "F"] { start_order(tab, name, "Atlantic navy", "270") }
+  unlimited = List.filled_by(6, at => "Lot {101 + at} | Bath 1 on Wed 3 Mar")
+  expect queue(tab) == unlimited and tab.count(css(".lines")) == 0
+
+  set_lines(tab, "2")
+  expect tab.texts(css(".lines")) == ["2 of 2 lines busy"]
+  expect queue(tab) == [
+    "Lot 101 | Bath 1 on Wed 3 Mar",
+    "Lot 102 | Bath 1 on Wed 3 Mar",
+    "Lot 103 | Waiting, starts Tue 2 Mar | 1 day late for Bath 1",
+    "Lot 104 | Waiting, starts Tue 2 Mar | 1 day late for Bath 1",
+    "Lot 105 | Waiting, starts Wed 3 Mar | 2 days late for Bath 1",
+    "Lot 106 | Waiting, starts Wed 3 Mar | 2 days late for Bath 1",
+  ]
+  expect tab.texts(css(".order .badge")).join(", ")
+    == "Covered, Covered" + ", Missing a bath".repeat(4)
+  expect tab.texts(css(".order .figures")) == List.filled(6, "271 / 270")
+  expect not tab.screen().contains("Plan knitting")
+
+  tab.click("Undo")
+  expect queue(tab) == unlimited and tab.texts(css(".order .badge")) == List.filled(6, "Covered")
+}
+
+test "a card keeps its line through a count and while it's overdue, and gets it back" {
+  set_time_limit(120s)
+  tab = open_one_line()
+  wait(24h)
+  tab.click("Count Lot 101")
+  tab.type("Rejected in 39–42", "12")
+  tab.type("Good in 39–42", "588")
+  tab.click("Move to toe closing")
+  expect queue(tab) == [
+    "Lot 101/2 | Bath 1 on Mon 8 Mar",
+    "Lot 102 | Waiting, starts Thu 4 Mar | Bath 2 on Mon 8 Mar",
+  ]
+
+  wait(72h)
+  overdue: List<Text> = [
+    "Lot 101/2 | 1 day late for Bath 1",
+    "Lot 102 | Waiting, starts Mon 8 Mar | 2 days late for Bath 2",
+  ]
+  expect queue(tab) == overdue
+
+  for step in ["Count Lot 101/2", "Move to toe closing"] { tab.click(step) }
+  expect queue(tab) == ["Lot 102 | 1 day late for Bath 2"]
+
+  for step in ["History of Lot 101", "Take back the last count", "Take it back"] { tab.click(step) }
+  expect queue(tab) == overdue
+}
+
+test "a closed order gives up its line, and comes back at the bottom with the day that it had" {
+  set_time_limit(120s)
+  tab = open_one_line()
+  wait(24h)
+  for step in ["Details for A", "Close order", "Close it"] { tab.click(step) }
+  expect queue(tab) == ["Lot 102 | Bath 2 on Mon 8 Mar"]
+  expect days_to_spare(tab) == ["2 days to spare"]
+
+  for step in ["Sock count", "Reopen A", "Board"] { tab.click(step) }
+  expect queue(tab) == [
+    "Lot 102 | Bath 2 on Mon 8 Mar",
+    "Lot 101 | Waiting, starts Wed 3 Mar | 1 day late for Bath 1",
+  ]
+
+  set_lines(tab, "2")
+  expect queue(tab) == ["Lot 102 | Bath 2 on Mon 8 Mar", "Lot 101 | Bath 1 on Mon 8 Mar"]
+  expect tab.texts(css(".order .badge")) == ["Covered", "Covered"]
+  expect tab.texts(css(".order .advice")) == List.filled(2, "It should be finished on Wed 10 Mar.")
 }

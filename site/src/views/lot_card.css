@@ -15,6 +15,8 @@ dt { font-size: 0.68rem; color: var(--muted-foreground) }
 dd { margin: 0; font-weight: 600 }
 .zero dd { font-weight: 400; color: var(--muted-foreground) }
 
+.lot > .wait { padding: 0.1rem 0.3rem; border: 1px dashed var(--input); border-radius: 4px; color: var(--foreground); text-align: center }
+
 .booking { display: flex; align-items: center; justify-content: space-between; min-height: 1.65rem; margin-block: -0.25rem }
 .timing.danger, .timing.warning { font-weight: 600 }
 

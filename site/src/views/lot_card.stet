@@ -31,6 +31,9 @@ pub view LotCard(card: Card) {
         </div>
       }
     </dl>
+    if state.lineup.waits_until(card) is some(day) {
+      <small class="wait">"Waiting, starts {words.day(day)}"</small>
+    }
     <div class="booking">
       <BathNote card={card}/>
       if not state.factory.is_dyed(card.part) {
@@ -71,7 +74,7 @@ view BathNote(card: Card) {
   bath = state.factory.baths.get(card.part.bath) else return
   name = words.bath(card.part.bath)
 
-  match standing.timing(state.factory, card.part, state.today) {
+  match standing.timing(state.factory, state.lineup, card) {
     :dyed => <small class="timing">"Dyed in {name}"</small>
     :waiting if bath.day < state.today => <small class="timing warning">
       "{name} was due {words.day(bath.day)}"

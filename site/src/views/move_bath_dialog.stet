@@ -31,8 +31,8 @@ pub view MoveBathDialog(bath: Size) {
 
 view Warnings(bath: Size, after: Factory) {
   booked = after.cards().filter(card => card.part.bath == bath)
-  behind = booked.filter(card => standing.timing(after, card.part, state.today) is :behind(_))
-  late = catch_up.made_late(state.factory, bath, after.baths[bath].day, state.today)
+  behind = booked.filter(card => standing.timing(after, state.lineup, card) is :behind(_))
+  late = catch_up.made_late(state.factory, bath, after.baths[bath].day, state.lineup)
 
   if not behind.is_empty() {
     <p class="alert warning">"{words.lots(behind)} wouldn't be ready."</p>

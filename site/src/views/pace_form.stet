@@ -15,10 +15,15 @@ pub view PaceForm(saved: Pace) {
       <PaceField label="Toe closing" socks={edit @pace.toe_closing}/>
       <PaceField label="Boarding" socks={edit @pace.boarding}/>
       <PaceField label="Pairing" socks={edit @pace.pairing}/>
+      <label>
+        "Knitting lines"
+        <input class="lines" inputmode="numeric" placeholder="No limit" value={edit @pace.lines}/>
+      </label>
       <button class="primary" disabled={@pace == saved}>"Save pace"</button>
+      <small class="refusal danger">"Enter 1 to 99 whole lines, or leave that blank."</small>
       <small>
         "A stage takes whole days, from Monday to Friday, and a bath takes one. "
-        "Lots aren't expected to queue for machines."
+        "The knitting pace is one line's. Lots wait for a line, but don't queue at later stages."
       </small>
     </form>
   </section>

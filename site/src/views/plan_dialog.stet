@@ -2,6 +2,7 @@
 import widgets/dialog
 import ../dialogs
 import ../rules/catch_up { CatchUp, Dyeing, Way }
+import ../rules/lineup { Lineup }
 import ../rules/schedule { Schedule }
 import ../rules/sizes { BySize }
 import ../rules/standing { Standing }
@@ -18,7 +19,7 @@ pub view PlanDialog(standing: Standing) {
   var days_to_wait = 0
 
   live socks = @typed.quantities()
-  live plan = CatchUp(state.factory, standing.id, @socks, state.today, days_to_wait: @days_to_wait)
+  live plan = CatchUp(state.factory, standing.id, @socks, state.lineup, days_to_wait: @days_to_wait)
   live way = @plan.ways.first_where(it => it.dyeing == @choice) else @plan.best
   live trial = state.try_out(:start_lot(standing.id, @socks, @way))
 
@@ -54,7 +55,8 @@ pub view PlanDialog(standing: Standing) {
             />
           </label>
         }
-        missing = Standing(after, standing.id, state.outlook, state.today).missing_pairs()
+        missing =
+          Standing(after, standing.id, state.outlook, Lineup(after, state.today)).missing_pairs()
         <p
           class="alert outcome"
           class.warning={missing > 0}
@@ -104,7 +106,10 @@ view Ways(plan: CatchUp, chosen: Way, socks: Int, due: Day, on.choose: Dyeing) {
           if way.finished_on > due { ", late" }
         </span>
         <small class.danger={not way.made_late.is_empty()}>{remark_on(way)}</small>
-        <timeline.Track scale={scale} route={state.schedule.route(socks, way.dyed_on)}/>
+        <timeline.Track
+          scale={scale}
+          route={state.schedule.route(socks, plan.starts_on, way.dyed_on)}
+        />
       </label>
     }
     <timeline.Key scale={scale}/>

@@ -12,9 +12,10 @@ import ./words
 pub view RebookDialog(card: Card) {
   // This is none for a new bath.
   var picked = other_baths(card).first_where(
-    bath => state.schedule.days_to_spare(card.part, state.factory.baths[bath].day) >= 0
+    bath => state.schedule.days_to_spare(state.lineup.timed(card), state.factory.baths[bath].day)
+      >= 0
   )
-  var new_day: Day? = state.schedule.ready_day(card.part)
+  var new_day: Day? = state.schedule.ready_day(state.lineup.timed(card))
 
   // Another tab may run or empty the bath that was picked.
   live chosen = other_baths(card).first_where(bath => bath == @picked)
@@ -53,8 +54,9 @@ pub view RebookDialog(card: Card) {
 }
 
 view Outcome(card: Card, day: Day) {
-  spare = state.schedule.days_to_spare(card.part, day)
-  finish = state.schedule.finish_day(card.part, day)
+  part = state.lineup.timed(card)
+  spare = state.schedule.days_to_spare(part, day)
+  finish = state.schedule.finish_day(part, day)
   is_late = finish > state.factory.orders[card.order].due
 
   <p class="alert outcome" class.warning={spare < 0 or is_late} role="status">

@@ -41,7 +41,7 @@ pub const unsettled_counts =
   "A count that leaves socks behind stays out of these rates until they've all been counted out of "
     + "that stage too. Its rejects leave its own order's forecast at once."
 
-// Says whether socks that were started today would catch their order's bath.
+// Says whether a new lot would catch their order's bath.
 pub fn race(outcome: Race) -> Text {
   match outcome {
     :in_time(id, 0) => "They'd catch {bath(id)} with no time to spare."

@@ -12,7 +12,7 @@ pub fn starting_a_proposal_ends_it(
 ) -> Bool {
   claim result
 
-  socks = Standing(before, order, outlook, today).proposal else return true
+  socks = Standing(before, order, outlook, Lineup(before, today)).proposal else return true
   after = Change.start_lot(order, socks, way).applied_to(before, today) catch _ { return true }
   (was, now) = (Forecast(before, order, outlook), Forecast(after, order, outlook))
   spec extra = after.lots[before.lots.size]
@@ -24,7 +24,7 @@ pub fn starting_a_proposal_ends_it(
   prove not before.has_run(extra.parts[0].bath)
   prove by_hand.parts_of(after, order) == by_hand.parts_of(before, order) + [extra.parts[0]]
   proof a_shortfall_is_knitted_once(was, now, extra, extra.parts[0])
-  Standing(after, order, outlook, later).proposal == BySize {}
+  Standing(after, order, outlook, Lineup(after, later)).proposal == BySize {}
 }
 
 proof fn a_new_lot_leaves_the_losses(
