@@ -27,6 +27,7 @@ pub type Change =
   | cancel_lot(lot: Int)
   | rebook(PartId, Booking)
   | move_bath(Size, Day)
+  | move_card(lot: Int, above: Int?)
   | set_pace(Pace)
   | count(PartId, Tally)
   | start_lot(order: Size, socks: BySize, way: Way)
@@ -109,6 +110,7 @@ pub fn Change.applied_to(self, take factory: Factory, today: Day) -> Factory {
     :cancel_lot(lot) => factory.cancel_lot(lot)
     :rebook(id, booking) => factory.rebook(id, booking, today)
     :move_bath(bath, day) => factory.move_bath(bath, day, today)
+    :move_card(lot, above) => factory.move_card(lot, above)
     :set_pace(pace) => factory.pace = pace
     :count(id, tally) => factory.count(id, tally, today)
     :start_lot(order, socks, way) => way.start(edit factory, order, socks, today)

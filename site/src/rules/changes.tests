@@ -28,6 +28,7 @@ type Step =
   | move_bath(bath: Pick, days_on: Pick)
   | close_or_reopen(order: Pick)
   | set_lines(lines: Pick, daily: Few)
+  | move_card(lot: Pick, above: Pick?)
   | wait(days: Pick)
 
 type Game { factory: Factory, model: Model, knitting: QueueModel = QueueModel {} }
@@ -91,6 +92,12 @@ fn Game.take_step(edit self, step: Step) {
       (order, was_closed) = (pick % 3, @model.orders[pick % 3].is_closed)
       @model.orders[order].is_closed = not was_closed
       @make(if was_closed { :reopen_order(order) } else { :close_order(order) }, true)
+    }
+    :move_card(pick, other) => {
+      (lot, above) = (101 + pick % lots, other.map(it => 101 + it % lots))
+      queued = @knitting.forecast(@model).map(turn => turn.lot)
+      is_allowed = queued.has(lot) and above != lot and queued.has(above else lot)
+      @make(:move_card(lot, above), is_allowed)
     }
     :set_lines(pick, daily) => {
       @make(:set_pace(Pace { knitting: daily, lines: Lines.of(pick % 4) }), true)
@@ -234,6 +241,7 @@ type QueueStep =
   | start(order: Pick, socks: Few, way: Pick)
   | count_some(card: Pick, staying: Few?)
   | take_back(lot: Pick)
+  | move_card(lot: Pick, above: Pick?)
   | next_day
   | other(Step)
 
@@ -249,6 +257,7 @@ fn Game.take_queue_step(edit self, step: QueueStep) {
       if not cards.is_empty() { @count(cards[card % cards.size].id, 0, staying else 0) }
     }
     :take_back(lot) => @take_step(:take_back(lot))
+    :move_card(lot, above) => @take_step(:move_card(lot, above))
     :next_day => @take_step(:wait(1))
     :other(other) => @take_step(other)
   }
@@ -265,6 +274,41 @@ test "the queue and its days are those of a model that knits a day at a time" (
   }
 
   expect Factory.from_saved(json.encode(game.factory)) == game.factory
+}
+
+// By the model, this has the days that each card would be late for a bath that has yet to run.
+fn Game.days_late(self) -> Map<Int, Int> {
+  var late = Map<Int, Int>()
+  for turn in @knitting.forecast(@model) {
+    for sock in @model.socks {
+      if sock.card.lot != turn.lot or sock.stage != 0 or sock.is_rejected { continue }
+      spare = workdays.between(turn.last_day, @model.baths[sock.booked_on].day) - 2
+      late[turn.lot] = if @model.has_run(sock.booked_on) { 0 } else { max(0, -spare) }
+    }
+  }
+
+  late
+}
+
+fn Game.expect_delays_since(self, before: Game) {
+  now = @days_late()
+  later = before.days_late()
+    .filter_map((lot, days) => if now[lot] > days { some((lot, now[lot])) } else { none })
+  delays = standing.delays(before.factory, @factory, @model.today)
+  expect delays.map(it => (it.card.lot, it.days)) == later
+}
+
+test "a move names just the cards that it makes later for their baths" (
+  lines: Pick,
+  steps: List<QueueStep>,
+  lot: Pick,
+  above: Pick?,
+) {
+  var game = Game.with_lines(lines)
+  for step in steps { game.take_queue_step(step) }
+  before = copy game
+  game.take_step(:move_card(lot, above))
+  game.expect_delays_since(before)
 }
 
 test "with lines blank, every card has the dates of its own socks, whatever is done" (

@@ -228,6 +228,21 @@ pub fn Factory.set_closed(edit self, order: Size, is_closed: Bool) {
   @orders[order].is_closed = is_closed
 }
 
+// Moves a lot's card in the Knitting column to just above another lot's, or else to the bottom.
+pub fn Factory.move_card(edit self, number: Int, above: Int?) {
+  claim identical(self, Factory { ..old self, queue: @queue })
+
+  var cards = @knitting_cards()
+  moved = cards.remove(@place_in(cards, number))
+  cards.insert(if above is some(other) { @place_in(cards, other) } else { cards.size }, moved)
+  @queue.rearrange(cards)
+}
+
+fn Factory.place_in(self, cards: [Card], number: Int) -> Size {
+  cards.find_where(card => card.id.lot == number and not @orders[card.order].is_closed)
+    else fail Refusal.not_found
+}
+
 // Gives the top cards of the queue a line each from today, and stops the rest. Every change ends
 // with this, since nothing else frees a line: a card that's overdue keeps its own.
 pub fn Factory.hand_out_lines(edit self, today: Day) {

@@ -39,6 +39,10 @@ pub fn QueueModel.follow(edit self, change: Change, model: Model) {
     :cancel_lot(lot) => @knits.retain(knit => knit.lot != lot)
     :reopen_order(order) =>
       @knits = @knits.filter(it => it.order != order) + @knits.filter(it => it.order == order)
+    :move_card(lot, above) => {
+      moved = @knits.remove(@place_of(lot))
+      @knits.insert(above.map(other => @place_of(other)) else @knits.size, moved)
+    }
     :count(id, _) => @recount(id.lot, model)
     :take_back(lot) => @recount(lot, model)
     else => {}
@@ -56,9 +60,13 @@ pub fn QueueModel.follow(edit self, change: Change, model: Model) {
   }
 }
 
+fn QueueModel.place_of(self, lot: Int) -> Size {
+  @knits.find_where(knit => knit.lot == lot) else panic("no such lot")
+}
+
 // A lot has fewer socks in knitting after a count, and more after one is taken back.
 fn QueueModel.recount(edit self, lot: Int, model: Model) {
-  at = @knits.find_where(knit => knit.lot == lot) else panic("no such lot")
+  at = @place_of(lot)
   before = copy @knits[at]
   socks =
     model.socks.count(sock => sock.card.lot == lot and sock.stage == 0 and not sock.is_rejected)

@@ -1,7 +1,7 @@
 // How each card and each order stands, all things considered.
 import ./by_hand
 import ./catch_up { CatchUp }
-import ./factory { Card, Factory, Order }
+import ./factory { Card, Factory, Order, PartId }
 import ./forecast { Forecast, expected_pairs_are_those_by_hand }
 import ./ledger
 import ./lineup { Lineup }
@@ -19,6 +19,27 @@ pub fn timing(factory: Factory, lineup: Lineup, card: Card) -> Timing {
   if part.stage == :dyeing { return :waiting }
   spare = lineup.schedule.days_to_spare(part, factory.baths[part.bath].day)
   if spare < 0 { :behind(-spare) } else { :on_time(spare) }
+}
+
+// A card that would be this many days late for its bath.
+pub data Delay { key card: PartId, bath: Size, days: Int }
+
+// The cards that a new order of the queue makes late for a bath that has yet to run, or later.
+pub fn delays(before: Factory, after: Factory, today: Day) -> List<Delay> {
+  (was, now) = (Lineup(before, today), Lineup(after, today))
+  var found = List<Delay>()
+  for card in before.queued() {
+    days = days_late(after, now, card)
+    if days > max(0, days_late(before, was, card)) and not after.has_run(card.part.bath) {
+      found.push(Delay { card: card.id, bath: card.part.bath, days })
+    }
+  }
+
+  found
+}
+
+fn days_late(factory: Factory, lineup: Lineup, card: Card) -> Int {
+  -lineup.schedule.days_to_spare(lineup.timed(card), factory.baths[card.part.bath].day)
 }
 
 // An order's figures for one size. `odd` is in socks, and the others are in pairs.

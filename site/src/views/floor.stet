@@ -3,8 +3,10 @@ import unicode
 import extra/sortable
 import widgets/toasts
 import ../dialogs
+import ../rules/changes { Change }
 import ../rules/factory { PartId }
 import ../rules/stages { Stage }
+import ../rules/standing
 import ../state
 import ./lot_card { LotCard }
 import ./words
@@ -23,7 +25,10 @@ pub view Floor() {
   <section>
     <header class="section-heading">
       <h2>"Factory floor"</h2>
-      <p>"Drag a lot to its next stage, and count what came through."</p>
+      <p>
+        "Drag a lot to its next stage, and count what came through. "
+        "Drag it up or down in Knitting to change its turn."
+      </p>
     </header>
     <div class="stages">
       for index, stage in Stage.all key stage {
@@ -54,6 +59,8 @@ fn drop(move: sortable.Move<PartId>) {
   steps = move.to.list - Int(card.part.stage)
   if steps == 1 {
     lot_card.move_onward(card)
+  } else if steps == 0 and card.part.stage == :knitting {
+    change_turn(move)
   } else if steps == 0 {
     toasts.show("Lots stay in the order that they were started.")
   } else if steps < 0 {
@@ -61,4 +68,22 @@ fn drop(move: sortable.Move<PartId>) {
   } else if card.part.stage.next() is some(next) {
     toasts.show("{words.lot(card.id)} has to go to {unicode.lower(next.label)} first.")
   }
+}
+
+fn change_turn(move: sortable.Move<PartId>) {
+  if move.to == move.from { return }
+
+  change = Change.move_card(move.id.lot, move.before?.lot)
+  news = "{words.lot(move.id)} is now number {move.to.index + 1} in the queue."
+  late = match state.try_out(change) {
+    :allowed(after) => standing.delays(state.factory, after, state.today)
+    :refused(_) => []
+  }
+
+  if late.is_empty() { return state.make(change, news) }
+  state.make_if_sure(change, news, state.Question {
+    title: "Move {words.lot(move.id)} in the queue?",
+    detail: words.delays(late),
+    accept: "Move it",
+  })
 }

@@ -1,5 +1,7 @@
-import test_tabs { css, open_tab, wait }
-import ./helpers { days_to_spare, open_empty_board, open_one_line, queue, set_lines, start_order }
+import test_tabs { BrowserTab, css, open_tab, wait }
+import ./helpers {
+  days_to_spare, open_empty_board, open_one_line, queue, restore, set_lines, start_order,
+}
 
 with test_tabs
 
@@ -139,4 +141,87 @@ test "a closed order gives up its line, and comes back at the bottom with the da
   expect queue(tab) == ["Lot 102 | Bath 2 on Mon 8 Mar", "Lot 101 | Bath 1 on Mon 8 Mar"]
   expect tab.texts(css(".order .badge")) == ["Covered", "Covered"]
   expect tab.texts(css(".order .advice")) == List.filled(2, "It should be finished on Wed 10 Mar.")
+}
+
+const dragged: List<Text> = [
+  "Lot 102 | Bath 2 on Mon 8 Mar",
+  "Lot 101 | Waiting, starts Thu 4 Mar | 1 day late for Bath 1",
+]
+
+fn drag_102_to_the_top(tab: BrowserTab) {
+  tab.point_at(css("h4", text: "Lot 102"), 5.0, 5.0)
+  tab.pointer_down()
+  tab.point_at(css("h4", text: "Lot 101"), 5.0, 5.0)
+  tab.pointer_up()
+}
+
+test "a drag that makes a card late names it and asks, and the card keeps the days that it had" {
+  set_time_limit(120s)
+  tab = open_one_line()
+  tab.resize(1440, 1000)
+  expect tab.texts(css("[data-stage=knitting] dd")) == ["0", "1,776", "0", "0", "600", "0"]
+  wait(48h)
+  before: List<Text> = [
+    "Lot 101 | Bath 1 on Mon 8 Mar",
+    "Lot 102 | Waiting, starts Thu 4 Mar | Bath 2 on Mon 8 Mar",
+  ]
+
+  drag_102_to_the_top(tab)
+  expect tab.is_visible("Lot 101 would be 1 day late for Bath 1.")
+  tab.click("Cancel")
+  expect queue(tab) == before
+
+  drag_102_to_the_top(tab)
+  tab.click("Move it")
+  expect queue(tab) == dragged and days_to_spare(tab) == ["1 day late", "1 day to spare"]
+  tab.click("Undo")
+  expect queue(tab) == before
+  tab.click("Redo")
+  tab.reload()
+  expect queue(tab) == dragged
+
+  for step in ["More", "Download a backup", "More", "Start an empty board", "Replace it"] {
+    tab.click(step)
+  }
+
+  restore(tab, tab.downloads()[0].text())
+  tab.click("Replace it")
+  expect queue(tab) == dragged and tab.texts(css(".lines")) == ["1 of 1 line busy"]
+}
+
+fn move_by_keys(tab: BrowserTab, name: Str, arrows: [Str]) {
+  tab.press_in("Move {name}", "enter")
+  for arrow in arrows { tab.press(arrow) }
+  tab.press("enter")
+}
+
+test "the keys move a card too, and a move that makes nothing later doesn't ask" {
+  set_time_limit(120s)
+  tab = open_one_line()
+  move_by_keys(tab, "Lot 101", ["down"])
+  expect tab.is_visible("Lot 101 would be 1 day late for Bath 1.")
+  tab.click("Move it")
+  expect tab.texts(css("[data-stage=knitting] h4")) == ["Lot 102", "Lot 101"]
+
+  move_by_keys(tab, "Lot 101", ["up"])
+  expect tab.texts(css("[data-stage=knitting] h4")) == ["Lot 101", "Lot 102"]
+  expect tab.count(css("dialog")) == 0 and tab.is_focused("Move Lot 101")
+}
+
+test "a card that's put back where it was, or moved at a later stage, changes nothing" {
+  tab = open_tab("/")
+  move_by_keys(tab, "Lot 106", ["down", "up"])
+  move_by_keys(tab, "Lot 103", ["down"])
+  expect tab.is_visible("Lots stay in the order that they were started.")
+  expect tab.is_disabled("Undo")
+}
+
+test "a move isn't made if another tab changes the board while it's asking" {
+  set_time_limit(120s)
+  (first, second) = (open_one_line(), open_tab("/"))
+  move_by_keys(first, "Lot 101", ["down"])
+  set_lines(second, "2")
+  first.click("Move it")
+  expect first.is_visible("The board changed in another tab, so nothing was done.")
+  expect second.texts(css("[data-stage=knitting] h4")) == ["Lot 101", "Lot 102"]
 }

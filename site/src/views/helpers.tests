@@ -93,3 +93,10 @@ pub fn rows(tab: BrowserTab, label: Str) -> List<Text> {
   cells = tab.texts(css("table[aria-label='{label}'] tbody tr > *"))
   cells.chunks(columns).map(row => row.join(" | "))
 }
+
+pub fn restore(tab: BrowserTab, backup: Str) {
+  tab.add_file("backup.json", "application/json", backup.bytes)
+  tab.click("More")
+  tab.click("Restore a backup")
+  tab.drop_files(css(".drop-zone"), ["backup.json"])
+}

@@ -1,5 +1,5 @@
 import test_tabs { BrowserTab, css, open_tab }
-import ./helpers { add_order, in_order }
+import ./helpers { add_order, in_order, restore }
 
 with test_tabs
 
@@ -10,13 +10,6 @@ fn count_lot_105(tab: BrowserTab) {
 
 fn is_boarding(tab: BrowserTab) -> Bool {
   tab.texts(css("[data-stage=boarding] h4")) == ["Lot 105"]
-}
-
-fn restore(tab: BrowserTab, backup: Str) {
-  tab.add_file("backup.json", "application/json", backup.bytes)
-  tab.click("More")
-  tab.click("Restore a backup")
-  tab.drop_files(css(".drop-zone"), ["backup.json"])
 }
 
 test "a count can be undone and redone, by the buttons or the keys" {

@@ -4,6 +4,7 @@ import zone
 import ../rules/catch_up { Race }
 import ../rules/factory { Card, Factory, PartId }
 import ../rules/losses { Share }
+import ../rules/standing { Delay }
 import ../rules/workdays { Day }
 import ../state
 
@@ -54,4 +55,8 @@ pub fn race(outcome: Race) -> Text {
 
 pub fn makes_late(factory: Factory, orders: [Size]) -> Text {
   "This makes lots late for {orders.map(id => factory.orders[id].customer).join(", ")}."
+}
+
+pub fn delays(late: [Delay]) -> Text {
+  late.map(it => "{lot(it.card)} would be {days(it.days)} late for {bath(it.bath)}.").join(" ")
 }
