@@ -49,8 +49,13 @@ legend { padding: 0; font-weight: 600; font-size: 1rem }
 .size-fields + small { margin-top: -0.75rem }
 .size-fields input { width: 100%; min-width: 0 }
 
+.turns { display: grid; grid-template-columns: repeat(auto-fit, minmax(min(15rem, 100%), 1fr)); gap: 0.4rem }
+.turns legend { margin-bottom: 0.4rem }
+.turn > strong { flex: 1 }
+.turn > small { flex: none; width: auto; margin: 0; padding: 0 }
+
 .choices { display: grid; gap: 0.4rem }
-.choice {
+.choice, .turn {
   display: flex;
   flex-wrap: wrap;
   align-items: center;
@@ -61,7 +66,7 @@ legend { padding: 0; font-weight: 600; font-size: 1rem }
   border-radius: 9px;
   cursor: pointer;
 }
-.choice:has(:checked) { border-color: var(--ring); box-shadow: 0 0 0 1px var(--ring) }
+:is(.choice, .turn):has(:checked) { border-color: var(--ring); box-shadow: 0 0 0 1px var(--ring) }
 .choice > strong { flex: 1 1 12rem }
 .choice > small, .choice > div { flex-basis: 100%; margin: 0; padding: 0 }
 

@@ -13,9 +13,21 @@ pub type Dyeing =
   | join(bath: Size)   // It goes into another order's bath of the same colour.
   | alone              // It gets a new bath.
 
+// Where a new lot joins the knitting queue.
+pub table Turn | label: Str {
+  last         | "Wait its turn"
+  first        | "Knit it first"
+}
+
 // One way to get a new lot dyed. `made_late` has the orders whose other lots it would push past
 // their due day, or further past it.
-pub data Way { key dyeing: Dyeing, dyed_on: Day, finished_on: Day, made_late: List<Size> }
+pub data Way {
+  key dyeing: Dyeing,
+  dyed_on: Day,
+  finished_on: Day,
+  made_late: List<Size>,
+  turn: Turn = :last,
+}
 
 pub type Race =
   | in_time(bath: Size, days_to_spare: Int)
@@ -23,7 +35,7 @@ pub type Race =
   | already_run(bath: Size)
   | no_bath
 
-pub data CatchUp { starts_on: Day, race: Race, ways: List<Way>, best: Way }
+pub data CatchUp { race: Race, ways: List<Way>, best: Way }
 
 // A new bath is put `days_to_wait` after the lot is ready, which gives others time to catch it.
 pub fn CatchUp.new(
@@ -32,13 +44,32 @@ pub fn CatchUp.new(
   socks: BySize,
   lineup: Lineup,
   days_to_wait: Int = 0,
+  turn: Turn = :last,
 ) -> CatchUp {
-  (schedule, starts_on) = (lineup.schedule, lineup.next_start)
-  part = Part { socks, stage: :knitting, since: starts_on, bath: factory.baths.size }
+  schedule = lineup.schedule
+  part = new_part(factory, socks, lineup, turn)
   race = race_for(factory, order, schedule, part)
   ways = choices(factory, order, race, schedule.ready_day(part), schedule.today)
-    .map(dyeing => way_for(factory, dyeing, lineup, part, days_to_wait))
-  CatchUp { starts_on, race, best: best_of(ways, factory.orders[order].due), ways }
+    .map(dyeing => way_for(factory, order, dyeing, turn, lineup, part, days_to_wait))
+  CatchUp { race, best: best_of(ways, factory.orders[order].due), ways }
+}
+
+// Whether a new lot would miss its order's bath by waiting its turn, and catch it by going first.
+pub fn must_go_first(factory: Factory, order: Size, socks: BySize, lineup: Lineup) -> Bool {
+  if lineup.has_free_line() { return false }
+  (waiting, first) =
+    (new_part(factory, socks, lineup, :last), new_part(factory, socks, lineup, :first))
+  race_for(factory, order, lineup.schedule, waiting) is :too_late(_, _)
+    and race_for(factory, order, lineup.schedule, first) is :in_time(_, _)
+}
+
+fn new_part(factory: Factory, socks: BySize, lineup: Lineup, turn: Turn) -> Part {
+  Part { socks, stage: :knitting, since: start_day(lineup, turn), bath: factory.baths.size }
+}
+
+// The day that a new lot would get a line.
+pub fn start_day(lineup: Lineup, turn: Turn) -> Day {
+  if turn == :first { workdays.plus(lineup.schedule.today, 0) } else { lineup.next_start }
 }
 
 // If an order has several baths to come, the race is for the first that can be caught.
@@ -88,7 +119,15 @@ fn choices(factory: Factory, order: Size, race: Race, ready: Day, today: Day) ->
   found
 }
 
-fn way_for(factory: Factory, dyeing: Dyeing, lineup: Lineup, part: Part, days_to_wait: Int) -> Way {
+fn way_for(
+  factory: Factory,
+  order: Size,
+  dyeing: Dyeing,
+  turn: Turn,
+  lineup: Lineup,
+  part: Part,
+  days_to_wait: Int,
+) -> Way {
   schedule = lineup.schedule
   dyed_on = match dyeing {
     :share(bath) | :join(bath) => factory.baths[bath].day
@@ -100,16 +139,47 @@ fn way_for(factory: Factory, dyeing: Dyeing, lineup: Lineup, part: Part, days_to
     dyeing,
     dyed_on,
     finished_on: schedule.finish_day(part, dyed_on),
-    made_late: if dyeing is :hold(held) { made_late(factory, held, dyed_on, lineup) } else { [] },
+    made_late: match dyeing {
+      :hold(held) if turn == :first => made_late(
+        factory,
+        held,
+        dyed_on,
+        lineup,
+        rushed: lineup_behind(factory, order, part.socks, schedule.today),
+      )
+      :hold(held) => made_late(factory, held, dyed_on, lineup)
+      else => []
+    },
+    turn,
   }
 }
 
-// The orders that would be late, or later than they are, if a bath were moved to this day.
-pub fn made_late(factory: Factory, bath: Size, day: Day, lineup: Lineup) -> List<Size> {
+// The queue once a new lot has gone first, which is the same whichever bath that lot has. It's none
+// if the lot can't be started.
+fn lineup_behind(take factory: Factory, order: Size, socks: BySize, today: Day) -> Lineup? {
+  number = factory.start_lot(order, socks, :new_bath(workdays.next(today)), today) catch _ {
+    return none
+  }
+
+  factory.knit_first(number)
+  factory.hand_out_lines(today)
+  Lineup(factory, today)
+}
+
+// The orders that would be late, or later than they are, if a bath were moved to this day. If
+// the queue is to be `rushed`, the bath isn't blamed for a card that then wouldn't be ready for it.
+pub fn made_late(
+  factory: Factory,
+  bath: Size,
+  day: Day,
+  lineup: Lineup,
+  rushed: Lineup? = none,
+) -> List<Size> {
   schedule = lineup.schedule
   var orders = List<Size>()
   for card in factory.cards() {
     if card.part.bath != bath or orders.has(card.order) { continue }
+    if rushed is some(after) and schedule.ready_day(after.timed(card)) > day { continue }
     part = lineup.timed(card)
     limit = max(factory.orders[card.order].due, schedule.finish_day(part, factory.baths[bath].day))
     if schedule.finish_day(part, day) > limit { orders.push(card.order) }
@@ -143,6 +213,7 @@ pub fn Way.start(
     :alone => changed.start_lot(order, socks, :new_bath(@dyed_on), today)
   }
 
+  if @turn == :first { changed.knit_first(number) }
   factory = changed
   number
 }

@@ -99,3 +99,35 @@ test "holding a bath is blamed once for each order that it delays, and for no ot
   expect made_late(factory, 0, wednesday, Lineup(factory, monday)) == [1]
   expect made_late(factory, 0, thursday, Lineup(factory, monday)) == [1, 3]
 }
+
+// Lot 101 has the one line, and is due on the day that its bath on Wednesday would finish it.
+fn with_one_busy_line() -> Factory {
+  var factory = Factory()
+  factory.pace.lines = 1
+  factory.add_order(order_of(medium(600), due: friday))
+  factory.start_lot(0, medium(100), :new_bath(wednesday), monday)
+  factory
+}
+
+fn hold_if_first(factory: Factory) -> Way {
+  CatchUp(factory, 0, medium(601), Lineup(factory, monday), turn: :first).ways[0]
+}
+
+test "holding a bath for a lot that goes first isn't blamed for a card that would miss it anyway" {
+  var factory = with_one_busy_line()
+  hold = hold_if_first(factory)
+  expect (hold.dyeing, hold.dyed_on, hold.made_late) == (:hold(0), thursday, [])
+
+  // With two lines, it's only put back a day. So it's in the held bath, and nothing else warns.
+  factory.pace.lines = 2
+  factory.knit_first(factory.start_lot(0, medium(12), :new_bath(wednesday), monday))
+  expect hold_if_first(factory).made_late == [0]
+}
+
+test "a lot has to go first just if that's what would get it into its order's bath" {
+  var factory = with_one_busy_line()
+  for (day, must) in [(tuesday, false), (wednesday, true), (thursday, false)] {
+    factory.move_bath(0, day, monday)
+    expect must_go_first(factory, 0, medium(24), Lineup(factory, monday)) == must
+  }
+}

@@ -1,6 +1,6 @@
 // Plays random changes against a model that follows each sock by itself.
 import json
-import ./catch_up { CatchUp }
+import ./catch_up { CatchUp, Turn }
 import ./factory { Card }
 import ./fixtures { first_part, medium, monday, order_of }
 import ./ledger { Balance }
@@ -126,8 +126,12 @@ fn Game.make(edit self, change: Change, is_allowed: Bool) {
 }
 
 fn Game.start(edit self, order: Size, socks: BySize, pick: Pick) {
-  ways = CatchUp(@factory, order, socks, Lineup(@factory, @model.today)).ways
-  way = ways[pick % ways.size]
+  turn: Turn = if pick >= 6 { :first } else { :last }
+  ways = CatchUp(@factory, order, socks, Lineup(@factory, @model.today), turn: turn).ways
+  @start_by(ways[pick % ways.size], order, socks)
+}
+
+fn Game.start_by(edit self, way: Way, order: Size, socks: BySize) {
   if way.dyeing is :hold(held) {
     expect @model.baths[held].day >= @model.today and @model.move_bath(held, way.dyed_on)
   }
@@ -309,6 +313,40 @@ test "a move names just the cards that it makes later for their baths" (
   before = copy game
   game.take_step(:move_card(lot, above))
   game.expect_delays_since(before)
+}
+
+test "a new lot gets the dates that its plan showed, and names or spares the other cards" (
+  lines: Pick,
+  steps: List<QueueStep>,
+  socks: Few,
+  turn: Turn,
+) {
+  var game = Game.with_lines(lines)
+  for step in steps { game.take_queue_step(step) }
+  if game.model.orders[0].is_closed { game.take_step(:close_or_reopen(0)) }
+  today = game.model.today
+  lineup = Lineup(game.factory, today)
+  for way in CatchUp(game.factory, 0, medium(socks), lineup, turn: turn).ways {
+    var after = copy game
+    after.start_by(way, 0, medium(socks))
+    after.compare_queue()
+    after.expect_delays_since(game)
+
+    (now, cards) = (Lineup(after.factory, today), after.factory.queued())
+    card = cards[if turn == :first { 0 } else { cards.size - 1 }]
+    route = lineup.schedule.route(socks, catch_up.start_day(lineup, turn), way.dyed_on)
+    expect card.id.lot == game.model.next_lot
+    expect (now.waits_until(card) else workdays.plus(today, 0)) == route[0].first
+    expect after.factory.baths[card.part.bath].day == way.dyed_on == route[2].first
+    expect now.schedule.finish_day(now.timed(card), way.dyed_on) == way.finished_on
+    expect standing.timing(after.factory, now, card) is :on_time(_)
+    if turn == :first { continue }
+
+    for other in game.factory.queued() {
+      expect now.timed(other) == lineup.timed(other)
+      expect now.waits_until(other) == lineup.waits_until(other)
+    }
+  }
 }
 
 test "with lines blank, every card has the dates of its own socks, whatever is done" (

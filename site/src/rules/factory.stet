@@ -228,6 +228,8 @@ pub fn Factory.set_closed(edit self, order: Size, is_closed: Bool) {
   @orders[order].is_closed = is_closed
 }
 
+pub fn Factory.knit_first(edit self, number: Int) { @queue.put_first(number) }
+
 // Moves a lot's card in the Knitting column to just above another lot's, or else to the bottom.
 pub fn Factory.move_card(edit self, number: Int, above: Int?) {
   claim identical(self, Factory { ..old self, queue: @queue })

@@ -34,8 +34,10 @@ pub fn QueueModel.follow(edit self, change: Change, model: Model) {
       @lines = pace.lines
       @daily = pace.knitting
     }
-    :start_lot(order, socks, _) =>
-      @knits.push(Knit { lot: model.next_lot - 1, order, socks: socks.total() })
+    :start_lot(order, socks, way) => {
+      knit = Knit { lot: model.next_lot - 1, order, socks: socks.total() }
+      @knits.insert(if way.turn == :first { 0 } else { @knits.size }, knit)
+    }
     :cancel_lot(lot) => @knits.retain(knit => knit.lot != lot)
     :reopen_order(order) =>
       @knits = @knits.filter(it => it.order != order) + @knits.filter(it => it.order == order)

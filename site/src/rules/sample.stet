@@ -12,6 +12,7 @@ pub fn build(today: Day) -> Factory {
   var story = Story { factory: Factory(), today }
   story.tell() catch _ { panic("the sample breaks the factory's rules") }
   story.factory.is_sample = true
+  story.factory.pace.lines = 3
   story.factory
 }
 

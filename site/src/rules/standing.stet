@@ -77,6 +77,7 @@ pub data Standing {
   catch_up: CatchUp?,  // This is for the proposal, if that has any socks in it.
   finish_day: Day?,    // This is none if none of its socks are on the floor.
   extra_socks_underway: Int,
+  must_go_first: Bool,  // The proposal only catches its bath if it's knitted first.
 }
 
 pub fn Standing.new(factory: Factory, id: Size, outlook: Outlook, lineup: Lineup) -> Standing {
@@ -145,6 +146,9 @@ pub fn Standing.new(factory: Factory, id: Size, outlook: Outlook, lineup: Lineup
     extra_socks_underway: underway
       .filter(card => factory.is_extra(id, card.id.lot))
       .sum(card => card.part.socks.total()),
+    must_go_first: proposal is some(socks)
+      and socks.total() > 0
+      and catch_up.must_go_first(factory, id, socks, lineup),
   }
 }
 

@@ -28,6 +28,7 @@ view BathCard(id: Size) {
   cards = state.factory.cards_on(id)
   socks = cards.sum(card => card.part.socks.total())
   last_start = state.schedule.last_start(bath.day)
+  has_no_line = state.lineup.next_start > last_start
 
   <article class="bath" aria-label={words.bath(id)}>
     <div class="line">
@@ -54,9 +55,11 @@ view BathCard(id: Size) {
     <ul class="list">
       for card in cards { <Booked card={card}/> }
     </ul>
-    <p class="last-call" class.warning={last_start <= state.today}>
+    <p class="last-call" class.warning={last_start <= state.today or has_no_line}>
       if last_start < state.today {
         "It's too late to start a lot for this bath."
+      } else if has_no_line {
+        "Only a lot that's knitted first can catch it."
       } else {
         "A small lot can catch it if it starts by {words.day(last_start)}."
       }

@@ -101,11 +101,17 @@ fn call_for_knitting(standing: Standing) -> Text {
     else return "At these losses, no one lot could make up the order."
 
   call = "Knit {words.socks(socks.total())}. {words.race(plan.race)}"
-  if plan.best.finished_on > standing.order.due {
+  if_it_waits = if plan.best.finished_on > standing.order.due {
     "{call} They'd be finished after the due date."
   } else if plan.best.dyeing is :hold(_) {
     "{call} There's time to hold it."
   } else {
     call
+  }
+
+  if standing.must_go_first {
+    "{if_it_waits} They'd catch it if knitted first."
+  } else {
+    if_it_waits
   }
 }

@@ -1,11 +1,12 @@
 // Where a planner starts a lot, with the proposed numbers or their own, and chooses its dye bath.
 import widgets/dialog
 import ../dialogs
-import ../rules/catch_up { CatchUp, Dyeing, Way }
+import ../rules/catch_up { CatchUp, Dyeing, Turn, Way }
+import ../rules/factory { Factory }
 import ../rules/lineup { Lineup }
 import ../rules/schedule { Schedule }
 import ../rules/sizes { BySize }
-import ../rules/standing { Standing }
+import ../rules/standing { Standing, delays }
 import ../rules/workdays { Day }
 import ../state
 import ./form_parts { Buttons, Heading }
@@ -17,14 +18,31 @@ pub view PlanDialog(standing: Standing) {
   var typed = Typed(standing.proposal else BySize {})
   var choice: Dyeing? = none
   var days_to_wait = 0
+  var chosen_turn = Turn.last
 
+  // Another tab may free a line, and then there's no choice to make.
+  live turn = if state.lineup.has_free_line() { Turn.last } else { @chosen_turn }
   live socks = @typed.quantities()
-  live plan = CatchUp(state.factory, standing.id, @socks, state.lineup, days_to_wait: @days_to_wait)
+  live plan = CatchUp(
+    state.factory,
+    standing.id,
+    @socks,
+    state.lineup,
+    days_to_wait: @days_to_wait,
+    turn: @turn,
+  )
   live way = @plan.ways.first_where(it => it.dyeing == @choice) else @plan.best
   live trial = state.try_out(:start_lot(standing.id, @socks, @way))
 
+  // A bath that suited one turn may be a poor choice for the other.
+  fn choose_turn(picked: Turn) {
+    @chosen_turn = picked
+    @choice = none
+  }
+
   title = if standing.status == :not_started { "Start the first lot" } else { "Start an extra lot" }
-  news = "Knitting {words.socks(@socks.total())} for {standing.order.customer}."
+  verb = if @turn == :first or state.lineup.has_free_line() { "Knitting" } else { "Queued" }
+  news = "{verb} {words.socks(@socks.total())} for {standing.order.customer}."
 
   <dialog.AlertDialog class="roomy" aria-label={title} on.close={dialogs.close()}>
     <form on.submit={state.make(:start_lot(standing.id, @socks, @way), news)}>
@@ -36,6 +54,9 @@ pub view PlanDialog(standing: Standing) {
       />
       <small>"The proposal allows for this lot's own losses, and is rounded up to dozens."</small>
       if @trial is :allowed(after) {
+        if not state.lineup.has_free_line() {
+          <Turns chosen={@turn} after={after} on.choose={choose_turn(value)}/>
+        }
         <Ways
           plan={@plan}
           chosen={@way}
@@ -75,6 +96,31 @@ pub view PlanDialog(standing: Standing) {
   </dialog.AlertDialog>
 }
 
+view Turns(chosen: Turn, after: Factory, on.choose: Turn) {
+  <fieldset class="turns">
+    <legend>"No knitting line is free."</legend>
+    for turn in Turn.all {
+      <label class="turn">
+        <input
+          type="radio"
+          name="turn"
+          aria-label={turn.label}
+          checked={turn == chosen}
+          on.change={on.choose(turn)}
+        />
+        <strong>{turn.label}</strong>
+        <small>"Starts {words.day(catch_up.start_day(state.lineup, turn))}"</small>
+      </label>
+    }
+  </fieldset>
+  if chosen == :first {
+    late = delays(state.factory, after, state.today)
+    if not late.is_empty() {
+      <p class="alert warning delays" role="status">{words.delays(late)}</p>
+    }
+  }
+}
+
 view Ways(plan: CatchUp, chosen: Way, socks: Int, due: Day, on.choose: Dyeing) {
   last_finish = plan.ways.map(way => way.finished_on).max() else chosen.finished_on
   shared_bath: Day? = match plan.race {
@@ -108,7 +154,11 @@ view Ways(plan: CatchUp, chosen: Way, socks: Int, due: Day, on.choose: Dyeing) {
         <small class.danger={not way.made_late.is_empty()}>{remark_on(way)}</small>
         <timeline.Track
           scale={scale}
-          route={state.schedule.route(socks, plan.starts_on, way.dyed_on)}
+          route={state.schedule.route(
+            socks,
+            catch_up.start_day(state.lineup, way.turn),
+            way.dyed_on,
+          )}
         />
       </label>
     }

@@ -1,5 +1,7 @@
-import test_tabs { css, open_tab, wait }
-import ./helpers { in_order }
+import test_tabs { BrowserTab, css, open_blank_tab, open_tab, wait }
+import ./helpers {
+  days_to_spare, in_order, open_empty_board, plan_order, queue, set_lines, start_order,
+}
 
 with test_tabs
 
@@ -116,4 +118,123 @@ test "holding a bath isn't offered once its day has gone" {
   for step in ["Details for Maison Lenoir", "Start a lot"] { tab.click(step) }
   tab.type("39–42", "24")
   expect tab.texts(css(".choice > strong")) == ["Book a new bath on Wed 3 Mar"]
+}
+
+fn ways(tab: BrowserTab) -> List<Text> { tab.texts(css(".choice > :is(strong, .badge)")) }
+
+test "a lot that has to wait isn't offered a bath that it would miss, and its wait is drawn" {
+  set_time_limit(120s)
+  tab = open_empty_board()
+  set_lines(tab, "2")
+  start_order(tab, "A", "Atlantic navy", "270")
+  plan_order(tab, "B", "Atlantic navy", "270")
+  expect not tab.is_visible("Knit it first") and tab.count(css("[data-step=waiting]")) == 0
+  tab.click("Start knitting")
+
+  plan_order(tab, "C", "Atlantic navy", "270")
+  expect tab.is_checked("Wait its turn")
+  expect ways(tab) == ["Book a new bath on Thu 4 Mar", "Done Mon 8 Mar"]
+  expect tab.name_of(css(".track"))
+    == "Waiting 1 day for a line, Knitting Tue 2 Mar, Toe closing Wed 3 Mar, "
+      + "Dyeing Thu 4 Mar, Boarding Fri 5 Mar, Pairing Mon 8 Mar"
+  expect ["waiting", "knitting"].filter_map(
+    step => tab.attribute(css("[data-step={step}]"), "style")
+  ) == ["left: 0%; width: 10%;", "left: 10%; width: 10%;"]
+
+  tab.click("Knit it first")
+  expect tab.is_checked("Join Bath 1 on Wed 3 Mar") and tab.count(css("[data-step=waiting]")) == 0
+  for step in ["Wait its turn", "Start knitting"] { tab.click(step) }
+  expect tab.is_visible("Queued 600 socks for C.")
+  expect queue(tab) == [
+    "Lot 101 | Bath 1 on Wed 3 Mar",
+    "Lot 102 | Bath 1 on Wed 3 Mar",
+    "Lot 103 | Waiting, starts Tue 2 Mar | Bath 2 on Thu 4 Mar",
+  ]
+  expect tab.texts(in_order("C", ":is(.badge, .advice)"))
+    == ["Covered", "It should be finished on Mon 8 Mar."]
+}
+
+test "the sample's last line goes to one extra lot, and the next can go first at no cost" {
+  tab = open_tab("/")
+  expect tab.texts(css(".lines")) == ["2 of 3 lines busy"]
+  for step in ["Plan knitting for Loja do Bolhão", "Start knitting"] { tab.click(step) }
+  expect tab.texts(css(".lines")) == ["3 of 3 lines busy"]
+  expect tab.texts(in_order("Fjell", ".advice"))
+    == ["Knit 48 socks. They'd miss Bath 4 by 2 days. There's time to hold it."]
+
+  tab.click("Plan knitting for Fjell & Fjord")
+  expect ways(tab)[..2] == ["Hold Bath 4 until Thu 4 Mar", "Done Mon 8 Mar"]
+  tab.click("Knit it first")
+  expect ways(tab)[..2] == ["Hold Bath 4 until Wed 3 Mar", "Done Fri 5 Mar"]
+  expect tab.count(css(".delays")) == 0
+
+  tab.click("Start knitting")
+  expect queue(tab) == [
+    "Lot 110 | Bath 4 on Wed 3 Mar",
+    "Lot 106 | Bath 6 on Wed 3 Mar",
+    "Lot 107/2 | Bath 3 on Thu 4 Mar",
+    "Lot 109 | Waiting, starts Tue 2 Mar | Bath 3 on Thu 4 Mar",
+  ]
+  expect days_to_spare(tab).last() == "No time to spare"
+}
+
+test "an extra lot that only catches its bath by going first says so, and names what it delays" {
+  set_time_limit(120s)
+  tab = open_empty_board()
+  set_lines(tab, "1")
+  plan_order(tab, "A", "Atlantic navy", "200")
+  tab.type("39–42", "300")
+  for step in ["Start knitting", "Count Lot 101"] { tab.click(step) }
+  tab.type("Rejected in 39–42", "6")
+  tab.click("Move to toe closing")
+  start_order(tab, "B", "Port wine", "800")
+  expect tab.texts(in_order("A", ".advice")) == [
+    "Knit 144 socks. They'd miss Bath 1 by 3 days. There's time to hold it. "
+      + "They'd catch it if knitted first.",
+  ]
+
+  tab.click("Dye baths")
+  expect tab.texts(css(".bath :is(h3, .last-call)")) == [
+    "Bath 1, Wed 3 Mar",
+    "Only a lot that's knitted first can catch it.",
+    "Bath 2, Mon 8 Mar",
+    "A small lot can catch it if it starts by Thu 4 Mar.",
+  ]
+
+  for step in ["Board", "Plan knitting for A"] { tab.click(step) }
+  expect tab.count(css(".delays")) == 0
+  for step in ["Book a new bath on Mon 8 Mar", "Knit it first"] { tab.click(step) }
+  expect tab.texts(css(".race")) == ["They'd catch Bath 1 with no time to spare."]
+  expect tab.texts(css(".delays")) == ["Lot 102 would be 1 day late for Bath 2."]
+
+  tab.click("Start knitting")
+  expect tab.texts(in_order("A", ":is(.badge, .advice)"))
+    == ["Covered", "That counts 144 extra socks underway. It should be finished on Fri 5 Mar."]
+  expect queue(tab) == [
+    "Lot 103 | Bath 1 on Wed 3 Mar",
+    "Lot 102 | Waiting, starts Tue 2 Mar | 1 day late for Bath 2",
+  ]
+}
+
+test "on a Saturday, the first lot starts on Monday and the one behind it on Tuesday" {
+  set_time_limit(120s)
+
+  // The days pass quickly while there's no page to wake up.
+  _ = open_blank_tab()
+  wait(120h)
+  tab = open_empty_board()
+  set_lines(tab, "1")
+  start_order(tab, "A", "Atlantic navy", "270")
+  start_order(tab, "B", "Port wine", "270")
+  expect tab.texts(css(".today")) == ["Saturday 6 March 2027"]
+  expect queue(tab) == [
+    "Lot 101 | Bath 1 on Wed 10 Mar",
+    "Lot 102 | Waiting, starts Tue 9 Mar | Bath 2 on Thu 11 Mar",
+  ]
+  expect tab.texts(css(".order :is(.badge, .advice)")) == [
+    "Covered",
+    "It should be finished on Fri 12 Mar.",
+    "Running late",
+    "It should be finished on Mon 15 Mar.",
+  ]
 }

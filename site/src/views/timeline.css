@@ -23,6 +23,7 @@
   transition: left 0.25s, width 0.25s;
 }
 .track > .span[data-step="dyeing"] { background-color: #1f4aa8; color: #fff }
+.track > .span[data-step="waiting"] { background: none; color: var(--muted-foreground); outline: 1px dashed; outline-offset: -2px }
 
 @container (width < 2.3rem) {
   .span span { font-size: 0; display: block }

@@ -1,4 +1,4 @@
-// Draws a new lot's days at each stage, against the day of the shared bath and the due date.
+// Draws a new lot's wait and its days at each stage, against the shared bath and the due date.
 import ../rules/schedule { Span }
 import ../rules/stages { Stage }
 import ../rules/workdays { Day }
@@ -39,7 +39,9 @@ pub view Axis(scale: Scale) {
 }
 
 pub view Track(scale: Scale, route: [Span]) {
-  summary = route.map(span => "{span.stage.label} {words.day(span.first)}").join(", ")
+  days_waiting = workdays.between(scale.first, route[0].first)
+  wait = if days_waiting > 0 { "Waiting {words.days(days_waiting)} for a line, " } else { "" }
+  summary = wait + route.map(span => "{span.stage.label} {words.day(span.first)}").join(", ")
   deadline = scale.left(scale.due + 1)
 
   <div class="track" role="img" aria-label={summary}>
@@ -49,6 +51,16 @@ pub view Track(scale: Scale, route: [Span]) {
         style.left="{scale.left(day)}%"
         style.width="{scale.width(1)}%"
       ></div>
+    }
+    if days_waiting > 0 {
+      <div
+        class="span"
+        data-step="waiting"
+        style.left="0%"
+        style.width="{scale.width(days_waiting)}%"
+      >
+        <span>"Wait"</span>
+      </div>
     }
     for span in route {
       <div
