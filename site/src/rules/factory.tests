@@ -283,3 +283,35 @@ test "a backup with any one number at its limit still opens after each change th
     }
   }
 }
+
+test "a backup with a queue and any one number changed is refused, or else opens after changes" {
+  number = each(0, 1, 100, 102, -1, 1_000_000_000, -1_000_000_000, Int.max_value(), Int.min_value())
+  one_good = Tally { good: medium(1), rejected: medium(0) }
+  var queued = two_lots()
+  for change in [
+    Change.set_pace(Pace { lines: 1 }),
+    :count(first_part(101), one_good),
+    :move_card(101, none),
+  ] {
+    queued = change.applied_to(queued, monday)
+  }
+
+  copies = with_each_number_as(number, json.encode(queued))
+  readable = copies.filter_map(text => Factory.from_saved(text))
+  expect readable.size < copies.size
+
+  for saved in readable {
+    var factory = copy saved
+    for change in [
+      Change.count(first_part(102), one_good),
+      :move_card(102, none),
+      :take_back(101),
+      :take_back(102),
+      :set_pace(Pace {}),
+    ] {
+      expect standing.of_open_orders(factory, :usual, monday + 1).size == 1
+      factory = change.applied_to(copy factory, monday + 1) catch _ { continue }
+      expect Factory.from_saved(json.encode(factory)) == factory
+    }
+  }
+}

@@ -1,5 +1,5 @@
 import test_tabs { css, open_tab }
-import ./helpers { move, open_shared_bath }
+import ./helpers { move, open_one_line, open_shared_bath }
 
 with test_tabs
 
@@ -57,4 +57,11 @@ test "a closed order's other socks leave the list, and so does a bath that no op
   tab.click("Dye baths")
   expect tab.texts(css(".bath h3")) == ["Bath 6, Wed 3 Mar", "Bath 3, Thu 4 Mar"]
   expect tab.texts(css("[aria-label='Bath 3'] header small")) == ["Atlantic navy · 969 socks"]
+}
+
+test "moving a bath warns of a card that would still be waiting for a line" {
+  tab = open_one_line()
+  for step in ["Dye baths", "Change the day of Bath 2"] { tab.click(step) }
+  tab.type("Day", "2027-03-05")
+  expect tab.texts(css("dialog .alert")) == ["Lot 102 wouldn't be ready."]
 }

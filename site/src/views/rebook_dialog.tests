@@ -1,5 +1,5 @@
 import test_tabs { css, open_tab, wait }
-import ./helpers { in_order }
+import ./helpers { in_order, open_one_line }
 
 with test_tabs
 
@@ -69,4 +69,12 @@ test "a bath whose day has gone isn't offered until its day is changed" {
   expect tab.texts(css(".choice")) == ["Join Bath 5 on Wed 3 Mar", "Book a new bath"]
   tab.click("Book it")
   expect tab.texts(css("[aria-label='Lot 106'] .timing")) == ["Bath 5 on Wed 3 Mar"]
+}
+
+test "a waiting card is rebooked by the day that the queue would have it ready" {
+  tab = open_one_line()
+  tab.click("Rebook Lot 102")
+  expect tab.value("Day") == "2027-03-08"
+  tab.type("Day", "2027-03-04")
+  expect tab.texts(css(".outcome")) == ["The lot would miss that bath by 2 days."]
 }
