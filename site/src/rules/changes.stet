@@ -2,7 +2,7 @@
 // on a copy, and show what would happen before it's made.
 import ./by_hand
 import ./catch_up { Way }
-import ./factory { Booking, Factory, Order, PartId, is_corrected }
+import ./factory { Booking, Factory, Order, PartId, is_a_date, is_corrected }
 import ./forecast { Forecast, a_shortfall_is_knitted_once }
 import ./lineup { Lineup }
 import ./losses { Outlook, usual_loss }
@@ -15,6 +15,7 @@ import ./workdays { Day }
 
 part proofs/in_range
 part proofs/knitted_once
+part proofs/queue_only
 
 pub type Change =
   | add_order(Order)
@@ -60,7 +61,7 @@ pub fn Change.applied_to(self, take factory: Factory, today: Day) -> Factory {
       :correct(number, _) | :take_back(number) => differs_only_in(number, before.lots, result.lots)
       :cancel_lot(number) => lacks_only(number, before.lots, result.lots)
       :start_lot(order, socks, _) => adds_only(order, socks, before.lots, result.lots)
-      :replace(other) => result == other
+      :replace(other) => identical(result, other)
       else => result.lots == before.lots
     }
   }

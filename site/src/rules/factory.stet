@@ -85,6 +85,10 @@ pub fn Factory.is_in_range(self) -> Bool {
 
 pub fn can_save(day: Day) -> Bool { -largest_saved_number <= day <= largest_saved_number }
 
+// This allows for over a million years either way, which is more than a clock or a date field
+// gives.
+pub spec fn is_a_date(day: Day) -> Bool { -500_000_000 <= day <= 500_000_000 }
+
 pub fn Factory.lot(self, number: Int) -> read Lot? {
   @lots.first_where(lot => lot.number == number)
 }
@@ -249,10 +253,13 @@ fn Factory.place_in(self, cards: [Card], number: Int) -> Size {
 // with this, since nothing else frees a line: a card that's overdue keeps its own.
 pub fn Factory.hand_out_lines(edit self, today: Day) {
   claim identical(self, Factory { ..old self, queue: @queue })
+  claim if (old self).is_in_range() and is_a_date(today) { @is_in_range() }
 
   cards = @queued()
   on_lines = Set.of(cards[..min(cards.size, @pace.lines else cards.size)].map(card => card.id.lot))
   for lot in @lots {
+    invariant if (old self).is_in_range() and is_a_date(today) { @queue.is_in_range() }
+
     part = lot.parts.first_where(it => it.stage == :knitting) else continue
     if on_lines.has(lot.number) {
       @queue.resume(lot.number, today)

@@ -2,7 +2,7 @@
 // It's kept apart from the lots, so that it can't change a count or a bath. A lot has at most one
 // card that's being knitted, so here it's known by its number.
 import json { Json }
-import ./factory { Card }
+import ./factory { Card, can_save, is_a_date }
 import ./lots { Lot, Part }
 import ./schedule { Pace }
 import ./workdays { Day }
@@ -46,6 +46,10 @@ pub fn Queue.without_waits(self, number: Int, part: Part, today: Day) -> Part {
 
 // Takes a lot off its line, unless it's off it already.
 pub fn Queue.stop(edit self, lot: Lot, part: Part, today: Day) {
+  spec has_real_days =
+    can_save(part.since) and lot.counts.all(count => can_save(count.before.since))
+  claim if (old self).is_in_range() and is_a_date(today) and has_real_days { @is_in_range() }
+
   if edit @progress.get(lot.number) is some(progress) {
     if progress.stopped_on is none { progress.stopped_on = today }
     return
@@ -58,6 +62,8 @@ pub fn Queue.stop(edit self, lot: Lot, part: Part, today: Day) {
 
 // Puts a lot on a line, unless it's on one already.
 pub fn Queue.resume(edit self, number: Int, today: Day) {
+  claim if (old self).is_in_range() and is_a_date(today) { @is_in_range() }
+
   if edit @progress.get(number) is some(progress) {
     progress = Progress { ..progress.as_of(today), stopped_on: none }
   }
@@ -65,6 +71,10 @@ pub fn Queue.resume(edit self, number: Int, today: Day) {
 
 // Follows a count out of knitting, which leaves this many socks behind.
 pub fn Queue.count(edit self, number: Int, counted: Part, left: Int, pace: Pace, today: Day) {
+  claim if (old self).is_in_range() and is_a_date(today) and 0 <= left <= counted.socks.total() {
+    @is_in_range()
+  }
+
   if edit @progress.get(number) is some(progress) {
     progress = progress.as_of(today)
     progress.earlier.push(progress.since)
@@ -74,6 +84,8 @@ pub fn Queue.count(edit self, number: Int, counted: Part, left: Int, pace: Pace,
 
 // Follows the taking back of a count out of knitting.
 pub fn Queue.take_back(edit self, number: Int) {
+  claim if (old self).is_in_range() { @is_in_range() }
+
   if edit @progress.get(number) is some(progress) {
     if progress.earlier.pop() is some(day) { progress.since = day }
   }
@@ -82,9 +94,7 @@ pub fn Queue.take_back(edit self, number: Int) {
 pub fn Queue.is_in_range(self) -> Bool { @progress.all((_, progress) => progress.is_in_range()) }
 
 fn Progress.is_in_range(self) -> Bool {
-  factory.can_save(@since)
-    and @earlier.all(day => factory.can_save(day))
-    and factory.can_save(@stopped_on else @since)
+  can_save(@since) and @earlier.all(day => can_save(day)) and can_save(@stopped_on else @since)
 }
 
 // A card that's waiting keeps the days that it had before it stopped, and can start today.
@@ -94,6 +104,8 @@ fn Progress.put_off(self, since: Day, today: Day) -> Day {
 }
 
 fn Progress.as_of(self, today: Day) -> Progress {
+  claim if @is_in_range() and is_a_date(today) { result.is_in_range() }
+
   Progress {
     since: @put_off(@since, today),
     earlier: @earlier.map(day => @put_off(day, today)),

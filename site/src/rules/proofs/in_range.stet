@@ -8,10 +8,6 @@ pub fn stays_in_range(before: Factory, change: Change, today: Day) -> Bool {
   after.is_in_range()
 }
 
-// This allows for over a million years either way, which is more than a clock or a date field
-// gives.
-spec fn is_a_date(day: Day) -> Bool { -500_000_000 <= day <= 500_000_000 }
-
 spec fn Change.has_real_dates(self) -> Bool {
   match self {
     :add_order(order) | :change_order(_, order) => is_a_date(order.due)
