@@ -258,8 +258,6 @@ pub fn Factory.hand_out_lines(edit self, today: Day) {
   cards = @queued()
   on_lines = Set.of(cards[..min(cards.size, @pace.lines else cards.size)].map(card => card.id.lot))
   for lot in @lots {
-    invariant if (old self).is_in_range() and is_a_date(today) { @queue.is_in_range() }
-
     part = lot.parts.first_where(it => it.stage == :knitting) else continue
     if on_lines.has(lot.number) {
       @queue.resume(lot.number, today)

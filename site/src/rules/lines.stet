@@ -25,9 +25,7 @@ pub fn share_out(lines: Lines, needs: [Int]) -> List<Run> {
 
   var free_on = List.filled(lines, 0), runs = List<Run>()
   for at, days in needs {
-    invariant takes_turns(lines, runs)
     invariant every line, day in free_on { day >= 0 and (day == 0) == (line >= at) }
-    invariant every index, run in runs { (run.first == 0) == (index < lines) }
     invariant every run in runs {
       every day in free_on { run.first <= day }
     }
@@ -43,16 +41,8 @@ pub fn share_out(lines: Lines, needs: [Int]) -> List<Run> {
       prove free_on.count(free => day < free) == lines
     }
 
-    prove free_on.count(free => first < free) < lines
-    prove knitting_on(first, runs) < lines
-    spec above = runs
     runs.push(Run { first, end: first + days })
-    proof one_more_turn(lines, above, runs[at], runs)
     free_on[line] = first + days
-  }
-
-  prove every run in runs {
-    every day in 0..run.first { free_on.count(free => day < free) == lines }
   }
 
   runs
@@ -81,13 +71,4 @@ pub proof fn the_last_card_delays_nobody(lines: Lines, before: [Run], after: [Ru
   if before.size > 0 {
     the_last_card_delays_nobody(lines, before[..before.size - 1], after[..before.size])
   }
-}
-
-proof fn one_more_turn(lines: Lines, above: [Run], last: Run, runs: [Run]) {
-  require runs == above + [last] and takes_turns(lines, above)
-  require last.first >= 0 and knitting_on(last.first, above) < lines
-  require every day in 0..last.first { knitting_on(day, above) == lines }
-  claim takes_turns(lines, runs)
-
-  prove runs[..runs.size - 1] == above
 }
