@@ -18,10 +18,14 @@ The page opens on a sample factory. **Start your own** empties it.
    Any that you don't count stay behind, on a card of their own.
 3. When an order turns red, press **Plan knitting** again. A timeline shows whether the extra lot
    catches the shared bath. If it doesn't, hold that bath, join another or book a new one.
-4. Close the order from its **Details** once it's ready to ship.
+   When no knitting line is free, choose whether it waits its turn or is knitted first.
+4. To change the queue, drag a card up or down the **Knitting** column. By keyboard, press Enter on
+   its handle, then the arrows, then Enter.
+5. Close the order from its **Details** once it's ready to ship.
 
 **A bad week** shows the forecast with losses half as high again. The other tabs have the baths to
-come, each style's losses, the factory's pace, and a count of every sock, with the odd ones apart.
+come, each style's losses, the factory's pace and knitting lines, and a count of every sock, with the
+odd ones apart.
 
 Undo takes back the last 50 changes, until the page is reloaded or another tab makes one. A lot's
 **History** can correct the rejects of its last count at any stage, or take back a count that never
@@ -85,12 +89,26 @@ whole board, which put another board in this one's place.
 - Only tested: that each way which is offered is accepted, while there are lot numbers left.
 
 **An extra lot catches a bath if there are enough working days to knit it and close its toes.**
-- Proved: the days to spare are the working days before the bath, less the days of those two stages.
-  A proposed lot is never said to catch a bath that has run, or one whose day has gone, and is said
-  to catch one of its order's baths if it can.
-- Only tested: counting the working days, that it's the proposed lot which is timed, how long a
-  stage takes, the timing of lots that are underway, finishing dates, which orders a held bath makes
-  late, and which bath is recommended.
+- Proved: the days to spare are the working days from the lot's start until the bath, less the days
+  of those two stages. A proposed lot is never said to catch a bath that has run, or one whose day
+  has gone, and is said to catch one of its order's baths if it can from that start.
+- Only tested: counting the working days, that it's the proposed lot which is timed, the day that it
+  starts, how long a stage takes, the timing of lots that are underway, finishing dates, which
+  orders a held bath makes late, and which bath is recommended.
+
+**No day is planned with more cards knitting than lines, and no line is idle while a card waits.**
+- Proved, given the days that each card of a queue needs: both of those hold on every day. The top
+  cards start today, each has just its own days, and none starts before a card that's above it.
+- Proved, given the same: a card that joins at the bottom changes no other card's days.
+- Only tested, against a model that knits a day at a time: the queue's order after each change, the
+  days that a card still needs, turning the plan into dates, and which cards a move or "Knit it
+  first" names. So is that a lot which is started gets the dates that its plan showed.
+
+**The queue never changes a sock count, a card's bath or the pairs expected.**
+- Proved: moving a card, or changing the lines or the pace, leaves every order, bath and lot as it
+  was, and the forecast of pairs too. Handing out the lines after a change alters only the queue.
+- Only tested: on a board whose lines stay blank, every card has the dates that it would have with
+  no queue, and a board from before the queue opens with its cards in their order.
 
 **What was entered isn't lost or spoiled unawares.**
 - Checked as a saved board or a backup is read: its socks add up, its counts fit its cards, and its
@@ -137,6 +155,7 @@ The ticket left these open:
   doesn't stop when its order is closed, as it never did, until a number of lines is entered.
 - A count that's taken back never happened. So a card that was counted off a line has been knitting
   since, and one that was counted while it waited has been waiting.
+- Holding a bath for a lot that's knitted first isn't blamed for a card that would miss it anyway.
 - Switching between "Wait its turn" and "Knit it first" goes back to the recommended bath.
 
 ## What was decided where the brief is silent
