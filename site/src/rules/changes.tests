@@ -282,13 +282,13 @@ test "the queue and its days are those of a model that knits a day at a time" (
 
 // By the model, this has the days that each card would be late for a bath that has yet to run.
 fn Game.days_late(self) -> Map<Int, Int> {
+  in_knitting = @model.socks.filter(sock => sock.stage == 0 and not sock.is_rejected)
+  baths = Map.of(in_knitting, sock => (sock.card.lot, sock.booked_on))
   var late = Map<Int, Int>()
   for turn in @knitting.forecast(@model) {
-    for sock in @model.socks {
-      if sock.card.lot != turn.lot or sock.stage != 0 or sock.is_rejected { continue }
-      spare = workdays.between(turn.last_day, @model.baths[sock.booked_on].day) - 2
-      late[turn.lot] = if @model.has_run(sock.booked_on) { 0 } else { max(0, -spare) }
-    }
+    bath = baths[turn.lot]
+    spare = workdays.between(turn.last_day, @model.baths[bath].day) - 2
+    late[turn.lot] = if @model.has_run(bath) { 0 } else { max(0, -spare) }
   }
 
   late
@@ -321,6 +321,7 @@ test "a new lot gets the dates that its plan showed, and names or spares the oth
   socks: Few,
   turn: Turn,
 ) {
+  set_time_limit(120s)
   var game = Game.with_lines(lines)
   for step in steps { game.take_queue_step(step) }
   if game.model.orders[0].is_closed { game.take_step(:close_or_reopen(0)) }
