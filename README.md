@@ -158,6 +158,28 @@ The ticket left these open:
 - Holding a bath for a lot that's knitted first isn't blamed for a card that would miss it anyway.
 - Switching between "Wait its turn" and "Knit it first" goes back to the recommended bath.
 
+## Changing an order's colour
+
+- **Edit order** can change the colour after knitting has begun, but not the style. The order's lots
+  carry on, and each of its baths takes the new colour and keeps its number and day. Baths are never
+  merged. The form's edits are saved together or not at all, and one Undo takes them all back.
+
+The ticket doesn't mention dyed socks or shared baths. A lot is only ever in a bath of its order's
+colour, and only a rebooking moves socks to another bath. So the form refuses a new colour, and says
+why, in two cases:
+- **Some of the order's socks have been dyed,** even if they're still in the dyehouse, or were all
+  rejected afterwards. They'd be shown in a colour that they aren't.
+- **It has socks on a bath that another order's lot is on,** whose socks would get the wrong colour.
+  Rebook them on a new bath first. That goes for a bath that they missed too. The other lot counts
+  even if its order is closed or its socks there were all rejected, since they can come back.
+
+The ticket also left these open:
+- A card whose socks were all rejected before dyeing isn't shown, so it can't be rebooked. If the
+  order has one on a shared bath, it gets a new bath on the same day. That bath uses up a number, and
+  is only listed if a correction or a take-back gives it socks.
+- A bath whose day has gone takes the new colour, as long as nothing has been counted out of it.
+- The message names the new colour for an order with no lots too.
+
 ## What was decided where the brief is silent
 
 - An order is one style in one colour, in up to three sizes. Its socks pair across its lots, but
