@@ -27,6 +27,7 @@ type Step =
   | join_bath(card: Pick, bath: Pick)
   | move_bath(bath: Pick, days_on: Pick)
   | close_or_reopen(order: Pick)
+  | recolour(order: Pick, shade: Pick)
   | set_lines(lines: Pick, daily: Few)
   | move_card(lot: Pick, above: Pick?)
   | wait(days: Pick)
@@ -92,6 +93,12 @@ fn Game.take_step(edit self, step: Step) {
       (order, was_closed) = (pick % 3, @model.orders[pick % 3].is_closed)
       @model.orders[order].is_closed = not was_closed
       @make(if was_closed { :reopen_order(order) } else { :close_order(order) }, true)
+    }
+    :recolour(pick, colour) => {
+      (order, shade) = (pick % 3, [Shade.navy, :wine, :yellow][colour % 3])
+      edited = Order { ..@model.orders[order], shade }
+      is_allowed = @model.recolour(order, shade)
+      @make(:change_order(order, edited), is_allowed)
     }
     :move_card(pick, other) => {
       (lot, above) = (101 + pick % lots, other.map(it => 101 + it % lots))
@@ -428,6 +435,21 @@ test "two lots that share a bath agree with the model, in every run of six steps
       :correct(1, 1, false),
     ],
     6,
+  )
+}
+
+// Random steps seldom change a colour while two orders share a bath, or just after.
+test "two orders that share a bath agree with the model, in every run of five steps with colours" {
+  var game = Game(medium(3), medium(1))
+  for step in [Step.remove(1), :start(1, 1, none, 1, 0), :count(1, 0, 0)] { game.take_step(step) }
+  expect game.factory.cards_on(0).map(card => card.order) == [0, 1]
+  game.try_every_order_of(
+    [
+      :recolour(0, 1), :recolour(1, 1), :count(0, 0, 0), :count(0, 1, 9), :count(1, 0, 0),
+      :count(1, 9, 0), :book_new_bath(0, 1), :join_bath(1, 1), :take_back(0), :take_back(2),
+      :correct(0, 0, false),
+    ],
+    5,
   )
 }
 

@@ -215,10 +215,34 @@ pub fn Factory.add_order(edit self, order: Order) -> ignorable Size {
 
 pub fn Factory.change_order(edit self, id: Size, order: Order) {
   before = @orders.get(id) else fail Refusal.not_found
-  is_same_sock = order.style == before.style and order.shade == before.shade
-  if not is_same_sock and @lots.any(lot => lot.order == id) { fail Refusal.already_knitted }
+  is_started = @lots.any(lot => lot.order == id)
+  if is_started and order.style != before.style { fail Refusal.already_knitted }
   check_order(order)
+  if order.shade != before.shade { @recolour(id, order.shade) }
   @orders[id] = order
+}
+
+// An order's baths change colour with it, so they can't have run, or have another order's cards.
+fn Factory.recolour(edit self, order: Size, shade: Shade) {
+  parts = @lots_for(order).flat_map(lot => lot.parts)
+  if parts.first_where(part => @has_had_dye(part)) is some(dyed) {
+    fail Refusal.colour_is_dyed(dyed.bath)
+  }
+
+  baths = Set.of(parts.map(part => part.bath))
+  for lot in @lots {
+    if lot.order != order and lot.parts.first_where(part => baths.has(part.bath)) is some(part) {
+      fail Refusal.shared_bath(part.bath, lot.number, @orders[lot.order].customer)
+    }
+  }
+
+  for part in parts { @baths[part.bath].shade = shade }
+  @orders[order].shade = shade
+}
+
+// Socks that were rejected after their bath count, since a correction can make them good.
+fn Factory.has_had_dye(self, part: Part) -> Bool {
+  part.stage.is_after_dyeing() or (part.socks.total() > 0 and @is_dyed(part))
 }
 
 // A closed order leaves the board, but its counts still inform the forecast.

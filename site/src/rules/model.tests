@@ -1,6 +1,7 @@
 // A slow model of the factory that follows each sock by itself. It's written from README.md, and
 // calls none of the rules. Each change returns whether it should be accepted.
 import ./factory { Bath, Booking, Order, PartId }
+import ./shades { Shade }
 import ./sizes { BySize, SockSize }
 import ./workdays { Day }
 
@@ -202,6 +203,18 @@ pub fn Model.rebook(edit self, card: PartId, booking: Booking) -> Bool {
 pub fn Model.move_bath(edit self, bath: Size, day: Day) -> Bool {
   if bath >= @baths.size or @has_run(bath) or not @can_dye_on(day) { return false }
   @baths[bath].day = day
+  true
+}
+
+// No sock that has been dyed, and no other order's, ever gets the new colour.
+pub fn Model.recolour(edit self, order: Size, shade: Shade) -> Bool {
+  if shade == @orders[order].shade { return true }
+  own = @socks.filter(sock => sock.order == order)
+  taken = Set.of(@socks.filter(sock => sock.order != order).map(sock => sock.booked_on))
+  if own.any(sock => sock.dyed_in is not none or taken.has(sock.booked_on)) { return false }
+
+  for sock in own { @baths[sock.booked_on].shade = shade }
+  @orders[order].shade = shade
   true
 }
 

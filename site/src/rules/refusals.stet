@@ -14,6 +14,8 @@ pub type Refusal =
   | already_counted
   | already_dyed
   | already_knitted
+  | colour_is_dyed(bath: Size)
+  | shared_bath(bath: Size, lot: Int, customer: Text)
   | dyed_since
   | missed_by(lot: Int)
   | booked_apart
@@ -42,7 +44,12 @@ pub fn Refusal.explanation(self) -> Text {
     :already_finished => "These socks are already finished."
     :already_counted => "This lot has been counted, so it can't be removed."
     :already_dyed => "These socks have been dyed, so their bath can't change."
-    :already_knitted => "The style and colour can't change once knitting has begun."
+    :already_knitted => "The style can't change once knitting has begun."
+    :colour_is_dyed(bath) =>
+      "This order has had socks dyed in Bath {bath + 1}, so its colour can't change."
+    :shared_bath(bath, lot, customer) =>
+      "Bath {bath + 1} is shared with lot {lot}, for {customer}, so it can't change colour. "
+        + "Rebook this order's socks from it onto a new bath first."
     :dyed_since =>
       "These socks have been dyed since the last count, so it can't be taken back. {or_correct_it}"
     :missed_by(lot) =>
