@@ -29,7 +29,7 @@ test "an order that grows is short again" {
   tab = open_tab("/")
   tab.click("Details for Elétrico 28")
   tab.click("Edit order")
-  expect tab.attribute("Style", "readonly") is not none and tab.is_disabled("Colour")
+  expect tab.attribute("Style", "readonly") is not none and not tab.is_disabled("Colour")
   expect tab.value("Due") == "2027-03-03"
   tab.type("35–38", "100")
   tab.click("Save order")

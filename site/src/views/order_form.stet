@@ -49,9 +49,9 @@ pub view OrderForm(id: Size?, start: Order) {
 
   fn save() {
     @was_sent = true
-    if @problem is none {
-      state.make(@change, "Saved the order for {@order.customer}.")
-    }
+    if @problem is not none { return }
+    colour = if id is not none and @shade != start.shade { ", now in {@shade.label}" } else { "" }
+    state.make(@change, "Saved the order for {@order.customer}{colour}.")
   }
 
   title = if id is none { "New order" } else { "Edit order" }
@@ -75,15 +75,13 @@ pub view OrderForm(id: Size?, start: Order) {
         >
           view row(known) { {known} }
         </combobox.Combobox>
+        if is_started { <small>"Knitting has begun, so the style is fixed."</small> }
       </label>
       <label>
         "Colour"
-        <select aria-label="Colour" disabled={is_started} value={edit @shade}>
+        <select aria-label="Colour" value={edit @shade}>
           for choice in Shade.all { <option value={choice.name}>{choice.label}</option> }
         </select>
-        if is_started {
-          <small>"Knitting has begun, so the style and colour are fixed."</small>
-        }
       </label>
       <SizeFields legend="Pairs ordered" typed={edit @pairs}/>
       <DayField label="Due" day={edit @due}/>
