@@ -2,7 +2,7 @@
 // on a copy, and show what would happen before it's made.
 import ./by_hand
 import ./catch_up { Way }
-import ./factory { Booking, Factory, Order, PartId, is_a_date, is_corrected }
+import ./factory { Booking, Factory, Order, PartId, is_a_date, is_corrected, moves_only_empty_cards }
 import ./forecast { Forecast, a_shortfall_is_knitted_once }
 import ./lineup { Lineup }
 import ./losses { Outlook, usual_loss }
@@ -54,13 +54,15 @@ pub fn Change.applied_to(self, take factory: Factory, today: Day) -> Factory {
       and every bath: Size { result.has_run(bath) == before.has_run(bath) }
   }
 
-  // A change touches no lot but the one that it names, and never alters what was knitted.
+  // A change touches no lot but those that it names, and never alters what was knitted.
   claim if succeeds {
     match self {
       :count(id, _) | :rebook(id, _) => differs_only_in(id.lot, before.lots, result.lots)
       :correct(number, _) | :take_back(number) => differs_only_in(number, before.lots, result.lots)
       :cancel_lot(number) => lacks_only(number, before.lots, result.lots)
       :start_lot(order, socks, _) => adds_only(order, socks, before.lots, result.lots)
+      :change_order(id, order) if order.shade != before.orders[id].shade =>
+        moves_only_empty_cards(id, before.lots, result.lots)
       :replace(other) => identical(result, other)
       else => result.lots == before.lots
     }

@@ -162,8 +162,10 @@ pub fn Factory.open_baths(self) -> List<Size> {
 }
 
 // The baths that an order's socks are booked on or were dyed in, from the earliest.
-pub fn Factory.baths_for(self, order: Size) -> List<Size> {
-  @baths_of(@lots_for(order).flat_map(lot => lot.parts))
+pub fn Factory.baths_for(self, order: Size) -> List<Size> { @baths_of(@parts_for(order)) }
+
+fn Factory.parts_for(self, order: Size) -> List<Part> {
+  @lots_for(order).flat_map(lot => lot.parts)
 }
 
 fn Factory.baths_of(self, parts: [Part]) -> List<Size> {
@@ -213,6 +215,20 @@ pub fn Factory.add_order(edit self, order: Order) -> ignorable Size {
   @orders.size - 1
 }
 
+// The lots are as they were, except that this order's cards with no socks may have other baths.
+pub spec fn moves_only_empty_cards(order: Size, before: [Lot], after: [Lot]) -> Bool {
+  after.size == before.size and every at, lot in before {
+    now = after[at]
+    (now.number, now.order, now.knitted) == (lot.number, lot.order, lot.knitted)
+      and now.counts == lot.counts
+      and now.parts.size == lot.parts.size
+      and every index, was in lot.parts {
+        may_move = lot.order == order and was.socks.total() == 0
+        now.parts[index] == if may_move { Part { ..was, bath: now.parts[index].bath } } else { was }
+      }
+  }
+}
+
 pub fn Factory.change_order(edit self, id: Size, order: Order) {
   before = @orders.get(id) else fail Refusal.not_found
   is_started = @lots.any(lot => lot.order == id)
@@ -224,20 +240,36 @@ pub fn Factory.change_order(edit self, id: Size, order: Order) {
 
 // An order's baths change colour with it, so they can't have run, or have another order's cards.
 fn Factory.recolour(edit self, order: Size, shade: Shade) {
-  parts = @lots_for(order).flat_map(lot => lot.parts)
+  parts = @parts_for(order)
   if parts.first_where(part => @has_had_dye(part)) is some(dyed) {
     fail Refusal.colour_is_dyed(dyed.bath)
   }
 
-  baths = Set.of(parts.map(part => part.bath))
+  baths = Set.of(parts.filter(part => part.socks.total() > 0).map(part => part.bath))
   for lot in @lots {
     if lot.order != order and lot.parts.first_where(part => baths.has(part.bath)) is some(part) {
       fail Refusal.shared_bath(part.bath, lot.number, @orders[lot.order].customer)
     }
   }
 
-  for part in parts { @baths[part.bath].shade = shade }
+  @set_empty_cards_apart(order)
+  for part in @parts_for(order) { @baths[part.bath].shade = shade }
   @orders[order].shade = shade
+}
+
+// A card with no socks isn't shown, so the planner can't rebook it. But it may get its socks back,
+// so one that shares its bath with another order gets its own, on the same day.
+fn Factory.set_empty_cards_apart(edit self, order: Size) {
+  others = @lots.filter(lot => lot.order != order).flat_map(lot => lot.parts)
+  shared = Set.of(others.map(part => part.bath))
+  for at in 0..@lots.size {
+    if @lots[at].order != order { continue }
+    for index, part in copy @lots[at].parts {
+      if part.socks.total() > 0 or not shared.has(part.bath) { continue }
+      @baths.push(copy @baths[part.bath])
+      @lots[at].rebook(index, @baths.size - 1)
+    }
+  }
 }
 
 // Socks that were rejected after their bath count, since a correction can make them good.

@@ -224,6 +224,32 @@ test "an order has to leave a shared bath before it changes colour, whatever the
   expect factory.baths.map(bath => bath.shade) == [:navy, :wine]
 }
 
+test "a card with no socks doesn't hold its order on a shared bath, and comes back on its own" {
+  var factory = shared_by_two_orders()
+  factory.count(first_part(101), Tally { good: medium(0), rejected: medium(6) }, monday)
+  factory.rebook(PartId { lot: 101, part: 1 }, :new_bath(monday + 7), monday)
+  factory.rebook(first_part(102), :join(1), monday)
+  if each(false, true) { advance(edit factory, 103, [0, 0, 0]) }
+  factory.change_order(0, in_wine)
+  expect factory.baths.map(bath => (bath.shade, bath.day))
+    == [(:navy, monday + 3), (:wine, monday + 7), (:wine, monday + 3)]
+  expect not factory.open_baths().has(2)
+
+  factory.correct(101, medium(1))
+  expect factory.cards_on(2).map(card => card.part.socks) == [medium(5)]
+  expect Factory.from_saved(json.encode(factory)) == factory
+}
+
+test "a bath that only has an order's own rejects takes its new colour" {
+  var factory = two_lots()
+  advance(edit factory, 101, [100])
+  factory.rebook(first_part(102), :new_bath(monday + 7), monday)
+  factory.change_order(0, in_wine)
+  expect factory.baths.map(bath => bath.shade) == [:wine, :wine]
+  factory.take_back(101)
+  expect factory.cards_on(0).map(card => card.part.socks) == [medium(100)]
+}
+
 test "a bath can only be put on a working day that hasn't gone" {
   var factory = two_lots()
   expect factory.move_bath(0, monday + 5, monday) fails :weekend

@@ -211,9 +211,22 @@ pub fn Model.recolour(edit self, order: Size, shade: Shade) -> Bool {
   if shade == @orders[order].shade { return true }
   own = @socks.filter(sock => sock.order == order)
   taken = Set.of(@socks.filter(sock => sock.order != order).map(sock => sock.booked_on))
-  if own.any(sock => sock.dyed_in is not none or taken.has(sock.booked_on)) { return false }
+  sharing = own.filter(sock => taken.has(sock.booked_on))
+  if own.any(sock => sock.dyed_in is not none) { return false }
+  if sharing.any(sock => not sock.is_rejected) { return false }
 
-  for sock in own { @baths[sock.booked_on].shade = shade }
+  // Cards that only have rejects leave a shared bath, each for a new one on the same day.
+  for (lot, part, bath) in Set.of(sharing.map(it => (it.card.lot, it.card.part, it.booked_on)).sorted()) {
+    @baths.push(Bath { shade, day: @baths[bath].day })
+    for edit sock in @socks {
+      if sock.card == PartId { lot, part } { sock.booked_on = @baths.size - 1 }
+    }
+  }
+
+  for sock in @socks {
+    if sock.order == order { @baths[sock.booked_on].shade = shade }
+  }
+
   @orders[order].shade = shade
   true
 }
