@@ -2,7 +2,9 @@
 // on a copy, and show what would happen before it's made.
 import ./by_hand
 import ./catch_up { Way }
-import ./factory { Booking, Factory, Order, PartId, is_a_date, is_corrected, moves_only_empty_cards }
+import ./factory {
+  Booking, Factory, Order, PartId, is_a_date, is_corrected, moves_only_empty_cards,
+}
 import ./forecast { Forecast, a_shortfall_is_knitted_once }
 import ./lineup { Lineup }
 import ./losses { Outlook, usual_loss }
@@ -13,6 +15,7 @@ import ./stages { Stage }
 import ./standing { Standing }
 import ./workdays { Day }
 
+part proofs/colours
 part proofs/in_range
 part proofs/knitted_once
 part proofs/queue_only

@@ -9,6 +9,8 @@ import ./shades { Shade }
 import ./sizes { BySize, SockSize }
 import ./workdays { Day }
 
+part recolour
+
 // An order is for one style in one colour.
 pub data Order {
   customer: Text,
@@ -162,10 +164,8 @@ pub fn Factory.open_baths(self) -> List<Size> {
 }
 
 // The baths that an order's socks are booked on or were dyed in, from the earliest.
-pub fn Factory.baths_for(self, order: Size) -> List<Size> { @baths_of(@parts_for(order)) }
-
-fn Factory.parts_for(self, order: Size) -> List<Part> {
-  @lots_for(order).flat_map(lot => lot.parts)
+pub fn Factory.baths_for(self, order: Size) -> List<Size> {
+  @baths_of(@lots_for(order).flat_map(lot => lot.parts))
 }
 
 fn Factory.baths_of(self, parts: [Part]) -> List<Size> {
@@ -215,66 +215,35 @@ pub fn Factory.add_order(edit self, order: Order) -> ignorable Size {
   @orders.size - 1
 }
 
-// The lots are as they were, except that this order's cards with no socks may have other baths.
-pub spec fn moves_only_empty_cards(order: Size, before: [Lot], after: [Lot]) -> Bool {
-  after.size == before.size and every at, lot in before {
-    now = after[at]
-    (now.number, now.order, now.knitted) == (lot.number, lot.order, lot.knitted)
-      and now.counts == lot.counts
-      and now.parts.size == lot.parts.size
-      and every index, was in lot.parts {
-        may_move = lot.order == order and was.socks.total() == 0
-        now.parts[index] == if may_move { Part { ..was, bath: now.parts[index].bath } } else { was }
-      }
-  }
-}
-
 pub fn Factory.change_order(edit self, id: Size, order: Order) {
+  spec was = old self
+  claim succeeds
+    == (was.orders.get(id) is some(it)
+      and not order.customer.is_blank()
+      and not order.style.is_blank()
+      and order.pairs.total() > 0
+      and (order.style == it.style or every lot in was.lots { lot.order != id })
+      and (order.shade == it.shade or was.can_recolour(id)))
+
+  claim if fails { identical(self, was) } else { @orders[id] == order }
+  claim identical(@queue, was.queue) and moves_only_empty_cards(id, was.lots, @lots)
+  claim every other, kept in was.orders { other == id or @orders[other] == kept }
+
+  // The baths that it has to itself take its colour. Every bath keeps its number and its day.
+  claim every bath, kept in was.baths {
+    is_own = was.has_card_on(id, bath) and not was.has_others_on(id, bath)
+    @baths[bath] == if succeeds and is_own { Bath { ..kept, shade: order.shade } } else { kept }
+  }
+
+  claim every bath, kept in was.baths { not was.has_run(bath) or @baths[bath] == kept }
+  claim if was.is_in_range() and can_save(order.due) { @is_in_range() }
+
   before = @orders.get(id) else fail Refusal.not_found
   is_started = @lots.any(lot => lot.order == id)
   if is_started and order.style != before.style { fail Refusal.already_knitted }
   check_order(order)
   if order.shade != before.shade { @recolour(id, order.shade) }
   @orders[id] = order
-}
-
-// An order's baths change colour with it, so they can't have run, or have another order's cards.
-fn Factory.recolour(edit self, order: Size, shade: Shade) {
-  parts = @parts_for(order)
-  if parts.first_where(part => @has_had_dye(part)) is some(dyed) {
-    fail Refusal.colour_is_dyed(dyed.bath)
-  }
-
-  baths = Set.of(parts.filter(part => part.socks.total() > 0).map(part => part.bath))
-  for lot in @lots {
-    if lot.order != order and lot.parts.first_where(part => baths.has(part.bath)) is some(part) {
-      fail Refusal.shared_bath(part.bath, lot.number, @orders[lot.order].customer)
-    }
-  }
-
-  @set_empty_cards_apart(order)
-  for part in @parts_for(order) { @baths[part.bath].shade = shade }
-  @orders[order].shade = shade
-}
-
-// A card with no socks isn't shown, so the planner can't rebook it. But it may get its socks back,
-// so one that shares its bath with another order gets its own, on the same day.
-fn Factory.set_empty_cards_apart(edit self, order: Size) {
-  others = @lots.filter(lot => lot.order != order).flat_map(lot => lot.parts)
-  shared = Set.of(others.map(part => part.bath))
-  for at in 0..@lots.size {
-    if @lots[at].order != order { continue }
-    for index, part in copy @lots[at].parts {
-      if part.socks.total() > 0 or not shared.has(part.bath) { continue }
-      @baths.push(copy @baths[part.bath])
-      @lots[at].rebook(index, @baths.size - 1)
-    }
-  }
-}
-
-// Socks that were rejected after their bath count, since a correction can make them good.
-fn Factory.has_had_dye(self, part: Part) -> Bool {
-  part.stage.is_after_dyeing() or (part.socks.total() > 0 and @is_dyed(part))
 }
 
 // A closed order leaves the board, but its counts still inform the forecast.

@@ -216,7 +216,9 @@ pub fn Model.recolour(edit self, order: Size, shade: Shade) -> Bool {
   if sharing.any(sock => not sock.is_rejected) { return false }
 
   // Cards that only have rejects leave a shared bath, each for a new one on the same day.
-  for (lot, part, bath) in Set.of(sharing.map(it => (it.card.lot, it.card.part, it.booked_on)).sorted()) {
+  for (lot, part, bath) in Set.of(
+    sharing.map(it => (it.card.lot, it.card.part, it.booked_on)).sorted()
+  ) {
     @baths.push(Bath { shade, day: @baths[bath].day })
     for edit sock in @socks {
       if sock.card == PartId { lot, part } { sock.booked_on = @baths.size - 1 }
