@@ -21,7 +21,8 @@ The page opens on a sample factory. **Start your own** empties it.
    When no knitting line is free, choose whether it waits its turn or is knitted first.
 4. To change the queue, drag a card up or down the **Knitting** column. By keyboard, press Enter on
    its handle, then the arrows, then Enter.
-5. Close the order from its **Details** once it's ready to ship.
+5. To change an order's colour before it's dyed, choose **Edit order** in its **Details**.
+6. Close the order from its **Details** once it's ready to ship.
 
 **A bad week** shows the forecast with losses half as high again. The other tabs have the baths to
 come, each style's losses, the factory's pace and knitting lines, and a count of every sock, with the
@@ -44,7 +45,8 @@ whole board, which put another board in this one's place.
 **Good, rejected and unfinished socks add up to the number knitted.**
 - Proved for each size of each lot, on every board, and for the totals over many lots.
 - Proved: a change touches no lot but the one that it names, and never alters a lot's number
-  knitted. Starting a lot adds just that lot, and only one with no counts can be removed.
+  knitted. Starting a lot adds just that lot, and only one with no counts can be removed. The one
+  exception is a new colour, which may give the order's own cards with no socks another bath.
 - Proved: a count is accepted just if it's of unfinished socks that are on the card, and sends none
   into a bath that has run. Its good socks then move on one stage.
 - Proved: a correction only moves socks between good and rejected, within a size. The count keeps
@@ -109,6 +111,17 @@ whole board, which put another board in this one's place.
   was, and the forecast of pairs too. Handing out the lines after a change alters only the queue.
 - Only tested: on a board whose lines stay blank, every card has the dates that it would have with
   no queue, and a board from before the queue opens with its cards in their order.
+
+**A new colour alters no sock count, no card's stage or place in the queue, and no other order.**
+- Proved: editing an order leaves every count, and every card's socks, stage and timing, as they
+  were. Each card that has socks keeps its bath. If the edit is refused, none of it is made.
+- Proved: the baths that the order has to itself take its colour, and the rest keep theirs. Every
+  bath keeps its number and day, and no other order changes.
+- Proved: a new colour, in an edit that's otherwise valid, is refused just in the two cases under
+  "Changing an order's colour".
+- Proved: no change alters the colour of an order that has dyed socks, or of a bath that has run.
+- Proved: the edit itself leaves the queue alone. That handing out the lines afterwards moves no
+  card is only tested, as are Undo, the messages and the day of an empty card's new bath.
 
 **What was entered isn't lost or spoiled unawares.**
 - Checked as a saved board or a backup is read: its socks add up, its counts fit its cards, and its
