@@ -38,65 +38,76 @@ that was edited by hand, and lacks an inner field such as one size of an order, 
 
 ## The rules that it keeps
 
-The rules are in site/src/rules. The proofs are about calls that return, and don't rule out a panic
-unless it says so here. A *change* is anything that a planner does but Undo, Redo or replacing the
-whole board, which put another board in this one's place.
+The rules are in site/src/rules. A *card* is the socks of one lot that travel together. A *change* is
+anything that a planner does to the board, except Undo, Redo and replacing the whole board.
+
+These limits apply to all of the proofs:
+- They're about one change at a time. Socks that are dyed stop counting as dyed if their bath's only
+  count is taken back, or if they're in the dyehouse and a correction rejects them all at toe
+  closing. A later change can then give them another bath or colour.
+- Telling whether a card is dyed, or has missed its bath, is only tested.
+- Socks that a count leaves behind get a new card. Up to and in the dyehouse, that it has the same
+  bath as before is only tested.
+- What the page draws, and what its forms pass to the rules, are only tested.
+- They don't rule out a step stopping with an internal error (a *panic*), unless it says so here.
 
 **Good, rejected and unfinished socks add up to the number knitted.**
 - Proved for each size of each lot, on every board, and for the totals over many lots.
-- Proved: a change touches no lot but the one that it names, and never alters a lot's number
-  knitted. Starting a lot adds just that lot, and only one with no counts can be removed. The one
-  exception is a new colour, which may give the order's own cards with no socks another bath.
-- Proved: a count is accepted just if it's of unfinished socks that are on the card, and sends none
-  into a bath that has run. Its good socks then move on one stage.
+- Proved: no change alters a lot's number knitted. Starting a lot adds just that lot, and only one
+  with no counts can be removed. A change touches no lot but the one that it names, except that an
+  order's new colour may give its own cards with no socks another bath.
+- Proved: a count is accepted exactly when it's of unfinished socks that are on the card, and sends
+  none into a bath that has run. Its good socks then move on one stage.
 - Proved: a correction only moves socks between good and rejected, within a size. The count keeps
   its day, and every card keeps its stage, timing and bath. It never changes whether a bath has run.
-  It's refused just if it has more rejects than were counted, or if a toe-closing count with no good
-  socks would gain some after its bath has run.
-- Only tested: which removals, and which counts to take back, are accepted.
+  It's refused in exactly two cases: it has more rejects than were counted, or a toe-closing count
+  with no good socks would gain some after its bath has run.
+- Only tested: that each sock is under the right one of those three headings, and which removals and
+  take-backs are accepted.
 
 **A pair is two socks of the same style, size and dye bath, and odd ones are reported separately.**
-- Proved: an order's finished and expected pairs are those that its own cards make, a size and a bath
-  at a time. Its socks that have missed their baths are expected to share one more. The list of
-  finished pairs and odd socks has every finished sock once.
+- Proved: an order's finished and expected pairs come from its own cards, within one size and bath.
+  The forecast assumes that all its socks which missed their baths will share one new bath. The list
+  of finished pairs and odd socks has every finished sock once.
 - Proved: a lot keeps its style, and is only ever in a bath of its order's colour. A bath has run
-  just if one of its cards has left dyeing, and then no count, rebooking or new lot can join it.
+  exactly when one of its cards has left dyeing. Then no count, rebooking or new lot can join it,
+  and the only change that can reopen it is taking back a count.
 - Proved: dyed socks can't be rebooked, even while they're in the dyehouse, and any others can. No
-  change gives a dyed card another bath, or puts it back before the dyehouse. A card that has missed
-  its bath has missed it for as long as it has socks and is booked on it.
+  change gives a dyed card another bath, or puts it back before the dyehouse. Socks that missed
+  their bath stay marked as having missed it until they're rebooked or rejected.
 - Proved: no rebooking or new lot puts a card on a bath whose day has gone.
-- Proved: only a rebooking moves the socks on a card to another bath, even when a count is taken
-  back and two cards are joined.
-- Those proofs are about one change at a time. Taking back a count can reopen a bath, as is
-  described below, and it's proved that no other change can.
-- Only tested: telling from a card's stage and bath that it's dyed or has missed, which cards a bath
-  lists, which baths are offered, and the number of odd socks in a forecast.
+- Proved: a card that has socks keeps its bath until it's rebooked, even when a count is taken back
+  and two cards are joined.
+- Only tested: which cards a bath lists, which baths are offered, and a forecast's odd socks.
 
 **The forecast goes by past losses at the remaining stages.**
-- Proved: the loss rates are those described below, and a card's socks face just the losses of their
-  own stage and the later ones.
-- Proved: a count is left out of the rates just while socks that it left behind are at that stage.
-- Proved: an order is "Ready to ship" just if it has been started and enough pairs are finished in
-  every size. It's only "Covered" if enough are expected in every size. Any other that has been
-  started is short just if some size is.
-- Only tested: choosing among "Covered", "Running late" and "Missing a bath", and listing the orders.
+- Proved: the usual loss rates are those under "What was decided where the brief is silent". A
+  card's socks face the losses of their own stage and the later ones, and no others.
+- Proved: a count is left out of the rates while socks that it left behind are at that stage, and
+  at no other time.
+- Proved: a started order is "Ready to ship" exactly when enough pairs are finished in every size.
+  Until then it's shown as short exactly when too few are expected in some size, so it's never
+  "Covered" with a size short.
+- Only tested: that **A bad week** raises the losses by half, choosing among "Covered", "Running
+  late" and "Missing a bath", and listing the orders.
 
 **Extra lots that are underway count before more are proposed.**
 - Proved: an order's forecast has all of its lots, and a new one adds at least its own surviving
   pairs. Socks are proposed in just the sizes that look short, as the fewest dozens that would make
   the missing pairs by themselves. A lot is proposed unless some size would need over 999,999 socks.
   The forecast never counts more socks than the lots still hold.
-- Proved: once the change that the page makes has started the proposed lot, whether it catches,
-  holds, joins or books a bath, nothing more is proposed under the same outlook.
-- Only tested: that each way which is offered is accepted, while there are lot numbers left.
+- Proved: once the proposed lot is started, on whichever bath, nothing more is proposed. A later
+  change, or switching to **A bad week**, can call for more.
+- Only tested: that each bath which the plan offers is accepted, while there are lot numbers left.
 
 **An extra lot catches a bath if there are enough working days to knit it and close its toes.**
 - Proved: the days to spare are the working days from the lot's start until the bath, less the days
   of those two stages. A proposed lot is never said to catch a bath that has run, or one whose day
   has gone, and is said to catch one of its order's baths if it can from that start.
-- Only tested: counting the working days, that it's the proposed lot which is timed, the day that it
-  starts, how long a stage takes, the timing of lots that are underway, finishing dates, which
-  orders a held bath makes late, and which bath is recommended.
+- Only tested: all that goes into that sum, which is finding the order's baths, the lot's size and
+  starting day, how long a stage takes, and counting working days.
+- Only tested: the timing of lots that are underway, finishing dates, which orders a held bath makes
+  late, and which bath is recommended.
 
 **No day is planned with more cards knitting than lines, and no line is idle while a card waits.**
 - Proved, given the days that each card of a queue needs: both of those hold on every day. The top
@@ -108,7 +119,8 @@ whole board, which put another board in this one's place.
 
 **The queue never changes a sock count, a card's bath or the pairs expected.**
 - Proved: moving a card, or changing the lines or the pace, leaves every order, bath and lot as it
-  was, and the forecast of pairs too. Handing out the lines after a change alters only the queue.
+  was, and the forecast of pairs too. Giving the lines to the top cards, as the page does after
+  every change, alters only the queue.
 - Only tested: on a board whose lines stay blank, every card has the dates that it would have with
   no queue, and a board from before the queue opens with its cards in their order.
 
@@ -117,33 +129,34 @@ whole board, which put another board in this one's place.
   were. Each card that has socks keeps its bath. If the edit is refused, none of it is made.
 - Proved: the baths that the order has to itself take its colour, and the rest keep theirs. Every
   bath keeps its number and day, and no other order changes.
-- Proved: a new colour, in an edit that's otherwise valid, is refused just in the two cases under
-  "Changing an order's colour".
+- Proved: if the rest of the edit is valid, a new colour is refused in exactly the two cases under
+  "Changing an order's colour": dyed socks, and a shared bath.
 - Proved: no change alters the colour of an order that has dyed socks, or of a bath that has run.
-- Proved: the edit itself leaves the queue alone. That handing out the lines afterwards moves no
-  card is only tested, as are Undo, the messages and the day of an empty card's new bath.
+- Proved: the edit itself leaves the queue alone.
+- Only tested: that no card moves when the lines are given out afterwards, Undo, the messages, and
+  the day of an empty card's new bath.
 
 **What was entered isn't lost or spoiled unawares.**
 - Checked as a saved board or a backup is read: its socks add up, its counts fit its cards, and its
   baths have their orders' colours. It's proved that every board which the page makes passes those
   checks, and that taking back a count never panics on a board which passes them.
-- Only tested: one is also refused if it lacks its orders, baths, lots or settings, if it gives dyed
-  socks that a count left in the dyehouse another bath, if a day is over a billion, or if its next
-  lot number is over two billion. No board that the tests make is refused for these.
+- Only tested: a board is also refused if it lacks its orders, baths, lots or settings, if it gives
+  dyed socks that a count left in the dyehouse another bath, if a day is over a billion, or if its
+  next lot number is over two billion. No board that the tests make is refused for these.
 - Proved: no change takes a board's days or lot numbers past those limits, if the dates that it's
   given are within a million years. A lot is refused once the next number is a billion.
 - Proved, by Stet's experimental model of a page: a board is only replaced, a lot removed or a count
-  taken back after the planner has said yes. The compiler checks that the page has no way to save
-  but those, the other changes, Undo and Redo.
+  taken back after the planner has said yes. Undo and Redo don't ask. The compiler checks that the
+  page only saves through a change, a replaced board, Undo or Redo.
 - Only tested: if the saved board can't be read, the sample shows, and the page asks before it saves
   over that board. Until then a backup has the unreadable text, and afterwards the **⋯** menu can
   download the latest such board.
 - Only tested: if a save fails, the page says so until one succeeds. A change in another tab leaves
   a form open, unless it alters what the form is about. Then the page says why it has closed.
 
-All that the page draws, and what its forms pass to the rules, are only tested. The tests play random
-changes over many days against a model that follows each sock by itself, and that says which must be
-accepted. They also read the page's figures back against ones that were worked out separately.
+The tests play random changes over many days against a model that follows each sock by itself, and
+that says which changes must be accepted. They also read the page's figures back against ones that
+were worked out separately.
 
 ## The knitting queue
 
