@@ -1,4 +1,5 @@
-import test_tabs { css, open_tab }
+import test_tabs { BrowserTab, css, open_tab }
+import ./helpers { come_back_after, move, open_shared_bath }
 
 with test_tabs
 
@@ -82,4 +83,41 @@ test "a lot that's open in two tabs is only counted once" {
   first.click("Move to pairing")
   expect second.count(css("dialog")) == 0
   expect second.texts(css("[data-stage=pairing] h4")) == ["Lot 105", "Lot 108/2"]
+}
+
+const late_for_bath_1 =
+  "Bath 1 was due Wed 3 Mar. If it has run without these socks, rebook them first."
+
+// Lot 101 is in the dyehouse for Bath 1 on Wednesday, and lot 102 is still at toe closing.
+fn open_with_lot_102_behind(days: Int) -> BrowserTab {
+  tab = open_shared_bath()
+  move(tab, 101, ["toe closing", "dyeing"])
+  move(tab, 102, ["toe closing"])
+  come_back_after(tab, days)
+}
+
+test "a count into a bath whose day has gone is warned of, and is still accepted" {
+  set_time_limit(120s)
+  tab = open_with_lot_102_behind(3)
+  tab.click("Count Lot 102")
+  expect tab.is_visible(late_for_bath_1)
+  tab.type("Rejected in 39–42", "228")
+  expect not tab.is_visible(late_for_bath_1)
+
+  tab.type("Rejected in 39–42", "")
+  tab.click("Move to dyeing")
+  expect tab.texts(css("[data-stage=dyeing] h4")) == ["Lot 101", "Lot 102"]
+}
+
+test "a count isn't warned of a bath that's today, or that has been moved to today" {
+  set_time_limit(120s)
+  var tab = open_with_lot_102_behind(2)
+  tab.click("Count Lot 102")
+  expect not tab.has_text(css("dialog"), "was due")
+
+  tab = come_back_after(tab, 1)
+  for step in ["Dye baths", "Change the day of Bath 1"] { tab.click(step) }
+  tab.type("Day", "2027-03-04")
+  for step in ["Move it", "Board", "Count Lot 102"] { tab.click(step) }
+  expect not tab.has_text(css("dialog"), "was due")
 }

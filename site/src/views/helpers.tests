@@ -1,5 +1,5 @@
 // What the page tests share.
-import test_tabs { BrowserTab, css, open_tab }
+import test_tabs { BrowserTab, css, open_tab, wait }
 
 // Something on the card of the order whose customer's name starts this way.
 pub fn in_order(customer: Str, selector: Str) -> Text {
@@ -85,6 +85,13 @@ pub fn move(tab: BrowserTab, lot: Int, stages: [Str]) {
     tab.click("Count Lot {lot}")
     tab.click("Move to {stage}")
   }
+}
+
+// Closes the page, and opens it in a new tab this many days later.
+pub fn come_back_after(tab: BrowserTab, days: Int) -> BrowserTab {
+  tab.close()
+  wait(24h * days)
+  open_tab("/")
 }
 
 // The rows of the table that has this label, with a bar between their cells.
