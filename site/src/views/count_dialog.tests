@@ -121,3 +121,31 @@ test "a count isn't warned of a bath that's today, or that has been moved to tod
   for step in ["Move it", "Board", "Count Lot 102"] { tab.click(step) }
   expect not tab.has_text(css("dialog"), "was due")
 }
+
+// A correction is the other way that socks can first reach the dyehouse.
+test "a form warns just if it would put a card's socks in the dyehouse after their bath's day" {
+  set_time_limit(120s)
+  days = each(2, 3, 7)
+  tab = open_with_lot_102_behind(days)
+  for (steps, field, rejected, enters_dyehouse) in [
+    ("Count Lot 101", "Rejected in 39–42", "0", false),
+    ("Count Lot 102", "Rejected in 39–42", "227", true),
+    ("Count Lot 102", "Rejected in 39–42", "228", false),
+    ("Sock count, Lot 102, Correct the last count", "39–42", "228", false),
+    ("Lot 102, Correct the last count", "39–42", "5", true),
+    ("Lot 102, Correct the last count", "39–42", "2", false),
+  ] {
+    for step in steps.split_text(", ") { tab.click(step) }
+    tab.type(field, rejected)
+    expect tab.is_visible(late_for_bath_1) == (enters_dyehouse and days > 2)
+
+    // Lot 102 is left to be counted until all of its socks are rejected.
+    tab.click(
+      if steps.starts_with("Count") and rejected != "228" {
+        "Cancel"
+      } else {
+        css("dialog .primary")
+      }
+    )
+  }
+}
