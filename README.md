@@ -78,7 +78,8 @@ These limits apply to all of the proofs:
 - Proved: no rebooking or new lot puts a card on a bath whose day has gone.
 - Proved: a card that has socks keeps its bath until it's rebooked, even when a count is taken back
   and two cards are joined.
-- Only tested: which cards a bath lists, which baths are offered, and a forecast's odd socks.
+- Only tested: which cards a bath lists, which baths are offered, a forecast's odd socks, and the
+  warning that socks would go into a bath whose day has gone.
 
 **The forecast goes by past losses at the remaining stages.**
 - Proved: the usual loss rates are those under "What was decided where the brief is silent". A
@@ -226,6 +227,10 @@ The ticket also left these open:
   list and in its total, marked "Order closed". A bath with only closed orders' socks isn't listed.
 - A bath whose day has gone isn't offered, not even to hold for a new lot, and takes no new booking
   until its day is changed under **Dye baths**. Socks that are already booked on it stay.
+- **The board can't know whether a bath waited.** If a count sends good socks into a bath whose day
+  has gone, the form warns, but the count is accepted. They're then shown as dyed in that bath once
+  it's counted out, so if it ran without them, rebook them first. A correction that gives such a
+  count its first good socks has the same warning.
 - Taking back is for a count that never happened. The board can't tell whether it did, so that's
   refused in two cases. Dyed socks can't go back to toe closing. And a bath's only count can't be
   taken back until the socks that missed it have been rebooked, even a closed order's, which has to

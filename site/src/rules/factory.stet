@@ -200,6 +200,14 @@ pub fn Factory.has_day_gone(self, bath: Size, today: Day) -> Bool {
   @baths.get(bath) is some(it) and it.day < today
 }
 
+// The bath whose day has gone, if a change that leads to `after` puts a card's first socks in the
+// dyehouse for one. The board can't tell whether it waited for them.
+pub fn Factory.bath_entered_late(self, after: Factory, id: PartId, today: Day) -> Size? {
+  (was, now) = (try @lot(id.lot)?.parts.get(id.part), try after.lot(id.lot)?.parts.get(id.part))
+  enters_dyehouse = now.is_in_dyehouse() and not was.is_in_dyehouse()
+  if enters_dyehouse and @has_day_gone(now.bath, today) { now.bath } else { none }
+}
+
 // Whether a part's bath ran before the part got there.
 pub fn Factory.has_missed_bath(self, part: Part) -> Bool {
   part.stage.is_before_dyeing() and @has_run(part.bath)

@@ -13,6 +13,8 @@ part proofs/lots
 // stage's work on them begins.
 pub data Part { socks: BySize, stage: Stage, since: Day, bath: Size }
 
+pub fn Part.is_in_dyehouse(self) -> Bool { @stage == :dyeing and @socks.total() > 0 }
+
 // What a planner enters when socks leave a stage. Any that are in neither number stay there.
 pub data Tally { good: BySize, rejected: BySize }
 

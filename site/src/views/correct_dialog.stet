@@ -7,7 +7,7 @@ import ../rules/factory { PartId }
 import ../rules/lots { Count }
 import ../rules/sizes { SockSize }
 import ../state
-import ./form_parts { Buttons, Heading }
+import ./form_parts { Buttons, Heading, LateBathWarning }
 import ./size_fields { SizeFields, Typed }
 import ./words
 
@@ -16,10 +16,12 @@ pub view CorrectDialog(number: Int, count: Count) {
 
   live rejected = @typed.quantities()
   live change = Change.correct(number, @rejected)
+  live trial = state.try_out(@change)
 
   lot = state.factory.lot(number) else return
   part = lot.parts.get(count.part) else return
-  card = words.lot(PartId { lot: number, part: count.part })
+  id = PartId { lot: number, part: count.part }
+  card = words.lot(id)
   title = "Correct the count of {card} out of {unicode.lower(count.before.stage.label)}"
 
   <dialog.AlertDialog aria-label={title} on.close={dialogs.close()}>
@@ -38,7 +40,8 @@ pub view CorrectDialog(number: Int, count: Count) {
         "The rest of the socks that were counted are good. "
         "The count stays on {words.day(count.day)}, and any socks that it left behind stay as they are."
       </small>
-      <Buttons accept="Save correction" problem={state.try_out(@change).problem()}/>
+      if @trial is :allowed(after) { <LateBathWarning id={id} after={after}/> }
+      <Buttons accept="Save correction" problem={@trial.problem()}/>
     </form>
   </dialog.AlertDialog>
 }

@@ -8,7 +8,7 @@ import ../rules/lots { Tally }
 import ../rules/sizes { BySize, Quantity, SockSize }
 import ../rules/standing { Standing }
 import ../state
-import ./form_parts { Buttons, Heading }
+import ./form_parts { Buttons, Heading, LateBathWarning }
 import ./words
 
 // What has been typed for one size. A blank is no socks.
@@ -94,6 +94,7 @@ view Consequences(card: Card, after: Factory) {
   missing = Standing(after, card.order, :usual, Lineup(after, state.today)).missing_pairs()
   bath = card.part.bath
 
+  <LateBathWarning id={card.id} after={after}/>
   if after.has_run(bath) and not state.factory.has_run(bath) {
     stranded =
       after.cards().filter(other => other.part.bath == bath and after.has_missed_bath(other.part))

@@ -1,7 +1,9 @@
 // The pieces that every dialog has.
 import ../dialogs
-import ../rules/factory { Order }
+import ../rules/factory { Factory, Order, PartId }
+import ../state
 import ./sock { Sock }
+import ./words
 
 pub view Heading(title: Str, order: Order, is_dyed: Bool = true) {
   <header class="dialog-heading">
@@ -11,6 +13,13 @@ pub view Heading(title: Str, order: Order, is_dyed: Bool = true) {
       <small>"{order.style} in {order.shade.label}, for {order.customer}"</small>
     </div>
   </header>
+}
+
+// This is for a form that would leave the board as `after`.
+pub view LateBathWarning(id: PartId, after: Factory) {
+  if state.factory.bath_entered_late(after, id, state.today) is some(bath) {
+    <p class="alert warning" role="status">{words.late_for_bath(bath)}</p>
+  }
 }
 
 // The form can't be sent while it has a problem.
