@@ -3,6 +3,7 @@ import widgets/shortcuts { Command }
 import widgets/tabs
 import widgets/toasts
 import widgets/tooltips
+import ./calendar { Calendar, ComputerCalendar }
 import ./state
 import ./views/baths { Baths }
 import ./views/floor { Floor }
@@ -15,6 +16,8 @@ import ./views/sock_count
 import ./views/toolbar { Toolbar }
 import ./views/warehouse { Warehouse }
 import ./views/words
+
+with Calendar = ComputerCalendar {}
 
 // The page only saves a change from rules/changes.stet, or a board that Undo or Redo goes back to.
 claim never uses Storage.set except [state.save, state.return_to]

@@ -1,10 +1,10 @@
 // The factory, which is saved in the browser, and today's date.
 import json
-import locale
 import storage
 import extra/undo
 import widgets/dialog
 import widgets/toasts
+import ./calendar { Calendar }
 import ./dialogs
 import ./rules/changes { Change }
 import ./rules/factory { Factory }
@@ -13,12 +13,11 @@ import ./rules/losses { Outlook }
 import ./rules/refusals { Refusal }
 import ./rules/sample
 import ./rules/standing
-import ./rules/workdays { Day }
 
-pub var today = current_day()
+pub var today = Calendar.today()
 
 // This is a var so that the sample's dates don't move along with today's.
-var first_sample = sample.build(current_day())
+var first_sample = sample.build(Calendar.today())
 
 live store = storage.slot(
   "factory",
@@ -171,14 +170,10 @@ fn is_up_to_date(open: dialogs.Open) -> Bool {
   }
 }
 
-fn current_day() -> Day {
-  (locale.local_date(Clock.now()) else panic("the clock is beyond the calendar")).day_number()
-}
-
 // A board on a factory wall is left open overnight.
 task follow_the_calendar {
   loop {
     await sleep(1m)
-    @today = current_day()
+    @today = Calendar.today()
   }
 }
