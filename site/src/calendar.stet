@@ -2,7 +2,9 @@
 import locale
 import ./rules/workdays { Day }
 
-pub port Calendar { today() -> Day }
+pub port Calendar {
+  today() -> Day
+}
 
 pub data ComputerCalendar {}
 
