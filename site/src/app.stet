@@ -23,9 +23,12 @@ with Calendar = ComputerCalendar {}
 claim never uses Storage.set except [state.save, state.return_to]
 
 // Nothing that was entered is thrown away unless the planner has said yes.
-claim before state.save(change, _) {
+claim before state.save(change, _, _) {
   change is not :replace(_) | :take_back(_) | :cancel_lot(_) or dialog.confirm returned true
 }
+
+// A change is given a date that the computer gave for it, and not one that the page had kept.
+claim before state.save(_, _, day) { ComputerCalendar.today returned day }
 
 table Screen | label: Str {
   board      | "Board"

@@ -1,10 +1,12 @@
 // The computer sleeps with the page open, so the date jumps and no waiting time passes.
-import test_tabs { BrowserTab, css }
-import ./views/helpers { open_empty_board, plan_order, rows, start_order }
+import test_tabs { BrowserTab, css, open_blank_tab, open_tab, wait }
+import ./views/helpers { open_empty_board, open_one_line, plan_order, rows, set_lines, start_order }
 
 // This is 1 March 2027.
 const monday = 20_878
+const wednesday = monday + 2
 const thursday = monday + 3
+const friday = monday + 4
 
 shared type FakeCalendar { day: Day = monday }
 
@@ -47,4 +49,97 @@ test "a plan that was left open doesn't join a bath whose day has gone, or book 
 
   tab.click("Start it")
   expect tab.texts(css("[aria-label='Lot 102'] .timing")) == ["Bath 2 on Mon 8 Mar"]
+}
+
+// A step is a click, or else "FIELD = TEXT".
+fn take_steps(tab: BrowserTab, steps: Str) {
+  for step in steps.split_text(", ") {
+    (target, text) = step.cut_text(" = ")
+    if text is some(entry) { tab.type(target, entry) } else { tab.click(target) }
+  }
+}
+
+// The computer sleeps between the two halves of each of these. The Bool says whether what the
+// first half left showing would still be true on Friday.
+const interrupted: List<(Text, Text, Bool)> = [
+  ("Count Lot 105", "Move to pairing", true),
+  ("Count Lot 103", "Move to dyeing", false),
+  ("Count Lot 103", "Rejected in 39–42 = 1, Move to dyeing", true),
+  (
+    "Count Lot 107, Rejected in 35–38 = 224, Rejected in 39–42 = 435, Save count, "
+      + "History of Lot 107/2, Correct the last count, 39–42 = 0",
+    "Save correction",
+    false,
+  ),
+  ("Plan knitting for Loja do Bolhão", "Start knitting", false),
+  ("Plan knitting for Fjell & Fjord", "Start knitting", false),
+  ("Plan knitting for Fjell & Fjord", "43–46 = 60, Start knitting", true),
+  ("Board", "Rebook Lot 106, Book it", true),
+  ("Rebook Lot 106", "Book it", false),
+  (
+    "Rebook Lot 107/2, Book it, Rebook Lot 103, Book a new bath, Day = 2027-03-10, Join Bath 8 on Thu 4 Mar",
+    "Book it",
+    false,
+  ),
+  ("Dye baths, Change the day of Bath 4, Day = 2027-03-03", "Move it", false),
+  ("History of Lot 106, Remove this lot", "Remove it", true),
+  ("Losses & pace, Knitting lines = 3", "Save pace", true),
+  ("More", "Load the sample, Replace it", true),
+  ("More, Load the sample", "Replace it", false),
+]
+
+test "after a sleep, a form saves what it would on a page that had noticed the day, or nothing" {
+  set_time_limit(120s)
+  (first_half, second_half, still_holds) = interrupted[each(0..interrupted.size)]
+  slept = open_tab("/")
+  set_lines(slept, "1")
+  take_steps(slept, first_half)
+  before = slept.stored(:unsent, "factory")
+  Calendar.day = friday
+  take_steps(slept, second_half)
+  expect slept.texts(css(".today")) == ["Friday 5 March 2027"]
+  if not still_holds {
+    expect slept.stored(:unsent, "factory") == before
+    expect slept.count(css("dialog .alert.danger, .toasts .warning, dialog + dialog")) > 0
+    return
+  }
+
+  fresh = open_blank_tab(browser: "another")
+  fresh.store(:unsent, "factory", before)
+  fresh.visit("/")
+  take_steps(fresh, "{first_half}, {second_half}")
+  saved = slept.stored(:unsent, "factory")
+  expect saved != before and saved == fresh.stored(:unsent, "factory")
+}
+
+// Monday's question names one day's delay for lot 101, which is overdue by Friday.
+test "a move in the queue is judged by the day that it's made" {
+  set_time_limit(120s)
+  tab = open_one_line()
+  tab.press_in("Move Lot 102", "enter")
+  for key in ["up", "enter"] { tab.press(key) }
+  Calendar.day = wednesday
+  tab.click("Move it")
+  expect tab.texts(css("[data-stage=knitting] h4")) == ["Lot 101", "Lot 102"]
+
+  tab.press_in("Move Lot 102", "enter")
+  tab.press("up")
+  Calendar.day = friday
+  tab.press("enter")
+  expect tab.is_visible("Lot 101 would be 2 days late for Bath 1.")
+}
+
+test "the board shows the new day as soon as it's used" {
+  tab = open_tab("/")
+  Calendar.day = thursday
+  match each("click", "key", "pointer") {
+    "click" => tab.click(css("h1"))
+    "key" => tab.press("tab")
+    else => {
+      tab.hover(css("h1"))
+      wait(1s)
+    }
+  }
+
+  expect tab.texts(css(".today")) == ["Thursday 4 March 2027"]
 }

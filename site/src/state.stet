@@ -13,6 +13,7 @@ import ./rules/losses { Outlook }
 import ./rules/refusals { Refusal }
 import ./rules/sample
 import ./rules/standing
+import ./rules/workdays { Day }
 
 pub var today = Calendar.today()
 
@@ -54,7 +55,7 @@ pub fn plan_for(chosen: Outlook) { @outlook = chosen }
 
 // Makes a change and saves it, and tells the planner what happened.
 pub fn make(change: Change, news: Str) {
-  if not @is_unreadable { return save(change, news) }
+  if not @is_unreadable { return save(change, news, @today) }
 
   detail = "This change is to the sample."
   make_if_sure(change, news, Question {
@@ -64,8 +65,7 @@ pub fn make(change: Change, news: Str) {
   })
 }
 
-fn save(change: Change, news: Str) {
-  day = @today
+fn save(change: Change, news: Str, day: Day) {
   before = @store.change(saved => {
     after = change.applied_to(saved, day)
     replace(edit saved, after)
@@ -105,7 +105,7 @@ pub action make_if_sure(change: Change, news: Text, question: Question) {
     return toasts.show("The board changed in another tab, so nothing was done.", kind: :warning)
   }
 
-  save(change, news)
+  save(change, news, @today)
 }
 
 // While the saved board can't be read, it's the one to keep, and not the sample that's showing.
