@@ -137,6 +137,12 @@ These limits apply to all of the proofs:
 - Only tested: that no card moves when the lines are given out afterwards, Undo, the messages, and
   the day of an empty card's new bath.
 
+**No change is dated, or judged, by a day that has gone.**
+- Proved, by Stet's experimental model of a page: each change is given a date that was read from the
+  computer after the click or key that asked for it.
+- Only tested: that it's read again after a question, that the board shows the new day once it's
+  used, and what forms and questions do when they're left open.
+
 **What was entered isn't lost or spoiled unawares.**
 - Checked as a saved board or a backup is read: its socks add up, its counts fit its cards, and its
   baths have their orders' colours. It's proved that every board which the page makes passes those
@@ -238,6 +244,11 @@ The ticket also left these open:
 - Taking back a count joins the two cards that it made, so they have to be booked on the same bath.
 - Otherwise, taking back a bath's only count reopens it, and its socks are waiting again. The page
   warns of this. Until that bath's day has gone, other socks can join it.
+- The board looks at the computer's date once a minute, whenever it's used, and as it saves. A form
+  that was left open goes by the new day. It asks first if that gives a new lot another bath, or
+  means that a count's bath has gone. A rebooking onto a day that has gone is refused.
+- A question that was worked out from the day, such as which cards a move makes late, does nothing
+  if it's answered on another day. The page says so.
 - A day is shown with its year whenever that isn't the current one.
 - The recommended bath is one that makes no other lot late and finishes on time, or else soonest.
   Among those, the order's own bath comes first and a new one last.

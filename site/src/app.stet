@@ -4,6 +4,7 @@ import widgets/tabs
 import widgets/toasts
 import widgets/tooltips
 import ./calendar { Calendar, ComputerCalendar }
+import ./dialogs
 import ./state
 import ./views/baths { Baths }
 import ./views/floor { Floor }
@@ -56,7 +57,7 @@ view Page() {
     }
   }
 
-  <div on.keydown={press(event)}>
+  <div on.keydown={press(event)} on.input={dialogs.mark_seen()}>
     <header class="masthead">
       <div class="logo"><Sock shade={:blue}/><Sock shade={:yellow}/></div>
       <hgroup>

@@ -1,5 +1,5 @@
 // The computer sleeps with the page open, so the date jumps and no waiting time passes.
-import test_tabs { BrowserTab, css, open_blank_tab, open_tab, wait }
+import test_tabs { BrowserTab, css, open_tab, wait }
 import ./views/helpers { open_empty_board, open_one_line, plan_order, rows, set_lines, start_order }
 
 // This is 1 March 2027.
@@ -59,38 +59,54 @@ fn take_steps(tab: BrowserTab, steps: Str) {
   }
 }
 
-// The computer sleeps between the two halves of each of these. The Bool says whether what the
-// first half left showing would still be true on Friday.
-const interrupted: List<(Text, Text, Bool)> = [
-  ("Count Lot 105", "Move to pairing", true),
-  ("Count Lot 103", "Move to dyeing", false),
-  ("Count Lot 103", "Rejected in 39–42 = 1, Move to dyeing", true),
+// The computer sleeps until Friday between the two halves of each of these. If what the first half
+// left showing no longer holds, the page has to say the third part, and save nothing.
+const interrupted: List<(Text, Text, Text?)> = [
+  ("Count Lot 105", "Move to pairing", none),
+  ("Count Lot 103", "Move to dyeing", "Put Lot 103 in the dyehouse?"),
+  ("Count Lot 103", "Rejected in 39–42 = 1, Move to dyeing", none),
   (
     "Count Lot 107, Rejected in 35–38 = 224, Rejected in 39–42 = 435, Save count, "
       + "History of Lot 107/2, Correct the last count, 39–42 = 0",
     "Save correction",
-    false,
+    "Put Lot 107 in the dyehouse?",
   ),
-  ("Plan knitting for Loja do Bolhão", "Start knitting", false),
-  ("Plan knitting for Fjell & Fjord", "Start knitting", false),
-  ("Plan knitting for Fjell & Fjord", "43–46 = 60, Start knitting", true),
-  ("Board", "Rebook Lot 106, Book it", true),
-  ("Rebook Lot 106", "Book it", false),
+  (
+    "Plan knitting for Loja do Bolhão",
+    "Start knitting",
+    "The day has changed since this lot was planned, and so has its bath.",
+  ),
+  (
+    "Plan knitting for Fjell & Fjord",
+    "Start knitting",
+    "The day has changed since this lot was planned, and so has its bath.",
+  ),
+  ("Plan knitting for Fjell & Fjord", "43–46 = 60, Start knitting", none),
+  ("Board", "Rebook Lot 106, Book it", none),
+  ("Rebook Lot 106", "Book it", "That day has gone. Choose today or later."),
   (
     "Rebook Lot 107/2, Book it, Rebook Lot 103, Book a new bath, Day = 2027-03-10, Join Bath 8 on Thu 4 Mar",
     "Book it",
-    false,
+    "That dye bath's day has gone. Change its day, or book another.",
   ),
-  ("Dye baths, Change the day of Bath 4, Day = 2027-03-03", "Move it", false),
-  ("History of Lot 106, Remove this lot", "Remove it", true),
-  ("Losses & pace, Knitting lines = 3", "Save pace", true),
-  ("More", "Load the sample, Replace it", true),
-  ("More, Load the sample", "Replace it", false),
+  (
+    "Dye baths, Change the day of Bath 4, Day = 2027-03-03",
+    "Move it",
+    "That day has gone. Choose today or later.",
+  ),
+  ("History of Lot 106, Remove this lot", "Remove it", none),
+  ("Losses & pace, Knitting lines = 3", "Save pace", none),
+  ("More", "Load the sample, Replace it", none),
+  (
+    "More, Load the sample",
+    "Replace it",
+    "The day has changed since you were asked, so nothing was done.",
+  ),
 ]
 
 test "after a sleep, a form saves what it would on a page that had noticed the day, or nothing" {
   set_time_limit(120s)
-  (first_half, second_half, still_holds) = interrupted[each(0..interrupted.size)]
+  (first_half, second_half, objection) = interrupted[each(0..interrupted.size)]
   slept = open_tab("/")
   set_lines(slept, "1")
   take_steps(slept, first_half)
@@ -98,21 +114,22 @@ test "after a sleep, a form saves what it would on a page that had noticed the d
   Calendar.day = friday
   take_steps(slept, second_half)
   expect slept.texts(css(".today")) == ["Friday 5 March 2027"]
-  if not still_holds {
+  if objection is some(message) {
     expect slept.stored(:unsent, "factory") == before
-    expect slept.count(css("dialog .alert.danger, .toasts .warning, dialog + dialog")) > 0
+    expect slept.is_visible(message)
     return
   }
 
-  fresh = open_blank_tab(browser: "another")
+  fresh = open_tab("/", browser: "another")
   fresh.store(:unsent, "factory", before)
-  fresh.visit("/")
+  fresh.reload()
   take_steps(fresh, "{first_half}, {second_half}")
   saved = slept.stored(:unsent, "factory")
   expect saved != before and saved == fresh.stored(:unsent, "factory")
 }
 
-// Monday's question names one day's delay for lot 101, which is overdue by Friday.
+// On Monday the move would make lot 101 a day late. By Friday, it would be knitted on Monday and
+// take two days to close.
 test "a move in the queue is judged by the day that it's made" {
   set_time_limit(120s)
   tab = open_one_line()
@@ -126,7 +143,7 @@ test "a move in the queue is judged by the day that it's made" {
   tab.press("up")
   Calendar.day = friday
   tab.press("enter")
-  expect tab.is_visible("Lot 101 would be 2 days late for Bath 1.")
+  expect tab.is_visible("Lot 101 would be 3 days late for Bath 1.")
 }
 
 test "the board shows the new day as soon as it's used" {

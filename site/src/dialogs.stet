@@ -2,6 +2,8 @@
 import ./rules/factory { Card }
 import ./rules/lots { Count }
 import ./rules/standing { Standing }
+import ./rules/workdays { Day }
+import ./state
 
 pub type Open =
   | count(Card)
@@ -17,6 +19,15 @@ pub type Open =
 
 pub var current: Open? = none
 
-pub fn open(dialog: Open) { @current = dialog }
+// The day that the dialog was opened, or last had something entered in it. What it would show on a
+// later day may not have been seen.
+pub var seen_on: Day = 0
+
+pub fn open(dialog: Open) {
+  mark_seen()
+  @current = dialog
+}
+
+pub fn mark_seen() { @seen_on = state.check_the_date() }
 
 pub fn close() { @current = none }

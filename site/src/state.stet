@@ -55,13 +55,15 @@ pub fn plan_for(chosen: Outlook) { @outlook = chosen }
 
 // Makes a change and saves it, and tells the planner what happened.
 pub fn make(change: Change, news: Str) {
-  if not @is_unreadable { return save(change, news, @today) }
+  day = check_the_date()
+  if not @is_unreadable { return save(change, news, day) }
 
   detail = "This change is to the sample."
   make_if_sure(change, news, Question {
     title: "Save over your board?",
     detail,
     accept: "Save over it",
+    is_for_today: true,
   })
 }
 
@@ -82,12 +84,13 @@ fn warn_unsaved() {
   toasts.show("That's on the board, but it couldn't be saved.", kind: :warning)
 }
 
-pub data Question { title: Text, detail: Text, accept: Text }
+// `is_for_today` means that the question, or its change, was worked out from today's date.
+pub data Question { title: Text, detail: Text, accept: Text, is_for_today: Bool = false }
 
 pub action make_if_sure(change: Change, news: Text, question: Question) {
   skip if running
 
-  (seen, was_unreadable) = (copy @factory, @is_unreadable)
+  (seen, was_unreadable, asked_on) = (copy @factory, @is_unreadable, @today)
   warning = if was_unreadable {
     " The saved board that couldn't be read will be replaced."
   } else {
@@ -105,7 +108,15 @@ pub action make_if_sure(change: Change, news: Text, question: Question) {
     return toasts.show("The board changed in another tab, so nothing was done.", kind: :warning)
   }
 
-  save(change, news, @today)
+  day = check_the_date()
+  if question.is_for_today and day != asked_on {
+    return toasts.show(
+      "The day has changed since you were asked, so nothing was done.",
+      kind: :warning,
+    )
+  }
+
+  save(change, news, day)
 }
 
 // While the saved board can't be read, it's the one to keep, and not the sample that's showing.
@@ -170,10 +181,28 @@ fn is_up_to_date(open: dialogs.Open) -> Bool {
   }
 }
 
+// Timers stop while the computer sleeps, so any handler that goes by the day calls this first.
+pub fn check_the_date() -> ignorable Day {
+  day = Calendar.today()
+  @today = day
+  day
+}
+
 // A board on a factory wall is left open overnight.
 task follow_the_calendar {
   loop {
-    await sleep(1m)
-    @today = Calendar.today()
+    await race(() => sleep(1m), () => wait_for_use())
+    check_the_date()
   }
+}
+
+// A new day can move things on the page, so this doesn't end as a press begins.
+fn wait_for_use() {
+  await race(
+    () => Window.wait_for(["click", "keydown", "wheel", "focus"]),
+    () => {
+      await Window.wait_for(["pointermove"])
+      await sleep(250ms)
+    },
+  )
 }

@@ -25,7 +25,7 @@ pub view CorrectDialog(number: Int, count: Count) {
   title = "Correct the count of {card} out of {unicode.lower(count.before.stage.label)}"
 
   <dialog.AlertDialog aria-label={title} on.close={dialogs.close()}>
-    <form on.submit={state.make(@change, "Corrected the count of {card}.")}>
+    <form on.submit={form_parts.save_count(id, @change, "Corrected the count of {card}.")}>
       <Heading
         title={title}
         order={state.factory.orders[lot.order]}

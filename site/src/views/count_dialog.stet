@@ -26,7 +26,8 @@ pub view CountDialog(card: Card) {
 
   fn save() {
     (good, rejected) = (@tally.good.total().with_commas(), @tally.rejected.total().with_commas())
-    state.make(:count(card.id, @tally), "{words.lot(card.id)}: {good} good, {rejected} rejected.")
+    news = "{words.lot(card.id)}: {good} good, {rejected} rejected."
+    form_parts.save_count(card.id, :count(card.id, @tally), news)
   }
 
   title = "Count {words.lot(card.id)} out of {unicode.lower(card.part.stage.label)}"

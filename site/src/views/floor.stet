@@ -73,10 +73,11 @@ fn drop(move: sortable.Move<PartId>) {
 fn change_turn(move: sortable.Move<PartId>) {
   if move.to == move.from { return }
 
+  today = state.check_the_date()
   change = Change.move_card(move.id.lot, move.before?.lot)
   news = "{words.lot(move.id)} is now number {move.to.index + 1} in the queue."
   late = match state.try_out(change) {
-    :allowed(after) => standing.delays(state.factory, after, state.today)
+    :allowed(after) => standing.delays(state.factory, after, today)
     :refused(_) => []
   }
 
@@ -85,5 +86,6 @@ fn change_turn(move: sortable.Move<PartId>) {
     title: "Move {words.lot(move.id)} in the queue?",
     detail: words.delays(late),
     accept: "Move it",
+    is_for_today: true,
   })
 }

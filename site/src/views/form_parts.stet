@@ -1,5 +1,6 @@
 // The pieces that every dialog has.
 import ../dialogs
+import ../rules/changes { Change }
 import ../rules/factory { Factory, Order, PartId }
 import ../state
 import ./sock { Sock }
@@ -20,6 +21,23 @@ pub view LateBathWarning(id: PartId, after: Factory) {
   if state.factory.bath_entered_late(after, id, state.today) is some(bath) {
     <p class="alert warning" role="status">{words.late_for_bath(bath)}</p>
   }
+}
+
+// Saves a card's count or its correction, but asks first if that warning is too new to have been
+// seen.
+pub fn save_count(id: PartId, change: Change, news: Str) {
+  today = state.check_the_date()
+  if state.try_out(change) is :allowed(after)
+      and state.factory.bath_entered_late(after, id, today) is some(bath)
+      and not state.factory.has_day_gone(bath, dialogs.seen_on) {
+    return state.make_if_sure(change, news, state.Question {
+      title: "Put {words.lot(id)} in the dyehouse?",
+      detail: words.late_for_bath(bath),
+      accept: "Put it in",
+    })
+  }
+
+  state.make(change, news)
 }
 
 // The form can't be sent while it has a problem.

@@ -2,6 +2,7 @@
 import widgets/dialog
 import ../dialogs
 import ../rules/catch_up { CatchUp, Dyeing, Turn, Way }
+import ../rules/changes { Change }
 import ../rules/factory { Factory }
 import ../rules/lineup { Lineup }
 import ../rules/schedule { Schedule }
@@ -23,16 +24,34 @@ pub view PlanDialog(standing: Standing) {
   // Another tab may free a line, and then there's no choice to make.
   live turn = if state.lineup.has_free_line() { Turn.last } else { @chosen_turn }
   live socks = @typed.quantities()
-  live plan = CatchUp(
-    state.factory,
-    standing.id,
-    @socks,
-    state.lineup,
-    days_to_wait: @days_to_wait,
-    turn: @turn,
-  )
-  live way = @plan.ways.first_where(it => it.dyeing == @choice) else @plan.best
-  live trial = state.try_out(:start_lot(standing.id, @socks, @way))
+  live plan = plan_with(state.lineup)
+  live way = chosen_from(@plan)
+  live change = Change.start_lot(standing.id, @socks, @way)
+  live trial = state.try_out(@change)
+
+  fn plan_with(lineup: Lineup) -> CatchUp {
+    CatchUp(state.factory, standing.id, @socks, lineup, days_to_wait: @days_to_wait, turn: @turn)
+  }
+
+  fn chosen_from(offered: CatchUp) -> Way {
+    offered.ways.first_where(it => it.dyeing == @choice) else offered.best
+  }
+
+  // A new day can put another bath in place of the one that was showing.
+  fn start(news: Str) {
+    state.check_the_date()
+    seen = chosen_from(plan_with(Lineup(state.factory, dialogs.seen_on)))
+    if (seen.dyeing, seen.dyed_on) == (@way.dyeing, @way.dyed_on) {
+      return state.make(@change, news)
+    }
+
+    state.make_if_sure(@change, news, state.Question {
+      title: "{name_of(@way)}?",
+      detail: "The day has changed since this lot was planned, and so has its bath.",
+      accept: "Start it",
+      is_for_today: true,
+    })
+  }
 
   // A bath that suited one turn may be a poor choice for the other.
   fn choose_turn(picked: Turn) {
@@ -45,7 +64,7 @@ pub view PlanDialog(standing: Standing) {
   news = "{verb} {words.socks(@socks.total())} for {standing.order.customer}."
 
   <dialog.AlertDialog class="roomy" aria-label={title} on.close={dialogs.close()}>
-    <form on.submit={state.make(:start_lot(standing.id, @socks, @way), news)}>
+    <form on.submit={start(news)}>
       <Heading title={title} order={standing.order}/>
       <SizeFields
         legend="Socks to knit"

@@ -17,8 +17,14 @@ pub view RebookDialog(card: Card) {
   )
   var new_day: Day? = state.schedule.ready_day(state.lineup.timed(card))
 
-  // Another tab may run or empty the bath that was picked.
-  live chosen = other_baths(card).first_where(bath => bath == @picked)
+  // Another tab may run or empty the bath that was picked. If its day goes, it stays chosen and is
+  // refused, so that a new one isn't booked unseen.
+  live chosen = if @picked is some(bath) and state.factory.has_day_gone(bath, state.today) {
+    @picked
+  } else {
+    other_baths(card).first_where(bath => bath == @picked)
+  }
+
   live day = if @chosen is some(bath) {
     state.factory.baths[bath].day
   } else {

@@ -44,7 +44,9 @@ pub view Toolbar() {
       <menus.MenuItem on.click={start_empty()}>"Start an empty board"</menus.MenuItem>
       // The sample stands in for an unreadable board, and the store won't save it over that.
       if not state.is_unreadable {
-        <menus.MenuItem on.click={replace_board(sample.build(state.today), "the sample")}>
+        <menus.MenuItem
+          on.click={replace_board(sample.build(state.check_the_date()), "the sample")}
+        >
           "Load the sample"
         </menus.MenuItem>
       }
@@ -95,11 +97,12 @@ fn replace_board(replacement: Factory, name: Str) {
     title: "Replace this board with {name}?",
     detail,
     accept: "Replace it",
+    is_for_today: replacement.is_sample,
   }
 
   state.make_if_sure(:replace(replacement), "Replaced the board with {name}.", question)
 }
 
 fn download(text: Str, name: Str) {
-  Files.download(File([text], "{name}-{words.formatted(state.today, "%F")}.json"))
+  Files.download(File([text], "{name}-{words.formatted(state.check_the_date(), "%F")}.json"))
 }
