@@ -1,7 +1,7 @@
 // These fill the real storage of a browser, which holds about 5.2 million characters.
 import json
 import test_tabs { BrowserTab, css, open_tab }
-import ./rules/factory { Factory }
+import ./rules/factory { Factory, Order }
 import ./rules/fixtures { advance, medium, monday, order_of }
 import ./views/helpers { restore }
 
@@ -33,15 +33,17 @@ fn open_unreadable(text: Str) -> BrowserTab {
   tab
 }
 
-fn downloaded(tab: BrowserTab, item: Str = "Download the unreadable board") -> Text? {
+// The unreadable boards that the menu gives.
+fn downloaded(tab: BrowserTab) -> List<Text> {
+  earlier = tab.downloads().size
   tab.click("More")
-  if not tab.is_visible(item) {
+  if tab.is_visible("Download the unreadable board") {
+    tab.click("Download the unreadable board")
+  } else {
     tab.press("escape")
-    return none
   }
 
-  tab.click(item)
-  tab.downloads().last()?.text()
+  tab.downloads()[earlier..].map(file => file.text())
 }
 
 test "a large backup is saved over a large unreadable board, once the planner lets that go" {
@@ -54,7 +56,7 @@ test "a large backup is saved over a large unreadable board, once the planner le
   tab.click("Replace it")
   expect tab.has_text(css("dialog"), "choose “Download the unreadable board” in the ⋯ menu")
   tab.click("Cancel")
-  expect tab.stored(:unsent, "factory") == cut and downloaded(tab) == cut
+  expect tab.stored(:unsent, "factory") == cut and downloaded(tab) == [cut]
 
   restore(tab, backup)
   for step in ["Replace it", "Delete it"] { tab.click(step) }
@@ -71,5 +73,118 @@ test "a small board is saved over a large unreadable one, which is kept" {
   tab.click("Replace it")
   tab.reload()
   expect tab.count(css("main > .alert")) == 0 and tab.count(css(".order")) == orders
-  expect downloaded(tab) == cut
+  expect downloaded(tab) == [cut]
+}
+
+// A board of about this many characters, nearly all of which are a closed order's customer.
+fn board_of(size: Int) -> Text {
+  var board = Factory()
+  board.add_order(Order { ..order_of(medium(1)), customer: "é".repeat(size), is_closed: true })
+  json.encode(board)
+}
+
+const storage_size = 5_200_000
+
+// The second board meets the unreadable text wherever the first has left it.
+test "a board saves if it fits by itself, and unreadable text only goes if it must and may" {
+  set_time_limit(120s)
+  (damaged, sizes) = each(
+    (100, [100, 4_000_000]),
+    (2_000_000, [4_000_000, 100]),
+    (2_000_000, [3_000_000, 4_000_000]),
+    (4_000_000, [100, 2_000_000]),
+    (4_000_000, [6_000_000, 100]),
+    (2_000_000, [100, 6_000_000]),
+  )
+  agrees = each(false, true)
+  var unreadable: List<Text> = ["ç".repeat(damaged)]
+  tab = open_unreadable(unreadable[0])
+  for size in sizes {
+    board = board_of(size)
+    restore(tab, board)
+    tab.click("Replace it")
+    fits = size < storage_size
+    is_in_the_way = fits and not unreadable.is_empty() and size + damaged > storage_size
+    expect tab.is_visible("Delete it") == is_in_the_way
+    if is_in_the_way {
+      tab.click(if agrees { "Delete it" } else { "Cancel" })
+    }
+
+    if is_in_the_way and agrees { unreadable.clear() }
+
+    is_saved = fits and (agrees or not is_in_the_way)
+    expect tab.has_text(css("main"), "your latest changes aren't saved") != is_saved
+    tab.reload()
+    expect (tab.stored(:unsent, "factory") == board) == is_saved
+    expect downloaded(tab) == unreadable
+  }
+}
+
+test "Undo asks too, if the board that it goes back to needs the room" {
+  set_time_limit(120s)
+  tab = open_tab("/")
+  board = board_of(3_000_000)
+  restore(tab, board)
+  for step in ["Replace it", "More", "Start an empty board", "Replace it"] { tab.click(step) }
+  tab.store(:unsent, "factory.unread", "x".repeat(3_000_000))
+  for step in ["Undo", "Delete it"] { tab.click(step) }
+  expect tab.stored(:unsent, "factory") == board
+}
+
+test "every board that couldn't be read can be downloaded, and only one that's in the way goes" {
+  set_time_limit(120s)
+  texts = ["x".repeat(3_000_000)] + List.filled_by(3, at => "damaged {at}")
+  tab = open_tab("/")
+  for text in texts {
+    tab.store(:unsent, "factory", text)
+    for step in ["More", "Start an empty board", "Replace it"] { tab.click(step) }
+  }
+
+  expect downloaded(tab).sorted() == texts.sorted()
+  restore(tab, board_of(3_000_000))
+  for step in ["Replace it", "Delete it"] { tab.click(step) }
+  tab.reload()
+  expect downloaded(tab).sorted() == texts[1..].sorted()
+}
+
+test "a board that another tab has saved since is never taken for the unreadable one" {
+  set_time_limit(120s)
+  tab = open_unreadable("x".repeat(3_000_000))
+  other = board_of(100)
+  restore(tab, board_of(3_000_000))
+  tab.click("Replace it")
+  is_asking = each(false, true)
+  if not is_asking { tab.click("Cancel") }
+  tab.store(:unsent, "factory", other)
+  if is_asking {
+    tab.click("Delete it")
+  } else {
+    restore(tab, board_of(200))
+    tab.click("Replace it")
+  }
+
+  expect tab.stored(:unsent, "factory") == other
+}
+
+test "a double click on the first question doesn't answer the second" {
+  set_time_limit(120s)
+  cut = "x".repeat(3_000_000)
+  tab = open_unreadable(cut)
+  restore(tab, board_of(3_000_000))
+  tab.double_click("Replace it")
+  expect tab.is_visible("Delete it") and tab.stored(:unsent, "factory") == cut
+}
+
+test "a board that's damaged while it's showing can be replaced with its own backup" {
+  set_time_limit(120s)
+  board = board_of(each(100, 3_000_000))
+  tab = open_tab("/")
+  restore(tab, board)
+  tab.click("Replace it")
+  tab.store(:unsent, "factory", board[..board.size - 30])
+  restore(tab, board)
+  tab.click("Replace it")
+  if board.size > 1000 { tab.click("Delete it") }
+  expect tab.count(css("main > .alert")) == 0 and tab.stored(:unsent, "factory") == board
+  expect not tab.has_text(css(".toasts"), "couldn't be saved")
 }
