@@ -156,8 +156,12 @@ These limits apply to all of the proofs:
   taken back after the planner has said yes. Undo and Redo don't ask. The compiler checks that the
   page only saves through a change, a replaced board, Undo or Redo.
 - Only tested: if the saved board can't be read, the sample shows, and the page asks before it saves
-  over that board. Until then a backup has the unreadable text, and afterwards the **⋯** menu can
-  download the latest such board.
+  over that board. Until then a backup has the unreadable text.
+- Only tested: unreadable text is kept while there's room, and the **⋯** menu downloads each such
+  board. A board that fits the storage by itself is saved, if the planner lets that text go. If they
+  don't, the change stays on the board unsaved, and the next one asks again.
+- Proved, by the same model: the step that deletes unreadable text to make room is only taken after a
+  yes to that question. That moving the text aside keeps it is only tested.
 - Only tested: if a save fails, the page says so until one succeeds. A change in another tab leaves
   a form open, unless it alters what the form is about. Then the page says why it has closed.
 

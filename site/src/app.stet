@@ -6,6 +6,7 @@ import widgets/tooltips
 import ./calendar { Calendar, ComputerCalendar }
 import ./dialogs
 import ./state
+import ./unread
 import ./views/baths { Baths }
 import ./views/floor { Floor }
 import ./views/loss_table { LossTable }
@@ -27,6 +28,9 @@ claim never uses Storage.set except [state.save, state.return_to]
 claim before state.save(change, _, _) {
   change is not :replace(_) | :take_back(_) | :cancel_lot(_) or dialog.confirm returned true
 }
+
+// Unreadable text is only deleted to make room after a yes to that very question.
+claim before unread.delete(_, _) { state.may_delete returned true }
 
 // A change is given a date that the computer gave for it, and not one that the page had kept.
 claim before state.save(_, _, day) { ComputerCalendar.today returned day }
@@ -75,7 +79,11 @@ view Page() {
     <main>
       if state.is_unreadable {
         <p class="alert danger" role="alert">
-          "The saved board couldn't be read, so this is the sample. Restore a backup if you have one."
+          if state.is_unsaved {
+            "The saved board couldn't be read, and hasn't been saved over."
+          } else {
+            "The saved board couldn't be read, so this is the sample. Restore a backup if you have one."
+          }
         </p>
       }
       if state.is_unsaved {

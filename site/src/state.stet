@@ -14,6 +14,7 @@ import ./rules/refusals { Refusal }
 import ./rules/sample
 import ./rules/standing
 import ./rules/workdays { Day }
+import ./unread { Unread }
 
 pub var today = Calendar.today()
 
@@ -21,7 +22,7 @@ pub var today = Calendar.today()
 var first_sample = sample.build(Calendar.today())
 
 live store = storage.slot(
-  "factory",
+  unread.board_key,
   @first_sample,
   from_text: Factory.from_saved,
   area: :unsent,
@@ -29,8 +30,8 @@ live store = storage.slot(
   on.outside_change: start_afresh(),
 )
 
-// The store keeps a board that it couldn't read here, when it saves over it.
-live unread_store = storage.slot<Text>("factory.unread", "", from_text: verbatim, area: :unsent)
+// A board that couldn't be read is kept here once it has been saved over.
+live unread_store = storage.slot<Text>(unread.kept_key, "", from_text: verbatim, area: :unsent)
 
 fn verbatim(text: Str) -> Text? { text }
 
@@ -38,8 +39,13 @@ var history = undo.History<Factory>.new(max_steps: 50)
 
 pub live factory = @store.value
 pub live is_unreadable = @store.is_unreadable
-pub live unread_board = @unread_store.found
+pub live has_unread_board = @is_unreadable or @unread_store.found is not none
 pub live is_unsaved = @store.has_failed
+
+// The store doesn't even try to save over unreadable text if the board that's showing stays the
+// same.
+live has_missed_a_save = @is_unsaved or @is_unreadable
+
 pub live can_undo = @history.can_undo() and not @is_unreadable
 pub live can_redo = @history.can_redo() and not @is_unreadable
 
@@ -58,7 +64,12 @@ pub fn make(change: Change, news: Str) {
   day = check_the_date()
   if not @is_unreadable { return save(change, news, day) }
 
-  detail = "This change is to the sample."
+  detail = if @is_unsaved {
+    "This board has yet to be saved."
+  } else {
+    "This change is to the sample."
+  }
+
   make_if_sure(change, news, Question {
     title: "Save over your board?",
     detail,
@@ -77,11 +88,62 @@ fn save(change: Change, news: Str, day: Day) {
 
   @history.record(before)
   dialogs.close()
-  if @is_unsaved { warn_unsaved() } else { toasts.show(news, kind: :success) }
+  if @has_missed_a_save { make_room(news) } else { toasts.show(news, kind: :success) }
 }
 
-fn warn_unsaved() {
-  toasts.show("That's on the board, but it couldn't be saved.", kind: :warning)
+// After a save has failed, tries it again if an unreadable board was in the way.
+action make_room(news: Text) {
+  skip if running
+
+  if @is_unreadable and unread.set_aside(json.encode(@factory)) { @store.set(@factory) }
+
+  in_the_way = unread_boards()
+  if @has_missed_a_save
+      and not in_the_way.is_empty()
+      and unread.fits_alone(json.encode(@factory))
+      and await may_delete()
+      and unread_boards() == in_the_way {
+    save_in_place_of(in_the_way)
+  }
+
+  if @has_missed_a_save {
+    toasts.show("That's on the board, but it couldn't be saved.", kind: :warning)
+  } else {
+    toasts.show(news, kind: :success)
+  }
+}
+
+pub fn unread_boards() -> List<Unread> {
+  var found = unread.kept()
+  if @is_unreadable and unread.in_place() is some(latest) { found.push(latest) }
+  found
+}
+
+fn may_delete() -> Bool {
+  await dialog.confirm(
+    "Delete the unreadable board?",
+    detail: "There's no room to save this board beside the one that couldn't be read. "
+      + "To keep a copy, cancel and choose “Download the unreadable board” in the ⋯ menu. "
+      + "You'll be asked again at your next change.",
+    accept: "Delete it",
+    is_destructive: true,
+  )
+}
+
+// Any of these that turn out not to be in the way are kept after all.
+fn save_in_place_of(old_boards: [Unread]) {
+  unread.delete(old_boards, json.encode(@factory))
+
+  // `change` won't save over another tab's work, and would take what was just written for that.
+  if old_boards.any(it => it.key == unread.board_key) {
+    @store.set(@factory)
+  } else {
+    @store.change(_ => {})
+  }
+
+  for it in old_boards {
+    if @has_missed_a_save { it.put_back() } else { it.keep_if_it_fits() }
+  }
 }
 
 // `is_for_today` means that the question, or its change, was worked out from today's date.
@@ -122,7 +184,7 @@ pub action make_if_sure(change: Change, news: Text, question: Question) {
 // While the saved board can't be read, it's the one to keep, and not the sample that's showing.
 // But changes that couldn't be saved come first, since a reload would lose them.
 pub fn backup() -> Text {
-  if @is_unreadable and not @is_unsaved and Storage.get(:unsent, "factory") is some(text) {
+  if @is_unreadable and not @is_unsaved and Storage.get(:unsent, unread.board_key) is some(text) {
     return text
   }
 
@@ -153,7 +215,7 @@ pub fn step_forward() {
 fn return_to(board: Factory, news: Str) {
   @store.set(board)
   dialogs.close()
-  if @is_unsaved { warn_unsaved() } else { toasts.show(news, duration: 2s) }
+  if @is_unsaved { make_room(news) } else { toasts.show(news, duration: 2s) }
 }
 
 // After another tab's change, Undo would erase that work, and an open dialog may be out of date.

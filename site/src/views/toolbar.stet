@@ -35,8 +35,10 @@ pub view Toolbar() {
       <menus.MenuItem on.click={download(state.backup(), "sock-board")}>
         "Download a backup"
       </menus.MenuItem>
-      if state.unread_board is some(text) {
-        <menus.MenuItem on.click={download(text, "unreadable-sock-board")}>
+      if state.has_unread_board {
+        <menus.MenuItem
+          on.click={for it in state.unread_boards() { download(it.text, "unreadable-sock-board") }}
+        >
           "Download the unreadable board"
         </menus.MenuItem>
       }
