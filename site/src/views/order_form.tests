@@ -73,6 +73,20 @@ test "an edited style is saved as it's typed, unless another order has that styl
   }
 }
 
+test "a style that's pasted with an odd space, or an unseen one, goes by that style's losses" {
+  set_time_limit(120s)
+  tab = open_tab("/")
+  tab.click("New order")
+  tab.type("Customer", "Ana")
+  tab.paste("Style", each("Estrela\u{a0}hiker", "Estrela\u{202f}hiker", "Estrela hiker\u{200b}"))
+  tab.type("39–42", "1000")
+  tab.type("Due", "2027-03-31")
+  tab.click("Save order")
+  expect tab.has_text(in_order("Ana", ".advice"), "Knit 2,268 socks.")
+  tab.click("Losses & pace")
+  expect tab.count(css("tbody tr"), showing: "Estrela") == 1
+}
+
 // Lot 101 has 444 socks on Bath 1.
 fn open_one_order() -> BrowserTab {
   tab = open_empty_board()
