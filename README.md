@@ -221,6 +221,8 @@ The ticket also left these open:
 
 - An order is one style in one colour, in up to three sizes. Its socks pair across its lots, but
   two orders' odd socks never make a pair. Every lot after its first is an extra one.
+- Styles that differ only in capitals, spacing or characters that can't be seen are one style. An
+  older board that has two such styles keeps both, and a new order gets the one that's spelt plainly.
 - A lot counts as knitted once it's started. A sock is good once it has passed pairing.
 - A stage's loss is the share of counted socks that were rejected there, over all sizes. It comes
   from the style's own counts once there are 100 socks, or else from all styles, or else is 2%.

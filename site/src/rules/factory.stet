@@ -1,12 +1,12 @@
 // Everything that the board knows: its orders, its dye baths and its lots.
 import json { Json }
-import unicode
 import ./lots { Count, Lot, Part, Tally }
 import ./queue { Queue }
 import ./refusals { Refusal }
 import ./schedule { Pace }
 import ./shades { Shade }
 import ./sizes { BySize, SockSize }
+import ./spelling
 import ./workdays { Day }
 
 part recolour
@@ -111,13 +111,19 @@ pub fn Factory.styles(self) -> List<Text> {
 // A style that's typed with other capitals or spaces is the same style, with the same losses.
 // The order that's being edited has no say, so that its own spelling can be corrected.
 pub fn Factory.known_spelling(self, style: Str, edited: Size?) -> Text {
-  tidied = unicode.trim(style).words().list().join(" ")
-  name = unicode.name_key(tidied)
+  // An older board may have two spellings of a style. A started order has to keep its own.
+  if @lots.any(lot => lot.order == edited and @orders[lot.order].style == style) { return style }
+
+  name = spelling.key(style)
+  var tried = Set<Text>(), same = List<Text>()
   for id, order in @orders {
-    if id != edited and unicode.name_key(order.style) == name { return order.style }
+    if id != edited and tried.add(order.style) and spelling.key(order.style) == name {
+      same.push(order.style)
+    }
   }
 
-  tidied
+  same.first_where(other => other == spelling.tidy(other))
+    else (same.first() else spelling.tidy(style))
 }
 
 // The cards of the orders that are open.

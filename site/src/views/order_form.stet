@@ -8,6 +8,7 @@ import ../rules/changes { Change }
 import ../rules/factory { Order }
 import ../rules/shades { Shade }
 import ../rules/sizes { BySize }
+import ../rules/spelling
 import ../rules/workdays { Day }
 import ../state
 import ./day_field { DayField }
@@ -30,6 +31,7 @@ pub view OrderForm(id: Size?, start: Order) {
   // A form that's still being filled in isn't told off for its blanks.
   var was_sent = false
 
+  live tidied = spelling.tidy(@style)
   live order = Order {
     ..start,
     customer: unicode.trim(@customer),
@@ -68,7 +70,7 @@ pub view OrderForm(id: Size?, start: Order) {
           maxlength="60"
           readonly={is_started}
           text={@style}
-          options={state.factory.styles().filter(known => text_search.contains(known, @style))}
+          options={state.factory.styles().filter(known => text_search.contains(known, @tidied))}
           no_options=""
           on.input={@style = value}
           on.pick={@style = value}
