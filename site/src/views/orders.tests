@@ -1,6 +1,6 @@
 // The sample's figures were worked out apart from the page, in exact fractions.
 import test_tabs { css, open_tab, wait }
-import ./helpers { in_order }
+import ./helpers { in_order, open_empty_board, rows, start_order }
 
 with test_tabs
 
@@ -62,4 +62,19 @@ test "a due day has its year if that isn't this year" {
     tab.click("Save order")
     expect tab.texts(in_order("Maison", ".facts small")) == [shown]
   }
+}
+
+test "splitting a lot with no rejects doesn't turn its order short" {
+  set_time_limit(120s)
+  tab = open_empty_board()
+  start_order(tab, "A", "Atlantic navy", "200")
+  for card in ["101", "101/2", "101/3"] {
+    tab.click("Count Lot {card}")
+    tab.type("Good in 39–42", "1")
+    tab.click("Move to toe closing")
+  }
+
+  expect tab.texts(in_order("A", ".badge")) == ["Covered"]
+  tab.click("Details for A")
+  expect rows(tab, "Pairs by size")[1] == "39–42 | 200 | 0 | 200 | 0 | 1"
 }
