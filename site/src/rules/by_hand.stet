@@ -27,7 +27,7 @@ pub spec fn finished_pairs(factory: Factory, order: Size, size: SockSize) -> Int
     .sum(bath => finished_socks(parts_of(factory, order), size, bath) / 2)
 }
 
-// A bath of none stands for the socks that have missed theirs.
+// A bath of none stands for the socks that have missed theirs. Only the total is rounded down.
 pub spec fn expected_socks(
   factory: Factory,
   order: Size,
@@ -35,10 +35,12 @@ pub spec fn expected_socks(
   size: SockSize,
   bath: Int?,
 ) -> Int {
-  parts_of(factory, order).sum(part => {
+  millionths = parts_of(factory, order).sum(part => {
     is_in_bath = if factory.has_missed_bath(part) { bath is none } else { bath == part.bath }
-    if is_in_bath { part.socks.at(size) * survival.from(part.stage) / whole } else { 0 }
+    if is_in_bath { part.socks.at(size) * survival.from(part.stage) } else { 0 }
   })
+
+  millionths / whole
 }
 
 pub spec fn expected_pairs(

@@ -469,10 +469,10 @@ test "a forecast has each sock's chance of passing the stages that it has left" 
       average += chance
     }
 
-    // The rates are kept in millionths, and each card's survivors are rounded down.
+    // The rates are kept in millionths, and each bath's survivors are rounded down.
     slack = F64(socks.size) * 0.00001
-    cards = Set.of(socks.map(sock => sock.card)).size
-    expect average - F64(cards) - slack <= F64(2 * line.expected + line.odd) <= average + slack
+    baths = Set.of(socks.map(sock => model.expected_bath(sock))).size
+    expect average - F64(baths) - slack <= F64(2 * line.expected + line.odd) <= average + slack
   }
 }
 

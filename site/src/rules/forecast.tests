@@ -1,5 +1,7 @@
+import ./factory { Booking }
 import ./fixtures { advance, first_part, medium, monday, order_of }
 import ./ledger
+import ./stages { Stage }
 
 // Order 0 is only there to make a history, in which knitting loses 10%, pairing loses 20% and the
 // other stages lose nothing. Order 1 is for these pairs.
@@ -69,4 +71,32 @@ test "only socks that have passed pairing are finished, and they face no more lo
 test "no lot is proposed if no lot could be large enough" {
   expect socks_for(1, Survival([0, 0, whole, 0, 0])) is none
   expect socks_for(500_000, Survival([0, 0, 0, 0, 0])) is none
+}
+
+type Handful = Int where 1 <= it <= 40
+
+// An order has these lots on one bath, each of which has passed this many stages with no rejects.
+fn expected_of(lots: [Int], stages_passed: Int, outlook: Outlook) -> Piles {
+  var factory = Factory()
+  factory.add_order(order_of(medium(1)))
+  for at, socks in lots {
+    booking: Booking = if at == 0 { :new_bath(monday) } else { :join(0) }
+    factory.start_lot(0, medium(socks), booking, monday)
+  }
+
+  for _ in 0..stages_passed {
+    for at in 0..lots.size { advance(edit factory, 101 + at, [0]) }
+  }
+
+  Forecast(factory, 0, outlook).expected(:medium)
+}
+
+test "socks at one stage and in one bath have one forecast, however they're divided" (
+  first: Handful,
+  others: List<Handful>,
+  stage: Stage,
+  outlook: Outlook,
+) {
+  lots: List<Int> = [first] + others.map(socks => Int(socks))
+  expect expected_of(lots, Int(stage), outlook) == expected_of([lots.sum()], Int(stage), outlook)
 }

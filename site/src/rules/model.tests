@@ -233,6 +233,11 @@ pub fn Model.recolour(edit self, order: Size, shade: Shade) -> Bool {
   true
 }
 
+// Socks that have missed their baths are expected to share another, which is none here.
+pub fn Model.expected_bath(self, sock: Sock) -> Size? {
+  if sock.stage < dyeing and @has_run(sock.booked_on) { none } else { sock.booked_on }
+}
+
 // Returns the pairs and the odd socks.
 pub fn pair_one_by_one(socks: [Sock]) -> (Int, Int) {
   var waiting = List<Sock>(), pairs = 0
