@@ -4,7 +4,8 @@ import unicode
 // Leaves one ordinary space between words. An unseen character only stays if it's part of one that
 // shows, as in an emoji.
 pub fn tidy(name: Str) -> Text {
-  unicode.split_where(name, letter => letter.is_space())
+  unicode
+    .split_where(name, letter => letter.is_space())
     .map(word => unicode.graphemes(word).filter(it => not it.chars.all(is_unseen)).list().join(""))
     .filter(word => not word.is_empty())
     .join(" ")
