@@ -228,7 +228,8 @@ The ticket also left these open:
   from the style's own counts once there are 100 socks, or else from all styles, or else is 2%.
   A count that leaves socks behind is in neither the rates nor that 100 until they've all been counted
   out of the stage too, even if its order is closed. Its rejects leave its order's forecast at once.
-- The forecast is an average, rounded down, so an order that's only just covered can still fall short.
+- The forecast is an average, so an order that's only just covered can still fall short. An order's
+  expected socks of one size and bath are added up over all its cards, and then rounded down.
 - The factory works from Monday to Friday, with no holidays. A stage takes whole days. Lots only
   queue for knitting, and a bath holds any number of socks. Socks that a count leaves behind are
   worked on after the counted ones. A card that's overdue is expected to leave its stage today.

@@ -27,22 +27,21 @@ pub spec fn finished_pairs(factory: Factory, order: Size, size: SockSize) -> Int
     .sum(bath => finished_socks(parts_of(factory, order), size, bath) / 2)
 }
 
-// A bath of none stands for the socks that have missed theirs. Only the total is rounded down.
-pub spec fn expected_socks(
+// A bath of none stands for the socks that have missed theirs.
+pub spec fn expected_millionths(
   factory: Factory,
   order: Size,
   survival: Survival,
   size: SockSize,
   bath: Int?,
 ) -> Int {
-  millionths = parts_of(factory, order).sum(part => {
+  parts_of(factory, order).sum(part => {
     is_in_bath = if factory.has_missed_bath(part) { bath is none } else { bath == part.bath }
     if is_in_bath { part.socks.at(size) * survival.from(part.stage) } else { 0 }
   })
-
-  millionths / whole
 }
 
+// Only a bath's total is rounded down.
 pub spec fn expected_pairs(
   factory: Factory,
   order: Size,
@@ -50,6 +49,6 @@ pub spec fn expected_pairs(
   size: SockSize,
 ) -> Int {
   range_list(0, factory.baths.size)
-      .sum(bath => expected_socks(factory, order, survival, size, bath) / 2)
-    + expected_socks(factory, order, survival, size, none) / 2
+      .sum(bath => expected_millionths(factory, order, survival, size, bath) / whole / 2)
+    + expected_millionths(factory, order, survival, size, none) / whole / 2
 }

@@ -3,7 +3,7 @@ import ./by_hand
 import ./factory { Factory, Order }
 import ./losses { Outlook, Survival, whole }
 import ./lots { Lot, Part }
-import ./pairing { Bundle, Kind, Piles }
+import ./pairing { Bundle, Kind, Piles, socks_of }
 import ./sizes { BySize, Quantity, SockSize, dozen }
 
 // All that an order's forecast is worked out from.
@@ -51,11 +51,41 @@ pub fn Forecast.expected(self, size: SockSize) -> Piles {
 }
 
 fn Forecast.expected_bundles(self, size: SockSize) -> List<Bundle> {
-  @lots.flat_map(lot => lot.parts).map(part => @survivors_of(part, size))
+  in_whole_socks(@lots.flat_map(lot => lot.parts).map(part => @chances_of(part, size)))
 }
 
-fn Forecast.survivors_of(self, part: Part, size: SockSize) -> Bundle {
-  Bundle { kind: @kind_of(part, size), socks: @survival.survivors(part.socks.at(size), part.stage) }
+// This bundle is in millionths of a sock.
+fn Forecast.chances_of(self, part: Part, size: SockSize) -> Bundle {
+  Bundle { kind: @kind_of(part, size), socks: part.socks.at(size) * @survival.from(part.stage) }
+}
+
+// Each bundle passes its part of a sock on to the next of its kind, so a kind is only rounded once.
+fn in_whole_socks(chances: [Bundle]) -> List<Bundle> {
+  claim result.size == chances.size and every at, bundle in result {
+    bundle.kind == chances[at].kind
+      and bundle.socks == (socks_of(chances[..at], bundle.kind) % whole + chances[at].socks) / whole
+  }
+
+  claim every kind: Kind { socks_of(result, kind) == socks_of(chances, kind) / whole }
+  claim result.sum(bundle => bundle.socks) * whole <= chances.sum(bundle => bundle.socks)
+
+  var bundles = List<Bundle>(), left_over = Map<Kind, Int>()
+  for at, Bundle { kind, socks } in chances {
+    invariant every it: Kind {
+      (left_over.get(it) else 0) == socks_of(chances[..at], it) % whole
+    }
+
+    invariant every it: Kind { socks_of(bundles, it) == socks_of(chances[..at], it) / whole }
+    invariant every _, rest in left_over { rest >= 0 }
+    invariant bundles.sum(it => it.socks) * whole + left_over.values().sum()
+      == chances[..at].sum(it => it.socks)
+
+    millionths = (left_over.get(kind) else 0) + socks
+    bundles.push(Bundle { kind, socks: millionths / whole })
+    left_over[kind] = millionths % whole
+  }
+
+  bundles
 }
 
 // The forecast pairs each card's socks within that card's own size and bath.
@@ -75,12 +105,34 @@ pub proof fn expected_pairs_are_those_by_hand(
     part.socks.at(size) == 0 or forecast.baths_run.has(part.bath) == factory.has_run(part.bath)
   }
 
+  chances = by_hand.parts_of(factory, order).map(part => forecast.chances_of(part, size))
   prove every bath: Int? {
-    pairing.socks_in_bath(bundles, bath)
-      == by_hand.expected_socks(factory, order, forecast.survival, size, bath)
+    pairing.socks_in_bath(bundles, bath) == pairing.socks_in_bath(chances, bath) / whole
+  } by {
+    baths_are_rounded_once(chances, forecast.order.style, size, bath)
+  }
+
+  prove every bath: Int? {
+    pairing.socks_in_bath(chances, bath)
+      == by_hand.expected_millionths(factory, order, forecast.survival, size, bath)
   }
 
   pairing.pairs_go_bath_by_bath(bundles, forecast.order.style, size, factory.baths.size)
+}
+
+proof fn baths_are_rounded_once(chances: [Bundle], style: Str, size: SockSize, bath: Int?) {
+  require every bundle in chances { bundle.kind.style == style and bundle.kind.size == size }
+  claim pairing.socks_in_bath(in_whole_socks(chances), bath)
+    == pairing.socks_in_bath(chances, bath) / whole
+
+  bundles = in_whole_socks(chances)
+  if chances.first_where(it => it.kind.bath == bath) is some(found) {
+    prove pairing.socks_in_bath(chances, bath) == socks_of(chances, found.kind)
+    prove pairing.socks_in_bath(bundles, bath) == socks_of(bundles, found.kind)
+  } else {
+    prove pairing.socks_in_bath(chances, bath) == 0
+    prove pairing.socks_in_bath(bundles, bath) == 0
+  }
 }
 
 // Spare pairs of one size don't make up for missing pairs of another.
@@ -180,6 +232,18 @@ pub proof fn extra_lots_count(
   spec own_pairs = before.survival.survivors(part.socks.at(size), :knitting) / 2
   claim after.expected(size).pairs() >= before.expected(size).pairs() + own_pairs
 
-  prove after.expected_bundles(size)
-    == before.expected_bundles(size) + [before.survivors_of(part, size)]
+  chances = before.lots.flat_map(lot => lot.parts).map(it => before.chances_of(it, size))
+  more = after.lots.flat_map(lot => lot.parts).map(it => after.chances_of(it, size))
+  prove more == chances + [before.chances_of(part, size)]
+  one_more_bundle(chances, more)
+}
+
+proof fn one_more_bundle(chances: [Bundle], more: [Bundle]) {
+  require more.size == chances.size + 1 and more[..chances.size] == chances
+  claim pairing.pairs_by_hand(in_whole_socks(more))
+    >= pairing.pairs_by_hand(in_whole_socks(chances)) + more[chances.size].socks / whole / 2
+
+  (was, now) = (in_whole_socks(chances), in_whole_socks(more))
+  prove every at in 0..was.size { more[..at] == chances[..at] and now[at] == was[at] }
+  prove now[..was.size] == was
 }

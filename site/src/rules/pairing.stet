@@ -35,7 +35,7 @@ pub fn Piles.pairs(self) -> Int { @socks.values().sum(count => count / 2) }
 
 pub fn Piles.odd(self) -> Int { @socks.values().sum(count => count % 2) }
 
-spec fn socks_of(bundles: [Bundle], kind: Kind) -> Int {
+pub spec fn socks_of(bundles: [Bundle], kind: Kind) -> Int {
   bundles.sum(bundle => if bundle.kind == kind { bundle.socks } else { 0 })
 }
 
