@@ -1,5 +1,5 @@
 // The sample's figures were worked out apart from the page, in exact fractions.
-import test_tabs { css, open_tab, wait }
+import test_tabs { BrowserTab, css, open_tab, wait }
 import ./helpers { in_order, open_empty_board, rows, start_order }
 
 with test_tabs
@@ -77,4 +77,37 @@ test "splitting a lot with no rejects doesn't turn its order short" {
   expect tab.texts(in_order("A", ".badge")) == ["Covered"]
   tab.click("Details for A")
   expect rows(tab, "Pairs by size")[1] == "39–42 | 200 | 0 | 200 | 0 | 1"
+}
+
+fn edit_order(tab: BrowserTab, field: Str, entry: Str) {
+  for step in ["Details for A", "Edit order"] { tab.click(step) }
+  tab.type(field, entry)
+  tab.click("Save order")
+}
+
+test "a spare lot only makes its order late once the order needs it" {
+  set_time_limit(120s)
+  tab = open_empty_board()
+  start_order(tab, "A", "Atlantic navy", "50")
+  edit_order(tab, "Due", "2027-03-05")
+  for step in ["Details for A", "Start a lot"] { tab.click(step) }
+  tab.type("39–42", "700")
+  for step in ["Book a new bath on Thu 4 Mar", "Start knitting"] { tab.click(step) }
+  expect tab.texts(in_order("A", ".figures")) == ["370 / 50"]
+
+  covered: List<Text> = [
+    "Covered",
+    "That counts 700 extra socks underway. It should be finished on Fri 5 Mar.",
+  ]
+  late: List<Text> = ["Running late", "It should be finished on Mon 8 Mar."]
+  for (pairs, outlook, shown) in [
+    ("50", "Usual losses", covered),
+    ("54", "Usual losses", covered),
+    ("54", "A bad week", late),
+    ("55", "Usual losses", late),
+  ] {
+    edit_order(tab, "39–42", pairs)
+    tab.click(outlook)
+    expect tab.texts(in_order("A", ":is(.badge, .advice)")) == shown
+  }
 }
