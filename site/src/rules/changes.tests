@@ -532,6 +532,55 @@ test "a way never makes another order late without naming it" (
   }
 }
 
+// Whether the socks of order 0 that are finished, or due to be by this day, should make its pairs.
+fn Game.has_enough_by(self, day: Day, outlook: Outlook) -> Bool {
+  lineup = Lineup(@factory, @model.today)
+  survival = losses.survival(@factory, "Rib", outlook)
+  var chances = Map<(SockSize, Size?), Int>()
+  for card in @factory.cards().filter(it => it.order == 0) {
+    bath = card.part.bath
+    dyed_on = if @model.has_run(bath) { @model.today } else { @model.baths[bath].day }
+    if lineup.schedule.finish_day(lineup.timed(card), dyed_on) > day { continue }
+    for sock in @model.on_card(card.id) {
+      chances.get_or_insert((sock.size, @model.expected_bath(sock)), 0) += survival.from(
+        card.part.stage
+      )
+    }
+  }
+
+  SockSize.all.all(
+    size => @model.orders[0].pairs.at(size)
+      <= chances
+        .map((kind, millionths) => if kind.0 == size { millionths / 2_000_000 } else { 0 })
+        .sum()
+  )
+}
+
+// The order is for up to all the pairs that are expected, so it may need any of its cards or none.
+test "an order is finished on the first day that has enough pairs, and is only late by that day" (
+  steps: List<Step>,
+  outlook: Outlook,
+  ninths: (Pick, Pick, Pick),
+  due_in: Pick,
+) {
+  var game = play([:set_lines(1, 150), :start(0, 90, 90, 90, 1), :start(0, 61, 7, 33, 2)] + steps)
+  today = game.model.today
+  lines = Standing(game.factory, 0, outlook, Lineup(game.factory, today)).lines
+  shares = [ninths.0, ninths.1, ninths.2]
+  pairs = BySize.from(size => lines[Int(size)].expected * shares[Int(size)] / 9)
+  if pairs.total() == 0 { return }
+  order = Order { ..game.model.orders[0], pairs, due: today + 2 * due_in, is_closed: false }
+  game.model.orders[0] = order
+  game.factory.change_order(0, order)
+
+  Standing { status, finish_day, .. } =
+    Standing(game.factory, 0, outlook, Lineup(game.factory, today))
+  if status == :complete { return }
+  day = finish_day else panic("it has socks on the floor")
+  expect game.has_enough_by(day, outlook) and not game.has_enough_by(day - 1, outlook)
+  expect status == :bath_trouble or status == if day > order.due { :late } else { :covered }
+}
+
 test "no sock of a covered order is bound for a bath that has run, has gone or is too late" (
   steps: List<Step>,
 ) {
