@@ -89,8 +89,8 @@ These limits apply to all of the proofs:
 - Proved: a started order is "Ready to ship" exactly when enough pairs are finished in every size.
   Until then it's shown as short exactly when too few are expected in some size, so it's never
   "Covered" with a size short.
-- Only tested: that **A bad week** raises the losses by half, choosing among "Covered", "Running
-  late" and "Missing a bath", and listing the orders.
+- Only tested: that **A bad week** raises the losses by half, the day that an order should be
+  finished, choosing among "Covered", "Running late" and "Missing a bath", and listing the orders.
 
 **Extra lots that are underway count before more are proposed.**
 - Proved: an order's forecast has all of its lots, and a new one adds at least its own surviving
@@ -230,6 +230,10 @@ The ticket also left these open:
   out of the stage too, even if its order is closed. Its rejects leave its order's forecast at once.
 - The forecast is an average, so an order that's only just covered can still fall short. An order's
   expected socks of one size and bath are added up over all its cards, and then rounded down.
+- An order with enough pairs expected should be finished on the first day by which the cards due to
+  be finished are expected to make its pairs in every size, at the losses that are showing. It's
+  "Running late" only if that's after it's due. A spare card can still make it "Missing a bath", and
+  still counts in the warnings about moving or holding a bath.
 - The factory works from Monday to Friday, with no holidays. A stage takes whole days. Lots only
   queue for knitting, and a bath holds any number of socks. Socks that a count leaves behind are
   worked on after the counted ones. A card that's overdue is expected to leave its stage today.

@@ -581,7 +581,7 @@ test "an order is finished on the first day that has enough pairs, and is only l
   expect status == :bath_trouble or status == if day > order.due { :late } else { :covered }
 }
 
-test "no sock of a covered order is bound for a bath that has run, has gone or is too late" (
+test "no sock of a covered order is bound for a bath that has run or gone, and enough are in time" (
   steps: List<Step>,
 ) {
   var game = Game(BySize(150, 80, 120), BySize(30, 30, 30))
@@ -593,8 +593,19 @@ test "no sock of a covered order is bound for a bath that has run, has gone or i
     for sock in game.model.socks {
       if sock.order != 0 or sock.is_rejected or sock.stage >= Int(Stage.dyeing) { continue }
       expect not game.model.has_run(sock.booked_on)
-      expect game.model.today < game.model.baths[sock.booked_on].day < order.due
+      expect game.model.today < game.model.baths[sock.booked_on].day
     }
+
+    // Only spare socks can be bound for a bath that's too late.
+    in_time = by_size(
+      game.model.socks.filter(
+        sock => sock.order == 0
+          and not sock.is_rejected
+          and (sock.stage >= Int(Stage.dyeing) or game.model.baths[sock.booked_on].day < order.due)
+      )
+    )
+    expect SockSize.all.all(size => in_time.at(size) >= 2 * order.pairs.at(size))
+    expect game.has_enough_by(order.due, :usual)
   }
 }
 

@@ -140,6 +140,14 @@ pub fn Forecast.missing_pairs(self, size: SockSize) -> Size {
   max(0, @order.pairs.at(size) - @expected(size).pairs())
 }
 
+// Whether some of the order's cards are expected to make its pairs in every size, by themselves.
+pub fn Forecast.is_met_by(self, parts: [Part]) -> Bool {
+  SockSize.all.all(size => {
+    bundles = in_whole_socks(parts.map(part => @chances_of(part, size)))
+    Piles(bundles).pairs() >= @order.pairs.at(size)
+  })
+}
+
 // The lot to knit, which is empty if nothing is missing. It's none if losses are so heavy that no
 // lot would be large enough.
 pub fn Forecast.proposal(self) -> BySize? {

@@ -114,8 +114,9 @@ pub fn Standing.new(factory: Factory, id: Size, outlook: Outlook, lineup: Lineup
   }
 
   proposal = forecast.proposal()
-  underway = factory.cards().filter(card => card.order == id and card.part.stage != :finished)
-  finish_day = underway.map(card => finish_day_of(factory, lineup, card)).max()
+  cards = factory.cards().filter(card => card.order == id)
+  underway = cards.filter(card => card.part.stage != :finished)
+  finish_day = finish_day_of_order(factory, lineup, forecast, cards)
 
   status: Status = if forecast.lots.is_empty() {
     :not_started
@@ -174,6 +175,30 @@ fn line_for(forecast: Forecast, size: SockSize) -> Line {
     missing: forecast.missing_pairs(size),
     odd: expected.odd(),
   }
+}
+
+// The first day by which the cards that are due to be finished should make the order's pairs, so a
+// spare lot doesn't hold it up. An order that's short goes by its last card.
+fn finish_day_of_order(
+  factory: Factory,
+  lineup: Lineup,
+  forecast: Forecast,
+  cards: [Card],
+) -> Day? {
+  to_come = cards
+    .filter(card => card.part.stage != :finished)
+    .map(card => (finish_day_of(factory, lineup, card), card.part))
+    .sorted_by(((day, _)) => day)
+
+  var parts = cards.map(card => card.part).filter(part => part.stage == :finished)
+  var last: Day? = none
+  for (day, part) in to_come {
+    if last is some(earlier) and earlier < day and forecast.is_met_by(parts) { break }
+    parts.push(part)
+    last = day
+  }
+
+  last
 }
 
 fn finish_day_of(factory: Factory, lineup: Lineup, card: Card) -> Day {
