@@ -1,4 +1,4 @@
-import test_tabs { css, open_tab }
+import test_tabs { BrowserTab, css, open_tab, wait }
 import ./helpers { rows }
 
 with test_tabs
@@ -32,4 +32,31 @@ test "a lot that was rejected whole has no card, but its count can still be take
   }
 
   expect tab.is_visible("Count Lot 106")
+}
+
+fn listed(tab: BrowserTab) -> List<Text> { tab.texts(css("table[aria-label=Lots] tbody .link")) }
+
+test "a lot is found by the name that its row shows" {
+  tab = open_tab("/")
+  tab.click("Sock count")
+  tab.type(css("[type=search]"), each("Lot 105", "lot 105", "LOT 105", "105"))
+  wait(1s)
+  expect listed(tab) == ["Lot 105"]
+}
+
+test "lots sort by their numbers, and are found by name, once those have four digits" {
+  set_time_limit(120s)
+  tab = open_tab("/")
+  for step in ["Count Lot 105", "Move to pairing"] { tab.click(step) }
+  saved = tab.stored(:unsent, "factory") else ""
+  tab.store(:unsent, "factory", saved.replace(`"next_lot":109`, `"next_lot":1000`))
+  for step in ["Plan knitting for Fjell & Fjord", "Start knitting", "Sock count"] {
+    tab.click(step)
+  }
+
+  expect listed(tab)[..3] == ["Lot 1000", "Lot 108", "Lot 107"]
+
+  tab.type(css("[type=search]"), "Lot 1000")
+  wait(1s)
+  expect listed(tab) == ["Lot 1000"]
 }
