@@ -9,6 +9,7 @@ import ../state
 
 data Row {
   lot: Int,
+  name: Text,
   customer: Text,
   style: Text,
   good: Int,
@@ -24,6 +25,7 @@ fn row_of(factory: Factory, lot: Lot) -> Row {
   order = factory.orders[lot.order]
   Row {
     lot: lot.number,
+    name: "Lot {lot.number}",
     customer: order.customer,
     style: order.style,
     good,
@@ -71,7 +73,7 @@ pub view LotTable() {
     @rows,
     row => "{row.lot}",
     [
-      data_table.column("lot", "Lot", width: 90),
+      data_table.column("lot", "Lot", width: 90, also_shows: ["name"]),
       data_table.column("customer", "Customer"),
       data_table.column("style", "Style", filter: true),
       data_table.column("good", "Good", searchable: false),
@@ -89,9 +91,7 @@ pub view LotTable() {
       <data_table.Table table={@table} label="Lots" empty="No lots have been started.">
         view cell(row, field) {
           match field {
-            "lot" => <button class="link" on.click={dialogs.open(:lot(row.lot))}>
-              "Lot {row.lot}"
-            </button>
+            "lot" => <button class="link" on.click={dialogs.open(:lot(row.lot))}>{row.name}</button>
             else => "{@table.cell_text(row, field)}"
           }
         }
