@@ -1,6 +1,6 @@
 // The sample's figures were worked out apart from the page, in exact fractions.
 import test_tabs { BrowserTab, css, open_tab, wait }
-import ./helpers { in_order, open_empty_board, rows, start_order }
+import ./helpers { add_order, in_order, open_empty_board, rows, start_order }
 
 with test_tabs
 
@@ -110,4 +110,21 @@ test "a spare lot only makes its order late once the order needs it" {
     tab.click(outlook)
     expect tab.texts(in_order("A", ":is(.badge, .advice)")) == shown
   }
+}
+
+test "an order whose socks were all spoiled in a bath says that the bath has run" {
+  tab = open_tab("/")
+  tab.click("Count Lot 104")
+  for (size, socks) in [("35–38", "138"), ("39–42", "319"), ("43–46", "283")] {
+    tab.type("Rejected in {size}", socks)
+  }
+
+  tab.click("Save count")
+  expect tab.texts(in_order("Fjell", ":is(.badge, .advice)")) == [
+    "360 pairs short",
+    "Knit 1,392 socks. Bath 4 has run, so they'd need another. They'd be finished after the due date.",
+  ]
+
+  add_order(tab, "Ana", "Lace", "10")
+  expect tab.has_text(in_order("Ana", ".advice"), "The order has no dye bath yet.")
 }
