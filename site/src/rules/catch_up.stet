@@ -1,4 +1,5 @@
 // Whether a new lot can catch its order's dye bath, and what else can be done.
+import ./by_hand
 import ./factory { Factory }
 import ./lineup { Lineup }
 import ./lots { Part }
@@ -85,8 +86,22 @@ fn race_for(factory: Factory, order: Size, schedule: Schedule, part: Part) -> Ra
     }
   }
 
+  // An order only has no bath if none of its socks are booked on one, and none has come out of one.
+  claim (result is :no_bath) == every card in by_hand.parts_of(factory, order) {
+    card.socks.total() == 0 and not card.stage.is_after_dyeing()
+  }
+
+  baths = factory.baths_for(order)
+  prove every card in by_hand.parts_of(factory, order) {
+    (card.socks.total() == 0 and not card.stage.is_after_dyeing()) or baths.has(card.bath)
+  }
+
+  prove if baths.first() is some(first) { baths.has(first) }
+
   var race = Race.no_bath
-  for bath in factory.baths_for(order) {
+  for at, bath in baths {
+    invariant (race is :no_bath) == (at == 0)
+
     if factory.has_run(bath) {
       if race is not :too_late(_, _) { race = :already_run(bath) }
       continue
