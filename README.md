@@ -105,7 +105,9 @@ These limits apply to all of the proofs:
 - Proved: the days to spare are the working days from the lot's start until the bath, less the days
   of those two stages. A proposed lot is never said to catch a bath that has run, or one whose day
   has gone, and is said to catch one of its order's baths if it can from that start.
-- Only tested: all that goes into that sum, which is finding the order's baths, the lot's size and
+- Proved: the plan finds no bath for an order exactly when none of its socks are booked on one, and
+  none were counted out of one, even as rejects.
+- Only tested: all that goes into the days to spare, which is finding the order's baths, the lot's size and
   starting day, how long a stage takes, and counting working days.
 - Only tested: the timing of lots that are underway, finishing dates, which orders a held bath makes
   late, and which bath is recommended.

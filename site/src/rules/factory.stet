@@ -169,19 +169,20 @@ pub fn Factory.open_baths(self) -> List<Size> {
   @baths_of(@cards().map(card => card.part)).filter(bath => not @has_run(bath))
 }
 
-// The baths that an order's socks are booked on or were dyed in, from the earliest.
+// The baths that an order's socks are booked on or were dyed in, from the earliest. That goes for
+// dyed socks that have all been rejected too.
 pub fn Factory.baths_for(self, order: Size) -> List<Size> {
   @baths_of(@lots_for(order).flat_map(lot => lot.parts))
 }
 
 fn Factory.baths_of(self, parts: [Part]) -> List<Size> {
   claim every bath: Size {
-    result.has(bath) == any part in parts { part.bath == bath and part.socks.total() > 0 }
+    result.has(bath) == any part in parts { part.bath == bath and part.uses_its_bath() }
   }
 
   var used = List<Size>()
   for part in parts {
-    if part.socks.total() > 0 and not used.has(part.bath) { used.push(part.bath) }
+    if part.uses_its_bath() and not used.has(part.bath) { used.push(part.bath) }
   }
 
   used.sorted_by(bath => @baths[bath].day)

@@ -29,7 +29,7 @@ pub spec fn Forecast.is_for(self, factory: Factory, order: Size) -> Bool {
     and every bath: Size {
       @baths_run.has(bath)
         == (factory.has_run(bath) and any part in by_hand.parts_of(factory, order) {
-          part.bath == bath and part.socks.total() > 0
+          part.bath == bath and part.uses_its_bath()
         })
     }
 }

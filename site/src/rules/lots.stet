@@ -13,6 +13,9 @@ part proofs/lots
 // stage's work on them begins.
 pub data Part { socks: BySize, stage: Stage, since: Day, bath: Size }
 
+// A part whose socks were all rejected before dyeing never gets to its bath.
+pub fn Part.uses_its_bath(self) -> Bool { @socks.total() > 0 or @stage.is_after_dyeing() }
+
 pub fn Part.is_in_dyehouse(self) -> Bool { @stage == :dyeing and @socks.total() > 0 }
 
 // What a planner enters when socks leave a stage. Any that are in neither number stay there.
