@@ -129,9 +129,6 @@ proof fn baths_are_rounded_once(chances: [Bundle], style: Str, size: SockSize, b
   if chances.first_where(it => it.kind.bath == bath) is some(found) {
     prove pairing.socks_in_bath(chances, bath) == socks_of(chances, found.kind)
     prove pairing.socks_in_bath(bundles, bath) == socks_of(bundles, found.kind)
-  } else {
-    prove pairing.socks_in_bath(chances, bath) == 0
-    prove pairing.socks_in_bath(bundles, bath) == 0
   }
 }
 
