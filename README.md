@@ -84,6 +84,8 @@ These limits apply to all of the proofs:
 **The forecast goes by past losses at the remaining stages.**
 - Proved: the usual loss rates are those under "What was decided where the brief is silent". A
   card's socks face the losses of their own stage and the later ones, and no others.
+- Proved: an order's expected socks of one size and bath are added up before they're rounded down.
+  So at given losses, it doesn't matter how the socks at a stage are divided among its cards.
 - Proved: a count is left out of the rates while socks that it left behind are at that stage, and
   at no other time.
 - Proved: a started order is "Ready to ship" exactly when enough pairs are finished in every size.
@@ -140,10 +142,10 @@ These limits apply to all of the proofs:
   the day of an empty card's new bath.
 
 **No change is dated, or judged, by a day that has gone.**
-- Proved, by Stet's experimental model of a page: each change is given a date that was read from the
-  computer after the click or key that asked for it.
-- Only tested: that it's read again after a question, that the board shows the new day once it's
-  used, and what forms and questions do when they're left open.
+- Proved, by Stet's experimental model of a page: the step that saves a change is given a date that
+  was read from the computer after the click or key that asked for it.
+- Only tested: that the step hands that date to the rules, that it's read again after a question,
+  that the board shows the new day once it's used, and what a form that's left open does.
 
 **What was entered isn't lost or spoiled unawares.**
 - Checked as a saved board or a backup is read: its socks add up, its counts fit its cards, and its
