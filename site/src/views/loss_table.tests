@@ -26,8 +26,9 @@ test "rejects that are entered first leave their own order at once, and the loss
   expect tab.has_text(in_order("A", ".advice"), "Knit 108 socks.")
   expect tab.texts(in_order("B", ".badge")) == ["Covered"]
 
+  // The two cards should leave 276.7 and 39.8 socks, which are 316 together.
   count(tab, "101/2", "300", "0")
-  expect tab.texts(css(".order .figures")) == ["157 / 200", "200 / 200"]
+  expect tab.texts(css(".order .figures")) == ["158 / 200", "200 / 200"]
 
   count(tab, "101/3", "44", "0")
   expect tab.texts(css(".order .figures")) == ["158 / 200", "158 / 200"]

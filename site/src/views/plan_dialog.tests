@@ -16,7 +16,9 @@ test "the proposed lot covers the order, and nothing more is proposed" {
 
   expect tab.texts(css("[data-stage=knitting] h4")) == ["Lot 106", "Lot 107/2", "Lot 109"]
   expect tab.texts(css("[aria-label='Lot 109'] dd")) == ["0", "48", "12"]
-  expect tab.texts(in_order("Loja", ".figures")) == ["122 / 120", "244 / 240", "121 / 120"]
+
+  // In the largest size, the two lots should leave 233.5 and 10.9 socks, which are 244 together.
+  expect tab.texts(in_order("Loja", ".figures")) == ["122 / 120", "244 / 240", "122 / 120"]
   expect not tab.is_visible("Plan knitting for Loja do Bolhão")
 }
 
