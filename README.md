@@ -109,8 +109,8 @@ These limits apply to all of the proofs:
   has gone, and is said to catch one of its order's baths if it can from that start.
 - Proved: the plan finds no bath for an order exactly when none of its socks are booked on one, and
   none were counted out of one, even as rejects.
-- Only tested: all that goes into the days to spare, which is finding the order's baths, the lot's size and
-  starting day, how long a stage takes, and counting working days.
+- Only tested: all that goes into the days to spare, which is finding the order's baths, the lot's
+  size and starting day, how long a stage takes, and counting working days.
 - Only tested: the timing of lots that are underway, finishing dates, which orders a held bath makes
   late, and which bath is recommended.
 
