@@ -16,7 +16,7 @@ test "every screen and dialog fits a phone" {
   set_time_limit(120s)
   tab = open_tab("/")
   tab.resize(360, 740)
-  add_order(tab, "W".repeat(60), "M".repeat(60), "100000")
+  add_order(tab, "W".repeat(60), "100000", style: "M".repeat(60))
   for screen in reverse Screen.all {
     tab.click(screen.label)
     expect not tab.overflows_horizontally(css("html"))
@@ -45,7 +45,7 @@ test "the largest order at the slowest pace can still be planned" {
   for stage in ["Knitting", "Toe closing", "Boarding", "Pairing"] { tab.type(stage, "1") }
   tab.click("Save pace")
   tab.click("Board")
-  add_order(tab, "Ana", "Lace", "999999")
+  add_order(tab, "Ana", "999999")
   expect tab.texts(in_order("Ana", ".advice"))
     == ["At these losses, no one lot could make up the order."]
 

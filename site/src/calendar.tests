@@ -1,6 +1,6 @@
 // The computer sleeps with the page open, so the date jumps and no waiting time passes.
 import test_tabs { BrowserTab, css, open_tab, wait }
-import ./views/helpers { open_empty_board, open_one_line, plan_order, rows, set_lines, start_order }
+import ./views/helpers { open_one_line, open_one_order, plan_order, rows, set_lines, take_steps }
 
 // This is 1 March 2027.
 const monday = 20_878
@@ -18,9 +18,8 @@ with test_tabs, Calendar = FakeCalendar {}
 
 // Lot 101 is A's, on Bath 1 on Wednesday, and B's plan is open.
 fn open_plan_for_b() -> BrowserTab {
-  tab = open_empty_board()
-  start_order(tab, "A", "Atlantic navy", "200")
-  plan_order(tab, "B", "Atlantic navy", "100")
+  tab = open_one_order()
+  plan_order(tab, "B", "100")
   expect tab.is_checked("Join Bath 1 on Wed 3 Mar")
   tab
 }
@@ -49,14 +48,6 @@ test "a plan that was left open doesn't join a bath whose day has gone, or book 
 
   tab.click("Start it")
   expect tab.texts(css("[aria-label='Lot 102'] .timing")) == ["Bath 2 on Mon 8 Mar"]
-}
-
-// A step is a click, or else "FIELD = TEXT".
-fn take_steps(tab: BrowserTab, steps: Str) {
-  for step in steps.split_text(", ") {
-    (target, text) = step.cut_text(" = ")
-    if text is some(entry) { tab.type(target, entry) } else { tab.click(target) }
-  }
 }
 
 // The computer sleeps until Friday between the two halves of each of these. If what the first half

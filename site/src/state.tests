@@ -1,26 +1,26 @@
 import test_tabs { css, open_tab, wait }
-import ./views/helpers { add_order }
+import ./views/helpers { add_order, take_steps }
 
 with test_tabs
 
 test "an order that the browser couldn't store isn't said to be saved" {
   tab = open_tab("/")
   tab.set_storage_full(true)
-  add_order(tab, "Ana", "Lace", "10")
+  add_order(tab, "Ana", "10")
   expect not tab.is_visible("Saved the order for Ana.")
 
   tab.set_storage_full(false)
-  add_order(tab, "Rui", "Lace", "10")
+  add_order(tab, "Rui", "10")
   expect tab.is_visible("Saved the order for Rui.")
   tab.reload()
   expect tab.count(css(".order")) == 7
 }
 
-const ways_to_save: List<List<Text>> = [
-  ["Count Lot 105", "Move to pairing"],
-  ["History of Lot 106", "Remove this lot", "Remove it"],
-  ["Undo"],
-  ["Redo"],
+const ways_to_save: List<Text> = [
+  "Count Lot 105, Move to pairing",
+  "History of Lot 106, Remove this lot, Remove it",
+  "Undo",
+  "Redo",
 ]
 
 test "however the board is changed, it warns for just as long as its latest save has failed" {
@@ -29,7 +29,7 @@ test "however the board is changed, it warns for just as long as its latest save
   var is_full = each(false, true)
   for steps in ways_to_save {
     tab.set_storage_full(is_full)
-    for step in steps { tab.click(step) }
+    take_steps(tab, steps)
     expect tab.has_text(css(".toasts"), "couldn't be saved") == is_full
     wait(1m)
     expect tab.has_text(css("main"), "Download a backup before you close") == is_full
@@ -40,10 +40,10 @@ test "however the board is changed, it warns for just as long as its latest save
 test "a tab with unsaved changes goes on warning, and doesn't save over another tab's work" {
   (first, second) = (open_tab("/"), open_tab("/"))
   first.set_storage_full(true)
-  add_order(first, "Ana", "Lace", "10")
+  add_order(first, "Ana", "10")
   first.set_storage_full(false)
-  add_order(second, "Rui", "Lace", "10")
-  add_order(first, "Eva", "Lace", "10")
+  add_order(second, "Rui", "10")
+  add_order(first, "Eva", "10")
   expect first.has_text(css("main"), "Download a backup before you close")
   second.reload()
   expect second.is_visible("Details for Rui")
@@ -110,12 +110,12 @@ test "a form keeps its entries until another tab changes what it's about, and th
   set_time_limit(120s)
   (first, second) = (open_tab("/"), open_tab("/"))
   form = forms[each(0..forms.size)]
-  for step in form.opening.split_text(", ") { first.click(step) }
+  take_steps(first, form.opening)
   first.type(form.field, form.entry)
   for step in ["Details for Elétrico 28", "Close order", "Close it"] { second.click(step) }
   expect first.count(css("dialog")) == 1 and first.value(form.field) == form.entry
 
-  for step in form.outdating.split_text(", ") { second.click(step) }
+  take_steps(second, form.outdating)
   expect first.count(css("dialog")) == 0
   expect first.is_visible("Another tab changed what you had open, so it was closed without saving.")
 }

@@ -1,5 +1,5 @@
 import test_tabs { css, open_tab }
-import ./helpers { move, open_one_line, open_shared_bath }
+import ./helpers { count_card, open_one_line, open_shared_bath }
 
 with test_tabs
 
@@ -36,14 +36,14 @@ test "moving a bath warns of lots that would miss it, and of orders that would b
 
 test "a closed order's socks in the dyehouse stay on their bath's list, and are dyed in it" {
   tab = open_shared_bath()
-  for lot in [101, 102] { move(tab, lot, ["toe closing", "dyeing"]) }
+  for card in ["101", "102"] { count_card(tab, card, ["toe closing", "dyeing"]) }
   for step in ["Details for B", "Close order", "Close it", "Dye baths"] { tab.click(step) }
   expect tab.texts(css(".bath header small")) == ["Atlantic navy · 672 socks"]
   expect tab.texts(css(".bath li small")) == ["A · Dyeing", "B · Dyeing"]
   expect tab.texts(css(".bath .badge")) == ["In the dyehouse", "Order closed"]
 
   tab.click("Board")
-  move(tab, 101, ["boarding"])
+  count_card(tab, "101", ["boarding"])
   for step in ["Sock count", "Reopen B", "Board"] { tab.click(step) }
   expect tab.texts(css("[aria-label='Lot 102'] .timing")) == ["Dyed in Bath 1"]
 }

@@ -1,5 +1,5 @@
 import test_tabs { BrowserTab, css, open_tab }
-import ./helpers { in_order, move, open_shared_bath, rows }
+import ./helpers { count_card, in_order, open_shared_bath, rows }
 
 with test_tabs
 
@@ -35,8 +35,8 @@ test "a corrected count keeps its day and its bath, the figures follow, and Undo
 
 test "a toe-closing count can be corrected after its bath has run" {
   tab = open_shared_bath()
-  move(tab, 102, ["toe closing", "dyeing"])
-  move(tab, 101, ["toe closing", "dyeing", "boarding"])
+  count_card(tab, "102", ["toe closing", "dyeing"])
+  count_card(tab, "101", ["toe closing", "dyeing", "boarding"])
   tab.click("History of Lot 102")
   expect tab.is_disabled("Take back the last count")
 
@@ -50,12 +50,12 @@ test "a toe-closing count can be corrected after its bath has run" {
 
 test "a toe-closing count with no good socks can't gain any once its bath has run" {
   tab = open_shared_bath()
-  move(tab, 102, ["toe closing"])
+  count_card(tab, "102", ["toe closing"])
   tab.click("Count Lot 102")
   tab.type("Good in 39–42", "0")
   tab.type("Rejected in 39–42", "10")
   tab.click("Save count")
-  move(tab, 101, ["toe closing", "dyeing", "boarding"])
+  count_card(tab, "101", ["toe closing", "dyeing", "boarding"])
   expect tab.texts(css("[aria-label='Lot 102/2'] dd")) == ["0", "218", "0"]
   expect tab.texts(css("[aria-label='Lot 102/2'] .timing")) == ["Missed Bath 1"]
 

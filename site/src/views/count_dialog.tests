@@ -1,5 +1,5 @@
 import test_tabs { BrowserTab, css, open_tab }
-import ./helpers { come_back_after, move, open_shared_bath }
+import ./helpers { come_back_after, count_card, open_shared_bath, take_steps }
 
 with test_tabs
 
@@ -91,8 +91,8 @@ const late_for_bath_1 =
 // Lot 101 is in the dyehouse for Bath 1 on Wednesday, and lot 102 is still at toe closing.
 fn open_with_lot_102_behind(days: Int) -> BrowserTab {
   tab = open_shared_bath()
-  move(tab, 101, ["toe closing", "dyeing"])
-  move(tab, 102, ["toe closing"])
+  count_card(tab, "101", ["toe closing", "dyeing"])
+  count_card(tab, "102", ["toe closing"])
   come_back_after(tab, days)
 }
 
@@ -135,7 +135,7 @@ test "a form warns just if it would put a card's socks in the dyehouse after the
     ("Lot 102, Correct the last count", "39–42", "5", true),
     ("Lot 102, Correct the last count", "39–42", "2", false),
   ] {
-    for step in steps.split_text(", ") { tab.click(step) }
+    take_steps(tab, steps)
     tab.type(field, rejected)
     expect tab.is_visible(late_for_bath_1) == (enters_dyehouse and days > 2)
 

@@ -73,7 +73,7 @@ test "the Extra badge is inside its card, and clear of its title and its handle"
 test "six lots that were all covered are late once they have to share two lines" {
   set_time_limit(120s)
   tab = open_empty_board()
-  for name in ["A", "B", "C", "D", "E", "F"] { start_order(tab, name, "Atlantic navy", "270") }
+  for name in ["A", "B", "C", "D", "E", "F"] { start_order(tab, name, "270") }
   unlimited = List.filled_by(6, at => "Lot {101 + at} | Bath 1 on Wed 3 Mar")
   expect queue(tab) == unlimited and tab.count(css(".lines")) == 0
 

@@ -1,5 +1,5 @@
 import test_tabs { BrowserTab, css, open_tab }
-import ./helpers { in_order, open_two_orders, rows }
+import ./helpers { count_card, in_order, open_two_orders, rows }
 
 with test_tabs
 
@@ -12,25 +12,18 @@ test "each style has its loss at each stage, and the worst is first" {
   ]
 }
 
-fn count(tab: BrowserTab, card: Str, good: Str, rejected: Str) {
-  tab.click("Count Lot {card}")
-  tab.type("Good in 39–42", good)
-  tab.type("Rejected in 39–42", rejected)
-  tab.click(css("dialog .primary"))
-}
-
 test "rejects that are entered first leave their own order at once, and the losses later" {
-  tab = open_two_orders("Lace", "Port wine", "200")
-  count(tab, "101", "0", "100")
+  tab = open_two_orders("200", style: "Lace", colour: "Port wine")
+  count_card(tab, "101", ["toe closing"], good: "0", rejected: "100")
   expect tab.texts(css(".order .figures")) == ["155 / 200", "200 / 200"]
   expect tab.has_text(in_order("A", ".advice"), "Knit 108 socks.")
   expect tab.texts(in_order("B", ".badge")) == ["Covered"]
 
   // The two cards should leave 276.7 and 39.8 socks, which are 316 together.
-  count(tab, "101/2", "300", "0")
+  count_card(tab, "101/2", ["toe closing"], good: "300", rejected: "0")
   expect tab.texts(css(".order .figures")) == ["158 / 200", "200 / 200"]
 
-  count(tab, "101/3", "44", "0")
+  count_card(tab, "101/3", ["toe closing"], good: "44", rejected: "0")
   expect tab.texts(css(".order .figures")) == ["158 / 200", "158 / 200"]
   tab.click("Losses & pace")
   expect rows(tab, "Losses")[0].starts_with("Rib | 22.5% 100 of 444 |")

@@ -1,5 +1,5 @@
 import test_tabs { css, open_tab }
-import ./helpers { in_order, move, rows }
+import ./helpers { count_card, in_order, rows }
 
 with test_tabs
 
@@ -28,8 +28,8 @@ const advice = "If only its numbers are wrong, correct the count instead."
 // Lots 103 and 107 share Bath 3, and lot 107/2 is still being knitted.
 test "a lot's history says why a count that settles a bath can't be taken back" {
   tab = open_tab("/")
-  move(tab, 107, ["dyeing"])
-  move(tab, 103, ["dyeing", "boarding"])
+  count_card(tab, "107", ["dyeing"])
+  count_card(tab, "103", ["dyeing", "boarding"])
   for (lot, reason) in [
     (107, "These socks have been dyed since the last count, so it can't be taken back."),
     (103, "Lot 107 missed this lot's bath. Book it another before taking back the last count."),

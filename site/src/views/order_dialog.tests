@@ -1,5 +1,5 @@
 import test_tabs { css, open_tab }
-import ./helpers { in_order, move, open_shared_bath, rows }
+import ./helpers { count_card, in_order, open_shared_bath, rows }
 
 with test_tabs
 
@@ -55,12 +55,14 @@ test "closing an unfinished order asks first, and keeps its losses in the foreca
 
 test "closing an order early says that its socks will be dyed, just while they wait for their bath" {
   tab = open_shared_bath()
-  for (lot, stages, is_waiting) in [
-    (102, "toe closing", false),
-    (102, "dyeing", true),
-    (101, "toe closing, dyeing, boarding", false),
-  ] {
-    move(tab, lot, stages.split_text(", ").list())
+  counts: List<(Text, List<Str>, Bool)> = [
+    ("102", ["toe closing"], false),
+    ("102", ["dyeing"], true),
+    ("101", ["toe closing", "dyeing", "boarding"], false),
+  ]
+
+  for (card, stages, is_waiting) in counts {
+    count_card(tab, card, stages)
     for step in ["Details for B", "Close order"] { tab.click(step) }
     expect tab.screen().contains("Its 228 socks in the dyehouse will still be dyed.") == is_waiting
     for step in ["Cancel", "Done"] { tab.click(step) }

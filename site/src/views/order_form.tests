@@ -1,6 +1,8 @@
 import test_tabs { BrowserTab, css, open_tab, wait }
-import ./helpers { add_order, in_order, move, open_empty_board, open_one_line, open_shared_bath }
-import ./helpers { open_two_orders, plan_order, queue, restore, rows, start_order }
+import ./helpers {
+  add_order, count_card, edit_order, in_order, open_one_line, open_one_order, open_shared_bath,
+  open_two_orders, plan_order, queue, restore, rows,
+}
 
 with test_tabs
 
@@ -8,8 +10,8 @@ test "a new order is offered a first lot that allows for its style's losses" {
   tab = open_tab("/")
 
   // Of 200 socks, lisle keeps 82.5%, so it takes 243. The factory keeps 89.1%, so it takes 225.
-  add_order(tab, "Ana", " alfama  LISLE ", "100")
-  add_order(tab, "Rui", "Lace", "100")
+  add_order(tab, "Ana", "100", style: " alfama  LISLE ")
+  add_order(tab, "Rui", "100")
   expect tab.texts(in_order("Ana", "header small")) == ["Alfama lisle · Azulejo blue"]
   expect tab.texts(in_order("Ana", ".badge")) == ["Not started"]
   expect tab.texts(in_order("Ana", ".advice")) == ["Knit 252 socks. The order has no dye bath yet."]
@@ -51,24 +53,20 @@ test "a half-filled order says what it lacks, and is forgotten if it's cancelled
 
 test "a style's capitals can be corrected" {
   tab = open_tab("/")
-  add_order(tab, "Ana", "lACE", "10")
-  for step in ["Details for Ana", "Edit order"] { tab.click(step) }
-  tab.type("Style", "Lace")
-  tab.click("Save order")
+  add_order(tab, "Ana", "10", style: "lACE")
+  edit_order(tab, "Ana", "Style = Lace, Save order")
   expect tab.texts(in_order("Ana", "header small")) == ["Lace · Azulejo blue"]
 }
 
 test "an edited style is saved as it's typed, unless another order has that style" {
   set_time_limit(120s)
   tab = open_tab("/")
-  add_order(tab, "Ana", "Lace", "10")
+  add_order(tab, "Ana", "10")
   for (typed, saved) in [
     ("LACE", "LACE"), ("évora lace", "évora lace"), (" Évora  Lace", "Évora Lace"),
     ("RIBEIRA RIB", "Ribeira rib"), ("ribeira rib", "Ribeira rib"), ("lace", "lace"),
   ] {
-    for step in ["Details for Ana", "Edit order"] { tab.click(step) }
-    tab.type("Style", typed)
-    tab.click("Save order")
+    edit_order(tab, "Ana", "Style = {typed}, Save order")
     expect tab.texts(in_order("Ana", "header small")) == ["{saved} · Azulejo blue"]
   }
 }
@@ -85,23 +83,6 @@ test "a style that's pasted with an odd space, or an unseen one, goes by that st
   expect tab.has_text(in_order("Ana", ".advice"), "Knit 2,268 socks.")
   tab.click("Losses & pace")
   expect tab.count(css("tbody tr"), showing: "Estrela") == 1
-}
-
-// Lot 101 has 444 socks on Bath 1.
-fn open_one_order() -> BrowserTab {
-  tab = open_empty_board()
-  start_order(tab, "A", "Atlantic navy", "200")
-  tab
-}
-
-fn choose_colour(tab: BrowserTab, customer: Str, colour: Str) {
-  for step in ["Details for {customer}", "Edit order"] { tab.click(step) }
-  tab.type("Colour", colour)
-}
-
-fn change_colour(tab: BrowserTab, customer: Str, colour: Str) {
-  choose_colour(tab, customer, colour)
-  tab.click("Save order")
 }
 
 // An order's sock, due day and status.
@@ -126,7 +107,7 @@ fn expect_wine(tab: BrowserTab) {
 test "a started order and its bath change colour, and keep it after a reload and in a backup" {
   set_time_limit(120s)
   tab = open_one_order()
-  choose_colour(tab, "A", "Port wine")
+  edit_order(tab, "A", "Colour = Port wine")
   expect tab.attribute("Style", "readonly") is not none
   expect tab.is_visible("Knitting has begun, so the style is fixed.")
   tab.click("Save order")
@@ -136,7 +117,7 @@ test "a started order and its bath change colour, and keep it after a reload and
   expect_wine(tab)
 
   for step in ["More", "Download a backup"] { tab.click(step) }
-  change_colour(tab, "A", "Tram yellow")
+  edit_order(tab, "A", "Colour = Tram yellow, Save order")
   restore(tab, tab.downloads()[0].text())
   tab.click("Replace it")
   expect_wine(tab)
@@ -148,11 +129,11 @@ test "the message only names a colour that has changed, with lots or without" {
   expect tab.is_visible("Saved the order for A.")
   wait(1m)
   expect not tab.is_visible("Saved the order for A.")
-  change_colour(tab, "A", "Atlantic navy")
+  edit_order(tab, "A", "Colour = Atlantic navy, Save order")
   expect tab.is_visible("Saved the order for A.")
 
-  add_order(tab, "B", "Lace", "10")
-  choose_colour(tab, "B", "Port wine")
+  add_order(tab, "B", "10")
+  edit_order(tab, "B", "Colour = Port wine")
   expect not tab.screen().contains("Knitting has begun")
   tab.type("Style", "Trail")
   tab.click("Save order")
@@ -167,7 +148,7 @@ test "both cards of a split lot carry on in the new colour, with their counts an
   tab.type("Rejected in 39–42", "6")
   tab.type("Good in 39–42", "294")
   tab.click("Move to toe closing")
-  change_colour(tab, "A", "Tram yellow")
+  edit_order(tab, "A", "Colour = Tram yellow, Save order")
   for (stage, card, socks) in [
     ("toe_closing", "Lot 101", "294"), ("knitting", "Lot 101/2", "144"),
   ] {
@@ -191,7 +172,7 @@ test "each of an order's baths takes its new colour" {
   tab.click("Book a new bath on Wed 3 Mar")
   tab.type(css("dialog input[type=range]"), "2")
   tab.click("Start knitting")
-  change_colour(tab, "A", "Port wine")
+  edit_order(tab, "A", "Colour = Port wine, Save order")
   expect baths(tab)
     == ["Bath 1, Wed 3 Mar: Port wine · 444 socks", "Bath 2, Fri 5 Mar: Port wine · 120 socks"]
   expect tab.texts(in_order("A", ".figures")) == ["254 / 200"]
@@ -199,14 +180,14 @@ test "each of an order's baths takes its new colour" {
 
 test "two baths of one colour stay separate, and the baths that are offered go by the new colour" {
   set_time_limit(120s)
-  tab = open_two_orders("Rib", "Port wine", "100")
-  change_colour(tab, "A", "Port wine")
+  tab = open_two_orders("100", colour: "Port wine")
+  edit_order(tab, "A", "Colour = Port wine, Save order")
   expect baths(tab)
     == ["Bath 1, Wed 3 Mar: Port wine · 444 socks", "Bath 2, Wed 3 Mar: Port wine · 228 socks"]
   tab.click("Rebook Lot 101")
   expect tab.texts(css(".choice")) == ["Join Bath 2 on Wed 3 Mar", "Book a new bath"]
   tab.click("Cancel")
-  plan_order(tab, "C", "Atlantic navy", "50")
+  plan_order(tab, "C", "50")
   expect tab.texts(css(".choice > strong")) == ["Book a new bath on Wed 3 Mar"]
 }
 
@@ -217,7 +198,7 @@ test "a colour is saved with the other edits or not at all, and one Undo takes t
   expect old_baths[1] == "Bath 2, Mon 8 Mar: Port wine · 600 socks"
   for customer in ["", "B"] {
     expect summary(tab, "B")[0] == "Rib · Port wine" and baths(tab) == old_baths
-    choose_colour(tab, "B", "Tram yellow")
+    edit_order(tab, "B", "Colour = Tram yellow")
     tab.type("Due", "2027-03-09")
     tab.type("Customer", customer)
     tab.click("Save order")
@@ -238,7 +219,7 @@ test "a colour is saved with the other edits or not at all, and one Undo takes t
 
 test "socks that are waiting in the dyehouse can change colour, and their plan goes by it" {
   tab = open_tab("/")
-  change_colour(tab, "Fjell & Fjord", "Port wine")
+  edit_order(tab, "Fjell & Fjord", "Colour = Port wine, Save order")
   expect baths(tab)[0] == "Bath 4, Tue 2 Mar: Port wine · 740 socks"
   expect tab.texts(in_order("Fjell", ".badge")) == ["16 pairs short"]
   tab.click("Plan knitting for Fjell & Fjord")
@@ -250,8 +231,8 @@ test "socks that are waiting in the dyehouse can change colour, and their plan g
 test "a lot is dyed and finished in its order's new colour" {
   set_time_limit(120s)
   tab = open_one_order()
-  change_colour(tab, "A", "Port wine")
-  move(tab, 101, ["toe closing", "dyeing", "boarding", "pairing", "finished"])
+  edit_order(tab, "A", "Colour = Port wine, Save order")
+  count_card(tab, "101", ["toe closing", "dyeing", "boarding", "pairing", "finished"])
   expect tab.texts(css("[aria-label='Lot 101'] .timing")) == ["Dyed in Bath 1"]
   tab.click("Sock count")
   expect rows(tab, "Finished pairs") == ["A | Rib · Port wine | 200 | 222 | 0 | Open"]
@@ -264,7 +245,7 @@ test "the form says why an order with dyed socks or a shared bath can't change, 
     ("Loja do Bolhão", "Bath 3 is shared with lot 107, for Harbour & Hemp, so it can't change"),
   )
   before = (summary(tab, customer), baths(tab))
-  choose_colour(tab, customer, "Basalt black")
+  edit_order(tab, customer, "Colour = Basalt black")
   tab.type("Due", "2027-03-31")
   tab.click("Save order")
   expect tab.has_text(css("dialog .alert"), reason) and tab.is_disabled("Save order")
@@ -276,7 +257,7 @@ test "an order that's rebooked off a shared bath changes colour, and the other o
   set_time_limit(120s)
   tab = open_shared_bath()
   for step in ["Rebook Lot 101", "Book it"] { tab.click(step) }
-  change_colour(tab, "A", "Port wine")
+  edit_order(tab, "A", "Colour = Port wine, Save order")
 
   // Baths on one day are listed by their oldest lots.
   expect baths(tab)
@@ -286,8 +267,8 @@ test "an order that's rebooked off a shared bath changes colour, and the other o
 
 test "a colour that's being chosen is refused if another tab dyes the socks first" {
   (first, second) = (open_tab("/"), open_tab("/"))
-  choose_colour(first, "Fjell & Fjord", "Port wine")
-  move(second, 104, ["boarding"])
+  edit_order(first, "Fjell & Fjord", "Colour = Port wine")
+  count_card(second, "104", ["boarding"])
   first.click("Save order")
   expect first.is_visible("This order has had socks dyed in Bath 4, so its colour can't change.")
   expect summary(second, "Fjell")[0] == "Estrela hiker · Minho green"

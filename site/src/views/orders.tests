@@ -1,6 +1,8 @@
 // The sample's figures were worked out apart from the page, in exact fractions.
 import test_tabs { BrowserTab, css, open_tab, wait }
-import ./helpers { add_order, in_order, open_empty_board, rows, start_order }
+import ./helpers {
+  add_order, edit_order, in_order, open_empty_board, open_one_order, rows, start_order,
+}
 
 with test_tabs
 
@@ -57,17 +59,14 @@ test "a due day has its year if that isn't this year" {
     ("2027-12-31", "Due Fri 31 Dec"),
     ("2026-12-31", "Due Thu 31 Dec 2026"),
   ] {
-    for step in ["Details for Maison Lenoir", "Edit order"] { tab.click(step) }
-    tab.type("Due", due)
-    tab.click("Save order")
+    edit_order(tab, "Maison Lenoir", "Due = {due}, Save order")
     expect tab.texts(in_order("Maison", ".facts small")) == [shown]
   }
 }
 
 test "splitting a lot with no rejects doesn't turn its order short" {
   set_time_limit(120s)
-  tab = open_empty_board()
-  start_order(tab, "A", "Atlantic navy", "200")
+  tab = open_one_order()
   for card in ["101", "101/2", "101/3"] {
     tab.click("Count Lot {card}")
     tab.type("Good in 39–42", "1")
@@ -79,17 +78,11 @@ test "splitting a lot with no rejects doesn't turn its order short" {
   expect rows(tab, "Pairs by size")[1] == "39–42 | 200 | 0 | 200 | 0 | 1"
 }
 
-fn edit_order(tab: BrowserTab, field: Str, entry: Str) {
-  for step in ["Details for A", "Edit order"] { tab.click(step) }
-  tab.type(field, entry)
-  tab.click("Save order")
-}
-
 test "a spare lot only makes its order late once the order needs it" {
   set_time_limit(120s)
   tab = open_empty_board()
-  start_order(tab, "A", "Atlantic navy", "50")
-  edit_order(tab, "Due", "2027-03-05")
+  start_order(tab, "A", "50")
+  edit_order(tab, "A", "Due = 2027-03-05, Save order")
   for step in ["Details for A", "Start a lot"] { tab.click(step) }
   tab.type("39–42", "700")
   for step in ["Book a new bath on Thu 4 Mar", "Start knitting"] { tab.click(step) }
@@ -106,7 +99,7 @@ test "a spare lot only makes its order late once the order needs it" {
     ("54", "A bad week", late),
     ("55", "Usual losses", late),
   ] {
-    edit_order(tab, "39–42", pairs)
+    edit_order(tab, "A", "39–42 = {pairs}, Save order")
     tab.click(outlook)
     expect tab.texts(in_order("A", ":is(.badge, .advice)")) == shown
   }
@@ -125,6 +118,6 @@ test "an order whose socks were all spoiled in a bath says that the bath has run
     "Knit 1,392 socks. Bath 4 has run, so they'd need another. They'd be finished after the due date.",
   ]
 
-  add_order(tab, "Ana", "Lace", "10")
+  add_order(tab, "Ana", "10")
   expect tab.has_text(in_order("Ana", ".advice"), "The order has no dye bath yet.")
 }

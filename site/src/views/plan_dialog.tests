@@ -128,12 +128,12 @@ test "a lot that has to wait isn't offered a bath that it would miss, and its wa
   set_time_limit(120s)
   tab = open_empty_board()
   set_lines(tab, "2")
-  start_order(tab, "A", "Atlantic navy", "270")
-  plan_order(tab, "B", "Atlantic navy", "270")
+  start_order(tab, "A", "270")
+  plan_order(tab, "B", "270")
   expect not tab.is_visible("Knit it first") and tab.count(css("[data-step=waiting]")) == 0
   tab.click("Start knitting")
 
-  plan_order(tab, "C", "Atlantic navy", "270")
+  plan_order(tab, "C", "270")
   expect tab.is_checked("Wait its turn")
   expect ways(tab) == ["Book a new bath on Thu 4 Mar", "Done Mon 8 Mar"]
   expect tab.name_of(css(".track"))
@@ -184,12 +184,12 @@ test "an extra lot that only catches its bath by going first says so, and names 
   set_time_limit(120s)
   tab = open_empty_board()
   set_lines(tab, "1")
-  plan_order(tab, "A", "Atlantic navy", "200")
+  plan_order(tab, "A", "200")
   tab.type("39–42", "300")
   for step in ["Start knitting", "Count Lot 101"] { tab.click(step) }
   tab.type("Rejected in 39–42", "6")
   tab.click("Move to toe closing")
-  start_order(tab, "B", "Port wine", "800")
+  start_order(tab, "B", "800", colour: "Port wine")
   expect tab.texts(in_order("A", ".advice")) == [
     "Knit 144 socks. They'd miss Bath 1 by 3 days. There's time to hold it. "
       + "They'd catch it if knitted first.",
@@ -226,8 +226,8 @@ test "on a Saturday, the first lot starts on Monday and the one behind it on Tue
   wait(120h)
   tab = open_empty_board()
   set_lines(tab, "1")
-  start_order(tab, "A", "Atlantic navy", "270")
-  start_order(tab, "B", "Port wine", "270")
+  start_order(tab, "A", "270")
+  start_order(tab, "B", "270", colour: "Port wine")
   expect tab.texts(css(".today")) == ["Saturday 6 March 2027"]
   expect queue(tab) == [
     "Lot 101 | Bath 1 on Wed 10 Mar",

@@ -1,12 +1,7 @@
 import test_tabs { BrowserTab, css, open_tab }
-import ./helpers { add_order, in_order, restore }
+import ./helpers { add_order, count_card, in_order, restore, take_steps }
 
 with test_tabs
-
-fn count_lot_105(tab: BrowserTab) {
-  tab.click("Count Lot 105")
-  tab.click("Move to pairing")
-}
 
 fn is_boarding(tab: BrowserTab) -> Bool {
   tab.texts(css("[data-stage=boarding] h4")) == ["Lot 105"]
@@ -15,7 +10,7 @@ fn is_boarding(tab: BrowserTab) -> Bool {
 test "a count can be undone and redone, by the buttons or the keys" {
   tab = open_tab("/")
   expect tab.is_disabled("Undo")
-  count_lot_105(tab)
+  count_card(tab, "105", ["pairing"])
   tab.click("Undo")
   expect is_boarding(tab)
   tab.click("Redo")
@@ -27,8 +22,8 @@ test "a count can be undone and redone, by the buttons or the keys" {
 
 test "Undo can't erase what another tab has done" {
   (first, second) = (open_tab("/"), open_tab("/"))
-  count_lot_105(first)
-  add_order(second, "Ana", "Lace", "10")
+  count_card(first, "105", ["pairing"])
+  add_order(second, "Ana", "10")
   expect first.is_disabled("Undo") and first.count(css(".order")) == 6
 }
 
@@ -48,7 +43,7 @@ test "an empty board says so on every screen, and assumes its losses" {
   }
 
   // Five losses of 2% leave 90.4%, so 1,000 socks take 1,107, which rounds up to 93 dozen.
-  add_order(tab, "Ana", "Lace", "500")
+  add_order(tab, "Ana", "500")
   expect tab.has_text(in_order("Ana", ".advice"), "Knit 1,116 socks.")
 }
 
@@ -57,7 +52,7 @@ test "a backup brings the board back as it was" {
   tab.click("More")
   tab.click("Download a backup")
   expect tab.downloads()[0].name == "sock-board-2027-03-01.json"
-  count_lot_105(tab)
+  count_card(tab, "105", ["pairing"])
   restore(tab, tab.downloads()[0].text())
   tab.click("Replace it")
   expect is_boarding(tab)
@@ -65,7 +60,7 @@ test "a backup brings the board back as it was" {
 
 test "a backup or a saved board whose socks don't add up is refused" {
   tab = open_tab("/")
-  count_lot_105(tab)
+  count_card(tab, "105", ["pairing"])
   doctored = (tab.stored(:unsent, "factory") else "").replace(`"medium":467`, `"medium":468`)
   expect doctored.contains(`"medium":468`)
   restore(tab, doctored)
@@ -77,7 +72,7 @@ test "a backup or a saved board whose socks don't add up is refused" {
 
 test "a backup whose counts don't fit its cards is refused" {
   tab = open_tab("/")
-  count_lot_105(tab)
+  count_card(tab, "105", ["pairing"])
   saved = tab.stored(:unsent, "factory") else ""
   (right, wrong) = each((`"part":0`, `"part":7`), (`"good":{"small":257`, `"good":{"small":57`))
   restore(tab, saved.replace(right, wrong))
@@ -93,7 +88,7 @@ test "some other program's JSON file isn't taken for a backup" {
 
 // The sample, as it's saved after one count, with this as the number of its next lot.
 fn saved_with_next_lot(tab: BrowserTab, number: Int) -> Text {
-  count_lot_105(tab)
+  count_card(tab, "105", ["pairing"])
   saved = tab.stored(:unsent, "factory") else ""
   expect saved.contains(`"next_lot":109`)
   saved.replace(`"next_lot":109`, "\"next_lot\":{number}")
@@ -143,7 +138,7 @@ test "a backup of a board that can't be read has that board, and not the sample"
 test "if a save over an unreadable board fails, the backup has the work that wasn't saved" {
   tab = open_unreadable_board()
   tab.set_storage_full(true)
-  add_order(tab, "Rui", "Lace", "10")
+  add_order(tab, "Rui", "10")
   for step in ["Save over it", "More", "Download a backup"] { tab.click(step) }
   expect Factory.from_saved(tab.downloads()[0].text())?.orders.last()?.customer == "Rui"
   expect tab.stored(:unsent, "factory") == unreadable
@@ -151,7 +146,7 @@ test "if a save over an unreadable board fails, the backup has the work that was
 
 test "a count on the sample only replaces an unreadable board if the planner agrees" {
   tab = open_unreadable_board()
-  count_lot_105(tab)
+  count_card(tab, "105", ["pairing"])
   expect tab.is_visible("Save over your board?")
   tab.press("escape")
   expect tab.stored(:unsent, "factory") == unreadable
@@ -161,7 +156,7 @@ test "a count on the sample only replaces an unreadable board if the planner agr
   expect not is_boarding(tab) and tab.count(css("main > .alert")) == 0
   expect tab.stored(:unsent, "factory.unread") == unreadable
 
-  add_order(tab, "Ana", "Lace", "10")
+  add_order(tab, "Ana", "10")
   tab.reload()
   expect not is_boarding(tab) and tab.count(css(".order")) == 6
 }
@@ -188,7 +183,7 @@ test "whatever couldn't be read can be downloaded as it was, after any kind of s
   tab.press("escape")
 
   tab.store(:unsent, "factory", text)
-  for step in steps.split_text(", ") { tab.click(step) }
+  take_steps(tab, steps)
   for _ in 1..=2 {
     tab.click("More")
     tab.click("Download the unreadable board")
@@ -209,7 +204,7 @@ test "the sample isn't offered while it's standing in for an unreadable board" {
 // The board looks the same before and after here, since it's the sample.
 test "neither Redo nor an earlier question replaces a board that has become unreadable" {
   tab = open_tab("/")
-  count_lot_105(tab)
+  count_card(tab, "105", ["pairing"])
   tab.click("Undo")
   tab.click("Start your own")
   tab.store(:unsent, "factory", unreadable)

@@ -1,15 +1,7 @@
 import test_tabs { BrowserTab, css, open_tab }
-import ./helpers { in_order, rows }
+import ./helpers { count_card, in_order, rows }
 
 with test_tabs
-
-// Counts a lot through some stages with no rejects.
-fn pass_stages(tab: BrowserTab, lot: Str, stages: Int) {
-  for _ in 0..stages {
-    tab.click("Count {lot}")
-    tab.click(css("dialog .primary"))
-  }
-}
 
 test "the odd socks are listed apart from the pairs" {
   tab = open_tab("/")
@@ -23,7 +15,7 @@ test "the odd socks are listed apart from the pairs" {
 
 test "an odd sock finds a partner from its own bath" {
   tab = open_tab("/")
-  pass_stages(tab, "Lot 108/2", 1)
+  count_card(tab, "108/2", ["finished"])
   tab.click("Sock count")
 
   // The 125 and 123 socks of the middle size pair up, and the 125 large ones leave one over.
@@ -32,11 +24,9 @@ test "an odd sock finds a partner from its own bath" {
 
 test "odd socks from two baths stay odd" {
   tab = open_tab("/")
-  pass_stages(tab, "Lot 105", 2)
-  tab.click("Count Lot 106")
-  tab.type("Rejected in 39–42", "1")
-  tab.click("Move to toe closing")
-  pass_stages(tab, "Lot 106", 4)
+  count_card(tab, "105", ["pairing", "finished"])
+  count_card(tab, "106", ["toe closing"], rejected: "1")
+  count_card(tab, "106", ["dyeing", "boarding", "pairing", "finished"])
 
   // The pairs are 139 and 143 from the first bath, and 24 and 17 from the second.
   tab.click("Sock count")
@@ -47,7 +37,7 @@ test "odd socks from two baths stay odd" {
 
 test "a finished order closes without a question, and can be reopened" {
   tab = open_tab("/")
-  pass_stages(tab, "Lot 108/2", 1)
+  count_card(tab, "108/2", ["finished"])
   tab.click("Details for Elétrico 28")
   tab.click("Close order")
   expect tab.count(css(".order")) == 4
