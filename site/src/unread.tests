@@ -1,29 +1,12 @@
-// These fill the real storage of a browser, which holds about 5.2 million characters.
 import json
 import test_tabs { BrowserTab, css, open_tab }
 import ./rules/factory { Factory, Order }
 import ./rules/fixtures { advance, medium, monday, order_of }
-import ./views/helpers { restore }
+import ./views/helpers { add_order, count_card, is_boarding, restore, take_steps }
 
 with test_tabs
 
-// Each order has one lot, and all but the last five are finished and closed.
-fn backup_of(orders: Int) -> Text {
-  var board = Factory()
-  for id in 0..orders {
-    lot = board.start_lot(
-      board.add_order(order_of(medium(200))),
-      medium(444),
-      :new_bath(monday),
-      monday,
-    )
-    if id >= orders - 5 { continue }
-    advance(edit board, lot, [9, 8, 7, 6, 5])
-    board.set_closed(id, true)
-  }
-
-  json.encode(board)
-}
+const cut_short = `{"orders":[{"customer":"Ana"`
 
 fn open_unreadable(text: Str) -> BrowserTab {
   tab = open_tab("/")
@@ -44,6 +27,121 @@ fn downloaded(tab: BrowserTab) -> List<Text> {
   }
 
   tab.downloads()[earlier..].map(file => file.text())
+}
+
+test "a backup of a board that can't be read has that board, and not the sample" {
+  tab = open_unreadable(cut_short)
+  tab.click("More")
+  tab.click("Download a backup")
+  expect tab.downloads()[0].text() == cut_short
+}
+
+test "if a save over an unreadable board fails, the backup has the work that wasn't saved" {
+  tab = open_unreadable(cut_short)
+  tab.set_storage_full(true)
+  add_order(tab, "Rui", "10")
+  for step in ["Save over it", "More", "Download a backup"] { tab.click(step) }
+  expect Factory.from_saved(tab.downloads()[0].text())?.orders.last()?.customer == "Rui"
+  expect tab.stored(:unsent, "factory") == cut_short
+}
+
+test "a count on the sample only replaces an unreadable board if the planner agrees" {
+  tab = open_unreadable(cut_short)
+  count_card(tab, "105", ["pairing"])
+  expect tab.is_visible("Save over your board?")
+  tab.press("escape")
+  expect tab.stored(:unsent, "factory") == cut_short
+
+  tab.click("Move to pairing")
+  tab.click("Save over it")
+  expect not is_boarding(tab) and tab.count(css("main > .alert")) == 0
+  expect tab.stored(:unsent, "factory.unread") == cut_short
+
+  add_order(tab, "Ana", "10")
+  tab.reload()
+  expect not is_boarding(tab) and tab.count(css(".order")) == 6
+}
+
+test "a change that has its own question says that it replaces an unreadable board" {
+  tab = open_unreadable(cut_short)
+  tab.click("Start your own")
+  expect tab.screen().contains("The saved board that couldn't be read will be replaced.")
+  tab.click("Replace it")
+  expect tab.count(css(".order")) == 0
+}
+
+test "whatever couldn't be read can be downloaded as it was, after any kind of save over it" {
+  set_time_limit(120s)
+  (text, steps) = each(
+    (cut_short, "Count Lot 105, Move to pairing, Save over it"),
+    (` {"encomendas": ["Bolhão"]} `, "Start your own, Replace it"),
+    ("null", "History of Lot 106, Remove this lot, Remove it"),
+  )
+
+  tab = open_tab("/")
+  tab.click("More")
+  expect not tab.is_visible("Download the unreadable board")
+  tab.press("escape")
+
+  tab.store(:unsent, "factory", text)
+  take_steps(tab, steps)
+  for _ in 1..=2 {
+    tab.click("More")
+    tab.click("Download the unreadable board")
+    tab.reload()
+  }
+
+  expect tab.downloads().map(file => file.text()) == [text, text]
+}
+
+test "the sample isn't offered while it's standing in for an unreadable board" {
+  tab = open_tab("/")
+  tab.click("More")
+  expect tab.is_visible("Load the sample")
+  tab.store(:unsent, "factory", cut_short)
+  expect tab.is_visible("Download a backup") and not tab.is_visible("Load the sample")
+}
+
+// The board looks the same before and after here, since it's the sample.
+test "neither Redo nor an earlier question replaces a board that has become unreadable" {
+  tab = open_tab("/")
+  count_card(tab, "105", ["pairing"])
+  tab.click("Undo")
+  tab.click("Start your own")
+  tab.store(:unsent, "factory", cut_short)
+  tab.click("Replace it")
+  expect tab.is_disabled("Redo")
+  tab.press("ctrl+shift+z")
+  expect tab.stored(:unsent, "factory") == cut_short
+}
+
+// From here on, the tests fill the real storage of a browser, which holds about this many
+// characters.
+const storage_size = 5_200_000
+
+// Each order has one lot, and all but the last five are finished and closed.
+fn backup_of(orders: Int) -> Text {
+  var board = Factory()
+  for id in 0..orders {
+    lot = board.start_lot(
+      board.add_order(order_of(medium(200))),
+      medium(444),
+      :new_bath(monday),
+      monday,
+    )
+    if id >= orders - 5 { continue }
+    advance(edit board, lot, [9, 8, 7, 6, 5])
+    board.set_closed(id, true)
+  }
+
+  json.encode(board)
+}
+
+// A board of about this many characters, nearly all of which are a closed order's customer.
+fn board_of(size: Int) -> Text {
+  var board = Factory()
+  board.add_order(Order { ..order_of(medium(1)), customer: "é".repeat(size), is_closed: true })
+  json.encode(board)
 }
 
 test "a large backup is saved over a large unreadable board, once the planner lets that go" {
@@ -75,15 +173,6 @@ test "a small board is saved over a large unreadable one, which is kept" {
   expect tab.count(css("main > .alert")) == 0 and tab.count(css(".order")) == orders
   expect downloaded(tab) == [cut]
 }
-
-// A board of about this many characters, nearly all of which are a closed order's customer.
-fn board_of(size: Int) -> Text {
-  var board = Factory()
-  board.add_order(Order { ..order_of(medium(1)), customer: "é".repeat(size), is_closed: true })
-  json.encode(board)
-}
-
-const storage_size = 5_200_000
 
 // The second board meets the unreadable text wherever the first has left it.
 test "a board saves if it fits by itself, and unreadable text only goes if it must and may" {

@@ -155,3 +155,8 @@ pub fn rows(tab: BrowserTab, label: Str) -> List<Text> {
   cells = tab.texts(css("table[aria-label='{label}'] tbody tr > *"))
   cells.chunks(columns).map(row => row.join(" | "))
 }
+
+// Whether the sample's lot 105 is where it starts, and so has yet to be counted.
+pub fn is_boarding(tab: BrowserTab) -> Bool {
+  tab.texts(css("[data-stage=boarding] h4")) == ["Lot 105"]
+}

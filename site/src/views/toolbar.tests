@@ -1,11 +1,7 @@
 import test_tabs { BrowserTab, css, open_tab }
-import ./helpers { add_order, count_card, in_order, restore, take_steps }
+import ./helpers { add_order, count_card, in_order, is_boarding, restore }
 
 with test_tabs
-
-fn is_boarding(tab: BrowserTab) -> Bool {
-  tab.texts(css("[data-stage=boarding] h4")) == ["Lot 105"]
-}
 
 test "a count can be undone and redone, by the buttons or the keys" {
   tab = open_tab("/")
@@ -117,99 +113,4 @@ test "a board that an earlier version saved with a lot number past a billion ope
   tab.store(:unsent, "factory", saved_with_next_lot(tab, 1_000_000_001))
   tab.reload()
   expect tab.count(css("main > .alert")) == 0 and not is_boarding(tab)
-}
-
-const unreadable = `{"orders":[{"customer":"Ana"`
-
-fn open_unreadable_board() -> BrowserTab {
-  tab = open_tab("/")
-  tab.store(:unsent, "factory", unreadable)
-  tab.reload()
-  tab
-}
-
-test "a backup of a board that can't be read has that board, and not the sample" {
-  tab = open_unreadable_board()
-  tab.click("More")
-  tab.click("Download a backup")
-  expect tab.downloads()[0].text() == unreadable
-}
-
-test "if a save over an unreadable board fails, the backup has the work that wasn't saved" {
-  tab = open_unreadable_board()
-  tab.set_storage_full(true)
-  add_order(tab, "Rui", "10")
-  for step in ["Save over it", "More", "Download a backup"] { tab.click(step) }
-  expect Factory.from_saved(tab.downloads()[0].text())?.orders.last()?.customer == "Rui"
-  expect tab.stored(:unsent, "factory") == unreadable
-}
-
-test "a count on the sample only replaces an unreadable board if the planner agrees" {
-  tab = open_unreadable_board()
-  count_card(tab, "105", ["pairing"])
-  expect tab.is_visible("Save over your board?")
-  tab.press("escape")
-  expect tab.stored(:unsent, "factory") == unreadable
-
-  tab.click("Move to pairing")
-  tab.click("Save over it")
-  expect not is_boarding(tab) and tab.count(css("main > .alert")) == 0
-  expect tab.stored(:unsent, "factory.unread") == unreadable
-
-  add_order(tab, "Ana", "10")
-  tab.reload()
-  expect not is_boarding(tab) and tab.count(css(".order")) == 6
-}
-
-test "a change that has its own question says that it replaces an unreadable board" {
-  tab = open_unreadable_board()
-  tab.click("Start your own")
-  expect tab.screen().contains("The saved board that couldn't be read will be replaced.")
-  tab.click("Replace it")
-  expect tab.count(css(".order")) == 0
-}
-
-test "whatever couldn't be read can be downloaded as it was, after any kind of save over it" {
-  set_time_limit(120s)
-  (text, steps) = each(
-    (unreadable, "Count Lot 105, Move to pairing, Save over it"),
-    (` {"encomendas": ["Bolhão"]} `, "Start your own, Replace it"),
-    ("null", "History of Lot 106, Remove this lot, Remove it"),
-  )
-
-  tab = open_tab("/")
-  tab.click("More")
-  expect not tab.is_visible("Download the unreadable board")
-  tab.press("escape")
-
-  tab.store(:unsent, "factory", text)
-  take_steps(tab, steps)
-  for _ in 1..=2 {
-    tab.click("More")
-    tab.click("Download the unreadable board")
-    tab.reload()
-  }
-
-  expect tab.downloads().map(file => file.text()) == [text, text]
-}
-
-test "the sample isn't offered while it's standing in for an unreadable board" {
-  tab = open_tab("/")
-  tab.click("More")
-  expect tab.is_visible("Load the sample")
-  tab.store(:unsent, "factory", unreadable)
-  expect tab.is_visible("Download a backup") and not tab.is_visible("Load the sample")
-}
-
-// The board looks the same before and after here, since it's the sample.
-test "neither Redo nor an earlier question replaces a board that has become unreadable" {
-  tab = open_tab("/")
-  count_card(tab, "105", ["pairing"])
-  tab.click("Undo")
-  tab.click("Start your own")
-  tab.store(:unsent, "factory", unreadable)
-  tab.click("Replace it")
-  expect tab.is_disabled("Redo")
-  tab.press("ctrl+shift+z")
-  expect tab.stored(:unsent, "factory") == unreadable
 }
