@@ -1,12 +1,7 @@
 // The computer sleeps with the page open, so the date jumps and no waiting time passes.
 import test_tabs { BrowserTab, css, open_tab, wait }
+import ./rules/fixtures { friday, monday, thursday, wednesday }
 import ./views/helpers { open_one_line, open_one_order, plan_order, rows, set_lines, take_steps }
-
-// This is 1 March 2027.
-const monday = 20_878
-const wednesday = monday + 2
-const thursday = monday + 3
-const friday = monday + 4
 
 shared type FakeCalendar { day: Day = monday }
 

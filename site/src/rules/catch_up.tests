@@ -1,12 +1,5 @@
 import ./factory { Booking }
-import ./fixtures { advance, medium, monday, order_of }
-
-// An extra lot that starts on Monday is ready for a bath on Wednesday, and is then finished on
-// Friday.
-const tuesday = monday + 1
-const wednesday = monday + 2
-const thursday = monday + 3
-const friday = monday + 4
+import ./fixtures { advance, friday, medium, monday, order_of, thursday, tuesday, wednesday }
 
 // Lot 101 is waiting in the dyehouse for bath 0.
 fn with_bath_on(day: Day) -> Factory {
@@ -17,6 +10,7 @@ fn with_bath_on(day: Day) -> Factory {
   factory
 }
 
+// It starts on Monday, so it's ready for a bath on Wednesday, and is then finished on Friday.
 fn extra_lot(factory: Factory) -> CatchUp {
   CatchUp(factory, 0, medium(24), Lineup(factory, monday))
 }

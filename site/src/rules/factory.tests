@@ -284,6 +284,7 @@ test "only a lot that has never been counted can be removed, and its number isn'
 // The first version of the page wrote this. Lot 101 was split at dyeing, and lot 102 had a count
 // taken back and was rebooked.
 const first_backup: Str = embed "first_backup.json"
+const first_backup_day = 20_822
 
 test "a board that the first version saved can still be read, and unwound" {
   var factory = Factory.from_saved(first_backup) else panic("it can't be read")
@@ -331,19 +332,25 @@ test "a backup with any one number changed is refused, or else can be used" {
     var factory = copy saved
     for lot in reverse saved.lots {
       for _ in lot.counts {
-        expect standing.of_open_orders(factory, :usual, monday).size == 1
+        expect standing.of_open_orders(factory, :usual, first_backup_day).size == 1
         expect Balance(factory.lots).knitted == 112
         factory.take_back(lot.number)
       }
     }
 
-    factory.start_lot(0, medium(12), :new_bath(monday), monday)
+    factory.start_lot(0, medium(12), :new_bath(first_backup_day), first_backup_day)
   }
 }
 
 test "a backup with any one number at its limit still opens after each change that it accepts" {
   number = each(999_999_999, 1_000_000_000, 2_000_000_000, -1_000_000_000)
-  way = Way { dyeing: :alone, dyed_on: monday, finished_on: monday, made_late: [] }
+  way = Way {
+    dyeing: :alone,
+    dyed_on: first_backup_day,
+    finished_on: first_backup_day,
+    made_late: [],
+  }
+
   one_good = Tally { good: medium(1), rejected: medium(0) }
   tried: List<Change> = [
     :start_lot(0, medium(12), way),
@@ -355,14 +362,14 @@ test "a backup with any one number at its limit still opens after each change th
     :take_back(102),
     :take_back(102),
     :take_back(102),
-    :rebook(first_part(102), :new_bath(monday)),
+    :rebook(first_part(102), :new_bath(first_backup_day)),
     :count(first_part(102), one_good),
   ]
 
   for text in with_each_number_as(number, first_backup) {
     var factory = Factory.from_saved(text) else continue
     for change in tried {
-      factory = change.applied_to(copy factory, monday) catch _ { continue }
+      factory = change.applied_to(copy factory, first_backup_day) catch _ { continue }
       expect Factory.from_saved(json.encode(factory)) == factory
     }
   }

@@ -1,11 +1,15 @@
-// Small factories for the rules' tests.
+// The days and the small factories that tests share.
 import ./factory { Factory, Order, PartId }
 import ./lots { Tally }
 import ./shades { Shade }
 import ./sizes { BySize, Quantity }
 
-// This is 4 January 2027.
-pub const monday = 20_822
+// This is 1 March 2027, which is also the day that a page test's clock starts on.
+pub const monday = 20_878
+pub const tuesday = monday + 1
+pub const wednesday = monday + 2
+pub const thursday = monday + 3
+pub const friday = monday + 4
 
 pub fn medium(quantity: Quantity) -> BySize { BySize(0, quantity, 0) }
 
