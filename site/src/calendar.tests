@@ -1,7 +1,9 @@
 // The computer sleeps with the page open, so the date jumps and no waiting time passes.
 import test_tabs { BrowserTab, css, open_tab, wait }
 import ./rules/fixtures { friday, monday, thursday, wednesday }
-import ./views/helpers { open_one_line, open_one_order, plan_order, rows, set_lines, take_steps }
+import ./views/helpers {
+  count_card, open_one_line, open_one_order, plan_order, rows, set_lines, take_steps,
+}
 
 shared type FakeCalendar { day: Day = monday }
 
@@ -43,6 +45,27 @@ test "a plan that was left open doesn't join a bath whose day has gone, or book 
 
   tab.click("Start it")
   expect tab.texts(css("[aria-label='Lot 102'] .timing")) == ["Bath 2 on Mon 8 Mar"]
+}
+
+test "a count that was left open asks each time that it's sent, if its bath has gone meanwhile" {
+  set_time_limit(120s)
+  tab = open_one_order()
+  count_card(tab, "101", ["toe closing"])
+  take_steps(tab, "Count Lot 101, Rejected in 39–42 = 4")
+  Calendar.day = thursday
+  tab.click("Move to dyeing")
+  expect tab.is_visible("Put Lot 101 in the dyehouse?")
+  tab.click("Cancel")
+  expect tab.value("Rejected in 39–42") == "4"
+  expect tab.texts(css("[data-stage=toe_closing] h4")) == ["Lot 101"]
+
+  tab.click("Move to dyeing")
+  expect tab.is_visible("Put Lot 101 in the dyehouse?")
+  tab.click("Put it in")
+  expect tab.is_visible("Lot 101: 440 good, 4 rejected.")
+  expect tab.texts(css("[aria-label='Lot 101'] .timing")) == ["Bath 1 was due Wed 3 Mar"]
+  tab.click("History of Lot 101")
+  expect rows(tab, "Counts")[1] == "Toe closing | Thu 4 Mar | Lot 101 | 0 · 440 · 0 | 0 · 4 · 0"
 }
 
 // The computer sleeps until Friday between the two halves of each of these. If what the first half

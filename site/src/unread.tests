@@ -162,6 +162,30 @@ test "a large backup is saved over a large unreadable board, once the planner le
   expect tab.count(css("main > .alert")) == 0 and tab.stored(:unsent, "factory") == backup
 }
 
+test "after the planner keeps an unreadable board, the next change asks both questions again" {
+  set_time_limit(120s)
+  var board = Factory.from_saved(board_of(2_800_000)) else panic("it can't be read")
+  board.start_lot(board.add_order(order_of(medium(200))), medium(444), :new_bath(monday), monday)
+  tab = open_unreadable("x".repeat(2_800_000))
+  restore(tab, json.encode(board))
+  tab.click("Replace it")
+  expect tab.is_visible("Delete the unreadable board?")
+  tab.click("Cancel")
+  expect tab.is_visible("The saved board couldn't be read, and hasn't been saved over.")
+
+  count_card(tab, "101", ["toe closing"])
+  expect tab.is_visible("Save over your board?")
+  expect tab.is_visible(
+    "This board has yet to be saved. The saved board that couldn't be read will be replaced."
+  )
+  tab.click("Save over it")
+  expect tab.is_visible("Delete the unreadable board?")
+  tab.click("Delete it")
+  tab.reload()
+  expect tab.texts(css("[data-stage=toe_closing] h4")) == ["Lot 101"]
+  expect tab.count(css("main > .alert")) == 0 and downloaded(tab).is_empty()
+}
+
 test "a small board is saved over a large unreadable one, which is kept" {
   set_time_limit(120s)
   cut = `{"orders":[` + "x".repeat(2_800_000)

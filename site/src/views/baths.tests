@@ -1,5 +1,7 @@
 import test_tabs { css, open_tab }
-import ./helpers { count_card, open_one_line, open_shared_bath }
+import ./helpers {
+  add_order, count_card, in_order, open_empty_board, open_one_line, open_shared_bath, take_steps,
+}
 
 with test_tabs
 
@@ -64,4 +66,24 @@ test "moving a bath warns of a card that would still be waiting for a line" {
   for step in ["Dye baths", "Change the day of Bath 2"] { tab.click(step) }
   tab.type("Day", "2027-03-05")
   expect tab.texts(css("dialog .alert")) == ["Lot 102 wouldn't be ready."]
+}
+
+test "moving a spare lot's bath warns of its order, which is still covered afterwards" {
+  set_time_limit(120s)
+  tab = open_empty_board()
+  add_order(tab, "A", "50", style: "Rib", colour: "Atlantic navy", due: "2027-03-05")
+  take_steps(tab, "Plan knitting for A, Start knitting")
+  take_steps(tab, "Details for A, Start a lot, 39–42 = 12")
+  take_steps(tab, "Book a new bath on Wed 3 Mar, Start knitting")
+  take_steps(tab, "Dye baths, Change the day of Bath 2, Day = 2027-03-09")
+  expect tab.texts(css("dialog .alert")) == ["This makes lots late for A."]
+  tab.click("Move it")
+  expect tab.is_visible("Bath 2 is now on Tue 9 Mar.")
+
+  tab.click("Board")
+  expect tab.texts(in_order("A", ":is(.badge, .figures, .advice)")) == [
+    "Covered",
+    "59 / 50",
+    "That counts 12 extra socks underway. It should be finished on Fri 5 Mar.",
+  ]
 }

@@ -1,5 +1,5 @@
 import test_tabs { css, open_tab }
-import ./helpers { count_card, in_order, rows }
+import ./helpers { count_card, in_order, open_one_order, rows, take_steps }
 
 with test_tabs
 
@@ -84,4 +84,18 @@ test "removing an extra lot brings its shortfall back" {
   tab.click("Remove this lot")
   tab.click("Remove it")
   expect tab.texts(in_order("Maison", ".figures")) == ["136 / 150", "140 / 150"]
+}
+
+test "once an order's first lot is removed, its next is no longer an extra one" {
+  set_time_limit(120s)
+  tab = open_one_order()
+  take_steps(tab, "Details for A, Start a lot, 39–42 = 120, Catch Bath 1 on Wed 3 Mar")
+  tab.click("Start knitting")
+  expect tab.texts(css("[aria-label='Lot 102'] .badge")) == ["Extra"]
+
+  take_steps(tab, "History of Lot 101, Remove this lot, Remove it")
+  expect tab.is_visible("Removed lot 101.")
+  expect tab.texts(css(".lot :is(h4, .badge)")) == ["Lot 102"]
+  expect tab.texts(in_order("A", ":is(.badge, .figures, .advice)"))
+    == ["146 pairs short", "54 / 200", "Knit 324 socks. They'd catch Bath 1 with no time to spare."]
 }

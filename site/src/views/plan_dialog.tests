@@ -218,14 +218,18 @@ test "an extra lot that only catches its bath by going first says so, and names 
   ]
 }
 
-test "on a Saturday, the first lot starts on Monday and the one behind it on Tuesday" {
-  set_time_limit(120s)
-
+fn open_one_line_on_saturday() -> BrowserTab {
   // The days pass quickly while there's no page to wake up.
   _ = open_blank_tab()
   wait(120h)
   tab = open_empty_board()
   set_lines(tab, "1")
+  tab
+}
+
+test "on a Saturday, the first lot starts on Monday and the one behind it on Tuesday" {
+  set_time_limit(120s)
+  tab = open_one_line_on_saturday()
   start_order(tab, "A", "270")
   start_order(tab, "B", "270", colour: "Port wine")
   expect tab.texts(css(".today")) == ["Saturday 6 March 2027"]
@@ -239,4 +243,24 @@ test "on a Saturday, the first lot starts on Monday and the one behind it on Tue
     "Running late",
     "It should be finished on Mon 15 Mar.",
   ]
+}
+
+test "on a Saturday, a lot that's knitted first starts on Monday and puts the other back a day" {
+  set_time_limit(120s)
+  tab = open_one_line_on_saturday()
+  start_order(tab, "A", "200")
+  expect queue(tab) == ["Lot 101 | Bath 1 on Wed 10 Mar"]
+  plan_order(tab, "B", "100", colour: "Port wine")
+  expect tab.texts(css(".turn > :is(strong, small)"))
+    == ["Wait its turn", "Starts Tue 9 Mar", "Knit it first", "Starts Mon 8 Mar"]
+  expect ways(tab) == ["Book a new bath on Thu 11 Mar", "Done Mon 15 Mar, late"]
+
+  tab.click("Knit it first")
+  expect ways(tab) == ["Book a new bath on Wed 10 Mar", "Done Fri 12 Mar"]
+  expect tab.texts(css(".delays")) == ["Lot 101 would be 1 day late for Bath 1."]
+  tab.click("Start knitting")
+  expect queue(tab)[1] == "Lot 101 | Waiting, starts Tue 9 Mar | 1 day late for Bath 1"
+  expect tab.texts(in_order("B", ".badge")) == ["Covered"]
+  expect tab.texts(in_order("A", ":is(.badge, .advice)"))
+    == ["Missing a bath", "There are enough socks, but some need a later dye bath."]
 }

@@ -1,5 +1,5 @@
 import test_tabs { css, open_tab, wait }
-import ./helpers { in_order, open_one_line }
+import ./helpers { in_order, open_empty_board, open_one_line, plan_order, rows, take_steps }
 
 with test_tabs
 
@@ -77,4 +77,18 @@ test "a waiting card is rebooked by the day that the queue would have it ready" 
   expect tab.value("Day") == "2027-03-08"
   tab.type("Day", "2027-03-04")
   expect tab.texts(css(".outcome")) == ["The lot would miss that bath by 2 days."]
+}
+
+test "two lots' odd socks make a pair once they're booked on one bath" {
+  set_time_limit(120s)
+  tab = open_empty_board()
+  plan_order(tab, "A", "11")
+  take_steps(tab, "39–42 = 13, Start knitting, Plan knitting for A")
+  take_steps(tab, "39–42 = 13, Book a new bath on Wed 3 Mar, Start knitting, Details for A")
+  expect rows(tab, "Pairs by size")[1] == "39–42 | 11 | 0 | 10 | 1 | 2"
+  expect tab.texts(in_order("A", ".badge")) == ["1 pair short"]
+
+  take_steps(tab, "Done, Rebook Lot 102, Join Bath 1 on Wed 3 Mar, Book it, Details for A")
+  expect rows(tab, "Pairs by size")[1] == "39–42 | 11 | 0 | 11 | 0 | 1"
+  expect tab.texts(in_order("A", ".badge")) == ["Covered"]
 }

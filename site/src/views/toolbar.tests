@@ -1,5 +1,7 @@
 import test_tabs { BrowserTab, css, open_tab }
-import ./helpers { add_order, count_card, in_order, is_boarding, restore }
+import ./helpers {
+  add_order, count_card, in_order, is_boarding, open_empty_board, restore, take_steps,
+}
 
 with test_tabs
 
@@ -14,6 +16,15 @@ test "a count can be undone and redone, by the buttons or the keys" {
   tab.press("ctrl+z")
   tab.reload()
   expect is_boarding(tab)
+}
+
+test "Undo takes back the last 50 changes, and no more" {
+  set_time_limit(120s)
+  tab = open_empty_board()
+  tab.click("Losses & pace")
+  for pace in 601..=651 { take_steps(tab, "Knitting = {pace}, Save pace") }
+  for _ in 1..=50 { tab.click("Undo") }
+  expect tab.value("Knitting") == "601" and tab.is_disabled("Undo")
 }
 
 test "Undo can't erase what another tab has done" {
