@@ -66,7 +66,7 @@ view Page() {
       <div class="logo"><Sock shade={:blue}/><Sock shade={:yellow}/></div>
       <hgroup>
         <h1>"Sock Lot Shortfall Board"</h1>
-        <p class="today">{words.formatted(state.today, "%A %-d %B %Y")}</p>
+        <p class="today">{words.formatted(calendar.today, "%A %-d %B %Y")}</p>
       </hgroup>
       if state.factory.is_sample {
         <p class="sample">

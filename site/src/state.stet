@@ -1,4 +1,4 @@
-// The factory, which is saved in the browser, and today's date.
+// The board, which is saved in the browser, with Undo and Redo.
 import json
 import storage
 import extra/undo
@@ -16,8 +16,6 @@ import ./rules/standing
 import ./rules/workdays { Day }
 import ./unread { Unread }
 
-pub var today = Calendar.today()
-
 // This is a var so that the sample's dates don't move along with today's.
 var first_sample = sample.build(Calendar.today())
 
@@ -27,7 +25,7 @@ live store = storage.slot(
   from_text: Factory.from_saved,
   area: :unsent,
   shows_notice: false,
-  on.outside_change: start_afresh(),
+  on.outside_change: follow_other_tab(),
 )
 
 // A board that couldn't be read is kept here once it has been saved over.
@@ -49,19 +47,19 @@ live has_missed_a_save = @is_unsaved or @is_unreadable
 pub live can_undo = @history.can_undo() and not @is_unreadable
 pub live can_redo = @history.can_redo() and not @is_unreadable
 
-pub live lineup = Lineup(@factory, @today)
+pub live lineup = Lineup(@factory, calendar.today)
 pub live schedule = @lineup.schedule
 
 pub var outlook = Outlook.usual
 
 // The open orders, from the one that's due first.
-pub live standings = standing.of_open_orders(@factory, @outlook, @today)
+pub live standings = standing.of_open_orders(@factory, @outlook, calendar.today)
 
 pub fn plan_for(chosen: Outlook) { @outlook = chosen }
 
 // Makes a change and saves it, and tells the planner what happened.
 pub fn make(change: Change, news: Str) {
-  day = check_the_date()
+  day = calendar.update_today()
   if not @is_unreadable { return save(change, news, day) }
 
   detail = if @is_unsaved {
@@ -152,7 +150,7 @@ pub data Question { title: Text, detail: Text, accept: Text, is_for_today: Bool 
 pub action make_if_sure(change: Change, news: Text, question: Question) {
   skip if running
 
-  (seen, was_unreadable, asked_on) = (copy @factory, @is_unreadable, @today)
+  (seen, was_unreadable, asked_on) = (copy @factory, @is_unreadable, calendar.today)
   warning = if was_unreadable {
     " The saved board that couldn't be read will be replaced."
   } else {
@@ -170,7 +168,7 @@ pub action make_if_sure(change: Change, news: Text, question: Question) {
     return toasts.show("The board changed in another tab, so nothing was done.", kind: :warning)
   }
 
-  day = check_the_date()
+  day = calendar.update_today()
   if question.is_for_today and day != asked_on {
     return toasts.show(
       "The day has changed since you were asked, so nothing was done.",
@@ -195,7 +193,7 @@ pub type Trial = allowed(Factory) | refused(Refusal)
 
 // Finds out what a change would do, without making it.
 pub fn try_out(change: Change) -> Trial {
-  :allowed(change.applied_to(@factory, @today) catch refusal { return :refused(refusal) })
+  :allowed(change.applied_to(@factory, calendar.today) catch refusal { return :refused(refusal) })
 }
 
 pub fn Trial.problem(self) -> Text? {
@@ -219,52 +217,7 @@ fn return_to(board: Factory, news: Str) {
 }
 
 // After another tab's change, Undo would erase that work, and an open dialog may be out of date.
-fn start_afresh() {
+fn follow_other_tab() {
   @history.clear()
-  if dialogs.current is some(open) and not is_up_to_date(open) {
-    dialogs.close()
-    toasts.show(
-      "Another tab changed what you had open, so it was closed without saving.",
-      kind: :warning,
-    )
-  }
-}
-
-// Whether what a dialog was opened with is still on the board. It reads all else as that changes.
-fn is_up_to_date(open: dialogs.Open) -> Bool {
-  match open {
-    :new_order | :restore => true
-    :count(card) | :rebook(card) => @factory.cards().has(card)
-    :correct(number, count) => @factory.lot(number)?.counts.last() == count
-    :move_bath(bath) => @factory.open_baths().has(bath)
-    :lot(number) => @factory.lot(number) is not none
-    :plan(shown) | :order(shown) => @standings.has(shown)
-    :edit_order(shown) => @factory.orders.get(shown.id) == shown.order
-  }
-}
-
-// Timers stop while the computer sleeps, so any handler that goes by the day calls this first.
-pub fn check_the_date() -> ignorable Day {
-  day = Calendar.today()
-  @today = day
-  day
-}
-
-// A board on a factory wall is left open overnight.
-task follow_the_calendar {
-  loop {
-    await race(() => sleep(1m), () => wait_for_use())
-    check_the_date()
-  }
-}
-
-// A new day can move things on the page, so this doesn't end as a press begins.
-fn wait_for_use() {
-  await race(
-    () => Window.wait_for(["click", "keydown", "wheel", "focus"]),
-    () => {
-      await Window.wait_for(["pointermove"])
-      await sleep(250ms)
-    },
-  )
+  dialogs.close_if_outdated()
 }

@@ -1,4 +1,5 @@
 // The dye baths to come, with the lots that share each.
+import ../calendar
 import ../dialogs
 import ../rules/factory { Card }
 import ../rules/standing
@@ -55,8 +56,8 @@ view BathCard(id: Size) {
     <ul class="list">
       for card in cards { <Booked card={card}/> }
     </ul>
-    <p class="last-call" class.warning={last_start <= state.today or has_no_line}>
-      if last_start < state.today {
+    <p class="last-call" class.warning={last_start <= calendar.today or has_no_line}>
+      if last_start < calendar.today {
         "It's too late to start a lot for this bath."
       } else if has_no_line {
         "Only a lot that's knitted first can catch it."

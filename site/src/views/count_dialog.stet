@@ -1,6 +1,7 @@
 // Where a planner enters the good and rejected socks of a lot that's leaving its stage.
 import unicode
 import widgets/dialog
+import ../calendar
 import ../dialogs
 import ../rules/factory { Card, Factory }
 import ../rules/lineup { Lineup }
@@ -92,7 +93,7 @@ view SizeEntry(size: SockSize, socks: Quantity, edit entry: Entry) {
 }
 
 view Consequences(card: Card, after: Factory) {
-  missing = Standing(after, card.order, :usual, Lineup(after, state.today)).missing_pairs()
+  missing = Standing(after, card.order, :usual, Lineup(after, calendar.today)).missing_pairs()
   bath = card.part.bath
 
   <LateBathWarning id={card.id} after={after}/>

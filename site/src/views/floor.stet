@@ -2,6 +2,7 @@
 import unicode
 import extra/sortable
 import widgets/toasts
+import ../calendar
 import ../dialogs
 import ../rules/changes { Change }
 import ../rules/factory { PartId }
@@ -73,7 +74,7 @@ fn drop(move: sortable.Move<PartId>) {
 fn change_turn(move: sortable.Move<PartId>) {
   if move.to == move.from { return }
 
-  today = state.check_the_date()
+  today = calendar.update_today()
   change = Change.move_card(move.id.lot, move.before?.lot)
   news = "{words.lot(move.id)} is now number {move.to.index + 1} in the queue."
   late = match state.try_out(change) {

@@ -1,4 +1,5 @@
 // The pieces that every dialog has.
+import ../calendar
 import ../dialogs
 import ../rules/changes { Change }
 import ../rules/factory { Factory, Order, PartId }
@@ -18,7 +19,7 @@ pub view Heading(title: Str, order: Order, is_dyed: Bool = true) {
 
 // This is for a form that would leave the board as `after`.
 pub view LateBathWarning(id: PartId, after: Factory) {
-  if state.factory.bath_entered_late(after, id, state.today) is some(bath) {
+  if state.factory.bath_entered_late(after, id, calendar.today) is some(bath) {
     <p class="alert warning" role="status">{words.late_for_bath(bath)}</p>
   }
 }
@@ -26,7 +27,7 @@ pub view LateBathWarning(id: PartId, after: Factory) {
 // Saves a card's count or its correction, but asks first if that warning is too new to have been
 // seen.
 pub fn save_count(id: PartId, change: Change, news: Str) {
-  today = state.check_the_date()
+  today = calendar.update_today()
   if state.try_out(change) is :allowed(after)
       and state.factory.bath_entered_late(after, id, today) is some(bath)
       and not state.factory.has_day_gone(bath, dialogs.seen_on) {

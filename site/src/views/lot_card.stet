@@ -1,4 +1,5 @@
 import icons { Icon }
+import ../calendar
 import ../dialogs
 import ../rules/factory { Card }
 import ../rules/sizes { SockSize }
@@ -76,7 +77,7 @@ view BathNote(card: Card) {
 
   match standing.timing(state.factory, state.lineup, card) {
     :dyed => <small class="timing">"Dyed in {name}"</small>
-    :waiting if bath.day < state.today => <small class="timing warning">
+    :waiting if bath.day < calendar.today => <small class="timing warning">
       "{name} was due {words.day(bath.day)}"
     </small>
     :waiting | :on_time(_) => <small class="timing">"{name} on {words.day(bath.day)}"</small>

@@ -1,4 +1,5 @@
 import widgets/dialog
+import ../calendar
 import ../dialogs
 import ../rules/catch_up
 import ../rules/changes { Change }
@@ -13,7 +14,7 @@ import ./words
 pub view MoveBathDialog(bath: Size) {
   var typed: Day? = state.factory.baths[bath].day
 
-  live day = @typed else state.today
+  live day = @typed else calendar.today
   live change = Change.move_bath(bath, @day)
   live trial = state.try_out(@change)
 

@@ -1,3 +1,4 @@
+import ../calendar
 import ../dialogs
 import ../state
 import ./correct_dialog { CorrectDialog }
@@ -23,6 +24,6 @@ pub view OpenDialog() {
     :plan(standing) => <PlanDialog key={standing.id} standing={standing}/>
     :order(standing) => <OrderDialog standing={standing}/>
     :edit_order(standing) => <OrderForm key={standing.id} id={standing.id} start={standing.order}/>
-    :new_order => <OrderForm key="new" id={none} start={order_form.blank_order(state.today)}/>
+    :new_order => <OrderForm key="new" id={none} start={order_form.blank_order(calendar.today)}/>
   }
 }

@@ -1,5 +1,6 @@
 // Where a planner starts a lot, with the proposed numbers or their own, and chooses its dye bath.
 import widgets/dialog
+import ../calendar
 import ../dialogs
 import ../rules/catch_up { CatchUp, Dyeing, Turn, Way }
 import ../rules/changes { Change }
@@ -39,7 +40,7 @@ pub view PlanDialog(standing: Standing) {
 
   // A new day can put another bath in place of the one that was showing.
   fn start(news: Str) {
-    state.check_the_date()
+    calendar.update_today()
     seen = chosen_from(plan_with(Lineup(state.factory, dialogs.seen_on)))
     if (seen.dyeing, seen.dyed_on) == (@way.dyeing, @way.dyed_on) {
       return state.make(@change, news)
@@ -96,7 +97,7 @@ pub view PlanDialog(standing: Standing) {
           </label>
         }
         missing =
-          Standing(after, standing.id, state.outlook, Lineup(after, state.today)).missing_pairs()
+          Standing(after, standing.id, state.outlook, Lineup(after, calendar.today)).missing_pairs()
         <p
           class="alert outcome"
           class.warning={missing > 0}
@@ -133,7 +134,7 @@ view Turns(chosen: Turn, after: Factory, on.choose: Turn) {
     }
   </fieldset>
   if chosen == :first {
-    late = delays(state.factory, after, state.today)
+    late = delays(state.factory, after, calendar.today)
     if not late.is_empty() {
       <p class="alert warning delays" role="status">{words.delays(late)}</p>
     }
@@ -147,7 +148,7 @@ view Ways(plan: CatchUp, chosen: Way, socks: Int, due: Day, on.choose: Dyeing) {
     :already_run(_) | :no_bath => none
   }
 
-  scale = Scale(state.today, last_finish, shared_bath, due)
+  scale = Scale(calendar.today, last_finish, shared_bath, due)
 
   <fieldset class="choices">
     <legend class="race">{words.race(plan.race)}</legend>

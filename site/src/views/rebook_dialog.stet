@@ -1,5 +1,6 @@
 // Where a planner finds another dye bath for socks that have yet to be dyed.
 import widgets/dialog
+import ../calendar
 import ../dialogs
 import ../rules/changes { Change }
 import ../rules/factory { Booking, Card }
@@ -19,7 +20,7 @@ pub view RebookDialog(card: Card) {
 
   // Another tab may run or empty the bath that was picked. If its day goes, it stays chosen and is
   // refused, so that a new one isn't booked unseen.
-  live chosen = if @picked is some(bath) and state.factory.has_day_gone(bath, state.today) {
+  live chosen = if @picked is some(bath) and state.factory.has_day_gone(bath, calendar.today) {
     @picked
   } else {
     other_baths(card).first_where(bath => bath == @picked)
@@ -28,7 +29,7 @@ pub view RebookDialog(card: Card) {
   live day = if @chosen is some(bath) {
     state.factory.baths[bath].day
   } else {
-    @new_day else state.today
+    @new_day else calendar.today
   }
 
   live booking: Booking = if @chosen is some(bath) { :join(bath) } else { :new_bath(@day) }
@@ -79,5 +80,5 @@ fn other_baths(card: Card) -> List<Size> {
   shade = state.factory.orders[card.order].shade
   state.factory.open_baths()
     .filter(bath => bath != card.part.bath and state.factory.baths[bath].shade == shade)
-    .filter(bath => not state.factory.has_day_gone(bath, state.today))
+    .filter(bath => not state.factory.has_day_gone(bath, calendar.today))
 }

@@ -4,6 +4,7 @@ import icons { Icon }
 import uploads
 import widgets/dialog
 import widgets/menus
+import ../calendar
 import ../dialogs
 import ../rules/factory { Factory }
 import ../rules/sample
@@ -47,7 +48,7 @@ pub view Toolbar() {
       // The sample stands in for an unreadable board, and the store won't save it over that.
       if not state.is_unreadable {
         <menus.MenuItem
-          on.click={replace_board(sample.build(state.check_the_date()), "the sample")}
+          on.click={replace_board(sample.build(calendar.update_today()), "the sample")}
         >
           "Load the sample"
         </menus.MenuItem>
@@ -106,5 +107,5 @@ fn replace_board(replacement: Factory, name: Str) {
 }
 
 fn download(text: Str, name: Str) {
-  Files.download(File([text], "{name}-{words.formatted(state.check_the_date(), "%F")}.json"))
+  Files.download(File([text], "{name}-{words.formatted(calendar.update_today(), "%F")}.json"))
 }

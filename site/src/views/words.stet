@@ -1,6 +1,7 @@
 // How the page names things.
 import time
 import zone
+import ../calendar
 import ../rules/catch_up { Race }
 import ../rules/factory { Card, Factory, PartId }
 import ../rules/losses { Share }
@@ -12,7 +13,9 @@ pub fn day(number: Day) -> Text {
   formatted(number, if is_this_year(number) { "%a %-d %b" } else { "%a %-d %b %Y" })
 }
 
-pub fn is_this_year(number: Day) -> Bool { formatted(number, "%Y") == formatted(state.today, "%Y") }
+pub fn is_this_year(number: Day) -> Bool {
+  formatted(number, "%Y") == formatted(calendar.today, "%Y")
+}
 
 // A huge lot at a very slow pace would finish after the calendar ends.
 pub fn formatted(number: Day, pattern: Str) -> Text {
