@@ -6,7 +6,7 @@ import widgets/tooltips
 import ./calendar { Calendar, ComputerCalendar }
 import ./dialogs
 import ./state
-import ./unread
+import ./unreadable
 import ./views/baths { Baths }
 import ./views/floor { Floor }
 import ./views/loss_table { LossTable }
@@ -30,7 +30,7 @@ claim before state.save(change, _, _) {
 }
 
 // Unreadable text is only deleted to make room after a yes to that very question.
-claim before unread.delete(_, _) { state.may_delete returned true }
+claim before unreadable.delete_and_save(_) { unreadable.may_delete returned true }
 
 // A change is given a date that the computer gave for it, and not one that the page had kept.
 claim before state.save(_, _, day) { ComputerCalendar.today returned day }
@@ -77,16 +77,16 @@ view Page() {
       <Toolbar/>
     </header>
     <main>
-      if state.is_unreadable {
+      if state.save_status is :unreadable(has_failed) {
         <p class="alert danger" role="alert">
-          if state.is_unsaved {
+          if has_failed {
             "The saved board couldn't be read, and hasn't been saved over."
           } else {
             "The saved board couldn't be read, so this is the sample. Restore a backup if you have one."
           }
         </p>
       }
-      if state.is_unsaved {
+      if state.save_status is :failed | :unreadable(true) {
         <p class="alert danger" role="alert">
           "This browser's storage is full or blocked, so your latest changes aren't saved. "
           "Download a backup before you close or reload the page."

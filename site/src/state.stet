@@ -14,13 +14,15 @@ import ./rules/refusals { Refusal }
 import ./rules/sample
 import ./rules/standing
 import ./rules/workdays { Day }
-import ./unread { Unread }
+import ./unreadable
+
+pub const board_key = "factory"
 
 // This is a var so that the sample's dates don't move along with today's.
 var first_sample = sample.build(Calendar.today())
 
 live store = storage.slot(
-  unread.board_key,
+  board_key,
   @first_sample,
   from_text: Factory.from_saved,
   area: :unsent,
@@ -28,24 +30,24 @@ live store = storage.slot(
   on.outside_change: follow_other_tab(),
 )
 
-// A board that couldn't be read is kept here once it has been saved over.
-live unread_store = storage.slot<Text>(unread.kept_key, "", from_text: verbatim, area: :unsent)
-
-fn verbatim(text: Str) -> Text? { text }
-
 var history = undo.History<Factory>.new(max_steps: 50)
 
 pub live factory = @store.value
-pub live is_unreadable = @store.is_unreadable
-pub live has_unread_board = @is_unreadable or @unread_store.found is not none
-pub live is_unsaved = @store.has_failed
 
-// The store doesn't even try to save over unreadable text if the board that's showing stays the
-// same.
-live has_missed_a_save = @is_unsaved or @is_unreadable
+// Whether the storage has the board that's showing. While it has text that can't be read, the page
+// shows the sample, or else the changes that it has failed to save over that text.
+pub type SaveStatus = saved | failed | unreadable(has_failed: Bool)
 
-pub live can_undo = @history.can_undo() and not @is_unreadable
-pub live can_redo = @history.can_redo() and not @is_unreadable
+pub live save_status: SaveStatus = if @store.is_unreadable {
+  :unreadable(@store.has_failed)
+} else if @store.has_failed {
+  :failed
+} else {
+  :saved
+}
+
+pub live can_undo = @history.can_undo() and not @store.is_unreadable
+pub live can_redo = @history.can_redo() and not @store.is_unreadable
 
 pub live lineup = Lineup(@factory, calendar.today)
 pub live schedule = @lineup.schedule
@@ -60,9 +62,9 @@ pub fn plan_for(chosen: Outlook) { @outlook = chosen }
 // Makes a change and saves it, and tells the planner what happened.
 pub fn make(change: Change, news: Str) {
   day = calendar.update_today()
-  if not @is_unreadable { return save(change, news, day) }
+  if not @store.is_unreadable { return save(change, news, day) }
 
-  detail = if @is_unsaved {
+  detail = if @store.has_failed {
     "This board has yet to be saved."
   } else {
     "This change is to the sample."
@@ -86,63 +88,34 @@ fn save(change: Change, news: Str, day: Day) {
 
   @history.record(before)
   dialogs.close()
-  if @has_missed_a_save { make_room(news) } else { toasts.show(news, kind: :success) }
+
+  // The store doesn't even try to save over unreadable text if the board that's showing stays the
+  // same, so it's not enough that it hasn't failed.
+  if @save_status == :saved {
+    toasts.show(news, kind: :success)
+  } else {
+    recover_from_failed_save(news)
+  }
 }
 
-// After a save has failed, tries it again if an unreadable board was in the way.
-action make_room(news: Text) {
+action recover_from_failed_save(news: Text) {
   skip if running
 
-  if @is_unreadable and unread.set_aside(json.encode(@factory)) { @store.set(@factory) }
-
-  in_the_way = unread_boards()
-  if @has_missed_a_save
-      and not in_the_way.is_empty()
-      and unread.fits_alone(json.encode(@factory))
-      and await may_delete()
-      and unread_boards() == in_the_way {
-    save_in_place_of(in_the_way)
-  }
-
-  if @has_missed_a_save {
-    toasts.show("That's on the board, but it couldn't be saved.", kind: :warning)
-  } else {
+  await unreadable.make_room()
+  if @save_status == :saved {
     toasts.show(news, kind: :success)
-  }
-}
-
-pub fn unread_boards() -> List<Unread> {
-  var found = unread.kept()
-  if @is_unreadable and unread.in_place() is some(latest) { found.push(latest) }
-  found
-}
-
-fn may_delete() -> Bool {
-  await dialog.confirm(
-    "Delete the unreadable board?",
-    detail: "There's no room to save this board beside the one that couldn't be read. "
-      + "To keep a copy, cancel and choose “Download the unreadable board” in the ⋯ menu. "
-      + "You'll be asked again at your next change.",
-    accept: "Delete it",
-    is_destructive: true,
-  )
-}
-
-// Any of these that turn out not to be in the way are kept after all.
-fn save_in_place_of(old_boards: [Unread]) {
-  unread.delete(old_boards, json.encode(@factory))
-
-  // `change` won't save over another tab's work, and would take what was just written for that.
-  if old_boards.any(it => it.key == unread.board_key) {
-    @store.set(@factory)
   } else {
-    @store.change(_ => {})
-  }
-
-  for it in old_boards {
-    if @has_missed_a_save { it.put_back() } else { it.keep_if_it_fits() }
+    toasts.show("That's on the board, but it couldn't be saved.", kind: :warning)
   }
 }
+
+// Saves the board that's showing, unless another tab has saved one meanwhile.
+pub fn retry_save() {
+  @store.change(_ => {})
+}
+
+// Saves the board that's showing, whatever the storage has.
+pub fn overwrite_saved() { @store.set(@factory) }
 
 // `is_for_today` means that the question, or its change, was worked out from today's date.
 pub data Question { title: Text, detail: Text, accept: Text, is_for_today: Bool = false }
@@ -150,7 +123,7 @@ pub data Question { title: Text, detail: Text, accept: Text, is_for_today: Bool 
 pub action make_if_sure(change: Change, news: Text, question: Question) {
   skip if running
 
-  (seen, was_unreadable, asked_on) = (copy @factory, @is_unreadable, calendar.today)
+  (seen, was_unreadable, asked_on) = (copy @factory, @store.is_unreadable, calendar.today)
   warning = if was_unreadable {
     " The saved board that couldn't be read will be replaced."
   } else {
@@ -164,7 +137,7 @@ pub action make_if_sure(change: Change, news: Text, question: Question) {
     is_destructive: true,
   )
   if not is_sure { return }
-  if @factory != seen or @is_unreadable != was_unreadable {
+  if @factory != seen or @store.is_unreadable != was_unreadable {
     return toasts.show("The board changed in another tab, so nothing was done.", kind: :warning)
   }
 
@@ -182,7 +155,7 @@ pub action make_if_sure(change: Change, news: Text, question: Question) {
 // While the saved board can't be read, it's the one to keep, and not the sample that's showing.
 // But changes that couldn't be saved come first, since a reload would lose them.
 pub fn backup() -> Text {
-  if @is_unreadable and not @is_unsaved and Storage.get(:unsent, unread.board_key) is some(text) {
+  if @save_status == :unreadable(false) and Storage.get(:unsent, board_key) is some(text) {
     return text
   }
 
@@ -213,7 +186,7 @@ pub fn step_forward() {
 fn return_to(board: Factory, news: Str) {
   @store.set(board)
   dialogs.close()
-  if @is_unsaved { make_room(news) } else { toasts.show(news, duration: 2s) }
+  if @store.has_failed { recover_from_failed_save(news) } else { toasts.show(news, duration: 2s) }
 }
 
 // After another tab's change, Undo would erase that work, and an open dialog may be out of date.

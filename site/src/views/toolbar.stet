@@ -9,6 +9,7 @@ import ../dialogs
 import ../rules/factory { Factory }
 import ../rules/sample
 import ../state
+import ../unreadable
 import ./words
 
 pub view Toolbar() {
@@ -36,9 +37,9 @@ pub view Toolbar() {
       <menus.MenuItem on.click={download(state.backup(), "sock-board")}>
         "Download a backup"
       </menus.MenuItem>
-      if state.has_unread_board {
+      if unreadable.can_download {
         <menus.MenuItem
-          on.click={for it in state.unread_boards() { download(it.text, "unreadable-sock-board") }}
+          on.click={for it in unreadable.boards() { download(it.text, "unreadable-sock-board") }}
         >
           "Download the unreadable board"
         </menus.MenuItem>
@@ -46,7 +47,7 @@ pub view Toolbar() {
       <menus.MenuItem on.click={dialogs.open(:restore)}>"Restore a backup"</menus.MenuItem>
       <menus.MenuItem on.click={start_empty()}>"Start an empty board"</menus.MenuItem>
       // The sample stands in for an unreadable board, and the store won't save it over that.
-      if not state.is_unreadable {
+      if state.save_status is not :unreadable(_) {
         <menus.MenuItem
           on.click={replace_board(sample.build(calendar.update_today()), "the sample")}
         >
@@ -58,13 +59,13 @@ pub view Toolbar() {
 }
 
 pub view RestoreDialog() {
-  var is_unreadable = false
+  var is_file_refused = false
 
   action restore(file: File) {
     skip if running
 
     backup = (await Files.read_text(file)).map(text => Factory.from_saved(text)) else none
-    @is_unreadable = backup is none
+    @is_file_refused = backup is none
     replace_board(backup else return, "the backup")
     dialogs.close()
   }
@@ -82,7 +83,7 @@ pub view RestoreDialog() {
           "Choose a file"
         </uploads.FileButton>
       </uploads.DropZone>
-      if @is_unreadable {
+      if @is_file_refused {
         <p class="alert danger" role="alert">
           "That isn't a backup of this board, or its socks don't add up."
         </p>
