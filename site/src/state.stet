@@ -2,10 +2,10 @@
 import json
 import storage
 import extra/undo
-import widgets/dialog
 import widgets/toasts
 import ./calendar { Calendar }
 import ./dialogs
+import ./questions { Question }
 import ./rules/changes { Change }
 import ./rules/factory { Factory }
 import ./rules/lineup { Lineup }
@@ -59,23 +59,23 @@ pub live standings = standing.of_open_orders(@factory, @outlook, calendar.today)
 
 pub fn plan_for(chosen: Outlook) { @outlook = chosen }
 
-// Makes a change and saves it, and tells the planner what happened.
-pub fn make(change: Change, news: Str) {
-  day = calendar.update_today()
-  if not @store.is_unreadable { return save(change, news, day) }
+// Makes a change and saves it, and tells the planner what happened. If there's a question, that's
+// asked first.
+pub fn make(change: Change, news: Str, question: Question? = none) {
+  if question is some(asked) { return make_if_sure(change, news, asked) }
 
-  detail = if @store.has_failed {
-    "This board has yet to be saved."
-  } else {
-    "This change is to the sample."
+  day = calendar.update_today()
+  if @save_status is :unreadable(has_failed) {
+    return make_if_sure(change, news, unreadable.save_over_question(has_failed))
   }
 
-  make_if_sure(change, news, Question {
-    title: "Save over your board?",
-    detail,
-    accept: "Save over it",
-    is_for_today: true,
-  })
+  save(change, news, day)
+}
+
+action make_if_sure(change: Change, news: Text, question: Question) {
+  skip if running
+
+  if await question.ask() is some(day) { save(change, news, day) }
 }
 
 fn save(change: Change, news: Str, day: Day) {
@@ -116,41 +116,6 @@ pub fn retry_save() {
 
 // Saves the board that's showing, whatever the storage has.
 pub fn overwrite_saved() { @store.set(@factory) }
-
-// `is_for_today` means that the question, or its change, was worked out from today's date.
-pub data Question { title: Text, detail: Text, accept: Text, is_for_today: Bool = false }
-
-pub action make_if_sure(change: Change, news: Text, question: Question) {
-  skip if running
-
-  (seen, was_unreadable, asked_on) = (copy @factory, @store.is_unreadable, calendar.today)
-  warning = if was_unreadable {
-    " The saved board that couldn't be read will be replaced."
-  } else {
-    ""
-  }
-
-  is_sure = await dialog.confirm(
-    question.title,
-    detail: question.detail + warning,
-    accept: question.accept,
-    is_destructive: true,
-  )
-  if not is_sure { return }
-  if @factory != seen or @store.is_unreadable != was_unreadable {
-    return toasts.show("The board changed in another tab, so nothing was done.", kind: :warning)
-  }
-
-  day = calendar.update_today()
-  if question.is_for_today and day != asked_on {
-    return toasts.show(
-      "The day has changed since you were asked, so nothing was done.",
-      kind: :warning,
-    )
-  }
-
-  save(change, news, day)
-}
 
 // While the saved board can't be read, it's the one to keep, and not the sample that's showing.
 // But changes that couldn't be saved come first, since a reload would lose them.

@@ -3,6 +3,7 @@
 import json
 import storage
 import widgets/dialog
+import ./questions { Question }
 import ./rules/factory { Factory }
 import ./state { board_key }
 
@@ -24,6 +25,17 @@ pub fn boards() -> List<UnreadableBoard> {
   var found = kept()
   if state.save_status is :unreadable(_) and in_place() is some(latest) { found.push(latest) }
   found
+}
+
+// This is asked before a change that has no question of its own.
+pub fn save_over_question(has_failed: Bool) -> Question {
+  detail = if has_failed {
+    "This board has yet to be saved."
+  } else {
+    "This change is to the sample."
+  }
+
+  Question { title: "Save over your board?", detail, accept: "Save over it", holds: :today_only }
 }
 
 // After a save has failed, tries it again if an unreadable board was in the way. First that's moved

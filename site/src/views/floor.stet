@@ -4,6 +4,7 @@ import extra/sortable
 import widgets/toasts
 import ../calendar
 import ../dialogs
+import ../questions { Question }
 import ../rules/changes { Change }
 import ../rules/factory { PartId }
 import ../rules/stages { Stage }
@@ -83,10 +84,10 @@ fn change_turn(move: sortable.Move<PartId>) {
   }
 
   if late.is_empty() { return state.make(change, news) }
-  state.make_if_sure(change, news, state.Question {
+  state.make(change, news, question: Question {
     title: "Move {words.lot(move.id)} in the queue?",
     detail: words.delays(late),
     accept: "Move it",
-    is_for_today: true,
+    holds: :today_only,
   })
 }

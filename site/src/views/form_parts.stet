@@ -1,6 +1,7 @@
 // The pieces that every dialog has.
 import ../calendar
 import ../dialogs
+import ../questions { Question }
 import ../rules/changes { Change }
 import ../rules/factory { Factory, Order, PartId }
 import ../state
@@ -31,10 +32,11 @@ pub fn save_count(id: PartId, change: Change, news: Str) {
   if state.try_out(change) is :allowed(after)
       and state.factory.bath_entered_late(after, id, today) is some(bath)
       and not state.factory.has_day_gone(bath, dialogs.seen_on) {
-    return state.make_if_sure(change, news, state.Question {
+    return state.make(change, news, question: Question {
       title: "Put {words.lot(id)} in the dyehouse?",
       detail: words.late_for_bath(bath),
       accept: "Put it in",
+      holds: :any_day,
     })
   }
 

@@ -4,6 +4,7 @@ import unicode
 import extra/data_table
 import widgets/dialog
 import ../dialogs
+import ../questions { Question }
 import ../rules/factory { PartId }
 import ../rules/lots { Count, Lot }
 import ../rules/refusals
@@ -109,12 +110,24 @@ fn take_back(lot: Lot, last: Count) {
   }
 
   detail += " {refusals.or_correct_it}"
-  question = state.Question { title: "Take back the last count?", detail, accept: "Take it back" }
-  state.make_if_sure(:take_back(lot.number), "Took back a count of lot {lot.number}.", question)
+  question = Question {
+    title: "Take back the last count?",
+    detail,
+    accept: "Take it back",
+    holds: :any_day,
+  }
+
+  state.make(:take_back(lot.number), "Took back a count of lot {lot.number}.", question: question)
 }
 
 fn cancel(number: Int) {
   detail = "Only do this if its socks were never knitted."
-  question = state.Question { title: "Remove lot {number}?", detail, accept: "Remove it" }
-  state.make_if_sure(:cancel_lot(number), "Removed lot {number}.", question)
+  question = Question {
+    title: "Remove lot {number}?",
+    detail,
+    accept: "Remove it",
+    holds: :any_day,
+  }
+
+  state.make(:cancel_lot(number), "Removed lot {number}.", question: question)
 }

@@ -3,6 +3,7 @@ import fields
 import extra/data_table
 import widgets/dialog
 import ../dialogs
+import ../questions { Question }
 import ../rules/losses { Source }
 import ../rules/stages
 import ../rules/standing { Line, Standing }
@@ -93,6 +94,12 @@ fn close_order(standing: Standing) {
     detail += " Its {words.socks(waiting)} in the dyehouse will still be dyed."
   }
 
-  question = state.Question { title: "Close this order early?", detail, accept: "Close it" }
-  state.make_if_sure(:close_order(standing.id), news, question)
+  question = Question {
+    title: "Close this order early?",
+    detail,
+    accept: "Close it",
+    holds: :any_day,
+  }
+
+  state.make(:close_order(standing.id), news, question: question)
 }

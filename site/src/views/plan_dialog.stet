@@ -2,6 +2,7 @@
 import widgets/dialog
 import ../calendar
 import ../dialogs
+import ../questions { Question }
 import ../rules/catch_up { CatchUp, Dyeing, Turn, Way }
 import ../rules/changes { Change }
 import ../rules/factory { Factory }
@@ -46,11 +47,11 @@ pub view PlanDialog(standing: Standing) {
       return state.make(@change, news)
     }
 
-    state.make_if_sure(@change, news, state.Question {
+    state.make(@change, news, question: Question {
       title: "{name_of(@way)}?",
       detail: "The day has changed since this lot was planned, and so has its bath.",
       accept: "Start it",
-      is_for_today: true,
+      holds: :today_only,
     })
   }
 

@@ -6,6 +6,7 @@ import widgets/dialog
 import widgets/menus
 import ../calendar
 import ../dialogs
+import ../questions { Question }
 import ../rules/factory { Factory }
 import ../rules/sample
 import ../state
@@ -97,14 +98,14 @@ pub fn start_empty() { replace_board(Factory(), "an empty one") }
 
 fn replace_board(replacement: Factory, name: Str) {
   detail = "All of its orders, lots and counts will go."
-  question = state.Question {
+  question = Question {
     title: "Replace this board with {name}?",
     detail,
     accept: "Replace it",
-    is_for_today: replacement.is_sample,
+    holds: if replacement.is_sample { :today_only } else { :any_day },
   }
 
-  state.make_if_sure(:replace(replacement), "Replaced the board with {name}.", question)
+  state.make(:replace(replacement), "Replaced the board with {name}.", question: question)
 }
 
 fn download(text: Str, name: Str) {
