@@ -4,7 +4,6 @@ import widgets/tabs
 import widgets/toasts
 import widgets/tooltips
 import ./calendar { Calendar, ComputerCalendar }
-import ./dialogs
 import ./state
 import ./unreadable
 import ./views/baths { Baths }
@@ -61,7 +60,7 @@ view Page() {
     }
   }
 
-  <div on.keydown={press(event)} on.input={dialogs.mark_seen()}>
+  <div on.keydown={press(event)}>
     <header class="masthead">
       <div class="logo"><Sock shade={:blue}/><Sock shade={:yellow}/></div>
       <hgroup>

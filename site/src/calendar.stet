@@ -36,7 +36,7 @@ task follow_the_calendar {
 // A new day can move things on the page, so this doesn't end as a press begins.
 fn wait_for_use() {
   await race(
-    () => Window.wait_for(["click", "keydown", "wheel", "focus"]),
+    () => Window.wait_for(["click", "keydown", "input", "wheel", "focus"]),
     () => {
       await Window.wait_for(["pointermove"])
       await sleep(250ms)

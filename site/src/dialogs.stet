@@ -4,7 +4,6 @@ import ./calendar
 import ./rules/factory { Card }
 import ./rules/lots { Count }
 import ./rules/standing { Standing }
-import ./rules/workdays { Day }
 import ./state
 
 pub type Open =
@@ -21,16 +20,10 @@ pub type Open =
 
 pub var current: Open? = none
 
-// The day that the dialog was opened, or last had something entered in it. What it would show on a
-// later day may not have been seen.
-pub var seen_on: Day = 0
-
 pub fn open(dialog: Open) {
-  mark_seen()
+  calendar.update_today()
   @current = dialog
 }
-
-pub fn mark_seen() { @seen_on = calendar.update_today() }
 
 pub fn close() { @current = none }
 

@@ -6,8 +6,11 @@ import ../rules/changes { Change }
 import ../rules/factory { PartId }
 import ../rules/lots { Count }
 import ../rules/sizes { SockSize }
+import ../rules/workdays { Day }
 import ../state
-import ./form_parts { Buttons, Heading, LateBathWarning }
+import ./dialog_parts { Buttons, Heading }
+import ./form { Form }
+import ./late_bath { LateBathWarning }
 import ./size_fields { SizeFields, Typed }
 import ./words
 
@@ -17,15 +20,20 @@ pub view CorrectDialog(number: Int, count: Count) {
   live rejected = @typed.quantities()
   live change = Change.correct(number, @rejected)
   live trial = state.try_out(@change)
+  live id = PartId { lot: number, part: count.part }
+
+  fn save(seen_on: Day) {
+    question = late_bath.question_since(seen_on, @id, @trial)
+    state.make(@change, "Corrected the count of {words.lot(@id)}.", question: question)
+  }
 
   lot = state.factory.lot(number) else return
   part = lot.parts.get(count.part) else return
-  id = PartId { lot: number, part: count.part }
-  card = words.lot(id)
+  card = words.lot(@id)
   title = "Correct the count of {card} out of {unicode.lower(count.before.stage.label)}"
 
   <dialog.AlertDialog aria-label={title} on.close={dialogs.close()}>
-    <form on.submit={form_parts.save_count(id, @change, "Corrected the count of {card}.")}>
+    <Form on.submit={save(value)}>
       <Heading
         title={title}
         order={state.factory.orders[lot.order]}
@@ -40,9 +48,9 @@ pub view CorrectDialog(number: Int, count: Count) {
         "The rest of the socks that were counted are good. "
         "The count stays on {words.day(count.day)}, and any socks that it left behind stay as they are."
       </small>
-      if @trial is :allowed(after) { <LateBathWarning id={id} after={after}/> }
+      if @trial is :allowed(after) { <LateBathWarning id={@id} after={after}/> }
       <Buttons accept="Save correction" problem={@trial.problem()}/>
-    </form>
+    </Form>
   </dialog.AlertDialog>
 }
 

@@ -8,8 +8,11 @@ import ../rules/lineup { Lineup }
 import ../rules/lots { Tally }
 import ../rules/sizes { BySize, Quantity, SockSize }
 import ../rules/standing { Standing }
+import ../rules/workdays { Day }
 import ../state
-import ./form_parts { Buttons, Heading, LateBathWarning }
+import ./dialog_parts { Buttons, Heading }
+import ./form { Form }
+import ./late_bath { LateBathWarning }
 import ./words
 
 // What has been typed for one size. A blank is no socks.
@@ -25,10 +28,11 @@ pub view CountDialog(card: Card) {
 
   live trial = state.try_out(:count(card.id, @tally))
 
-  fn save() {
+  fn save(seen_on: Day) {
     (good, rejected) = (@tally.good.total().with_commas(), @tally.rejected.total().with_commas())
     news = "{words.lot(card.id)}: {good} good, {rejected} rejected."
-    form_parts.save_count(card.id, :count(card.id, @tally), news)
+    question = late_bath.question_since(seen_on, card.id, @trial)
+    state.make(:count(card.id, @tally), news, question: question)
   }
 
   title = "Count {words.lot(card.id)} out of {unicode.lower(card.part.stage.label)}"
@@ -40,7 +44,7 @@ pub view CountDialog(card: Card) {
   }
 
   <dialog.AlertDialog aria-label={title} on.close={dialogs.close()}>
-    <form on.submit={save()}>
+    <Form on.submit={save(value)}>
       <Heading
         title={title}
         order={state.factory.orders[card.order]}
@@ -61,7 +65,7 @@ pub view CountDialog(card: Card) {
       </small>
       if @trial is :allowed(after) { <Consequences card={card} after={after}/> }
       <Buttons accept={accept} problem={@trial.problem()}/>
-    </form>
+    </Form>
   </dialog.AlertDialog>
 }
 

@@ -10,7 +10,7 @@ import ../rules/lots { Count, Lot }
 import ../rules/refusals
 import ../rules/sizes { BySize, SockSize }
 import ../state
-import ./form_parts { Heading }
+import ./dialog_parts { Heading }
 import ./words
 
 data Balance { size: Text, good: Int, rejected: Int, unfinished: Int, knitted: Int }

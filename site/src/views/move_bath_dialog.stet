@@ -8,7 +8,8 @@ import ../rules/standing
 import ../rules/workdays { Day }
 import ../state
 import ./day_field { DayField }
-import ./form_parts { Buttons }
+import ./dialog_parts { Buttons }
+import ./form { Form }
 import ./words
 
 pub view MoveBathDialog(bath: Size) {
@@ -21,12 +22,12 @@ pub view MoveBathDialog(bath: Size) {
   title = "Move {words.bath(bath)}"
 
   <dialog.Dialog aria-label={title} on.close={dialogs.close()}>
-    <form on.submit={state.make(@change, "{words.bath(bath)} is now on {words.day(@day)}.")}>
+    <Form on.submit={state.make(@change, "{words.bath(bath)} is now on {words.day(@day)}.")}>
       <header class="dialog-heading"><h2>{title}</h2></header>
       <DayField label="Day" day={edit @typed}/>
       if @typed is not none and @trial is :allowed(after) { <Warnings bath={bath} after={after}/> }
       <Buttons accept="Move it" problem={@trial.problem()}/>
-    </form>
+    </Form>
   </dialog.Dialog>
 }
 

@@ -8,7 +8,7 @@ import ../rules/losses { Source }
 import ../rules/stages
 import ../rules/standing { Line, Standing }
 import ../state
-import ./form_parts { Heading }
+import ./dialog_parts { Heading }
 import ./words
 
 data Row { label: Text, ordered: Int, finished: Int, expected: Int, missing: Int, odd: Int }

@@ -12,7 +12,8 @@ import ../rules/spelling
 import ../rules/workdays { Day }
 import ../state
 import ./day_field { DayField }
-import ./form_parts { Buttons }
+import ./dialog_parts { Buttons }
+import ./form { Form }
 import ./size_fields { SizeFields, Typed }
 import ./sock { Sock }
 
@@ -60,7 +61,7 @@ pub view OrderForm(id: Size?, start: Order) {
   is_started = state.factory.lots.any(lot => lot.order == id)
 
   <dialog.AlertDialog aria-label={title} on.close={dialogs.close()}>
-    <form on.submit={save()}>
+    <Form on.submit={save()}>
       <header class="dialog-heading"><Sock shade={@shade} height={46}/><h2>{title}</h2></header>
       <label>"Customer" <input maxlength="60" value={edit @customer}/></label>
       <label>
@@ -88,6 +89,6 @@ pub view OrderForm(id: Size?, start: Order) {
       <SizeFields legend="Pairs ordered" typed={edit @pairs}/>
       <DayField label="Due" day={edit @due}/>
       <Buttons accept="Save order" problem={if @was_sent { @problem } else { none }}/>
-    </form>
+    </Form>
   </dialog.AlertDialog>
 }

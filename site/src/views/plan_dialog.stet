@@ -12,7 +12,8 @@ import ../rules/sizes { BySize }
 import ../rules/standing { Standing, delays }
 import ../rules/workdays { Day }
 import ../state
-import ./form_parts { Buttons, Heading }
+import ./dialog_parts { Buttons, Heading }
+import ./form { Form }
 import ./size_fields { SizeFields, Typed }
 import ./timeline { Scale }
 import ./words
@@ -40,19 +41,15 @@ pub view PlanDialog(standing: Standing) {
   }
 
   // A new day can put another bath in place of the one that was showing.
-  fn start(news: Str) {
-    calendar.update_today()
-    seen = chosen_from(plan_with(Lineup(state.factory, dialogs.seen_on)))
-    if (seen.dyeing, seen.dyed_on) == (@way.dyeing, @way.dyed_on) {
-      return state.make(@change, news)
-    }
-
-    state.make(@change, news, question: Question {
+  fn question_since(seen_on: Day) -> Question? {
+    seen = chosen_from(plan_with(Lineup(state.factory, seen_on)))
+    if (seen.dyeing, seen.dyed_on) == (@way.dyeing, @way.dyed_on) { return none }
+    Question {
       title: "{name_of(@way)}?",
       detail: "The day has changed since this lot was planned, and so has its bath.",
       accept: "Start it",
       holds: :today_only,
-    })
+    }
   }
 
   // A bath that suited one turn may be a poor choice for the other.
@@ -66,7 +63,7 @@ pub view PlanDialog(standing: Standing) {
   news = "{verb} {words.socks(@socks.total())} for {standing.order.customer}."
 
   <dialog.AlertDialog class="roomy" aria-label={title} on.close={dialogs.close()}>
-    <form on.submit={start(news)}>
+    <Form on.submit={state.make(@change, news, question: question_since(value))}>
       <Heading title={title} order={standing.order}/>
       <SizeFields
         legend="Socks to knit"
@@ -113,7 +110,7 @@ pub view PlanDialog(standing: Standing) {
         </p>
       }
       <Buttons accept="Start knitting" problem={@trial.problem()}/>
-    </form>
+    </Form>
   </dialog.AlertDialog>
 }
 

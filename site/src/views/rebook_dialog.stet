@@ -7,7 +7,8 @@ import ../rules/factory { Booking, Card }
 import ../rules/workdays { Day }
 import ../state
 import ./day_field { DayField }
-import ./form_parts { Buttons, Heading }
+import ./dialog_parts { Buttons, Heading }
+import ./form { Form }
 import ./words
 
 pub view RebookDialog(card: Card) {
@@ -18,14 +19,7 @@ pub view RebookDialog(card: Card) {
   )
   var new_day: Day? = state.schedule.ready_day(state.lineup.timed(card))
 
-  // Another tab may run or empty the bath that was picked. If its day goes, it stays chosen and is
-  // refused, so that a new one isn't booked unseen.
-  live chosen = if @picked is some(bath) and state.factory.has_day_gone(bath, calendar.today) {
-    @picked
-  } else {
-    other_baths(card).first_where(bath => bath == @picked)
-  }
-
+  live chosen = form.still_chosen(@picked, other_baths(card))
   live day = if @chosen is some(bath) {
     state.factory.baths[bath].day
   } else {
@@ -39,7 +33,7 @@ pub view RebookDialog(card: Card) {
   title = "Another bath for {words.lot(card.id)}"
 
   <dialog.Dialog aria-label={title} on.close={dialogs.close()}>
-    <form on.submit={state.make(@change, "{words.lot(card.id)} is booked for {words.day(@day)}.")}>
+    <Form on.submit={state.make(@change, "{words.lot(card.id)} is booked for {words.day(@day)}.")}>
       <Heading title={title} order={state.factory.orders[card.order]} is_dyed={false}/>
       <fieldset class="choices" aria-label="Dye bath">
         for bath in other_baths(card) {
@@ -56,7 +50,7 @@ pub view RebookDialog(card: Card) {
       if @chosen is none { <DayField label="Day" day={edit @new_day}/> }
       if @problem is none { <Outcome card={card} day={@day}/> }
       <Buttons accept="Book it" problem={@problem}/>
-    </form>
+    </Form>
   </dialog.Dialog>
 }
 

@@ -56,11 +56,6 @@ pub fn race(outcome: Race) -> Text {
   }
 }
 
-pub fn late_for_bath(id: Size) -> Text {
-  due = day(state.factory.baths[id].day)
-  "{bath(id)} was due {due}. If it has run without these socks, rebook them first."
-}
-
 pub fn makes_late(factory: Factory, orders: [Size]) -> Text {
   "This makes lots late for {orders.map(id => factory.orders[id].customer).join(", ")}."
 }
