@@ -1,10 +1,9 @@
 // Whether a new lot can catch its order's dye bath, and what else can be done.
 import ./by_hand
 import ./factory { Factory }
-import ./lineup { Lineup }
-import ./lots { Part }
+import ./lineup { Lineup, Turn }
 import ./refusals { Refusal }
-import ./schedule { Schedule }
+import ./schedule { Job, Schedule }
 import ./sizes { BySize }
 import ./workdays { Day }
 
@@ -13,12 +12,6 @@ pub type Dyeing =
   | hold(bath: Size)   // That bath is put off until the lot is ready.
   | join(bath: Size)   // It goes into another order's bath of the same colour.
   | alone              // It gets a new bath.
-
-// Where a new lot joins the knitting queue.
-pub table Turn | label: Str {
-  last         | "Wait its turn"
-  first        | "Knit it first"
-}
 
 // One way to get a new lot dyed. `made_late` has the orders whose other lots it would push past
 // their due day, or further past it.
@@ -48,40 +41,30 @@ pub fn CatchUp.new(
   turn: Turn = :last,
 ) -> CatchUp {
   schedule = lineup.schedule
-  part = new_part(factory, socks, lineup, turn)
-  race = race_for(factory, order, schedule, part)
-  ways = choices(factory, order, race, schedule.ready_day(part), schedule.today)
-    .map(dyeing => way_for(factory, order, dyeing, turn, lineup, part, days_to_wait))
+  job = lineup.new_job(socks, turn)
+  race = race_for(factory, order, schedule, job)
+  ways = choices(factory, order, race, schedule.ready_day(job), schedule.today)
+    .map(dyeing => way_for(factory, order, dyeing, turn, lineup, job, days_to_wait))
   CatchUp { race, best: best_of(ways, factory.orders[order].due), ways }
 }
 
 // Whether a new lot would miss its order's bath by waiting its turn, and catch it by going first.
 pub fn must_go_first(factory: Factory, order: Size, socks: BySize, lineup: Lineup) -> Bool {
   if lineup.has_free_line() { return false }
-  (waiting, first) =
-    (new_part(factory, socks, lineup, :last), new_part(factory, socks, lineup, :first))
+  (waiting, first) = (lineup.new_job(socks, :last), lineup.new_job(socks, :first))
   race_for(factory, order, lineup.schedule, waiting) is :too_late(_, _)
     and race_for(factory, order, lineup.schedule, first) is :in_time(_, _)
 }
 
-fn new_part(factory: Factory, socks: BySize, lineup: Lineup, turn: Turn) -> Part {
-  Part { socks, stage: :knitting, since: start_day(lineup, turn), bath: factory.baths.size }
-}
-
-// The day that a new lot would get a line.
-pub fn start_day(lineup: Lineup, turn: Turn) -> Day {
-  if turn == :first { workdays.plus(lineup.schedule.today, 0) } else { lineup.next_start }
-}
-
 // If an order has several baths to come, the race is for the first that can be caught.
-fn race_for(factory: Factory, order: Size, schedule: Schedule, part: Part) -> Race {
+fn race_for(factory: Factory, order: Size, schedule: Schedule, job: Job) -> Race {
   claim if result is :in_time(bath, days) {
-    not factory.has_run(bath) and 0 <= days == schedule.days_to_spare(part, factory.baths[bath].day)
+    not factory.has_run(bath) and 0 <= days == schedule.days_to_spare(job, factory.baths[bath].day)
   }
 
   // Nobody is told that it's too late while one of the order's baths can still be caught.
   claim every bath in factory.baths_for(order) {
-    if not factory.has_run(bath) and schedule.days_to_spare(part, factory.baths[bath].day) >= 0 {
+    if not factory.has_run(bath) and schedule.days_to_spare(job, factory.baths[bath].day) >= 0 {
       result is :in_time(_, _)
     }
   }
@@ -107,7 +90,7 @@ fn race_for(factory: Factory, order: Size, schedule: Schedule, part: Part) -> Ra
       continue
     }
 
-    spare = schedule.days_to_spare(part, factory.baths[bath].day)
+    spare = schedule.days_to_spare(job, factory.baths[bath].day)
     if spare >= 0 { return :in_time(bath, spare) }
     race = :too_late(bath, -spare)
   }
@@ -140,27 +123,27 @@ fn way_for(
   dyeing: Dyeing,
   turn: Turn,
   lineup: Lineup,
-  part: Part,
+  job: Job,
   days_to_wait: Int,
 ) -> Way {
   schedule = lineup.schedule
   dyed_on = match dyeing {
     :share(bath) | :join(bath) => factory.baths[bath].day
-    :hold(_) => schedule.ready_day(part)
-    :alone => workdays.plus(schedule.ready_day(part), days_to_wait)
+    :hold(_) => schedule.ready_day(job)
+    :alone => workdays.plus(schedule.ready_day(job), days_to_wait)
   }
 
   Way {
     dyeing,
     dyed_on,
-    finished_on: schedule.finish_day(part, dyed_on),
+    finished_on: schedule.finish_day(job, dyed_on),
     made_late: match dyeing {
       :hold(held) if turn == :first => made_late(
         factory,
         held,
         dyed_on,
         lineup,
-        rushed: lineup_behind(factory, order, part.socks, schedule.today),
+        rushed: lineup_behind(factory, order, job.socks, schedule.today),
       )
       :hold(held) => made_late(factory, held, dyed_on, lineup)
       else => []
@@ -190,14 +173,12 @@ pub fn made_late(
   lineup: Lineup,
   rushed: Lineup? = none,
 ) -> List<Size> {
-  schedule = lineup.schedule
   var orders = List<Size>()
   for card in factory.cards() {
     if card.part.bath != bath or orders.has(card.order) { continue }
-    if rushed is some(after) and schedule.ready_day(after.timed(card)) > day { continue }
-    part = lineup.timed(card)
-    limit = max(factory.orders[card.order].due, schedule.finish_day(part, factory.baths[bath].day))
-    if schedule.finish_day(part, day) > limit { orders.push(card.order) }
+    if rushed is some(after) and after.ready_day(card) > day { continue }
+    limit = max(factory.orders[card.order].due, lineup.finish_day(card, factory.baths[bath].day))
+    if lineup.finish_day(card, day) > limit { orders.push(card.order) }
   }
 
   orders

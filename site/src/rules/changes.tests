@@ -1,10 +1,12 @@
 // Plays random changes against a model that follows each sock by itself.
 import json
-import ./catch_up { CatchUp, Turn }
+import ./catch_up { CatchUp }
 import ./factory { Card }
 import ./fixtures { first_part, medium }
 import ./game { Few, Game, Pick, QueueStep, Step, play }
+import ./lineup { Turn }
 import ./model { by_size, finished }
+import ./schedule { Job }
 import ./sizes { SockSize }
 
 test "a bath lists every sock that it would dye, and the open orders' that are on their way" (
@@ -63,16 +65,16 @@ test "a new lot gets the dates that its plan showed, and names or spares the oth
 
     (now, cards) = (Lineup(after.factory, today), after.factory.queued())
     card = cards[if turn == :first { 0 } else { cards.size - 1 }]
-    route = lineup.schedule.route(socks, catch_up.start_day(lineup, turn), way.dyed_on)
+    route = lineup.schedule.route(socks, lineup.start_day(turn), way.dyed_on)
     expect card.id.lot == game.model.next_lot
     expect (now.waits_until(card) else workdays.plus(today, 0)) == route[0].first
     expect after.factory.baths[card.part.bath].day == way.dyed_on == route[2].first
-    expect now.schedule.finish_day(now.timed(card), way.dyed_on) == way.finished_on
+    expect now.finish_day(card, way.dyed_on) == way.finished_on
     expect standing.timing(after.factory, now, card) is :on_time(_)
     if turn == :first { continue }
 
     for other in game.factory.queued() {
-      expect now.timed(other) == lineup.timed(other)
+      expect now.job_of(other) == lineup.job_of(other)
       expect now.waits_until(other) == lineup.waits_until(other)
     }
   }
@@ -88,7 +90,8 @@ test "with lines blank, every card has the dates of its own socks, whatever is d
     lineup = Lineup(game.factory, game.model.today)
     expect lineup.has_free_line()
     for card in game.factory.cards() {
-      expect lineup.schedule.ready_day(lineup.timed(card)) == lineup.schedule.ready_day(card.part)
+      own = Job { socks: card.part.socks, stage: card.part.stage, since: card.part.since }
+      expect lineup.ready_day(card) == lineup.schedule.ready_day(own)
     }
   }
 }

@@ -1,11 +1,11 @@
 // A game makes each change on both the factory and the slow models, and compares them.
-import ./catch_up { CatchUp, Turn, Way }
+import ./catch_up { CatchUp, Way }
 import ./changes { Change }
 import ./factory { Booking, Factory, Order, PartId }
 import ./fixtures { medium, monday, order_of }
 import ./ledger { Balance }
 import ./lines { Lines }
-import ./lineup { Lineup }
+import ./lineup { Lineup, Turn }
 import ./losses { Outlook }
 import ./lots { Tally }
 import ./model { Model, by_size, finished, pair_one_by_one }
@@ -281,7 +281,7 @@ pub fn Game.compare_queue(self) {
     expect lineup.waits_until(card) == expected[place].waits_until
 
     // No lot here takes over a day to close its toes.
-    ready_day = lineup.schedule.ready_day(lineup.timed(card))
+    ready_day = lineup.ready_day(card)
     expect ready_day == workdays.plus(expected[place].last_day, 2)
   }
 }
@@ -316,7 +316,7 @@ pub fn Game.has_enough_by(self, day: Day, outlook: Outlook) -> Bool {
   for card in @factory.cards().filter(it => it.order == 0) {
     bath = card.part.bath
     dyed_on = if @model.has_run(bath) { @model.today } else { @model.baths[bath].day }
-    if lineup.schedule.finish_day(lineup.timed(card), dyed_on) > day { continue }
+    if lineup.finish_day(card, dyed_on) > day { continue }
     for sock in @model.on_card(card.id) {
       chances.get_or_insert((sock.size, @model.expected_bath(sock)), 0) += survival.from(
         card.part.stage

@@ -38,10 +38,11 @@ pub fn Queue.put_first(edit self, number: Int) {
 
 pub fn Queue.rearrange(edit self, cards: [Card]) { @order = cards.map(card => card.id.lot) }
 
-// A lot's card, as if the days that it has had on a line were the ones just before today.
-pub fn Queue.without_waits(self, number: Int, part: Part, today: Day) -> Part {
-  progress = @progress.get(number) else return part
-  Part { ..part, since: progress.put_off(progress.since, today) }
+// The day that a card would have started, if the days that it has had on a line were the ones just
+// before today.
+pub fn Queue.start_without_waits(self, card: Card, today: Day) -> Day {
+  progress = @progress.get(card.id.lot) else return card.part.since
+  progress.put_off(progress.since, today)
 }
 
 // Takes a lot off its line, unless it's off it already.

@@ -38,7 +38,7 @@ fn Board.count(edit self, id: PartId, good: Quantity) {
 fn Board.last_days(self) -> List<(Int, Int)> {
   lineup = Lineup(@factory, @today)
   @factory.queued().map(card => {
-    days_left = lineup.schedule.days_left(lineup.timed(card))
+    days_left = lineup.schedule.days_left(lineup.job_of(card))
     (card.id.lot, workdays.plus(@today, days_left - 1) - monday)
   })
 }

@@ -1,9 +1,8 @@
 // When socks will get where they're going. A stage takes whole working days, and the next one
-// starts on the working day after. Lots only queue for knitting, so a card that's at that stage has
-// to be dated by a Lineup first.
+// starts on the working day after.
 import ./lines { Lines }
 import ./lots { Part }
-import ./sizes { dozen }
+import ./sizes { BySize, dozen }
 import ./stages { Stage }
 import ./workdays { Day }
 
@@ -39,39 +38,43 @@ pub fn Pace.start_of_rest(self, counted: Part, left: Int, today: Day) -> Day {
   min(workdays.plus(counted.since, days_used), workdays.next(today))
 }
 
+// Socks that a stage works on without a break, from the day `since`. A card may have to wait for a
+// knitting line, so its own day won't do, and only a Lineup can tell what its job is.
+pub data Job { socks: BySize, stage: Stage, since: Day }
+
 pub data Schedule { pace: Pace, today: Day }
 
-// A part that's overdue at its stage is expected to get through it today.
-fn Schedule.last_day_at_stage(self, part: Part) -> Day {
-  days = @pace.days(part.stage, part.socks.total())
-  max(workdays.plus(part.since, days - 1), workdays.plus(@today, 0))
+// A job that's overdue at its stage is expected to get through it today.
+fn Schedule.last_day_at_stage(self, job: Job) -> Day {
+  days = @pace.days(job.stage, job.socks.total())
+  max(workdays.plus(job.since, days - 1), workdays.plus(@today, 0))
 }
 
-// The working days that a part still needs at its stage, counting today.
-pub fn Schedule.days_left(self, part: Part) -> Int {
+// The working days that a job still needs at its stage, counting today.
+pub fn Schedule.days_left(self, job: Job) -> Int {
   claim result >= 1
 
-  workdays.between(@today, @last_day_at_stage(part)) + 1
+  workdays.between(@today, @last_day_at_stage(job)) + 1
 }
 
-// The first day on which a part could go into a dye bath.
-pub fn Schedule.ready_day(self, part: Part) -> Day {
-  closing_days = @pace.days(:toe_closing, part.socks.total())
-  match part.stage {
-    :knitting => workdays.plus(@last_day_at_stage(part), closing_days + 1)
-    :toe_closing => workdays.next(@last_day_at_stage(part))
+// The first day on which a job could go into a dye bath.
+pub fn Schedule.ready_day(self, job: Job) -> Day {
+  closing_days = @pace.days(:toe_closing, job.socks.total())
+  match job.stage {
+    :knitting => workdays.plus(@last_day_at_stage(job), closing_days + 1)
+    :toe_closing => workdays.next(@last_day_at_stage(job))
     else => workdays.plus(@today, 0)
   }
 }
 
-// The working days that a part would wait for a bath. It's negative if the part would be late.
-pub fn Schedule.days_to_spare(self, part: Part, bath_day: Day) -> Int {
+// The working days that a job would wait for a bath. It's negative if the job would be late.
+pub fn Schedule.days_to_spare(self, job: Job, bath_day: Day) -> Int {
   // A new lot catches a bath just if there's time to knit it and close its toes, from the day
   // that it gets a line.
-  spec socks = part.socks.total()
-  claim if part.stage == :knitting and part.since >= @today and socks > 0 {
+  spec socks = job.socks.total()
+  claim if job.stage == :knitting and job.since >= @today and socks > 0 {
     result
-      == workdays.between(part.since, bath_day)
+      == workdays.between(job.since, bath_day)
         - @pace.days(:knitting, socks)
         - @pace.days(:toe_closing, socks)
   }
@@ -79,19 +82,19 @@ pub fn Schedule.days_to_spare(self, part: Part, bath_day: Day) -> Int {
   // Nobody is told that socks will catch a bath whose day has gone.
   claim if workdays.is_working(bath_day) and bath_day < @today { result < 0 }
 
-  workdays.between(@ready_day(part), bath_day)
+  workdays.between(@ready_day(job), bath_day)
 }
 
-// The day that a part will pass pairing. If it's late for its bath, it's dyed as soon as it's
+// The day that a job will pass pairing. If it's late for its bath, it's dyed as soon as it's
 // ready.
-pub fn Schedule.finish_day(self, part: Part, bath_day: Day) -> Day {
-  boarding_days = @pace.days(:boarding, part.socks.total())
-  pairing_days = @pace.days(:pairing, part.socks.total())
-  match part.stage {
-    :boarding => workdays.plus(@last_day_at_stage(part), pairing_days)
-    :pairing => @last_day_at_stage(part)
-    :finished => part.since
-    else => workdays.plus(max(bath_day, @ready_day(part)), boarding_days + pairing_days)
+pub fn Schedule.finish_day(self, job: Job, bath_day: Day) -> Day {
+  boarding_days = @pace.days(:boarding, job.socks.total())
+  pairing_days = @pace.days(:pairing, job.socks.total())
+  match job.stage {
+    :boarding => workdays.plus(@last_day_at_stage(job), pairing_days)
+    :pairing => @last_day_at_stage(job)
+    :finished => job.since
+    else => workdays.plus(max(bath_day, @ready_day(job)), boarding_days + pairing_days)
   }
 }
 

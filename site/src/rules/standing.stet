@@ -13,12 +13,17 @@ import ./workdays { Day }
 pub type Timing = on_time(days_to_spare: Int) | behind(days: Int) | missed | waiting | dyed
 
 pub fn timing(factory: Factory, lineup: Lineup, card: Card) -> Timing {
-  part = lineup.timed(card)
+  part = card.part
   if factory.is_dyed(part) { return :dyed }
   if factory.has_missed_bath(part) { return :missed }
   if part.stage == :dyeing { return :waiting }
-  spare = lineup.schedule.days_to_spare(part, factory.baths[part.bath].day)
+  spare = days_to_spare(factory, lineup, card)
   if spare < 0 { :behind(-spare) } else { :on_time(spare) }
+}
+
+// This is for the bath that the card is booked on.
+fn days_to_spare(factory: Factory, lineup: Lineup, card: Card) -> Int {
+  lineup.days_to_spare(card, factory.baths[card.part.bath].day)
 }
 
 // A card that would be this many days late for its bath.
@@ -29,17 +34,13 @@ pub fn delays(before: Factory, after: Factory, today: Day) -> List<Delay> {
   (was, now) = (Lineup(before, today), Lineup(after, today))
   var found = List<Delay>()
   for card in before.queued() {
-    days = days_late(after, now, card)
-    if days > max(0, days_late(before, was, card)) and not after.has_run(card.part.bath) {
+    days = -days_to_spare(after, now, card)
+    if days > max(0, -days_to_spare(before, was, card)) and not after.has_run(card.part.bath) {
       found.push(Delay { card: card.id, bath: card.part.bath, days })
     }
   }
 
   found
-}
-
-fn days_late(factory: Factory, lineup: Lineup, card: Card) -> Int {
-  -lineup.schedule.days_to_spare(lineup.timed(card), factory.baths[card.part.bath].day)
 }
 
 // An order's figures for one size. `odd` is in socks, and the others are in pairs.
@@ -202,11 +203,10 @@ fn finish_day_of_order(
 }
 
 fn finish_day_of(factory: Factory, lineup: Lineup, card: Card) -> Day {
-  (part, schedule) = (lineup.timed(card), lineup.schedule)
-
   // A bath may have been run ahead of its day.
-  bath_day = if factory.has_run(part.bath) { schedule.today } else { factory.baths[part.bath].day }
-  schedule.finish_day(part, bath_day)
+  bath = card.part.bath
+  bath_day = if factory.has_run(bath) { lineup.schedule.today } else { factory.baths[bath].day }
+  lineup.finish_day(card, bath_day)
 }
 
 proof fn line_is_right(forecast: Forecast, factory: Factory, id: Size, size: SockSize) {

@@ -3,10 +3,10 @@ import widgets/dialog
 import ../calendar
 import ../dialogs
 import ../questions { Question }
-import ../rules/catch_up { CatchUp, Dyeing, Turn, Way }
+import ../rules/catch_up { CatchUp, Dyeing, Way }
 import ../rules/changes { Change }
 import ../rules/factory { Factory }
-import ../rules/lineup { Lineup }
+import ../rules/lineup { Lineup, Turn }
 import ../rules/schedule { Schedule }
 import ../rules/sizes { BySize }
 import ../rules/standing { Standing, delays }
@@ -127,7 +127,7 @@ view Turns(chosen: Turn, after: Factory, on.choose: Turn) {
           on.change={on.choose(turn)}
         />
         <strong>{turn.label}</strong>
-        <small>"Starts {words.day(catch_up.start_day(state.lineup, turn))}"</small>
+        <small>"Starts {words.day(state.lineup.start_day(turn))}"</small>
       </label>
     }
   </fieldset>
@@ -172,11 +172,7 @@ view Ways(plan: CatchUp, chosen: Way, socks: Int, due: Day, on.choose: Dyeing) {
         <small class.danger={not way.made_late.is_empty()}>{remark_on(way)}</small>
         <timeline.Track
           scale={scale}
-          route={state.schedule.route(
-            socks,
-            catch_up.start_day(state.lineup, way.turn),
-            way.dyed_on,
-          )}
+          route={state.schedule.route(socks, state.lineup.start_day(way.turn), way.dyed_on)}
         />
       </label>
     }

@@ -13,11 +13,9 @@ import ./words
 
 pub view RebookDialog(card: Card) {
   // This is none for a new bath.
-  var picked = other_baths(card).first_where(
-    bath => state.schedule.days_to_spare(state.lineup.timed(card), state.factory.baths[bath].day)
-      >= 0
-  )
-  var new_day: Day? = state.schedule.ready_day(state.lineup.timed(card))
+  var picked = other_baths(card)
+    .first_where(bath => state.lineup.days_to_spare(card, state.factory.baths[bath].day) >= 0)
+  var new_day: Day? = state.lineup.ready_day(card)
 
   live chosen = form.still_chosen(@picked, other_baths(card))
   live day = if @chosen is some(bath) {
@@ -55,9 +53,8 @@ pub view RebookDialog(card: Card) {
 }
 
 view Outcome(card: Card, day: Day) {
-  part = state.lineup.timed(card)
-  spare = state.schedule.days_to_spare(part, day)
-  finish = state.schedule.finish_day(part, day)
+  spare = state.lineup.days_to_spare(card, day)
+  finish = state.lineup.finish_day(card, day)
   is_late = finish > state.factory.orders[card.order].due
 
   <p class="alert outcome" class.warning={spare < 0 or is_late} role="status">
