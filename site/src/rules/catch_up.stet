@@ -1,6 +1,6 @@
 // Whether a new lot can catch its order's dye bath, and what else can be done.
 import ./by_hand
-import ./factory { Factory }
+import ./factory { Card, Factory }
 import ./lineup { Lineup, Turn }
 import ./refusals { Refusal }
 import ./schedule { Job, Schedule }
@@ -31,6 +31,8 @@ pub type Race =
 
 pub data CatchUp { race: Race, ways: List<Way>, best: Way }
 
+data NewLot { order: Size, job: Job, turn: Turn, days_to_wait: Int }
+
 // A new bath is put `days_to_wait` after the lot is ready, which gives others time to catch it.
 pub fn CatchUp.new(
   factory: Factory,
@@ -41,10 +43,10 @@ pub fn CatchUp.new(
   turn: Turn = :last,
 ) -> CatchUp {
   schedule = lineup.schedule
-  job = lineup.new_job(socks, turn)
-  race = race_for(factory, order, schedule, job)
-  ways = choices(factory, order, race, schedule.ready_day(job), schedule.today)
-    .map(dyeing => way_for(factory, order, dyeing, turn, lineup, job, days_to_wait))
+  lot = NewLot { order, job: lineup.new_job(socks, turn), turn, days_to_wait }
+  race = race_for(factory, order, schedule, lot.job)
+  ways = choices(factory, order, race, schedule.ready_day(lot.job), schedule.today)
+    .map(dyeing => lot.way(factory, lineup, dyeing))
   CatchUp { race, best: best_of(ways, factory.orders[order].due), ways }
 }
 
@@ -117,45 +119,42 @@ fn choices(factory: Factory, order: Size, race: Race, ready: Day, today: Day) ->
   found
 }
 
-fn way_for(
-  factory: Factory,
-  order: Size,
-  dyeing: Dyeing,
-  turn: Turn,
-  lineup: Lineup,
-  job: Job,
-  days_to_wait: Int,
-) -> Way {
+fn NewLot.way(self, factory: Factory, lineup: Lineup, dyeing: Dyeing) -> Way {
   schedule = lineup.schedule
   dyed_on = match dyeing {
     :share(bath) | :join(bath) => factory.baths[bath].day
-    :hold(_) => schedule.ready_day(job)
-    :alone => workdays.plus(schedule.ready_day(job), days_to_wait)
+    :hold(_) => schedule.ready_day(@job)
+    :alone => workdays.plus(schedule.ready_day(@job), @days_to_wait)
+  }
+
+  held: List<Card> = if dyeing is :hold(bath) {
+    @cards_held(factory, bath, dyed_on, schedule.today)
+  } else {
+    []
   }
 
   Way {
     dyeing,
     dyed_on,
-    finished_on: schedule.finish_day(job, dyed_on),
-    made_late: match dyeing {
-      :hold(held) if turn == :first => made_late(
-        factory,
-        held,
-        dyed_on,
-        lineup,
-        rushed: lineup_behind(factory, order, job.socks, schedule.today),
-      )
-      :hold(held) => made_late(factory, held, dyed_on, lineup)
-      else => []
-    },
-    turn,
+    finished_on: schedule.finish_day(@job, dyed_on),
+    made_late: made_late(factory, lineup, held, dyed_on),
+    turn: @turn,
   }
 }
 
-// The queue once a new lot has gone first, which is the same whichever bath that lot has. It's none
-// if the lot can't be started.
-fn lineup_behind(take factory: Factory, order: Size, socks: BySize, today: Day) -> Lineup? {
-  number = factory.start_lot(order, socks, :new_bath(workdays.next(today)), today) catch _ {
+// The cards that would wait for a bath that's held until `day`. If this lot goes first, one that it
+// pushes past that day would miss the bath anyway, so the bath isn't blamed for it.
+fn NewLot.cards_held(self, factory: Factory, bath: Size, day: Day, today: Day) -> List<Card> {
+  booked = factory.open_cards_on(bath)
+  if @turn == :last { return booked }
+  behind = @lineup_behind(factory, today) else return booked
+  booked.filter(card => behind.ready_day(card) <= day)
+}
+
+// The queue once this lot has gone first, which is the same whichever bath it has. It's none if the
+// lot can't be started.
+fn NewLot.lineup_behind(self, take factory: Factory, today: Day) -> Lineup? {
+  number = factory.start_lot(@order, @job.socks, :new_bath(workdays.next(today)), today) catch _ {
     return none
   }
 
@@ -164,20 +163,13 @@ fn lineup_behind(take factory: Factory, order: Size, socks: BySize, today: Day) 
   Lineup(factory, today)
 }
 
-// The orders that would be late, or later than they are, if a bath were moved to this day. If
-// the queue is to be `rushed`, the bath isn't blamed for a card that then wouldn't be ready for it.
-pub fn made_late(
-  factory: Factory,
-  bath: Size,
-  day: Day,
-  lineup: Lineup,
-  rushed: Lineup? = none,
-) -> List<Size> {
+// The orders that would be late, or later than they are, if these cards were dyed on this day.
+pub fn made_late(factory: Factory, lineup: Lineup, cards: [Card], day: Day) -> List<Size> {
   var orders = List<Size>()
-  for card in factory.cards() {
-    if card.part.bath != bath or orders.has(card.order) { continue }
-    if rushed is some(after) and after.ready_day(card) > day { continue }
-    limit = max(factory.orders[card.order].due, lineup.finish_day(card, factory.baths[bath].day))
+  for card in cards {
+    if orders.has(card.order) { continue }
+    as_booked = lineup.finish_day(card, factory.baths[card.part.bath].day)
+    limit = max(factory.orders[card.order].due, as_booked)
     if lineup.finish_day(card, day) > limit { orders.push(card.order) }
   }
 

@@ -90,8 +90,9 @@ test "holding a bath is blamed once for each order that it delays, and for no ot
 
   // Order 3 is late anyway, since its lot won't be ready until Wednesday.
   factory.start_lot(3, medium(12), :join(0), monday)
-  expect made_late(factory, 0, wednesday, Lineup(factory, monday)) == [1]
-  expect made_late(factory, 0, thursday, Lineup(factory, monday)) == [1, 3]
+  (lineup, booked) = (Lineup(factory, monday), factory.open_cards_on(0))
+  expect made_late(factory, lineup, booked, wednesday) == [1]
+  expect made_late(factory, lineup, booked, thursday) == [1, 3]
 }
 
 // Lot 101 has the one line, and is due on the day that its bath on Wednesday would finish it.

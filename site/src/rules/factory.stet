@@ -129,6 +129,11 @@ pub fn Factory.known_spelling(self, style: Str, edited: Size?) -> Text {
 // The cards of the orders that are open.
 pub fn Factory.cards(self) -> List<Card> { @cards_where((order, _) => not order.is_closed) }
 
+// Those of them that are booked on this bath, or were dyed in it.
+pub fn Factory.open_cards_on(self, bath: Size) -> List<Card> {
+  @cards_where((order, part) => part.bath == bath and not order.is_closed)
+}
+
 // The cards on the list of a bath that has yet to run. Socks that are waiting in the dyehouse go in
 // even if their order is closed.
 pub fn Factory.cards_on(self, bath: Size) -> List<Card> {

@@ -32,9 +32,9 @@ pub view MoveBathDialog(bath: Size) {
 }
 
 view Warnings(bath: Size, after: Factory) {
-  booked = after.cards().filter(card => card.part.bath == bath)
+  booked = state.factory.open_cards_on(bath)
   behind = booked.filter(card => standing.timing(after, state.lineup, card) is :behind(_))
-  late = catch_up.made_late(state.factory, bath, after.baths[bath].day, state.lineup)
+  late = catch_up.made_late(state.factory, state.lineup, booked, after.baths[bath].day)
 
   if not behind.is_empty() {
     <p class="alert warning">"{words.lots(behind)} wouldn't be ready."</p>
