@@ -25,7 +25,7 @@ claim never uses Storage.set except [state.save, state.return_to]
 
 // Nothing that was entered is thrown away unless the planner has said yes.
 claim before state.save(change, _, _) {
-  change is not :replace(_) | :take_back(_) | :cancel_lot(_) or dialog.confirm returned true
+  change is not :replace(_) | :take_back(_) | :remove_lot(_) or dialog.confirm returned true
 }
 
 // Unreadable text is only deleted to make room after a yes to that very question.

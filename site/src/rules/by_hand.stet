@@ -9,7 +9,7 @@ pub spec fn parts_of(factory: Factory, order: Size) -> [Part] {
   factory.lots.filter(lot => lot.order == order).flat_map(lot => lot.parts)
 }
 
-// So a sum over the factory's baths leaves out no card.
+// So a sum over the factory's baths leaves out no part.
 pub proof fn baths_exist(factory: Factory, order: Size) {
   claim every part in parts_of(factory, order) { part.bath < factory.baths.size }
 }

@@ -72,13 +72,13 @@ fn race_for(factory: Factory, order: Size, schedule: Schedule, job: Job) -> Race
   }
 
   // An order only has no bath if none of its socks are booked on one, and none has come out of one.
-  claim (result is :no_bath) == every card in by_hand.parts_of(factory, order) {
-    card.socks.total() == 0 and not card.stage.is_after_dyeing()
+  claim (result is :no_bath) == every part in by_hand.parts_of(factory, order) {
+    part.socks.total() == 0 and not part.stage.is_after_dyeing()
   }
 
   baths = factory.baths_for(order)
-  prove every card in by_hand.parts_of(factory, order) {
-    (card.socks.total() == 0 and not card.stage.is_after_dyeing()) or baths.has(card.bath)
+  prove every part in by_hand.parts_of(factory, order) {
+    (part.socks.total() == 0 and not part.stage.is_after_dyeing()) or baths.has(part.bath)
   }
 
   prove if baths.first() is some(first) { baths.has(first) }

@@ -3,7 +3,7 @@
 import ./by_hand
 import ./catch_up { Way }
 import ./factory {
-  Booking, Factory, Order, PartId, is_a_date, is_corrected, moves_only_empty_cards,
+  Booking, Factory, Order, PartId, is_a_date, is_corrected, moves_only_empty_parts,
 }
 import ./forecast { Forecast, a_shortfall_is_knitted_once }
 import ./lineup { Lineup }
@@ -28,7 +28,7 @@ pub type Change =
   | replace(Factory)
   | correct(lot: Int, rejected: BySize)
   | take_back(lot: Int)
-  | cancel_lot(lot: Int)
+  | remove_lot(lot: Int)
   | rebook(PartId, Booking)
   | move_bath(Size, Day)
   | move_card(lot: Int, above: Int?)
@@ -62,17 +62,17 @@ pub fn Change.applied_to(self, take factory: Factory, today: Day) -> Factory {
     match self {
       :count(id, _) | :rebook(id, _) => differs_only_in(id.lot, before.lots, result.lots)
       :correct(number, _) | :take_back(number) => differs_only_in(number, before.lots, result.lots)
-      :cancel_lot(number) => lacks_only(number, before.lots, result.lots)
+      :remove_lot(number) => lacks_only(number, before.lots, result.lots)
       :start_lot(order, socks, _) => adds_only(order, socks, before.lots, result.lots)
       :change_order(id, order) if order.shade != before.orders[id].shade =>
-        moves_only_empty_cards(id, before.lots, result.lots)
+        moves_only_empty_parts(id, before.lots, result.lots)
       :replace(other) => identical(result, other)
       else => result.lots == before.lots
     }
   }
 
   // No change, not even a count taken back, passes socks off as being from another bath or style.
-  spec keeps_positions = self is not :replace(_) | :cancel_lot(_)
+  spec keeps_positions = self is not :replace(_) | :remove_lot(_)
   claim if succeeds and keeps_positions { dyed_cards_keep_their_bath(before, result) }
   claim if succeeds and keeps_positions { missed_cards_stay_out(before, result) }
   claim if succeeds and self is not :replace(_) {
@@ -86,7 +86,7 @@ pub fn Change.applied_to(self, take factory: Factory, today: Day) -> Factory {
     socks_keep_their_booking(before, result)
   }
 
-  // A bath whose day has gone may really have run, so no card gets a booking on it.
+  // A bath whose day has gone may really have run, so no part gets a booking on it.
   claim if succeeds and self is :rebook(_, _) | :start_lot(_, _, _) {
     books_no_gone_bath(before, result, today)
   }
@@ -113,7 +113,7 @@ pub fn Change.applied_to(self, take factory: Factory, today: Day) -> Factory {
         }
       }
     }
-    :cancel_lot(lot) => factory.cancel_lot(lot)
+    :remove_lot(lot) => factory.remove_lot(lot)
     :rebook(id, booking) => factory.rebook(id, booking, today)
     :move_bath(bath, day) => factory.move_bath(bath, day, today)
     :move_card(lot, above) => factory.move_card(lot, above)
@@ -180,7 +180,7 @@ spec fn missed_cards_stay_out(before: Factory, after: Factory) -> Bool {
   }
 }
 
-// If a card has gone, its socks are on the one that the lot's last count was of.
+// If a part has gone, its socks are in the one that the lot's last count was of.
 spec fn socks_keep_their_booking(before: Factory, after: Factory) -> Bool {
   every at, lot in before.lots {
     every index, was in lot.parts {
@@ -191,7 +191,7 @@ spec fn socks_keep_their_booking(before: Factory, after: Factory) -> Bool {
   }
 }
 
-// Each card that's on such a bath was on it already.
+// Each part that's on such a bath was on it already.
 spec fn books_no_gone_bath(before: Factory, after: Factory, today: Day) -> Bool {
   every at, lot in after.lots {
     every index, part in lot.parts {

@@ -164,9 +164,9 @@ test "a forecast has each sock's chance of passing the stages that it has left" 
 ) {
   Game { factory, model, .. } = play(steps)
   rates = List.filled_by(finished, stage => model.pass_rate("Rib", stage))
-  for line in Standing(factory, 0, :usual, Lineup(factory, model.today)).lines {
+  for figures in Standing(factory, 0, :usual, Lineup(factory, model.today)).by_size {
     socks = model.socks.filter(
-      sock => sock.order == 0 and sock.size == line.size and not sock.is_rejected
+      sock => sock.order == 0 and sock.size == figures.size and not sock.is_rejected
     )
     var average = 0.0
     for sock in socks {
@@ -178,7 +178,9 @@ test "a forecast has each sock's chance of passing the stages that it has left" 
     // The rates are kept in millionths, and each bath's survivors are rounded down.
     slack = F64(socks.size) * 0.00001
     baths = Set.of(socks.map(sock => model.expected_bath(sock))).size
-    expect average - F64(baths) - slack <= F64(2 * line.expected + line.odd) <= average + slack
+    expect average - F64(baths) - slack
+      <= F64(2 * figures.expected + figures.odd)
+      <= average + slack
   }
 }
 
@@ -187,11 +189,16 @@ test "a forecast lies between the finished pairs and what the socks could make" 
   outlook: Outlook,
 ) {
   game = play(steps)
-  for line in Standing(game.factory, 0, outlook, Lineup(game.factory, game.model.today)).lines {
+  for figures in Standing(
+    game.factory,
+    0,
+    outlook,
+    Lineup(game.factory, game.model.today),
+  ).by_size {
     left = game.model.socks.count(
-      sock => sock.order == 0 and sock.size == line.size and not sock.is_rejected
+      sock => sock.order == 0 and sock.size == figures.size and not sock.is_rejected
     )
-    expect line.finished <= line.expected and 2 * line.expected + line.odd <= left
+    expect figures.finished <= figures.expected and 2 * figures.expected + figures.odd <= left
   }
 }
 
@@ -247,9 +254,9 @@ test "an order is finished on the first day that has enough pairs, and is only l
 ) {
   var game = play([:set_lines(1, 150), :start(0, 90, 90, 90, 1), :start(0, 61, 7, 33, 2)] + steps)
   today = game.model.today
-  lines = Standing(game.factory, 0, outlook, Lineup(game.factory, today)).lines
+  figures = Standing(game.factory, 0, outlook, Lineup(game.factory, today)).by_size
   shares = [ninths.0, ninths.1, ninths.2]
-  pairs = BySize.from(size => lines[Int(size)].expected * shares[Int(size)] / 9)
+  pairs = BySize.from(size => figures[Int(size)].expected * shares[Int(size)] / 9)
   if pairs.total() == 0 { return }
   order = Order { ..game.model.orders[0], pairs, due: today + 2 * due_in, is_closed: false }
   game.model.orders[0] = order

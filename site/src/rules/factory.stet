@@ -195,7 +195,7 @@ fn Factory.baths_of(self, parts: [Part]) -> List<Size> {
 
 // A bath has run once any socks have been counted out of it.
 pub fn Factory.has_run(self, bath: Size) -> Bool {
-  // The counts tell the same story as the cards.
+  // The counts tell the same story as the parts.
   claim result == any lot in @lots { lot.has_part_dyed_in(bath) }
 
   prove every lot in @lots {
@@ -212,7 +212,7 @@ pub fn Factory.has_day_gone(self, bath: Size, today: Day) -> Bool {
   @baths.get(bath) is some(it) and it.day < today
 }
 
-// The bath whose day has gone, if a change that leads to `after` puts a card's first socks in the
+// The bath whose day has gone, if a change that leads to `after` puts a part's first socks in the
 // dyehouse for one. The board can't tell whether it waited for them.
 pub fn Factory.bath_entered_late(self, after: Factory, id: PartId, today: Day) -> Size? {
   (was, now) = (try @lot(id.lot)?.parts.get(id.part), try after.lot(id.lot)?.parts.get(id.part))
@@ -246,12 +246,12 @@ pub fn Factory.change_order(edit self, id: Size, order: Order) {
       and (order.shade == it.shade or was.can_recolour(id)))
 
   claim if fails { identical(self, was) } else { @orders[id] == order }
-  claim identical(@queue, was.queue) and moves_only_empty_cards(id, was.lots, @lots)
+  claim identical(@queue, was.queue) and moves_only_empty_parts(id, was.lots, @lots)
   claim every other, kept in was.orders { other == id or @orders[other] == kept }
 
   // The baths that it has to itself take its colour. Every bath keeps its number and its day.
   claim every bath, kept in was.baths {
-    is_own = was.has_card_on(id, bath) and not was.has_others_on(id, bath)
+    is_own = was.has_part_on(id, bath) and not was.has_others_on(id, bath)
     @baths[bath] == if succeeds and is_own { Bath { ..kept, shade: order.shade } } else { kept }
   }
 
@@ -362,7 +362,7 @@ pub fn Factory.count(edit self, id: PartId, tally: Tally, today: Day) {
   }
 }
 
-// A correction can't reject socks that weren't counted, or slip a card into a bath that has run.
+// A correction can't reject socks that weren't counted, or slip socks into a bath that has run.
 pub spec fn Factory.can_correct(self, number: Int, rejected: BySize) -> Bool {
   lot = @lot(number) else return false
   Count { part, before, tally, .. } = lot.counts.last() else return false
@@ -374,7 +374,7 @@ pub spec fn Factory.can_correct(self, number: Int, rejected: BySize) -> Bool {
   }
 }
 
-// All else about the lot's counts and cards, such as their days, stages and baths, is as it was.
+// All else about the lot's counts and parts, such as their days, stages and baths, is as it was.
 pub spec fn is_corrected(before: Factory, after: Factory, number: Int, rejected: BySize) -> Bool {
   (some(was), some(now)) = (before.lot(number), after.lot(number)) else return false
   (some(wrong), some(right)) = (was.counts.last(), now.counts.last()) else return false
@@ -450,7 +450,7 @@ pub fn Factory.take_back(edit self, number: Int) {
 }
 
 // Removes a lot that was started by mistake.
-pub fn Factory.cancel_lot(edit self, number: Int) {
+pub fn Factory.remove_lot(edit self, number: Int) {
   index = @position_of(number)
   if not @lots[index].counts.is_empty() { fail Refusal.already_counted }
   @lots.remove(index)

@@ -224,7 +224,7 @@ test "an order has to leave a shared bath before it changes colour, whatever the
   expect factory.baths.map(bath => bath.shade) == [:navy, :wine]
 }
 
-test "a card with no socks doesn't hold its order on a shared bath, and comes back on its own" {
+test "a part with no socks doesn't hold its order on a shared bath, and comes back on its own" {
   var factory = shared_by_two_orders()
   factory.count(first_part(101), Tally { good: medium(0), rejected: medium(6) }, monday)
   factory.rebook(PartId { lot: 101, part: 1 }, :new_bath(monday + 7), monday)
@@ -276,8 +276,8 @@ test "a bath can be joined on its day, and after that only once its day has been
 test "only a lot that has never been counted can be removed, and its number isn't used again" {
   var factory = two_lots()
   advance(edit factory, 101, [0])
-  expect factory.cancel_lot(101) fails :already_counted
-  factory.cancel_lot(102)
+  expect factory.remove_lot(101) fails :already_counted
+  factory.remove_lot(102)
   expect factory.start_lot(0, medium(12), :join(0), monday) == 103
 }
 

@@ -98,7 +98,7 @@ pub fn Game.take_step(edit self, step: Step) {
     :remove(pick) => {
       lot = 101 + pick % lots
       is_allowed = @model.remove(lot)
-      @make(:cancel_lot(lot), is_allowed)
+      @make(:remove_lot(lot), is_allowed)
     }
     :book_new_bath(card, days_on) => @rebook(card, :new_bath(yesterday + days_on))
     :join_bath(card, bath) => @rebook(card, :join(bath % baths))
@@ -119,7 +119,7 @@ pub fn Game.take_step(edit self, step: Step) {
     }
     :move_card(pick, other) => {
       (lot, above) = (101 + pick % lots, other.map(it => 101 + it % lots))
-      queued = @knitting.forecast(@model).map(turn => turn.lot)
+      queued = @knitting.forecast(@model).map(stint => stint.lot)
       is_allowed = queued.has(lot) and above != lot and queued.has(above else lot)
       @make(:move_card(lot, above), is_allowed)
     }
@@ -275,8 +275,8 @@ pub fn Game.compare_losses(self) {
 pub fn Game.compare_queue(self) {
   (cards, lineup) = (@factory.queued(), Lineup(@factory, @model.today))
   expected = @knitting.forecast(@model)
-  expect cards.map(card => card.id.lot) == expected.map(turn => turn.lot)
-  expect lineup.busy_lines == expected.count(turn => turn.waits_until is none)
+  expect cards.map(card => card.id.lot) == expected.map(stint => stint.lot)
+  expect lineup.busy_lines == expected.count(stint => stint.waits_until is none)
   for place, card in cards {
     expect lineup.waits_until(card) == expected[place].waits_until
 
@@ -299,10 +299,10 @@ fn Game.days_late(self) -> Map<Int, Int> {
   in_knitting = @model.socks.filter(sock => sock.stage == 0 and not sock.is_rejected)
   baths = Map.of(in_knitting, sock => (sock.card.lot, sock.booked_on))
   var late = Map<Int, Int>()
-  for turn in @knitting.forecast(@model) {
-    bath = baths[turn.lot]
-    spare = workdays.between(turn.last_day, @model.baths[bath].day) - 2
-    late[turn.lot] = if @model.has_run(bath) { 0 } else { max(0, -spare) }
+  for stint in @knitting.forecast(@model) {
+    bath = baths[stint.lot]
+    spare = workdays.between(stint.last_day, @model.baths[bath].day) - 2
+    late[stint.lot] = if @model.has_run(bath) { 0 } else { max(0, -spare) }
   }
 
   late

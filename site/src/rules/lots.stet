@@ -8,9 +8,9 @@ import ./workdays { Day }
 
 part proofs/lots
 
-// Socks from one lot that travel together, and have a card on the board. `bath` is the dye bath
-// that they're booked on, and later the one that they were dyed in. `since` is the day that their
-// stage's work on them begins.
+// Socks from one lot that travel together. A part has a card on the board unless it's empty, which
+// it is once they've all been rejected. `bath` is the dye bath that they're booked on, and later
+// the one that they were dyed in. `since` is the day that their stage's work on them begins.
 pub data Part { socks: BySize, stage: Stage, since: Day, bath: Size }
 
 // A part whose socks were all rejected before dyeing never gets to its bath.
@@ -155,7 +155,7 @@ pub fn Lot.correct(edit self, rejected: BySize) {
 }
 
 // Puts the socks of the latest count back at their stage, together with any that it left there.
-// If it left any, they all have the bath of those, since the counted card may be empty.
+// If it left any, they all have the bath of those, since the counted part may be empty.
 pub fn Lot.take_back(edit self) {
   claim @knitted == old @knitted
   claim never panics

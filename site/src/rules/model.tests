@@ -215,7 +215,7 @@ pub fn Model.recolour(edit self, order: Size, shade: Shade) -> Bool {
   if own.any(sock => sock.dyed_in is not none) { return false }
   if sharing.any(sock => not sock.is_rejected) { return false }
 
-  // Cards that only have rejects leave a shared bath, each for a new one on the same day.
+  // Parts that only have rejects leave a shared bath, each for a new one on the same day.
   for (lot, part, bath) in Set.of(
     sharing.map(it => (it.card.lot, it.card.part, it.booked_on)).sorted()
   ) {

@@ -101,7 +101,7 @@ test "a card that's waiting when lines are made blank starts that day" {
 test "a line that's freed at the weekend is taken on Monday" {
   var board = Board(1, [600, 1200])
   board.today += 5
-  board.make(:cancel_lot(101))
+  board.make(:remove_lot(101))
   expect board.last_days() == [(102, 8)]
 }
 

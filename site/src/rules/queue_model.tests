@@ -11,7 +11,7 @@ pub data Knit { lot: Int, order: Size, socks: Int, had: List<Int> = [0], is_runn
 // `knits` keeps the lots that have left the queue too, since they may come back.
 pub data QueueModel { knits: List<Knit> = [], lines: Int? = none, daily: Int = 600 }
 
-pub data Turn { lot: Int, waits_until: Day?, last_day: Day }
+pub data Stint { lot: Int, waits_until: Day?, last_day: Day }
 
 // Day 0 was a Thursday.
 fn is_weekday(day: Day) -> Bool { day % 7 is not 2 | 3 }
@@ -38,7 +38,7 @@ pub fn QueueModel.follow(edit self, change: Change, model: Model) {
       knit = Knit { lot: model.next_lot - 1, order, socks: socks.total() }
       @knits.insert(if way.turn == :first { 0 } else { @knits.size }, knit)
     }
-    :cancel_lot(lot) => @knits.retain(knit => knit.lot != lot)
+    :remove_lot(lot) => @knits.retain(knit => knit.lot != lot)
     :reopen_order(order) =>
       @knits = @knits.filter(it => it.order != order) + @knits.filter(it => it.order == order)
     :move_card(lot, above) => {
@@ -87,17 +87,20 @@ fn QueueModel.recount(edit self, lot: Int, model: Model) {
 }
 
 // Each working day, the top cards that aren't done have a line each.
-pub fn QueueModel.forecast(self, model: Model) -> List<Turn> {
+pub fn QueueModel.forecast(self, model: Model) -> List<Stint> {
   queued = @knits.filter(knit => knit.is_queued(model))
-  var turns = queued.map(knit => Turn { lot: knit.lot, waits_until: none, last_day: model.today })
+  var stints = queued.map(knit => Stint { lot: knit.lot, waits_until: none, last_day: model.today })
   var needs = queued.map(knit => max(1, @days_for(knit.socks) - knit.days_had()))
   var day = model.today
   while needs.any(days => days > 0) {
     var free = if is_weekday(day) { @lines else queued.size } else { 0 }
     for place, knit in queued {
       if needs[place] == 0 or free == 0 { continue }
-      if not knit.is_running and turns[place].waits_until is none { turns[place].waits_until = day }
-      turns[place].last_day = day
+      if not knit.is_running and stints[place].waits_until is none {
+        stints[place].waits_until = day
+      }
+
+      stints[place].last_day = day
       needs[place] -= 1
       free -= 1
     }
@@ -105,5 +108,5 @@ pub fn QueueModel.forecast(self, model: Model) -> List<Turn> {
     day += 1
   }
 
-  turns
+  stints
 }

@@ -1,10 +1,10 @@
 // Changes the colour of an order that may have lots.
 part of factory
 
-// An order's baths change colour with it, so they can't have run, or have another order's cards.
+// An order's baths change colour with it, so they can't have run, or have another order's parts.
 fn Factory.recolour(edit self, order: Size, shade: Shade) {
   @check_recolour(order)
-  @set_empty_cards_apart(order)
+  @rebook_empty_parts(order)
   @recolour_with_baths(order, shade)
 }
 
@@ -39,7 +39,7 @@ fn Factory.check_recolour(self, order: Size) {
 
 fn Factory.recolour_with_baths(edit self, order: Size, shade: Shade) {
   proved require every bath: Size {
-    not (@has_card_on(order, bath) and @has_others_on(order, bath))
+    not (@has_part_on(order, bath) and @has_others_on(order, bath))
   }
 
   own = @baths_by_owner(order).own
@@ -54,9 +54,9 @@ fn Factory.recolour_with_baths(edit self, order: Size, shade: Shade) {
 
 data BathsByOwner { own: Set<Size>, others: Set<Size> }
 
-// The baths that this order's cards are on, and those that other orders' are on.
+// The baths that this order's parts are on, and those that other orders' are on.
 fn Factory.baths_by_owner(self, order: Size) -> BathsByOwner {
-  claim every bath: Size { result.own.has(bath) == @has_card_on(order, bath) }
+  claim every bath: Size { result.own.has(bath) == @has_part_on(order, bath) }
   claim every bath: Size { result.others.has(bath) == @has_others_on(order, bath) }
 
   var own = Set<Size>(), others = Set<Size>()
@@ -69,23 +69,23 @@ fn Factory.baths_by_owner(self, order: Size) -> BathsByOwner {
   BathsByOwner { own, others }
 }
 
-// A card with no socks isn't shown, so the planner can't rebook it. But it may get its socks back,
+// A part with no socks has no card, so the planner can't rebook it. But it may get its socks back,
 // so one that shares its bath with another order gets its own, on the same day.
-fn Factory.set_empty_cards_apart(edit self, order: Size) {
+fn Factory.rebook_empty_parts(edit self, order: Size) {
   spec was = old self
   proved require every lot in @lots {
     lot.order != order or every part in lot.parts { not part.stage.is_after_dyeing() }
   }
 
-  claim succeeds and is_set_apart(was, self, order, was.lots.size, 0)
+  claim succeeds and are_rebooked(was, self, order, was.lots.size, 0)
 
   shared = @baths_by_owner(order).others
   for at in 0..@lots.size {
-    invariant is_set_apart(was, self, order, at, 0)
+    invariant are_rebooked(was, self, order, at, 0)
 
     if @lots[at].order != order { continue }
     for index in 0..@lots[at].parts.size {
-      invariant is_set_apart(was, self, order, at, index)
+      invariant are_rebooked(was, self, order, at, index)
 
       Part { socks, bath, .. } = copy @lots[at].parts[index]
       if socks.total() > 0 or not shared.has(bath) { continue }
@@ -95,8 +95,8 @@ fn Factory.set_empty_cards_apart(edit self, order: Size) {
   }
 }
 
-// That has been done to the cards that come before this one, and nothing else has changed.
-spec fn is_set_apart(
+// That has been done to the parts that come before this one, and nothing else has changed.
+spec fn are_rebooked(
   was: Factory,
   now: Factory,
   order: Size,
@@ -104,7 +104,7 @@ spec fn is_set_apart(
   next_part: Int,
 ) -> Bool {
   identical(now, Factory { ..was, lots: now.lots, baths: now.baths })
-    and moves_only_empty_cards(order, was.lots, now.lots)
+    and moves_only_empty_parts(order, was.lots, now.lots)
     and now.baths.size >= was.baths.size
     and (every bath, kept in was.baths { now.baths[bath] == kept })
     and (not was.baths.all(bath => can_save(bath.day)) or now.baths.all(bath => can_save(bath.day)))
@@ -124,8 +124,8 @@ fn Factory.has_had_dye(self, part: Part) -> Bool {
   part.stage.is_after_dyeing() or (part.socks.total() > 0 and @is_dyed(part))
 }
 
-// The lots are as they were, except that this order's cards with no socks may have other baths.
-pub spec fn moves_only_empty_cards(order: Size, before: [Lot], after: [Lot]) -> Bool {
+// The lots are as they were, except that this order's parts with no socks may have other baths.
+pub spec fn moves_only_empty_parts(order: Size, before: [Lot], after: [Lot]) -> Bool {
   after.size == before.size and every at, lot in before {
     now = after[at]
     (now.number, now.order, now.knitted) == (lot.number, lot.order, lot.knitted)
@@ -138,7 +138,7 @@ pub spec fn moves_only_empty_cards(order: Size, before: [Lot], after: [Lot]) -> 
   }
 }
 
-pub spec fn Factory.has_card_on(self, order: Size, bath: Size) -> Bool {
+pub spec fn Factory.has_part_on(self, order: Size, bath: Size) -> Bool {
   any lot in @lots {
     lot.order == order and any part in lot.parts { part.bath == bath }
   }
@@ -150,7 +150,7 @@ pub spec fn Factory.has_others_on(self, order: Size, bath: Size) -> Bool {
   }
 }
 
-// None of the order's socks has been dyed, or is on a bath with another order's card.
+// None of the order's socks has been dyed, or is on a bath with another order's part.
 pub spec fn Factory.can_recolour(self, order: Size) -> Bool {
   every lot in @lots {
     lot.order != order or every part in lot.parts {

@@ -44,7 +44,7 @@ pub fn delays(before: Factory, after: Factory, today: Day) -> List<Delay> {
 }
 
 // An order's figures for one size. `odd` is in socks, and the others are in pairs.
-pub data Line {
+pub data SizeFigures {
   key size: SockSize,
   ordered: Int,
   finished: Int,
@@ -53,7 +53,7 @@ pub data Line {
   odd: Int,
 }
 
-pub spec fn Line.is_right(
+pub spec fn SizeFigures.is_right(
   self,
   factory: Factory,
   order: Size,
@@ -72,7 +72,7 @@ pub type Status = not_started | complete | short | bath_trouble | late | covered
 pub data Standing {
   key id: Size,
   order: Order,
-  lines: List<Line>,
+  by_size: List<SizeFigures>,
   status: Status,
   proposal: BySize?,
   catch_up: CatchUp?,  // This is for the proposal, if that has any socks in it.
@@ -86,8 +86,8 @@ pub fn Standing.new(factory: Factory, id: Size, outlook: Outlook, lineup: Lineup
   spec survival = losses.survival(factory, factory.orders[id].style, outlook)
   spec is_started = factory.lots.count(lot => lot.order == id) > 0
 
-  claim result.lines.size == 3 and every size: SockSize {
-    result.lines[Int(size)].is_right(factory, id, survival, size)
+  claim result.by_size.size == 3 and every size: SockSize {
+    result.by_size[Int(size)].is_right(factory, id, survival, size)
   }
 
   // "Ready to ship" means that enough pairs are finished in every size.
@@ -109,9 +109,9 @@ pub fn Standing.new(factory: Factory, id: Size, outlook: Outlook, lineup: Lineup
 
   order = factory.orders[id]
   forecast = Forecast(factory, id, outlook)
-  lines = SockSize.all.map(size => line_for(forecast, size))
-  prove every size: SockSize { lines[Int(size)].is_right(factory, id, survival, size) } by {
-    line_is_right(forecast, factory, id, size)
+  by_size = SockSize.all.map(size => figures_for(forecast, size))
+  prove every size: SockSize { by_size[Int(size)].is_right(factory, id, survival, size) } by {
+    figures_are_right(forecast, factory, id, size)
   }
 
   proposal = forecast.proposal()
@@ -121,9 +121,9 @@ pub fn Standing.new(factory: Factory, id: Size, outlook: Outlook, lineup: Lineup
 
   status: Status = if forecast.lots.is_empty() {
     :not_started
-  } else if lines.all(line => line.finished >= line.ordered) {
+  } else if by_size.all(figures => figures.finished >= figures.ordered) {
     :complete
-  } else if lines.any(line => line.missing > 0) {
+  } else if by_size.any(figures => figures.missing > 0) {
     :short
   } else if underway.any(card => timing(factory, lineup, card) is :behind(_) | :missed) {
     :bath_trouble
@@ -136,7 +136,7 @@ pub fn Standing.new(factory: Factory, id: Size, outlook: Outlook, lineup: Lineup
   Standing {
     id,
     order,
-    lines,
+    by_size,
     status,
     proposal,
     catch_up: if proposal is some(socks) and socks.total() > 0 {
@@ -164,11 +164,11 @@ pub fn of_open_orders(factory: Factory, outlook: Outlook, today: Day) -> List<St
   standings.sorted_by(it => it.order.due)
 }
 
-pub fn Standing.missing_pairs(self) -> Int { @lines.sum(line => line.missing) }
+pub fn Standing.missing_pairs(self) -> Int { @by_size.sum(figures => figures.missing) }
 
-fn line_for(forecast: Forecast, size: SockSize) -> Line {
+fn figures_for(forecast: Forecast, size: SockSize) -> SizeFigures {
   expected = forecast.expected(size)
-  Line {
+  SizeFigures {
     size,
     ordered: forecast.order.pairs.at(size),
     finished: ledger.finished(forecast.lots, forecast.order.style, size).pairs(),
@@ -209,9 +209,9 @@ fn finish_day_of(factory: Factory, lineup: Lineup, card: Card) -> Day {
   lineup.finish_day(card, bath_day)
 }
 
-proof fn line_is_right(forecast: Forecast, factory: Factory, id: Size, size: SockSize) {
+proof fn figures_are_right(forecast: Forecast, factory: Factory, id: Size, size: SockSize) {
   require forecast.is_for(factory, id)
-  claim line_for(forecast, size).is_right(factory, id, forecast.survival, size)
+  claim figures_for(forecast, size).is_right(factory, id, forecast.survival, size)
 
   by_hand.baths_exist(factory, id)
   expected_pairs_are_those_by_hand(forecast, factory, id, size)

@@ -13,8 +13,8 @@ import ../state
 import ./dialog_parts { Heading }
 import ./words
 
-data Balance { size: Text, good: Int, rejected: Int, unfinished: Int, knitted: Int }
-pub Balance is fields.Fields
+data SizeRow { size: Text, good: Int, rejected: Int, unfinished: Int, knitted: Int }
+pub SizeRow is fields.Fields
 
 data CountRow { number: Int, day: Text, card: Text, stage: Text, good: Text, rejected: Text }
 pub CountRow is fields.Fields
@@ -28,7 +28,7 @@ pub view LotDialog(number: Int) {
     <div class="stack" tabindex="-1" autofocus>
       <Heading title="Lot {number}" order={state.factory.orders[lot.order]} is_dyed={is_dyed}/>
       <h3>"Socks"</h3>
-      <BalanceTable lot={lot}/>
+      <SizeTable lot={lot}/>
       <h3>"Counts"</h3>
       <CountTable lot={lot}/>
       if problem is some(message) { <p class="alert warning">{message}</p> }
@@ -39,7 +39,7 @@ pub view LotDialog(number: Int) {
             "Take back the last count"
           </button>
         } else {
-          <button on.click={cancel(number)}>"Remove this lot"</button>
+          <button on.click={remove(number)}>"Remove this lot"</button>
         }
         <button class="primary end" on.click={dialogs.close()}>"Done"</button>
       </footer>
@@ -47,8 +47,8 @@ pub view LotDialog(number: Int) {
   </dialog.Dialog>
 }
 
-view BalanceTable(lot: Lot) {
-  live rows = SockSize.all.map(size => Balance {
+view SizeTable(lot: Lot) {
+  live rows = SockSize.all.map(size => SizeRow {
     size: size.label,
     good: lot.good(size),
     rejected: lot.rejected(size),
@@ -120,7 +120,7 @@ fn take_back(lot: Lot, last: Count) {
   state.make(:take_back(lot.number), "Took back a count of lot {lot.number}.", question: question)
 }
 
-fn cancel(number: Int) {
+fn remove(number: Int) {
   detail = "Only do this if its socks were never knitted."
   question = Question {
     title: "Remove lot {number}?",
@@ -129,5 +129,5 @@ fn cancel(number: Int) {
     holds: :any_day,
   }
 
-  state.make(:cancel_lot(number), "Removed lot {number}.", question: question)
+  state.make(:remove_lot(number), "Removed lot {number}.", question: question)
 }

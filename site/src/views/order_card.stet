@@ -1,5 +1,5 @@
 import ../dialogs
-import ../rules/standing { Line, Standing, Status }
+import ../rules/standing { SizeFigures, Standing, Status }
 import ./sock { Sock }
 import ./words
 
@@ -20,8 +20,8 @@ pub view OrderCard(standing: Standing) {
     </div>
     <div class="gauges">
       <small class="caption">"Pairs expected / ordered"</small>
-      for line in standing.lines {
-        if line.ordered > 0 { <Gauge line={line}/> }
+      for figures in standing.by_size {
+        if figures.ordered > 0 { <Gauge figures={figures}/> }
       }
     </div>
     <p class="advice">{advice(standing)}</p>
@@ -48,20 +48,20 @@ pub view OrderCard(standing: Standing) {
 
 // The whole bar is the order. It's dark for finished pairs, pale for expected ones, and red for the
 // rest.
-view Gauge(line: Line) {
-  <small>{line.size.label}</small>
+view Gauge(figures: SizeFigures) {
+  <small>{figures.size.label}</small>
   <div
     class="bar"
-    class.short={line.missing > 0}
+    class.short={figures.missing > 0}
     role="img"
-    aria-label="{words.pairs(line.finished)} finished, {line.missing} short"
+    aria-label="{words.pairs(figures.finished)} finished, {figures.missing} short"
   >
-    <div class="expected" style.width="{min(100, 100 * line.expected / line.ordered)}%"></div>
-    <div class="finished" style.width="{min(100, 100 * line.finished / line.ordered)}%"></div>
+    <div class="expected" style.width="{min(100, 100 * figures.expected / figures.ordered)}%"></div>
+    <div class="finished" style.width="{min(100, 100 * figures.finished / figures.ordered)}%"></div>
   </div>
   <span class="figures">
-    <strong class.danger={line.missing > 0}>{line.expected.with_commas()}</strong>
-    <small>" / {line.ordered.with_commas()}"</small>
+    <strong class.danger={figures.missing > 0}>{figures.expected.with_commas()}</strong>
+    <small>" / {figures.ordered.with_commas()}"</small>
   </span>
 }
 

@@ -6,7 +6,7 @@ import ../dialogs
 import ../questions { Question }
 import ../rules/losses { Source }
 import ../rules/stages
-import ../rules/standing { Line, Standing }
+import ../rules/standing { SizeFigures, Standing }
 import ../state
 import ./dialog_parts { Heading }
 import ./words
@@ -14,14 +14,14 @@ import ./words
 data Row { label: Text, ordered: Int, finished: Int, expected: Int, missing: Int, odd: Int }
 pub Row is fields.Fields
 
-fn row_of(label: Str, lines: [Line]) -> Row {
+fn row_of(label: Str, by_size: [SizeFigures]) -> Row {
   Row {
     label,
-    ordered: lines.sum(line => line.ordered),
-    finished: lines.sum(line => line.finished),
-    expected: lines.sum(line => line.expected),
-    missing: lines.sum(line => line.missing),
-    odd: lines.sum(line => line.odd),
+    ordered: by_size.sum(figures => figures.ordered),
+    finished: by_size.sum(figures => figures.finished),
+    expected: by_size.sum(figures => figures.expected),
+    missing: by_size.sum(figures => figures.missing),
+    odd: by_size.sum(figures => figures.odd),
   }
 }
 
@@ -35,7 +35,7 @@ pub view OrderDialog(standing: Standing) {
       <h3>
         if state.outlook == :bad { "Pairs, after a bad week" } else { "Pairs" }
       </h3>
-      <PairsTable lines={standing.lines}/>
+      <PairsTable by_size={standing.by_size}/>
       <h3>"Usual losses for this style"</h3>
       <Rates style={order.style}/>
       <small>{words.unsettled_counts}</small>
@@ -49,8 +49,9 @@ pub view OrderDialog(standing: Standing) {
   </dialog.Dialog>
 }
 
-view PairsTable(lines: [Line]) {
-  live rows = lines.map(line => row_of(line.size.label, [line])) + [row_of("All sizes", lines)]
+view PairsTable(by_size: [SizeFigures]) {
+  live rows =
+    by_size.map(figures => row_of(figures.size.label, [figures])) + [row_of("All sizes", by_size)]
   live table = data_table.table(@rows, row => row.label, [
     data_table.column("label", "Size", sortable: false),
     data_table.column("ordered", "Ordered", sortable: false),

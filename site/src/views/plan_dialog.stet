@@ -68,7 +68,7 @@ pub view PlanDialog(standing: Standing) {
       <SizeFields
         legend="Socks to knit"
         typed={edit @typed}
-        hints={standing.lines.map(line => "{words.pairs(line.missing)} needed")}
+        hints={standing.by_size.map(figures => "{words.pairs(figures.missing)} needed")}
       />
       <small>"The proposal allows for this lot's own losses, and is rounded up to dozens."</small>
       if @trial is :allowed(after) {
