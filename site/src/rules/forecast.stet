@@ -51,38 +51,58 @@ pub fn Forecast.expected(self, size: SockSize) -> Piles {
 }
 
 fn Forecast.expected_bundles(self, size: SockSize) -> List<Bundle> {
-  in_whole_socks(@lots.flat_map(lot => lot.parts).map(part => @chances_of(part, size)))
+  in_whole_socks(@lots.flat_map(lot => lot.parts).map(part => @chance_of(part, size)))
 }
 
-// This bundle is in millionths of a sock.
-fn Forecast.chances_of(self, part: Part, size: SockSize) -> Bundle {
-  Bundle { kind: @kind_of(part, size), socks: part.socks.at(size) * @survival.from(part.stage) }
+// What's expected to survive of some socks of one kind, in millionths of a sock.
+data Chance { kind: Kind, millionths: Size }
+
+fn Forecast.chance_of(self, part: Part, size: SockSize) -> Chance {
+  Chance {
+    kind: @kind_of(part, size),
+    millionths: part.socks.at(size) * @survival.from(part.stage),
+  }
 }
 
-// Each bundle passes its part of a sock on to the next of its kind, so a kind is only rounded once.
-fn in_whole_socks(chances: [Bundle]) -> List<Bundle> {
+spec fn millionths_of(chances: [Chance], kind: Kind) -> Int {
+  chances.sum(chance => if chance.kind == kind { chance.millionths } else { 0 })
+}
+
+spec fn millionths_in_bath(chances: [Chance], bath: Int?) -> Int {
+  chances.sum(chance => if chance.kind.bath == bath { chance.millionths } else { 0 })
+}
+
+// Each passes its fraction of a sock on to the next of its kind, so a kind is only rounded once.
+fn in_whole_socks(chances: [Chance]) -> List<Bundle> {
   claim result.size == chances.size and every at, bundle in result {
     bundle.kind == chances[at].kind
-      and bundle.socks == (socks_of(chances[..at], bundle.kind) % whole + chances[at].socks) / whole
+      and bundle.socks
+        == (millionths_of(chances[..at], bundle.kind) % whole + chances[at].millionths) / whole
   }
 
-  claim every kind: Kind { socks_of(result, kind) == socks_of(chances, kind) / whole }
-  claim result.sum(bundle => bundle.socks) * whole <= chances.sum(bundle => bundle.socks)
+  claim every kind: Kind {
+    socks_of(result, kind) == millionths_of(chances, kind) / whole
+  }
+
+  claim result.sum(bundle => bundle.socks) * whole <= chances.sum(chance => chance.millionths)
 
   var bundles = List<Bundle>(), left_over = Map<Kind, Int>()
-  for at, Bundle { kind, socks } in chances {
+  for at, Chance { kind, millionths } in chances {
     invariant every it: Kind {
-      (left_over.get(it) else 0) == socks_of(chances[..at], it) % whole
+      (left_over.get(it) else 0) == millionths_of(chances[..at], it) % whole
     }
 
-    invariant every it: Kind { socks_of(bundles, it) == socks_of(chances[..at], it) / whole }
+    invariant every it: Kind {
+      socks_of(bundles, it) == millionths_of(chances[..at], it) / whole
+    }
+
     invariant every _, rest in left_over { rest >= 0 }
     invariant bundles.sum(it => it.socks) * whole + left_over.values().sum()
-      == chances[..at].sum(it => it.socks)
+      == chances[..at].sum(it => it.millionths)
 
-    millionths = (left_over.get(kind) else 0) + socks
-    bundles.push(Bundle { kind, socks: millionths / whole })
-    left_over[kind] = millionths % whole
+    total = (left_over.get(kind) else 0) + millionths
+    bundles.push(Bundle { kind, socks: total / whole })
+    left_over[kind] = total % whole
   }
 
   bundles
@@ -105,29 +125,29 @@ pub proof fn expected_pairs_are_those_by_hand(
     part.socks.at(size) == 0 or forecast.baths_run.has(part.bath) == factory.has_run(part.bath)
   }
 
-  chances = by_hand.parts_of(factory, order).map(part => forecast.chances_of(part, size))
+  chances = by_hand.parts_of(factory, order).map(part => forecast.chance_of(part, size))
   prove every bath: Int? {
-    pairing.socks_in_bath(bundles, bath) == pairing.socks_in_bath(chances, bath) / whole
+    pairing.socks_in_bath(bundles, bath) == millionths_in_bath(chances, bath) / whole
   } by {
     baths_are_rounded_once(chances, forecast.order.style, size, bath)
   }
 
   prove every bath: Int? {
-    pairing.socks_in_bath(chances, bath)
+    millionths_in_bath(chances, bath)
       == by_hand.expected_millionths(factory, order, forecast.survival, size, bath)
   }
 
   pairing.pairs_go_bath_by_bath(bundles, forecast.order.style, size, factory.baths.size)
 }
 
-proof fn baths_are_rounded_once(chances: [Bundle], style: Str, size: SockSize, bath: Int?) {
-  require every bundle in chances { bundle.kind.style == style and bundle.kind.size == size }
+proof fn baths_are_rounded_once(chances: [Chance], style: Str, size: SockSize, bath: Int?) {
+  require every chance in chances { chance.kind.style == style and chance.kind.size == size }
   claim pairing.socks_in_bath(in_whole_socks(chances), bath)
-    == pairing.socks_in_bath(chances, bath) / whole
+    == millionths_in_bath(chances, bath) / whole
 
   bundles = in_whole_socks(chances)
   if chances.first_where(it => it.kind.bath == bath) is some(found) {
-    prove pairing.socks_in_bath(chances, bath) == socks_of(chances, found.kind)
+    prove millionths_in_bath(chances, bath) == millionths_of(chances, found.kind)
     prove pairing.socks_in_bath(bundles, bath) == socks_of(bundles, found.kind)
   }
 }
@@ -140,7 +160,7 @@ pub fn Forecast.missing_pairs(self, size: SockSize) -> Size {
 // Whether some of the order's cards are expected to make its pairs in every size, by themselves.
 pub fn Forecast.is_met_by(self, parts: [Part]) -> Bool {
   SockSize.all.all(size => {
-    bundles = in_whole_socks(parts.map(part => @chances_of(part, size)))
+    bundles = in_whole_socks(parts.map(part => @chance_of(part, size)))
     Piles(bundles).pairs() >= @order.pairs.at(size)
   })
 }
@@ -237,16 +257,16 @@ pub proof fn extra_lots_count(
   spec own_pairs = before.survival.survivors(part.socks.at(size), :knitting) / 2
   claim after.expected(size).pairs() >= before.expected(size).pairs() + own_pairs
 
-  chances = before.lots.flat_map(lot => lot.parts).map(it => before.chances_of(it, size))
-  more = after.lots.flat_map(lot => lot.parts).map(it => after.chances_of(it, size))
-  prove more == chances + [before.chances_of(part, size)]
-  one_more_bundle(chances, more)
+  chances = before.lots.flat_map(lot => lot.parts).map(it => before.chance_of(it, size))
+  more = after.lots.flat_map(lot => lot.parts).map(it => after.chance_of(it, size))
+  prove more == chances + [before.chance_of(part, size)]
+  one_more_chance(chances, more)
 }
 
-proof fn one_more_bundle(chances: [Bundle], more: [Bundle]) {
+proof fn one_more_chance(chances: [Chance], more: [Chance]) {
   require more.size == chances.size + 1 and more[..chances.size] == chances
   claim pairing.pairs_by_hand(in_whole_socks(more))
-    >= pairing.pairs_by_hand(in_whole_socks(chances)) + more[chances.size].socks / whole / 2
+    >= pairing.pairs_by_hand(in_whole_socks(chances)) + more[chances.size].millionths / whole / 2
 
   (was, now) = (in_whole_socks(chances), in_whole_socks(more))
   prove every at in 0..was.size { more[..at] == chances[..at] and now[at] == was[at] }
