@@ -6,10 +6,10 @@ import ./refusals { Refusal }
 import ./schedule { Pace }
 import ./shades { Shade }
 import ./sizes { BySize, SockSize }
-import ./spelling
 import ./workdays { Day }
 
 part recolour
+part saved_format
 
 // An order is for one style in one colour.
 pub data Order {
@@ -51,45 +51,7 @@ pub type Factory {
   claim every later in 1..@lots.size { @lots[later - 1].number < @lots[later].number }
   claim every lot in @lots { lot.number < @next_lot }
 
-pub Factory is Json
-
 pub fn Factory.new() -> Factory { Factory {} }
-
-// Only a backup that was edited has a day or a lot number near this, and sums on those below it
-// can't overflow.
-const largest_saved_number = 1_000_000_000
-
-// Earlier versions went on numbering lots past that, and what they saved still has to open.
-const largest_saved_next_lot = 2 * largest_saved_number
-
-// Every version of the page has saved these. Left to their defaults, any JSON object would be read
-// as an empty board.
-const saved_members: List<Text> = ["orders", "baths", "lots", "pace", "is_sample", "next_lot"]
-
-// Reads a saved board or a backup. Decoding it tests the claims of Factory and Lot.
-pub fn Factory.from_saved(text: Str) -> Factory? {
-  document = json.parse(text) catch _ { return none }
-  if not saved_members.all(name => document.at(name).has_value()) { return none }
-  saved = try json.try_decode<Factory>(text)
-  if saved.lots.any(lot => lot.has_redyed_part()) { return none }
-  if saved.is_in_range() { saved } else { none }
-}
-
-// Whether its days and its lot numbers are ones that a saved board may have.
-pub fn Factory.is_in_range(self) -> Bool {
-  @orders.all(order => can_save(order.due))
-    and @baths.all(bath => can_save(bath.day))
-    and @lots.all(lot => lot.parts.all(part => can_save(part.since)))
-    and @lots.all(lot => lot.counts.all(count => can_save(count.before.since)))
-    and @queue.is_in_range()
-    and -largest_saved_number <= @next_lot <= largest_saved_next_lot
-}
-
-pub fn can_save(day: Day) -> Bool { -largest_saved_number <= day <= largest_saved_number }
-
-// This allows for over a million years either way, which is more than a clock or a date field
-// gives.
-pub spec fn is_a_date(day: Day) -> Bool { -500_000_000 <= day <= 500_000_000 }
 
 pub fn Factory.lot(self, number: Int) -> read Lot? {
   @lots.first_where(lot => lot.number == number)
@@ -98,33 +60,6 @@ pub fn Factory.lot(self, number: Int) -> read Lot? {
 pub spec fn Factory.part(self, id: PartId) -> Part? { (try @lot(id.lot)).parts.get(id.part) }
 
 pub fn Factory.lots_for(self, order: Size) -> List<Lot> { @lots.filter(lot => lot.order == order) }
-
-pub fn Factory.styles(self) -> List<Text> {
-  var found = List<Text>()
-  for order in @orders {
-    if not found.has(order.style) { found.push(order.style) }
-  }
-
-  found
-}
-
-// A style that's typed with other capitals or spaces is the same style, with the same losses.
-// The order that's being edited has no say, so that its own spelling can be corrected.
-pub fn Factory.known_spelling(self, style: Str, edited: Size?) -> Text {
-  // An older board may have two spellings of a style. A started order has to keep its own.
-  if @lots.any(lot => lot.order == edited and @orders[lot.order].style == style) { return style }
-
-  name = spelling.key(style)
-  var tried = Set<Text>(), same = List<Text>()
-  for id, order in @orders {
-    if id != edited and tried.add(order.style) and spelling.key(order.style) == name {
-      same.push(order.style)
-    }
-  }
-
-  same.first_where(other => other == spelling.tidy(other))
-    else (same.first() else spelling.tidy(style))
-}
 
 // The cards of the orders that are open.
 pub fn Factory.cards(self) -> List<Card> { @cards_where((order, _) => not order.is_closed) }

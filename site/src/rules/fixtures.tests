@@ -32,3 +32,17 @@ pub fn advance(edit factory: Factory, lot: Int, rejects: [Quantity]) {
     factory.count(first_part(lot), Tally { good, rejected: medium(rejected) }, monday)
   }
 }
+
+// Lots 101 and 102 are both booked on bath 0.
+pub fn two_lots() -> Factory {
+  var factory = Factory()
+  factory.add_order(order_of(medium(50)))
+  factory.start_lot(0, medium(100), :new_bath(monday + 3), monday)
+  factory.start_lot(0, medium(12), :join(0), monday)
+  factory
+}
+
+// The first version of the page wrote this. Lot 101 was split at dyeing, and lot 102 had a count
+// taken back and was rebooked.
+pub const first_backup: Str = embed "first_backup.json"
+pub const first_backup_day = 20_822

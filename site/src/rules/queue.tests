@@ -2,7 +2,7 @@ import json
 import ./catch_up { CatchUp }
 import ./changes { Change }
 import ./factory { Factory, PartId }
-import ./fixtures { first_part, medium, monday, order_of }
+import ./fixtures { first_backup, first_part, medium, monday, order_of }
 import ./lineup { Lineup }
 import ./lots { Tally }
 import ./sizes { Quantity }
@@ -104,8 +104,6 @@ test "a line that's freed at the weekend is taken on Monday" {
   board.make(:remove_lot(101))
   expect board.last_days() == [(102, 8)]
 }
-
-const first_backup: Str = embed "first_backup.json"
 
 test "a board from before the queue has blank lines, and its cards in the order of their lots" {
   var saved =

@@ -2,6 +2,7 @@
 import fields
 import extra/data_table
 import ../rules/losses { Rate }
+import ../rules/spelling
 import ../rules/stages { Stage }
 import ../state
 import ./words
@@ -13,7 +14,7 @@ data Row { style: Text, survivors: Int }
 pub Row is fields.Fields
 
 pub view LossTable() {
-  live rows = state.factory.styles().map(style => Row {
+  live rows = spelling.styles(state.factory).map(style => Row {
     style,
     survivors: losses.survival(state.factory, style, :usual).survivors(1000, :knitting),
   })

@@ -36,7 +36,7 @@ pub view OrderForm(id: Size?, start: Order) {
   live order = Order {
     ..start,
     customer: unicode.trim(@customer),
-    style: state.factory.known_spelling(@style, id),
+    style: spelling.choose(state.factory, @style, id),
     shade: @shade,
     pairs: @pairs.quantities(),
     due: @due else start.due,
@@ -71,7 +71,8 @@ pub view OrderForm(id: Size?, start: Order) {
           maxlength="60"
           readonly={is_started}
           text={@style}
-          options={state.factory.styles().filter(known => text_search.contains(known, @tidied))}
+          options={spelling.styles(state.factory)
+            .filter(known => text_search.contains(known, @tidied))}
           no_options=""
           on.input={@style = value}
           on.pick={@style = value}
