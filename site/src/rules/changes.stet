@@ -112,6 +112,8 @@ pub fn Change.applied_to(self, take factory: Factory, today: Day) -> Factory {
           if was.socks.total() > 0 and before.has_missed_bath(was) { factory.has_run(was.bath) }
         }
       }
+
+      prove missed_cards_stay_out(before, factory)
     }
     :remove_lot(lot) => factory.remove_lot(lot)
     :rebook(id, booking) => factory.rebook(id, booking, today)
