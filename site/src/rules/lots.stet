@@ -9,7 +9,7 @@ import ./workdays { Day }
 part proofs/lots
 
 // Socks from one lot that travel together. A part has a card on the board unless it's empty, which
-// it is once they've all been rejected. `bath` is the dye bath that they're booked on, and later
+// it is after a count with no good socks. `bath` is the dye bath that they're booked on, and later
 // the one that they were dyed in. `since` is the day that their stage's work on them begins.
 pub data Part { socks: BySize, stage: Stage, since: Day, bath: Size }
 
