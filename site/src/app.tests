@@ -1,8 +1,40 @@
 // A test's clock starts on Monday 1 March 2027.
 import test_tabs { css, open_tab, wait }
-import ./views/helpers { add_order, in_order }
+import ./views/helpers {
+  add_order, come_back_after, count_card, in_order, open_empty_board, queue, take_steps,
+}
 
 with test_tabs
+
+test "the example in README.md runs as shown, on any day of the week" {
+  set_time_limit(120s)
+  days = each(0..7)
+  bath_day = [
+    "Wed 3 Mar", "Thu 4 Mar", "Fri 5 Mar", "Mon 8 Mar", "Tue 9 Mar", "Wed 10 Mar", "Wed 10 Mar",
+  ][days]
+  tab = come_back_after(open_empty_board(), days)
+  order = in_order("Ana", ":is(.badge, .figures, .advice)")
+
+  add_order(tab, "Ana", "200", style: "Rib")
+  expect tab.has_text(in_order("Ana", ".advice"), "Knit 444 socks.")
+  take_steps(tab, "Plan knitting for Ana, Start knitting")
+  expect queue(tab) == ["Lot 101 | Bath 1 on {bath_day}"]
+  expect tab.texts(order)[..2] == ["Covered", "200 / 200"]
+
+  count_card(tab, "101", ["toe closing"], rejected: "60")
+  expect tab.is_visible("Lot 101: 384 good, 60 rejected.")
+  expect tab.texts(order)
+    == ["23 pairs short", "177 / 200", "Knit 60 socks. They'd catch Bath 1 with no time to spare."]
+
+  tab.click("Plan knitting for Ana")
+  expect tab.is_checked("Catch Bath 1 on {bath_day}")
+  tab.click("Start knitting")
+  expect tab.texts(css("[aria-label='Lot 102'] .badge")) == ["Extra"]
+  expect tab.texts(order)[..2] == ["Covered", "201 / 200"]
+
+  tab.click("Sock count")
+  expect tab.texts(css(".sum")) == ["0 good + 60 rejected + 444 unfinished = 504 knitted"]
+}
 
 test "the date moves on while the board is left open" {
   set_time_limit(120s)
